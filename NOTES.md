@@ -1,0 +1,15 @@
+# Notes
+
+## Open questions about the spec
+- **Is oil lying on water one pool or two?** Two: a pool is one liquid. A column of oil stands taller than the water that balances it, so as one pool they could never be level.
+- **What makes a surface open?** An empty cell right above it. Liquid under a wall, a powder, a gas or another liquid isn't open there.
+- **Can a gas be heavier than air?** No. The spec says that gases rise, so all of them do, and a table is refused if a gas is as dense as a liquid or a powder. A heavy vapor can be given as a light liquid.
+
+## Rules that must always hold
+1. The amount of each material changes only when I add or remove some.
+2. Nothing passes through a wall, even diagonally, and a step never moves a wall.
+3. A pool is declared at rest only when its open surfaces are within one cell of level.
+4. The transfers tell me all that happened: replaying them on the old grid gives the new one.
+5. Left alone, everything comes to rest, and then stays so until I change something.
+6. At rest, no pile is steeper than its slope, and nothing lies on a lighter liquid or gas.
+7. The same grid, edits and random numbers give the same run.
