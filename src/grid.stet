@@ -1,0 +1,31 @@
+// A rectangle of cells, with solid wall all around it.
+import ./materials { Cell, MaterialId }
+
+// (0, 0) is the top left cell, and y grows downward.
+pub data Point { x: Int, y: Int }
+
+pub type Grid { pub readonly width: Size, pub readonly height: Size, cells: List<Cell> }
+  claim @cells.size == @width * @height
+
+pub fn Grid.new(width: Size, height: Size) -> Grid {
+  Grid { width, height, cells: List.filled(width * height, Cell.empty) }
+}
+
+pub fn Grid.has(self, at: Point) -> Bool { 0 <= at.x < @width and 0 <= at.y < @height }
+
+// Where a point comes in a list that has an item for each cell, row by row.
+pub fn Grid.index(self, at: Point) -> Int { at.y * @width + at.x }
+
+pub fn Grid.get(self, at: Point) -> Cell {
+  if @has(at) { @cells[@index(at)] } else { :wall }
+}
+
+pub fn Grid.row(self, y: Int) -> [Cell] { @cells[y * @width..(y + 1) * @width] }
+
+pub fn Grid.set(edit self, at: Point, cell: Cell) {
+  require @has(at)
+
+  @cells[@index(at)] = cell
+}
+
+pub fn Grid.amount(self, id: MaterialId) -> Int { @cells.count(cell => cell == :material(id)) }

@@ -1,0 +1,48 @@
+// The table of materials, and what a cell can hold.
+
+// A material's position in the table that its world was made with.
+pub type MaterialId = u16
+
+// A cell holds at most one unit of one material.
+pub type Cell = empty | wall | material(MaterialId)
+
+// Any unit will do, since only the ratios matter.
+pub type Density = u32 where it >= 1
+
+pub type SlopeLength = u16 where it >= 1
+
+// The steepest side that a pile keeps: `rise` cells up for every `run` cells across.
+pub data Slope { rise: SlopeLength, run: SlopeLength }
+
+pub type Phase = powder(Slope) | liquid | gas
+
+pub data Material { phase: Phase, density: Density }
+
+pub type TableError = too_many_materials | gas_too_dense(MaterialId)
+
+TableError is Shown {
+  fn text(self) -> Text {
+    match self {
+      :too_many_materials => "a table holds at most 65,536 materials"
+      :gas_too_dense(id) => "gas {id} has to be less dense than every liquid and powder"
+    }
+  }
+}
+
+pub type Table { materials: List<Material> }
+
+pub fn Table.new(materials: [Material]) -> Table fails TableError {
+  if materials.size > 1 << 16 { fail :too_many_materials }
+
+  // Every gas rises and all else falls, so such a gas would end up on top of something lighter.
+  lightest_falling = materials.filter(m => m.phase is not :gas).map(m => m.density).min()
+  for id, material in materials {
+    if material.phase is :gas and lightest_falling is some(limit) and material.density >= limit {
+      fail :gas_too_dense(u16(id))
+    }
+  }
+
+  Table { materials }
+}
+
+pub fn Table.size(self) -> Size { @materials.size }

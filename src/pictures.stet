@@ -1,0 +1,66 @@
+// Grids as text: a line for each row, with '#' for a wall and '.' for an empty cell. A legend has
+// one character for each material, in the table's order.
+import ./grid { Grid, Point }
+import ./materials { Cell }
+
+pub type PictureError = bad_legend | uneven_row(Int) | unknown_symbol(Point)
+
+PictureError is Shown {
+  fn text(self) -> Text {
+    match self {
+      :bad_legend => "a legend needs a character of its own for each material, other than # and ."
+      :uneven_row(y) => "row {y} isn't as long as row 0"
+      :unknown_symbol(at) => "the character at ({at.x}, {at.y}) isn't in the legend"
+    }
+  }
+}
+
+pub type Legend { symbols: List<Char> }
+
+pub fn Legend.new(text: Str, material_count: Int) -> Legend fails PictureError {
+  symbols = text.char_list()
+  if symbols.size != material_count or Set.of(symbols).size != symbols.size { fail :bad_legend }
+  if symbols.any(symbol => symbol is '#' | '.' | '\n' | '\r') { fail :bad_legend }
+  Legend { symbols }
+}
+
+fn Legend.cell(self, symbol: Char) -> Cell? {
+  match symbol {
+    '.' => :empty
+    '#' => :wall
+    else => :material(u16(try @symbols.find(symbol)))
+  }
+}
+
+fn Legend.symbol(self, cell: Cell) -> Char {
+  match cell {
+    :empty => '.'
+    :wall => '#'
+    :material(id) => @symbols[id]
+  }
+}
+
+pub fn parse(picture: Str, legend: Legend) -> Grid fails PictureError {
+  rows = picture.lines()
+  var grid = Grid.new(rows.first()?.char_count() else 0, rows.size)
+  for y, row in rows {
+    if row.char_count() != grid.width { fail :uneven_row(y) }
+    for x, symbol in row.char_list() {
+      at = Point { x, y }
+      cell = legend.cell(symbol) else fail :unknown_symbol(at)
+      grid.set(at, cell)
+    }
+  }
+
+  grid
+}
+
+pub fn draw(grid: Grid, legend: Legend) -> Text {
+  var picture = ""
+  for y in 0..grid.height {
+    if y > 0 { picture.push('\n') }
+    for cell in grid.row(y) { picture.push_char(legend.symbol(cell)) }
+  }
+
+  picture
+}
