@@ -3,6 +3,9 @@
 
 pub module
 
+import random
+import ./src/board { Board }
+import ./src/falling
 import ./src/grid { Grid }
 import ./src/materials { Table }
 import ./src/pictures { Legend }
@@ -16,37 +19,54 @@ pub type MaterialId = materials.MaterialId
 pub type Density = materials.Density
 pub type Phase = materials.Phase
 pub type Slope = materials.Slope
+pub type Transfer = board.Transfer
+pub type Cause = board.Cause
 pub type TableError = materials.TableError
 pub type PictureError = pictures.PictureError
 
 // A grid of walls and materials. Everything outside it counts as wall.
-pub type World { table: Table, grid: Grid }
+pub type World { table: Table, board: Board }
+
+// What one step did.
+pub data Report {
+  // In order. Swapping the two cells of each turns the old grid into the new one.
+  transfers: List<Transfer>,
+}
 
 // Makes an empty world. From here on, a material is known by its position in `table`.
 pub fn World.new(width: Size, height: Size, table: [Material]) -> World fails TableError {
-  World { table: Table.new(table), grid: Grid.new(width, height) }
+  World { table: Table.new(table), board: Board.new(Grid.new(width, height)) }
 }
 
 // Makes a world from a line of text for each row, where '#' is a wall and '.' is empty. `legend`
 // has a character for each material, in the table's order.
 pub fn World.from_picture(picture: Str, table: [Material], legend: Str) -> World
     fails TableError | PictureError {
-  World { table: Table.new(table), grid: pictures.parse(picture, Legend.new(legend, table.size)) }
+  drawn = pictures.parse(picture, Legend.new(legend, table.size))
+  World { table: Table.new(table), board: Board.new(drawn) }
 }
 
 // Draws the world as `from_picture` reads it.
 pub fn World.picture(self, legend: Str) -> Text fails PictureError {
-  pictures.draw(@grid, Legend.new(legend, @table.size()))
+  pictures.draw(@board.grid, Legend.new(legend, @table.size()))
 }
 
-pub fn World.width(self) -> Size { @grid.width }
+pub fn World.width(self) -> Size { @board.grid.width }
 
-pub fn World.height(self) -> Size { @grid.height }
+pub fn World.height(self) -> Size { @board.grid.height }
 
-pub fn World.get(self, at: Point) -> Cell { @grid.get(at) }
+pub fn World.get(self, at: Point) -> Cell { @board.grid.get(at) }
 
 // Counts the units of a material, by looking at every cell.
-pub fn World.amount(self, material: MaterialId) -> Int { @grid.amount(material) }
+pub fn World.amount(self, material: MaterialId) -> Int { @board.grid.amount(material) }
+
+// Moves everything that can move. Bring a new random number for each step, from any source: all of
+// the step's choices come from it.
+pub fn World.step(edit self, random_number: u64) -> Report {
+  var rng = random.new(random_number)
+  falling.run(edit @board, @table, edit rng)
+  Report { transfers: @board.finish_step() }
+}
 
 // Puts one unit in an empty cell. Returns false, and changes nothing, if the cell isn't empty.
 pub fn World.add(edit self, at: Point, material: MaterialId) -> Bool {
@@ -69,7 +89,7 @@ pub fn World.add_wall(edit self, at: Point) -> Bool { @change(at, :empty, :wall)
 pub fn World.remove_wall(edit self, at: Point) -> Bool { @change(at, :wall, :empty) }
 
 fn World.change(edit self, at: Point, expected: Cell, cell: Cell) -> Bool {
-  if not @grid.has(at) or @get(at) != expected { return false }
-  @grid.set(at, cell)
+  if not @board.grid.has(at) or @get(at) != expected { return false }
+  @board.set(at, cell)
   true
 }

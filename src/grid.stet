@@ -4,6 +4,8 @@ import ./materials { Cell, MaterialId }
 // (0, 0) is the top left cell, and y grows downward.
 pub data Point { x: Int, y: Int }
 
+pub fn Point.plus(self, dx: Int, dy: Int) -> Point { Point { x: @x + dx, y: @y + dy } }
+
 pub type Grid { pub readonly width: Size, pub readonly height: Size, cells: List<Cell> }
   claim @cells.size == @width * @height
 
@@ -26,6 +28,12 @@ pub fn Grid.set(edit self, at: Point, cell: Cell) {
   require @has(at)
 
   @cells[@index(at)] = cell
+}
+
+pub fn Grid.swap(edit self, a: Point, b: Point) {
+  require @has(a), @has(b)
+
+  @cells.swap(@index(a), @index(b))
 }
 
 pub fn Grid.amount(self, id: MaterialId) -> Int { @cells.count(cell => cell == :material(id)) }

@@ -18,6 +18,11 @@ pub type Phase = powder(Slope) | liquid | gas
 
 pub data Material { phase: Phase, density: Density }
 
+pub table Pull | dy: Int {
+  down         | 1
+  up           | -1
+}
+
 pub type TableError = too_many_materials | gas_too_dense(MaterialId)
 
 TableError is Shown {
@@ -46,3 +51,25 @@ pub fn Table.new(materials: [Material]) -> Table fails TableError {
 }
 
 pub fn Table.size(self) -> Size { @materials.size }
+
+pub fn Table.phase(self, id: MaterialId) -> Phase { @materials[id].phase }
+
+pub fn Table.has_gas(self) -> Bool { @materials.any(material => material.phase is :gas) }
+
+// The way that a material goes when nothing stops it.
+pub fn Table.pull(self, id: MaterialId) -> Pull {
+  if @phase(id) is :gas { :up } else { :down }
+}
+
+// Whether a unit of `mover` can take the place of what's in `cell`. Grains lock together, so no
+// powder sinks through another, and a gas can't push one aside.
+pub fn Table.can_displace(self, mover: MaterialId, cell: Cell) -> Bool {
+  :material(other) = cell else return cell is :empty
+  is_lighter = @materials[other].density < @materials[mover].density
+  is_heavier = @materials[other].density > @materials[mover].density
+  match @phase(mover) {
+    :liquid => is_lighter
+    :powder(_) => is_lighter and @phase(other) is not :powder(_)
+    :gas => is_heavier and @phase(other) is not :powder(_)
+  }
+}

@@ -1,5 +1,6 @@
 // The materials that the tests share.
 import pour { Material, MaterialId, Point, Slope, World }
+import random
 
 pub const sand: MaterialId = 0
 pub const water: MaterialId = 1
@@ -21,3 +22,42 @@ pub const materials: List<Material> = [
 pub fn point(x: Int, y: Int) -> Point { Point { x, y } }
 
 pub fn scene(picture: Str) -> World { World.from_picture(picture, materials, legend) }
+
+// The picture after some steps.
+pub fn after_steps(picture: Str, steps: Int, seed: u64 = 0) -> Text {
+  var world = scene(picture), rng = random.new(seed)
+  for _ in 0..steps { _ = world.step(rng.next()) }
+  world.picture(legend)
+}
+
+pub fn points(world: World) -> List<Point> {
+  List.filled_by(world.width() * world.height(), i => point(i % world.width(), i / world.width()))
+}
+
+// A small world with a table of its own, in which densities often tie.
+pub fn random_world(edit rng: random.Rng) -> (World, List<Material>) {
+  table = List.filled_by(1 + rng.below(6), _ => random_material(edit rng))
+  var world = World.new(rng.below(20), rng.below(20), table)
+  wall_share = rng.float() * 0.5
+  unit_share = rng.float()
+  var material: MaterialId = 0
+  for at in points(world) {
+    if rng.chance(0.2) { material = u16(rng.below(table.size)) }
+    if rng.chance(wall_share) {
+      _ = world.add_wall(at)
+    } else if rng.chance(unit_share) {
+      _ = world.add(at, material)
+    }
+  }
+
+  (world, table)
+}
+
+fn random_material(edit rng: random.Rng) -> Material {
+  slope = Slope { rise: u16(1 + rng.below(4)), run: u16(1 + rng.below(4)) }
+  match rng.below(4) {
+    0 => Material { phase: :gas, density: u32(1 + rng.below(3)) }
+    1 => Material { phase: :powder(slope), density: u32(4 + rng.below(9)) }
+    else => Material { phase: :liquid, density: u32(4 + rng.below(9)) }
+  }
+}

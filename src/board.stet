@@ -1,0 +1,71 @@
+// A grid in motion. A step changes it only through `Board.transfer`, which swaps two cells and
+// writes that down, so no rule of movement can make, lose or hide a unit.
+import ./grid { Grid, Point }
+import ./materials { Cell, MaterialId }
+
+pub type Cause = fall | rise
+
+// One unit of `material` went from `from` to `to`, and what had been there took its place.
+pub data Transfer { from: Point, to: Point, material: MaterialId, displaced: Cell, cause: Cause }
+
+pub type Board {
+  pub readonly grid: Grid,
+  // Those of the step that's under way.
+  pub readonly transfers: List<Transfer>,
+  // For each cell, the cause of the last of those transfers that changed it.
+  changes: List<Cause?>,
+  // For each cell, whether its unit is falling or rising freely. This lasts from step to step.
+  in_flight: List<Bool>,
+}
+
+pub fn Board.new(take grid: Grid) -> Board {
+  size = grid.width * grid.height
+  Board {
+    grid,
+    transfers: [],
+    changes: List.filled(size, none),
+    in_flight: List.filled(size, false),
+  }
+}
+
+// For the user's own edits, between steps.
+pub fn Board.set(edit self, at: Point, cell: Cell) {
+  @grid.set(at, cell)
+  @land(at)
+}
+
+pub fn Board.transfer(edit self, from: Point, to: Point, cause: Cause) {
+  :material(material) = @grid.get(from) else panic("a transfer starts at a unit")
+  displaced = @grid.get(to)
+  if displaced is :wall { panic("a transfer doesn't end in a wall") }
+
+  @grid.swap(from, to)
+  @transfers.push(Transfer { from, to, material, displaced, cause })
+  @changes[@grid.index(from)] = cause
+  @changes[@grid.index(to)] = cause
+  @in_flight[@grid.index(from)] = false
+  @in_flight[@grid.index(to)] = cause is :fall | :rise
+}
+
+// Why a cell last changed in this step, or none if it hasn't.
+pub fn Board.change_at(self, at: Point) -> Cause? { @changes[@grid.index(at)] }
+
+// Whether a cell can be moved into. A unit that has moved in this step can't be pushed aside, or a
+// stream of sand would carry a drop of water all the way up to its tap.
+pub fn Board.can_yield(self, at: Point) -> Bool {
+  @grid.get(at) is :empty or @change_at(at) is none
+}
+
+pub fn Board.is_in_flight(self, at: Point) -> Bool { @in_flight[@grid.index(at)] }
+
+pub fn Board.land(edit self, at: Point) { @in_flight[@grid.index(at)] = false }
+
+// Returns the step's transfers, and forgets them.
+pub fn Board.finish_step(edit self) -> List<Transfer> {
+  for transfer in @transfers {
+    @changes[@grid.index(transfer.from)] = none
+    @changes[@grid.index(transfer.to)] = none
+  }
+
+  replace(edit @transfers, [])
+}

@@ -1,0 +1,40 @@
+import pour { Transfer }
+import ./helpers { after_steps, point, sand, scene, water }
+
+test "a column falls together, one cell a step" {
+  expect after_steps("s\ns\n.\n.", 1) == ".\ns\ns\n."
+}
+
+test "a gas rises one cell a step, through air or water" {
+  expect after_steps(".\n.\ng\ng", 1) == ".\ng\ng\n."
+  expect after_steps("w\nw\nw\ng", 1) == "w\nw\ng\nw"
+}
+
+test "a transfer names what moved and what it displaced" {
+  var world = scene("s\nw")
+  expect world.step(0).transfers == [
+    Transfer {
+      from: point(0, 0),
+      to: point(0, 1),
+      material: sand,
+      displaced: :material(water),
+      cause: :fall,
+    },
+  ]
+}
+
+test "a stream of sand lifts a drop by only one cell a step" {
+  expect after_steps("s\ns\ns\nw", 1) == "s\ns\nw\ns"
+}
+
+test "a tube sorts itself by density" {
+  expect after_steps("m\ns\nw\no\n.\ng\nh", 30) == "h\ng\n.\no\nw\ns\nm"
+  expect after_steps("m\nw\nd\no\n.\ng\nh", 30) == "h\ng\n.\no\nd\nw\nm"
+}
+
+test "a heavy powder stays on top of a light one" { expect after_steps("s\nd", 5) == "s\nd" }
+
+test "nothing slips between walls that touch at a corner" (seed: u64) {
+  picture = each("s#\n#.", "w#\n#.", "#.\ng#", "#m\nw#")
+  expect after_steps(picture, 5, seed) == picture
+}
