@@ -9,6 +9,7 @@ import ./src/falling
 import ./src/grid { Grid }
 import ./src/materials { Table }
 import ./src/pictures { Legend }
+import ./src/sliding
 
 pub type SlopeLength = materials.SlopeLength
 
@@ -65,6 +66,7 @@ pub fn World.amount(self, material: MaterialId) -> Int { @board.grid.amount(mate
 pub fn World.step(edit self, random_number: u64) -> Report {
   var rng = random.new(random_number)
   falling.run(edit @board, @table, edit rng)
+  sliding.run(edit @board, @table, edit rng)
   Report { transfers: @board.finish_step() }
 }
 

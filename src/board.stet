@@ -3,7 +3,7 @@
 import ./grid { Grid, Point }
 import ./materials { Cell, MaterialId }
 
-pub type Cause = fall | rise
+pub type Cause = fall | rise | slide
 
 // One unit of `material` went from `from` to `to`, and what had been there took its place.
 pub data Transfer { from: Point, to: Point, material: MaterialId, displaced: Cell, cause: Cause }

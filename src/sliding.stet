@@ -1,0 +1,77 @@
+// A unit that can't fall moves one cell sideways, toward the nearest way down that's steep enough.
+// Any way down will do for a liquid, and a gas does the same upside down.
+import random { Rng }
+import ./board { Board }
+import ./falling
+import ./grid { Grid, Point }
+import ./materials { MaterialId, Phase, Table }
+
+pub fn run(edit board: Board, table: Table, edit rng: Rng) {
+  for y in reverse 0..board.grid.height {
+    is_leftward = rng.below(2) == 0
+    for column in 0..board.grid.width {
+      at = Point { x: if is_leftward { board.grid.width - 1 - column } else { column }, y }
+      :material(material) = board.grid.get(at) else continue
+      if next_cell(board, table, at, material, edit rng) is some(to) {
+        board.transfer(at, to, :slide)
+      }
+    }
+  }
+}
+
+fn next_cell(board: Board, table: Table, at: Point, material: MaterialId, edit rng: Rng) -> Point? {
+  if board.is_in_flight(at) or board.change_at(at) == :slide { return none }
+  if falling.is_unsupported(board.grid, table, at, material) { return none }
+
+  left = distance_to_drop(board.grid, table, at, material, -1)
+  right = distance_to_drop(board.grid, table, at, material, 1)
+  aside = at.plus(try nearer_side(left, right, edit rng), 0)
+  if not board.can_yield(aside) { return none }
+
+  lower = aside.plus(0, table.pull(material).dy)
+  if table.can_displace(material, board.grid.get(lower)) and board.can_yield(lower) {
+    lower
+  } else {
+    aside
+  }
+}
+
+// Returns -1 for left or 1 for right. A tie is settled at random.
+fn nearer_side(left: Int?, right: Int?, edit rng: Rng) -> Int? {
+  match (left, right) {
+    (none, none) => none
+    (some(_), none) => -1
+    (none, some(_)) => 1
+    (some(a), some(b)) => if a < b or (a == b and rng.below(2) == 0) { -1 } else { 1 }
+  }
+}
+
+// Follows the ground to one side of a unit, and returns how many cells away it first lies low
+// enough for the unit to slide.
+fn distance_to_drop(grid: Grid, table: Table, at: Point, material: MaterialId, side: Int) -> Int? {
+  phase = table.phase(material)
+  var ground = at, depth = 0
+  for distance in 1..grid.width {
+    ground = ground.plus(side, 0)
+    if not table.can_displace(material, grid.get(ground)) { return none }
+    while falling.is_unsupported(grid, table, ground, material) {
+      ground = ground.plus(0, table.pull(material).dy)
+      depth += 1
+      if is_steep_enough(phase, depth, distance) { return distance }
+    }
+
+    // Ground that's a whole cell above the slope holds the grain, even if there's a cliff beyond.
+    if is_gentle(phase, depth + 1, distance) { return none }
+  }
+
+  none
+}
+
+fn is_steep_enough(phase: Phase, depth: Int, distance: Int) -> Bool {
+  :powder(slope) = phase else return true
+  depth * slope.run >= distance * slope.rise
+}
+
+fn is_gentle(phase: Phase, depth: Int, distance: Int) -> Bool {
+  phase is :powder(slope) and depth * slope.run <= distance * slope.rise
+}
