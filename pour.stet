@@ -9,6 +9,8 @@ import ./src/falling
 import ./src/grid { Grid }
 import ./src/materials { Table }
 import ./src/pictures { Legend }
+import ./src/pools
+import ./src/runs { Runs }
 import ./src/sliding
 
 pub type SlopeLength = materials.SlopeLength
@@ -22,6 +24,9 @@ pub type Phase = materials.Phase
 pub type Slope = materials.Slope
 pub type Transfer = board.Transfer
 pub type Cause = board.Cause
+pub type Pool = pools.Pool
+pub type Surface = pools.Surface
+pub type Span = runs.Span
 pub type TableError = materials.TableError
 pub type PictureError = pictures.PictureError
 
@@ -32,6 +37,8 @@ pub type World { table: Table, board: Board }
 pub data Report {
   // In order. Swapping the two cells of each turns the old grid into the new one.
   transfers: List<Transfer>,
+  // Every pool that there is after the step, in the reading order of their first cells.
+  pools: List<Pool>,
 }
 
 // Makes an empty world. From here on, a material is known by its position in `table`.
@@ -67,7 +74,8 @@ pub fn World.step(edit self, random_number: u64) -> Report {
   var rng = random.new(random_number)
   falling.run(edit @board, @table, edit rng)
   sliding.run(edit @board, @table, edit rng)
-  Report { transfers: @board.finish_step() }
+  found = pools.find(@board.grid, @table, Runs.of(@board.grid))
+  Report { transfers: @board.finish_step(), pools: found }
 }
 
 // Puts one unit in an empty cell. Returns false, and changes nothing, if the cell isn't empty.

@@ -73,3 +73,5 @@ pub fn Table.can_displace(self, mover: MaterialId, cell: Cell) -> Bool {
     :gas => is_heavier and @phase(other) is not :powder(_)
   }
 }
+
+pub fn Table.is_liquid(self, cell: Cell) -> Bool { cell is :material(id) and @phase(id) is :liquid }

@@ -1,5 +1,5 @@
 // Slow, plain readings of the spec's words. They see a world only through `get`.
-import pour { Cell, Point, World }
+import pour { Cell, Point, Pool, World }
 import ./helpers { point, points }
 
 pub fn neighbors(at: Point) -> List<Point> {
@@ -25,4 +25,10 @@ pub fn regions(world: World, joins: fn(Cell, Cell) -> Bool) -> Map<Point, Int> {
   }
 
   found
+}
+
+pub fn cells_of(pool: Pool) -> List<Point> {
+  pool.spans.flat_map(
+    span => List.filled_by(span.end - span.start, i => point(span.start + i, span.y))
+  )
 }
