@@ -10,6 +10,7 @@ import ./src/grid { Grid }
 import ./src/materials { Table }
 import ./src/pictures { Legend }
 import ./src/pools
+import ./src/pressure
 import ./src/runs { Runs }
 import ./src/sliding
 
@@ -73,6 +74,7 @@ pub fn World.amount(self, material: MaterialId) -> Int { @board.grid.amount(mate
 pub fn World.step(edit self, random_number: u64) -> Report {
   var rng = random.new(random_number)
   falling.run(edit @board, @table, edit rng)
+  pressure.run(edit @board, @table, edit rng)
   sliding.run(edit @board, @table, edit rng)
   found = pools.find(@board.grid, @table, Runs.of(@board.grid))
   Report { transfers: @board.finish_step(), pools: found }

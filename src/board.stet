@@ -3,7 +3,9 @@
 import ./grid { Grid, Point }
 import ./materials { Cell, MaterialId }
 
-pub type Cause = fall | rise | slide
+// Pressure carries a unit any distance through its own body of fluid. The others move it to one of
+// the eight cells around it.
+pub type Cause = fall | rise | slide | pressure
 
 // One unit of `material` went from `from` to `to`, and what had been there took its place.
 pub data Transfer { from: Point, to: Point, material: MaterialId, displaced: Cell, cause: Cause }
@@ -31,7 +33,10 @@ pub fn Board.new(take grid: Grid) -> Board {
 // For the user's own edits, between steps.
 pub fn Board.set(edit self, at: Point, cell: Cell) {
   @grid.set(at, cell)
-  @land(at)
+
+  // A unit from a tap joins the stream that's leaving it.
+  is_at_stream = @is_in_flight(at.plus(0, 1)) or @is_in_flight(at.plus(0, -1))
+  @in_flight[@grid.index(at)] = cell is :material(_) and is_at_stream
 }
 
 pub fn Board.transfer(edit self, from: Point, to: Point, cause: Cause) {
@@ -56,7 +61,7 @@ pub fn Board.can_yield(self, at: Point) -> Bool {
   @grid.get(at) is :empty or @change_at(at) is none
 }
 
-pub fn Board.is_in_flight(self, at: Point) -> Bool { @in_flight[@grid.index(at)] }
+pub fn Board.is_in_flight(self, at: Point) -> Bool { @grid.has(at) and @in_flight[@grid.index(at)] }
 
 pub fn Board.land(edit self, at: Point) { @in_flight[@grid.index(at)] = false }
 

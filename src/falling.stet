@@ -4,10 +4,6 @@ import ./board { Board }
 import ./grid { Grid, Point }
 import ./materials { MaterialId, Pull, Table }
 
-// How many cells of a stream land in one step when its front hits something. The rest stay in
-// flight, where they neither slide nor press, so that a stream splashes only at its foot.
-const landing_depth = 3
-
 pub fn run(edit board: Board, table: Table, edit rng: Rng) {
   // Gases go first, so that a bubble picks its own way up before the water falls into it.
   if table.has_gas() { advance(edit board, table, :up, edit rng) }
@@ -39,36 +35,32 @@ fn advance(edit board: Board, table: Table, pull: Pull, edit rng: Rng) {
     }
   }
 
-  // This goes from back to front, so that a unit which lands now doesn't yet count as ground.
+  // A stream lands one unit a step, and the rest of it neither slides nor presses, so it splashes
+  // only at its foot. Going from back to front keeps a unit that lands now from counting as ground.
   for at in reverse flying {
-    if is_near_ground(board, table, at, pull) { board.land(at) }
+    if is_on_ground(board, table, at, pull) { board.land(at) }
   }
 }
 
 fn next_cell(board: Board, table: Table, at: Point, material: MaterialId, edit rng: Rng) -> Point? {
   if not is_unsupported(board.grid, table, at, material) { return none }
-  ahead = at.plus(0, table.pull(material).dy)
-  if board.change_at(at) is not none or not board.can_yield(ahead) { return none }
+  if board.change_at(at) is not none { return none }
 
   // Only a fall through empty space is straight. A gas wanders, and so does whatever sinks.
-  if table.phase(material) is not :gas and board.grid.get(ahead) is :empty { return ahead }
-  aside = ahead.plus(rng.below(3) - 1, 0)
-  if table.can_displace(material, board.grid.get(aside)) and board.can_yield(aside) {
-    aside
-  } else {
-    ahead
+  ahead = at.plus(0, table.pull(material).dy)
+  may_wander = table.phase(material) is :gas or board.grid.get(ahead) is not :empty
+  if board.can_yield(ahead) and not (may_wander and rng.below(2) == 0) { return ahead }
+
+  side = if rng.below(2) == 0 { -1 } else { 1 }
+  for to in [ahead.plus(side, 0), ahead.plus(-side, 0), ahead] {
+    if table.can_displace(material, board.grid.get(to)) and board.can_yield(to) { return to }
   }
+
+  none
 }
 
-// Whether a unit rests on something that isn't in flight, directly or through a few other units.
-fn is_near_ground(board: Board, table: Table, at: Point, pull: Pull) -> Bool {
-  var front = at
-  for _ in 0..landing_depth {
-    :material(material) = board.grid.get(front) else return false
-    if is_unsupported(board.grid, table, front, material) { return false }
-    front = front.plus(0, pull.dy)
-    if board.grid.get(front) is :wall or not board.is_in_flight(front) { return true }
-  }
-
-  false
+fn is_on_ground(board: Board, table: Table, at: Point, pull: Pull) -> Bool {
+  :material(material) = board.grid.get(at) else return false
+  not is_unsupported(board.grid, table, at, material)
+    and not board.is_in_flight(at.plus(0, pull.dy))
 }

@@ -34,7 +34,8 @@ TableError is Shown {
   }
 }
 
-pub type Table { materials: List<Material> }
+// `densest_gas` is 0 if there is no gas.
+pub type Table { materials: List<Material>, densest_gas: u32 }
 
 pub fn Table.new(materials: [Material]) -> Table fails TableError {
   if materials.size > 1 << 16 { fail :too_many_materials }
@@ -47,14 +48,15 @@ pub fn Table.new(materials: [Material]) -> Table fails TableError {
     }
   }
 
-  Table { materials }
+  gas_densities = materials.filter(m => m.phase is :gas).map(m => u32(m.density))
+  Table { materials, densest_gas: gas_densities.max() else 0 }
 }
 
 pub fn Table.size(self) -> Size { @materials.size }
 
 pub fn Table.phase(self, id: MaterialId) -> Phase { @materials[id].phase }
 
-pub fn Table.has_gas(self) -> Bool { @materials.any(material => material.phase is :gas) }
+pub fn Table.has_gas(self) -> Bool { @densest_gas > 0 }
 
 // The way that a material goes when nothing stops it.
 pub fn Table.pull(self, id: MaterialId) -> Pull {
@@ -75,3 +77,14 @@ pub fn Table.can_displace(self, mover: MaterialId, cell: Cell) -> Bool {
 }
 
 pub fn Table.is_liquid(self, cell: Cell) -> Bool { cell is :material(id) and @phase(id) is :liquid }
+
+pub fn Table.is_fluid(self, cell: Cell) -> Bool {
+  cell is :material(id) and @phase(id) is :liquid | :gas
+}
+
+// How much heavier a cell is than an empty one. This is below zero for a gas.
+pub fn Table.weight(self, cell: Cell) -> Int {
+  :material(id) = cell else return 0
+  density = Int(@materials[id].density)
+  if @phase(id) is :gas { density - @densest_gas - 1 } else { density }
+}

@@ -46,9 +46,10 @@ test "no transfer leaves its chamber" (seed: u64) {
   })
 }
 
-test "a unit moves by one cell, and never between two walls" (seed: u64) {
+test "but for pressure, a unit moves by one cell, and never between two walls" (seed: u64) {
   each_step(seed, (before, report, _) => {
     for transfer in report.transfers {
+      if transfer.cause is :pressure { continue }
       (from, to) = (transfer.from, transfer.to)
       expect max((from.x - to.x).abs(), (from.y - to.y).abs()) == 1
       expect before.get(point(from.x, to.y)) != :wall or before.get(point(to.x, from.y)) != :wall

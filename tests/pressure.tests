@@ -1,0 +1,63 @@
+import random
+import ./helpers { after_steps, point, scene, water }
+
+test "water climbs the far side of a bent pipe" (seed: u64) {
+  pipe = """
+    w#####.
+    w#####.
+    w#####.
+    w#www#.
+    www#www
+    """
+  expect after_steps(pipe, 5, seed) == """
+    .#####.
+    .#####.
+    w#####w
+    w#www#w
+    www#www
+    """
+}
+
+test "water doesn't climb above its source" (seed: u64) {
+  pipe = ".#.\nw#.\nw#w\nwww"
+  expect after_steps(pipe, 5, seed) == pipe
+}
+
+test "pressure doesn't pass between walls that touch at a corner" (seed: u64) {
+  pipes = "w##.\nw##.\nw##.\nww#.\n##ww"
+  expect after_steps(pipes, 5, seed) == pipes
+}
+
+test "oil of half the density stands twice as tall, and stays in its own arm" (seed: u64) {
+  tube = ".#o\n.#o\n.#o\n.#o\nw#w\nw#w\nwww"
+  expect after_steps(tube, 9, seed) == ".#.\n.#o\n.#o\nw#o\nw#o\nw#w\nwww"
+}
+
+test "water pushes a plug of oil around a bend" (seed: u64) {
+  pipe = "w##.\nw##.\nw##.\nwoo."
+  expect after_steps(pipe, 9, seed) == ".##.\n.##.\nw##o\nwwwo"
+}
+
+test "a trapped gas keeps water out of a bell, and empty space doesn't" (seed: u64) {
+  bell = ".##\nw##\nw#g\nw#g\nwww"
+  expect after_steps(bell, 9, seed) == bell
+  expect after_steps("w##\nw##\nw#.\nw#.\nwww", 9, seed) == ".##\n.##\nw#w\nw#w\nwww"
+}
+
+test "a pool levels in a room that's full of gas" (seed: u64) {
+  expect after_steps("ggg\nw#g\nw#g\nwww", 9, seed) == "ggg\ng#g\nw#w\nwww"
+}
+
+test "a gas levels under a ceiling" (seed: u64) {
+  expect after_steps("ggg\ng#.\ng#.", 9, seed) == "ggg\ng#g\n.#."
+}
+
+test "a stream stays whole from its tap to the pool" (seed: u64) {
+  var world = scene((".".repeat(21) + "\n").repeat(20) + "w".repeat(21)), rng = random.new(seed)
+  for _ in 0..30 {
+    for x in 9..12 { _ = world.add(point(x, 0), water) }
+    _ = world.step(rng.next())
+  }
+
+  expect world.picture(helpers.legend).lines()[1..12].all(row => row == ".........www.........")
+}
