@@ -1,6 +1,6 @@
 // Finds the bodies of fluid that carry pressure, and the places where they touch.
 import ./board { Board }
-import ./grid { Point }
+import ./grid { Grid, Point }
 import ./materials { Cell, Table }
 import ./runs { Run, Runs, Span }
 
@@ -14,6 +14,9 @@ pub data Contact {
   span: Span,
   // The potential energy that it adds to take one of them.
   cost: Int,
+  // If grains float between the two bodies, the taker's unit goes on through them, and so lifts or
+  // lowers them. This is how many rows it goes down, or up if it's negative.
+  raft: Int = 0,
 }
 
 pub type Bodies {
@@ -52,10 +55,11 @@ fn carries_pressure(board: Board, table: Table, run: Run) -> Bool {
   false
 }
 
-pub fn Bodies.contacts(self, table: Table, runs: Runs) -> List<Contact> {
+pub fn Bodies.contacts(self, grid: Grid, table: Table, runs: Runs) -> List<Contact> {
   var contacts = List<Contact>()
   @add_sides(table, runs, edit contacts)
   @add_layers(table, runs, edit contacts)
+  @add_rafts(grid, table, runs, edit contacts)
   @add_vents(table, runs, edit contacts)
   contacts
 }
@@ -81,6 +85,34 @@ fn Bodies.add_layers(self, table: Table, runs: Runs, edit contacts: List<Contact
     span = Span { y: runs.all[overlap.lower].span.y, start: overlap.start, end: overlap.end }
     contacts.push(@contact(table, upper, lower, span))
     contacts.push(@contact(table, lower, upper, Span { ..span, y: span.y - 1 }))
+  }
+}
+
+// Where a column of grains floats between a liquid and something lighter. Without these, one grain
+// of sawdust would cork a pipe, and a heap of it would ride on a pond without sinking in.
+fn Bodies.add_rafts(self, grid: Grid, table: Table, runs: Runs, edit contacts: List<Contact>) {
+  for overlap in runs.overlaps {
+    lower = @of_run[overlap.lower] else continue
+    Run { span, cell: liquid } = runs.all[overlap.lower]
+    if not table.is_liquid(liquid) or not table.is_powder(runs.all[overlap.upper].cell) { continue }
+
+    for x in overlap.start..overlap.end {
+      var above = Point { x, y: span.y - 1 }, grains = 0, load = 0
+      while table.is_powder(grid.get(above)) {
+        load += table.weight(grid.get(above))
+        grains += 1
+        above = above.plus(0, -1)
+      }
+
+      // Grains that are against a ceiling can't be lifted, but they can sink away from it.
+      upper = if runs.find(above) is some(run) { @of_run[run] else continue } else { air }
+      (light, heavy) = (table.weight(@contents[upper]), table.weight(liquid))
+      if light >= heavy { continue }
+      lift = @contact(table, lower, upper, Span { y: above.y, start: x, end: x + 1 })
+      sink = @contact(table, upper, lower, Span { y: span.y, start: x, end: x + 1 })
+      contacts.push(Contact { ..lift, cost: lift.cost + load - grains * heavy, raft: grains })
+      contacts.push(Contact { ..sink, cost: sink.cost - load + grains * light, raft: -grains })
+    }
   }
 }
 

@@ -76,6 +76,10 @@ pub fn Table.can_displace(self, mover: MaterialId, cell: Cell) -> Bool {
   }
 }
 
+pub fn Table.is_powder(self, cell: Cell) -> Bool {
+  cell is :material(id) and @phase(id) is :powder(_)
+}
+
 pub fn Table.is_liquid(self, cell: Cell) -> Bool { cell is :material(id) and @phase(id) is :liquid }
 
 pub fn Table.is_fluid(self, cell: Cell) -> Bool {

@@ -37,7 +37,7 @@ pub fn run(edit board: Board, table: Table, edit rng: Rng) {
 fn Network.new(board: Board, table: Table, edit rng: Rng) -> Network {
   runs = Runs.of(board.grid)
   bodies = Bodies.find(board, table, runs)
-  var contacts = bodies.contacts(table, runs)
+  var contacts = bodies.contacts(board.grid, table, runs)
 
   // Of equal contacts the narrowest goes first, so that a surface's gaps fill and its bumps go.
   rng.shuffle(edit contacts)
@@ -114,6 +114,20 @@ fn Network.turn(self, edit board: Board, ring: [Size]) {
   for at in 1..ring.size {
     board.transfer(@next_cell(ring[at]), @next_cell(ring[at - 1]), :pressure)
   }
+
+  for link in ring {
+    shift_raft(edit board, @next_cell(link), @contacts[@links[link].next].raft)
+  }
+}
+
+// Moves each grain of a raft by one cell, toward `start`.
+fn shift_raft(edit board: Board, start: Point, raft: Int) {
+  var gap = start
+  for _ in 0..raft.abs() {
+    grain = gap.plus(0, raft.sign())
+    board.transfer(grain, gap, :pressure)
+    gap = grain
+  }
 }
 
 // Moves a link on to its cheapest cell that can still be taken, and returns the cost of that.
@@ -122,10 +136,7 @@ fn Network.cheapest(edit self, board: Board, link: Size) -> Int? {
   while @links[link].next < @links[link].end {
     cell = @next_cell(link)
     edit contact = @contacts[@links[link].next]
-
-    // The air may take a unit that has only just fallen, so a pool swallows a stream as it arrives.
-    is_free = board.can_yield(cell) or contact.taker == air
-    if board.grid.get(cell) == content and is_free { return contact.cost }
+    if board.grid.get(cell) == content and is_free(board, contact, cell) { return contact.cost }
 
     if contact.span.end - contact.span.start == 1 {
       @links[link].next += 1
@@ -137,6 +148,14 @@ fn Network.cheapest(edit self, board: Board, link: Size) -> Int? {
   }
 
   none
+}
+
+fn is_free(board: Board, contact: Contact, cell: Point) -> Bool {
+  // A raft that has already shifted is no longer where its contacts say.
+  if contact.raft != 0 and board.change_at(cell.plus(0, contact.raft)) is not none { return false }
+
+  // The air may take a unit that has only just fallen, so a pool swallows a stream as it arrives.
+  board.can_yield(cell) or contact.taker == air
 }
 
 fn Network.next_cell(self, link: Size) -> Point {

@@ -1,6 +1,6 @@
 // A grid cut into horizontal runs of like cells. Connected regions are found from these, since a
 // lake has far fewer runs than cells.
-import ./grid { Grid }
+import ./grid { Grid, Point }
 import ./materials { Cell }
 
 // The cells of row `y` whose x is in `start..end`.
@@ -50,6 +50,13 @@ fn find_overlaps(runs: [Run]) -> List<Overlap> {
   }
 
   overlaps
+}
+
+// The position of the run that holds a point, or none for a wall.
+pub fn Runs.find(self, at: Point) -> Size? {
+  found = @all.partition_point(run => (run.span.y, run.span.end) <= (at.y, at.x))
+  span = (try @all.get(found)).span
+  if span.y == at.y and span.start <= at.x < span.end { found } else { none }
 }
 
 // Groups the chosen runs with those of the same content that they overlap. Returns, for each run,

@@ -61,3 +61,14 @@ test "a stream stays whole from its tap to the pool" (seed: u64) {
 
   expect world.picture(helpers.legend).lines()[1..12].all(row => row == ".........www.........")
 }
+
+test "a floating grain doesn't cork a pipe" (seed: u64) {
+  pipe = "w#.\nw#.\nw#.\nw#d\nwww"
+  expect after_steps(pipe, 9, seed) == ".#.\n.#d\nw#w\nw#w\nwww"
+}
+
+test "floating grains sink in until they displace their weight" (seed: u64) {
+  // Five grains weigh as much as three units of water.
+  tube = ".#d\n.#d\n.#d\n.#d\nw#d\nw#w\nwww"
+  expect after_steps(tube, 9, seed) == ".#.\n.#d\n.#d\nw#d\nw#d\nw#d\nwww"
+}
