@@ -11,6 +11,7 @@ import ./src/materials { Table }
 import ./src/pictures { Legend }
 import ./src/pools
 import ./src/pressure
+import ./src/rest { Stirring }
 import ./src/runs { Runs }
 import ./src/sliding
 
@@ -28,6 +29,7 @@ pub type Cause = board.Cause
 pub type Pool = pools.Pool
 pub type Surface = pools.Surface
 pub type Span = runs.Span
+pub type Area = rest.Area
 pub type TableError = materials.TableError
 pub type PictureError = pictures.PictureError
 
@@ -40,6 +42,11 @@ pub data Report {
   transfers: List<Transfer>,
   // Every pool that there is after the step, in the reading order of their first cells.
   pools: List<Pool>,
+  // The areas where nothing changed in this step, nothing can fall, rise or slide, and every pool
+  // is at rest. Something that arrives from elsewhere can still wake one.
+  resting_areas: List<Area>,
+  // Whether every area is at rest. If so, nothing will move again until the world is edited.
+  is_at_rest: Bool,
 }
 
 // Makes an empty world. From here on, a material is known by its position in `table`.
@@ -76,8 +83,20 @@ pub fn World.step(edit self, random_number: u64) -> Report {
   falling.run(edit @board, @table, edit rng)
   pressure.run(edit @board, @table, edit rng)
   sliding.run(edit @board, @table, edit rng)
-  found = pools.find(@board.grid, @table, Runs.of(@board.grid))
-  Report { transfers: @board.finish_step(), pools: found }
+
+  var stirring = Stirring.find(@board, @table)
+  found = pools.find(@board.grid, @table, Runs.of(@board.grid), stirring)
+  for pool in found {
+    if pool.is_at_rest { continue }
+    for span in pool.spans { stirring.mark(span) }
+  }
+
+  Report {
+    transfers: @board.finish_step(),
+    pools: found,
+    resting_areas: stirring.resting_areas(),
+    is_at_rest: not stirring.is_anywhere(),
+  }
 }
 
 // Puts one unit in an empty cell. Returns false, and changes nothing, if the cell isn't empty.

@@ -1,6 +1,7 @@
 // Finds the connected pools of liquid.
 import ./grid { Grid, Point }
 import ./materials { MaterialId, Table }
+import ./rest { Stirring }
 import ./runs { Runs, Span }
 
 // The rows of a pool's highest and lowest open surfaces. An open surface is a cell of the pool
@@ -15,35 +16,49 @@ pub data Pool {
   spans: List<Span>,
   // This is none if the pool has no open surface.
   surface: Surface?,
+  // Whether its open surfaces are within one cell of level, and nothing stirs in it or against it.
+  is_at_rest: Bool,
 }
 
-pub fn find(grid: Grid, table: Table, runs: Runs) -> List<Pool> {
+pub fn find(grid: Grid, table: Table, runs: Runs, stirring: Stirring) -> List<Pool> {
+  gather(table, runs).map(((material, spans)) => describe(grid, stirring, material, spans))
+}
+
+// The material and the cells of each pool.
+fn gather(table: Table, runs: Runs) -> List<(MaterialId, List<Span>)> {
   is_liquid = runs.all.map(run => table.is_liquid(run.cell))
   leaders = runs.leaders(is_liquid)
-  var pools = List<Pool>(), pool_of = List.filled(runs.all.size, 0)
+  var pools = List<(MaterialId, List<Span>)>(), pool_of = List.filled(runs.all.size, 0)
   for at, run in runs.all {
     :material(material) = run.cell else continue
     if not is_liquid[at] { continue }
     if leaders[at] == at {
       pool_of[at] = pools.size
-      pools.push(Pool { material, amount: 0, spans: [], surface: none })
+      pools.push((material, []))
     }
 
-    pools[pool_of[leaders[at]]].add(grid, run.span)
+    pools[pool_of[leaders[at]]].1.push(run.span)
   }
 
   pools
 }
 
-fn Pool.add(edit self, grid: Grid, span: Span) {
-  @spans.push(span)
-  @amount += span.end - span.start
-  if is_open(grid, span) {
-    @surface = Surface {
-      top: min(@surface?.top else span.y, span.y),
-      bottom: max(@surface?.bottom else span.y, span.y),
-    }
+fn describe(grid: Grid, stirring: Stirring, material: MaterialId, spans: [Span]) -> Pool {
+  surface = find_surface(grid, spans)
+  is_level = if surface is some(rows) { rows.bottom - rows.top <= 1 } else { true }
+  is_at_rest = is_level and not spans.any(span => stirring.touches(span))
+  Pool { material, amount: spans.sum(span => span.end - span.start), spans, surface, is_at_rest }
+}
+
+fn find_surface(grid: Grid, spans: [Span]) -> Surface? {
+  var surface: Surface? = none
+  for span in spans {
+    if not is_open(grid, span) { continue }
+    rows = surface else Surface { top: span.y, bottom: span.y }
+    surface = Surface { top: min(rows.top, span.y), bottom: max(rows.bottom, span.y) }
   }
+
+  surface
 }
 
 fn is_open(grid: Grid, span: Span) -> Bool {

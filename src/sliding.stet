@@ -19,6 +19,10 @@ pub fn run(edit board: Board, table: Table, edit rng: Rng) {
   }
 }
 
+pub fn can_slide(grid: Grid, table: Table, at: Point, material: MaterialId) -> Bool {
+  [-1, 1].any(side => distance_to_drop(grid, table, at, material, side) is not none)
+}
+
 fn next_cell(board: Board, table: Table, at: Point, material: MaterialId, edit rng: Rng) -> Point? {
   if board.is_in_flight(at) or board.change_at(at) == :slide { return none }
   if falling.is_unsupported(board.grid, table, at, material) { return none }

@@ -32,3 +32,8 @@ pub fn cells_of(pool: Pool) -> List<Point> {
     span => List.filled_by(span.end - span.start, i => point(span.start + i, span.y))
   )
 }
+
+pub fn is_level(world: World, pool: [Point]) -> Bool {
+  surfaces = pool.filter(at => world.get(point(at.x, at.y - 1)) is :empty)
+  surfaces.all(a => surfaces.all(b => a.y - b.y <= 1))
+}

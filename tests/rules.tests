@@ -77,3 +77,26 @@ test "the same random number gives the same step" (seed: u64) {
     expect first.step(seed) == second.step(seed)
   })
 }
+
+test "a pool that's declared at rest is level" (seed: u64) {
+  each_step(seed, (_, report, after) => {
+    for pool in report.pools {
+      if pool.is_at_rest { expect model.is_level(after, model.cells_of(pool)) }
+    }
+  })
+}
+
+test "a resting area has no transfer and no restless pool" (seed: u64) {
+  each_step(seed, (_, report, _) => {
+    var busy = report.transfers.flat_map(transfer => [transfer.from, transfer.to])
+    for pool in report.pools {
+      if not pool.is_at_rest { busy.append(model.cells_of(pool)) }
+    }
+
+    for area in report.resting_areas {
+      expect not busy.any(
+        at => 0 <= at.x - area.x < area.width and 0 <= at.y - area.y < area.height
+      )
+    }
+  })
+}

@@ -1,0 +1,82 @@
+import pour { Area, Material, Point, Report, Slope, World }
+import random
+import ./helpers { materials, point, points, random_world, sand, scene, water }
+import ./model
+
+fn settle(edit world: World, edit rng: random.Rng) -> Report {
+  for _ in 0..1000 {
+    report = world.step(rng.next())
+    if report.is_at_rest { return report }
+  }
+
+  panic("it never came to rest")
+}
+
+fn material_at(world: World, table: [Material], at: Point) -> Material? {
+  :material(id) = world.get(at) else return none
+  table[id]
+}
+
+// Checks that a unit neither hangs over empty space nor lies on a lighter fluid.
+fn expect_layered(world: World, table: [Material], at: Point) {
+  unit = material_at(world, table, at) else return
+  expect world.get(point(at.x, if unit.phase is :gas { at.y - 1 } else { at.y + 1 })) != :empty
+  if material_at(world, table, point(at.x, at.y + 1)) is some(under) {
+    expect under.phase is :powder(_) or under.density >= unit.density
+  }
+}
+
+// Checks that the empty space beside a grain isn't deeper than its slope allows.
+fn expect_no_cliff(world: World, at: Point, slope: Slope) {
+  for side in [-1, 1] {
+    var depth = 0
+    while world.get(point(at.x + side, at.y + depth)) is :empty { depth += 1 }
+    expect depth <= Int(slope.rise).ceil_div(slope.run)
+  }
+}
+
+test "any world comes to rest, layered and level, and stays so" (seed: u64) {
+  var rng = random.new(seed)
+  (start, table) = random_world(edit rng)
+  var world = copy start
+  report = settle(edit world, edit rng)
+
+  expect report.transfers == []
+  expect report.resting_areas.sum(area => area.width * area.height) == points(world).size
+  expect report.pools.all(pool => pool.is_at_rest and model.is_level(world, model.cells_of(pool)))
+  for at in points(world) {
+    expect_layered(world, table, at)
+    if material_at(world, table, at)?.phase is some(:powder(slope)) {
+      expect_no_cliff(world, at, slope)
+    }
+  }
+
+  for _ in 0..3 { expect world.step(rng.next()) == report }
+}
+
+test "an area rests while another stirs" {
+  var world = World.new(20, 16, materials)
+  _ = world.add(point(3, 0), sand)
+  report = world.step(0)
+  expect report.resting_areas == [Area { x: 16, y: 0, width: 4, height: 16 }]
+  expect not report.is_at_rest
+}
+
+test "a pool rests while another levels" {
+  var world = scene("w#.#.\nw#.#.\nwww#w")
+  expect world.step(0).pools.map(pool => pool.is_at_rest) == [false, true]
+}
+
+test "opening a wall wakes a world" {
+  var world = scene("w#.\nw#.\nw#."), rng = random.new(0)
+  expect world.step(0).is_at_rest
+  expect world.remove_wall(point(1, 2))
+  expect not world.step(1).is_at_rest
+  _ = settle(edit world, edit rng)
+  expect world.get(point(2, 2)) == :material(water)
+}
+
+test "a world with no cells is at rest" {
+  var world = World.new(each(0, 3), 0, materials)
+  expect world.step(0) == Report { transfers: [], pools: [], resting_areas: [], is_at_rest: true }
+}
