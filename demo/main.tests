@@ -1,0 +1,9 @@
+import system { FakeLog, FakeStdout }
+
+test "the demo ends at rest, with all the water that was there or was poured" {
+  var stdout = FakeStdout.new()
+  code = with Console = edit stdout, Log = FakeLog.new() { main() }
+  expect code == 0
+  expect stdout.out.utf8_lossy().lines().last()?.starts_with("166 units of water, 0 transfers")
+    == true
+}
