@@ -84,15 +84,16 @@ pub fn World.step(edit self, random_number: u64) -> Report {
   pressure.run(edit @board, @table, edit rng)
   sliding.run(edit @board, @table, edit rng)
 
-  var stirring = Stirring.find(@board, @table)
-  found = pools.find(@board.grid, @table, Runs.of(@board.grid), stirring)
+  layout = Runs.of(@board.grid)
+  var stirring = Stirring.find(@board, @table, layout)
+  found = pools.find(@board.grid, @table, layout, stirring)
   for pool in found {
     if pool.is_at_rest { continue }
     for span in pool.spans { stirring.mark(span) }
   }
 
   Report {
-    transfers: @board.finish_step(),
+    transfers: @board.finish_step(stirring.cells),
     pools: found,
     resting_areas: stirring.resting_areas(),
     is_at_rest: not stirring.is_anywhere(),

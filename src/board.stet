@@ -17,7 +17,9 @@ pub type Board {
   // For each cell, the cause of the last of those transfers that changed it.
   changes: List<Cause?>,
   // For each cell, whether its unit is falling or rising freely. This lasts from step to step.
-  in_flight: List<Bool>,
+  pub readonly in_flight: List<Bool>,
+  // For each cell, whether it's worth asking if its unit can fall or slide.
+  awake: List<Bool>,
 }
 
 pub fn Board.new(take grid: Grid) -> Board {
@@ -27,12 +29,14 @@ pub fn Board.new(take grid: Grid) -> Board {
     transfers: [],
     changes: List.filled(size, none),
     in_flight: List.filled(size, false),
+    awake: List.filled(size, true),
   }
 }
 
 // For the user's own edits, between steps.
 pub fn Board.set(edit self, at: Point, cell: Cell) {
   @grid.set(at, cell)
+  wake_around(@grid, at, edit @awake)
 
   // A unit from a tap joins the stream that's leaving it.
   is_at_stream = @is_in_flight(at.plus(0, 1)) or @is_in_flight(at.plus(0, -1))
@@ -50,6 +54,28 @@ pub fn Board.transfer(edit self, from: Point, to: Point, cause: Cause) {
   @changes[@grid.index(to)] = cause
   @in_flight[@grid.index(from)] = false
   @in_flight[@grid.index(to)] = cause is :fall | :rise
+  wake_around(@grid, from, edit @awake)
+  wake_around(@grid, to, edit @awake)
+}
+
+// Wakes a changed cell and those that could fall or rise into it. A unit that the change lets slide
+// may be far away, so it's found when the step ends.
+fn wake_around(grid: Grid, at: Point, edit awake: [Bool]) {
+  for dy in -1..=1 {
+    if grid.has(at.plus(0, dy)) { awake[grid.index(at.plus(0, dy))] = true }
+  }
+}
+
+// Visits each unit of a row that's awake when its turn comes.
+pub fn Board.sweep(edit self, y: Int, is_leftward: Bool, visit: fn(edit Board, Point, MaterialId)) {
+  width = @grid.width
+  if not @awake[y * width..(y + 1) * width].has(true) { return }
+  for column in 0..width {
+    at = Point { x: if is_leftward { width - 1 - column } else { column }, y }
+    if @awake[y * width + at.x] and @grid.get(at) is :material(material) {
+      visit(edit self, at, material)
+    }
+  }
 }
 
 // Why a cell last changed in this step, or none if it hasn't.
@@ -65,8 +91,9 @@ pub fn Board.is_in_flight(self, at: Point) -> Bool { @grid.has(at) and @in_fligh
 
 pub fn Board.land(edit self, at: Point) { @in_flight[@grid.index(at)] = false }
 
-// Returns the step's transfers, and forgets them.
-pub fn Board.finish_step(edit self) -> List<Transfer> {
+// Returns the step's transfers, and forgets them. The next step starts with the cells in `awake`.
+pub fn Board.finish_step(edit self, take awake: List<Bool>) -> List<Transfer> {
+  @awake = awake
   for transfer in @transfers {
     @changes[@grid.index(transfer.from)] = none
     @changes[@grid.index(transfer.to)] = none

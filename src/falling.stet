@@ -20,19 +20,15 @@ fn advance(edit board: Board, table: Table, pull: Pull, edit rng: Rng) {
   var flying = List<Point>()
   for row in 0..board.grid.height {
     y = if pull is :up { row } else { board.grid.height - 1 - row }
-    is_leftward = rng.below(2) == 0
-    for column in 0..board.grid.width {
-      at = Point { x: if is_leftward { board.grid.width - 1 - column } else { column }, y }
-      :material(material) = board.grid.get(at) else continue
-      if table.pull(material) != pull { continue }
-
-      if next_cell(board, table, at, material, edit rng) is some(to) {
-        board.transfer(at, to, if pull is :up { :rise } else { :fall })
+    board.sweep(y, rng.below(2) == 0, (edit swept, at, material) => {
+      if table.pull(material) != pull { return }
+      if next_cell(swept, table, at, material, edit rng) is some(to) {
+        swept.transfer(at, to, if pull is :up { :rise } else { :fall })
         flying.push(to)
-      } else if board.is_in_flight(at) {
+      } else if swept.is_in_flight(at) {
         flying.push(at)
       }
-    }
+    })
   }
 
   // A stream lands one unit a step, and the rest of it neither slides nor presses, so it splashes

@@ -1,9 +1,8 @@
 // Finds what's still stirring at the end of a step, and so which areas are at rest.
 import ./board { Board }
-import ./falling
 import ./grid { Point }
 import ./materials { Table }
-import ./runs { Span }
+import ./runs { Runs, Span }
 import ./sliding
 
 const area_size = 16
@@ -12,18 +11,28 @@ const area_size = 16
 pub data Area { x: Int, y: Int, width: Int, height: Int }
 
 // For each cell, whether it has just changed, or holds a unit that's in flight or free to move.
-pub type Stirring { width: Size, height: Size, cells: List<Bool> }
+pub type Stirring { width: Size, height: Size, pub readonly cells: List<Bool> }
 
-pub fn Stirring.find(board: Board, table: Table) -> Stirring {
+pub fn Stirring.find(board: Board, table: Table, runs: Runs) -> Stirring {
   grid = board.grid
-  var cells = List.filled(grid.width * grid.height, false)
-  for y in 0..grid.height {
-    for x, cell in grid.row(y) {
-      :material(material) = cell else continue
-      at = Point { x, y }
-      cells[grid.index(at)] = board.is_in_flight(at)
-        or falling.is_unsupported(grid, table, at, material)
-        or sliding.can_slide(grid, table, at, material)
+  var cells = copy board.in_flight
+  for overlap in runs.overlaps {
+    for run in [runs.all[overlap.upper], runs.all[overlap.lower]] {
+      :material(material) = run.cell else continue
+      ahead = if table.pull(material) is :up { overlap.upper } else { overlap.lower }
+      if table.can_displace(material, runs.all[ahead].cell) {
+        row = run.span.y * grid.width
+        cells[row + overlap.start..row + overlap.end].fill(true)
+      }
+    }
+  }
+
+  // Only the ends of a run have anywhere to slide.
+  for run in runs.all {
+    :material(material) = run.cell else continue
+    for (x, side) in [(run.span.start, -1), (run.span.end - 1, 1)] {
+      at = Point { x, y: run.span.y }
+      if sliding.can_slide(grid, table, at, material, side) { cells[grid.index(at)] = true }
     }
   }
 

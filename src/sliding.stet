@@ -8,19 +8,15 @@ import ./materials { MaterialId, Phase, Table }
 
 pub fn run(edit board: Board, table: Table, edit rng: Rng) {
   for y in reverse 0..board.grid.height {
-    is_leftward = rng.below(2) == 0
-    for column in 0..board.grid.width {
-      at = Point { x: if is_leftward { board.grid.width - 1 - column } else { column }, y }
-      :material(material) = board.grid.get(at) else continue
-      if next_cell(board, table, at, material, edit rng) is some(to) {
-        board.transfer(at, to, :slide)
-      }
-    }
+    board.sweep(y, rng.below(2) == 0, (edit swept, at, material) => {
+      to = next_cell(swept, table, at, material, edit rng) else return
+      swept.transfer(at, to, :slide)
+    })
   }
 }
 
-pub fn can_slide(grid: Grid, table: Table, at: Point, material: MaterialId) -> Bool {
-  [-1, 1].any(side => distance_to_drop(grid, table, at, material, side) is not none)
+pub fn can_slide(grid: Grid, table: Table, at: Point, material: MaterialId, side: Int) -> Bool {
+  distance_to_drop(grid, table, at, material, side) is not none
 }
 
 fn next_cell(board: Board, table: Table, at: Point, material: MaterialId, edit rng: Rng) -> Point? {
