@@ -35,6 +35,7 @@ pub type PictureError = pictures.PictureError
 
 // A grid of walls and materials. Everything outside it counts as wall.
 pub type World { table: Table, board: Board }
+  claim @board.is_between_steps()
 
 // What one step did.
 pub data Report {
@@ -79,21 +80,40 @@ pub fn World.amount(self, material: MaterialId) -> Int { @board.grid.amount(mate
 // Moves everything that can move. Bring a new random number for each step, from any source: all of
 // the step's choices come from it.
 pub fn World.step(edit self, random_number: u64) -> Report {
+  claim every material: MaterialId { @amount(material) == (old self).amount(material) }
+  claim every at: Point { (@get(at) is :wall) == ((old self).get(at) is :wall) }
+  claim every at: Point {
+    @get(at) == (old self).get(board.origin(at, result.transfers))
+  }
+
+  claim every pool in result.pools {
+    if pool.is_at_rest { pools.is_level(@board.grid, pool.spans) }
+  }
+
   var rng = random.new(random_number)
   falling.run(edit @board, @table, edit rng)
   pressure.run(edit @board, @table, edit rng)
   sliding.run(edit @board, @table, edit rng)
+  finish_step(edit @board, @table)
+}
 
-  layout = Runs.of(@board.grid)
-  var stirring = Stirring.find(@board, @table, layout)
-  found = pools.find(@board.grid, @table, layout, stirring)
+fn finish_step(edit stepped: Board, table: Table) -> Report {
+  claim stepped.is_between_steps() and identical(stepped.grid, old stepped.grid)
+  claim result.transfers == old stepped.transfers
+  claim every pool in result.pools {
+    if pool.is_at_rest { pools.is_level(stepped.grid, pool.spans) }
+  }
+
+  layout = Runs.of(stepped.grid)
+  var stirring = Stirring.find(stepped, table, layout)
+  found = pools.find(stepped.grid, table, layout, stirring)
   for pool in found {
     if pool.is_at_rest { continue }
     for span in pool.spans { stirring.mark(span) }
   }
 
   Report {
-    transfers: @board.finish_step(stirring.cells),
+    transfers: stepped.finish_step(stirring.cells),
     pools: found,
     resting_areas: stirring.resting_areas(),
     is_at_rest: not stirring.is_anywhere(),
@@ -103,25 +123,60 @@ pub fn World.step(edit self, random_number: u64) -> Report {
 // Puts one unit in an empty cell. Returns false, and changes nothing, if the cell isn't empty.
 pub fn World.add(edit self, at: Point, material: MaterialId) -> Bool {
   require material < @table.size()
+  claim result == ((old self).get(at) is :empty)
+  claim if result {
+    @is_edit_of(old self, at, :material(material))
+  } else {
+    identical(self, old self)
+  }
+
+  claim every id: MaterialId {
+    @amount(id) == (old self).amount(id) + Int(result and id == material)
+  }
 
   @change(at, :empty, :material(material))
 }
 
 // Takes the unit out of a cell and returns its material, or returns none if there's no unit there.
 pub fn World.remove(edit self, at: Point) -> MaterialId? {
+  claim if (old self).get(at) is :material(id) {
+    result == id and @is_edit_of(old self, at, :empty)
+  } else {
+    result is none and identical(self, old self)
+  }
+
+  claim every id: MaterialId { @amount(id) == (old self).amount(id) - Int(result == id) }
+
   :material(material) = @get(at) else return none
   _ = @change(at, :material(material), :empty)
   material
 }
 
 // Builds a wall in an empty cell. Returns false if the cell isn't empty, so no unit is ever buried.
-pub fn World.add_wall(edit self, at: Point) -> Bool { @change(at, :empty, :wall) }
+pub fn World.add_wall(edit self, at: Point) -> Bool {
+  claim result == ((old self).get(at) is :empty)
+  claim if result { @is_edit_of(old self, at, :wall) } else { identical(self, old self) }
+  claim every id: MaterialId { @amount(id) == (old self).amount(id) }
+
+  @change(at, :empty, :wall)
+}
 
 // Knocks a wall down. Returns false if there's none there, or the point is outside the grid.
-pub fn World.remove_wall(edit self, at: Point) -> Bool { @change(at, :wall, :empty) }
+pub fn World.remove_wall(edit self, at: Point) -> Bool {
+  claim result == ((old self).get(at) is :wall and 0 <= at.x < @width() and 0 <= at.y < @height())
+  claim if result { @is_edit_of(old self, at, :empty) } else { identical(self, old self) }
+  claim every id: MaterialId { @amount(id) == (old self).amount(id) }
+
+  @change(at, :wall, :empty)
+}
 
 fn World.change(edit self, at: Point, expected: Cell, cell: Cell) -> Bool {
   if not @board.grid.has(at) or @get(at) != expected { return false }
   @board.set(at, cell)
   true
+}
+
+// Whether this world has `cell` at one point, and otherwise the cells of `before`.
+pub spec fn World.is_edit_of(self, before: World, at: Point, cell: Cell) -> Bool {
+  @get(at) == cell and @board.grid.differs_only_at(before.board.grid, at)
 }

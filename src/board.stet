@@ -20,11 +20,25 @@ pub type Board {
   pub readonly in_flight: List<Bool>,
   // For each cell, whether it's worth asking if its unit can fall or slide.
   awake: List<Bool>,
+  // The grid as it was when the step began.
+  pub readonly start: ProofOnly<Grid>,
+}
+  claim @grid.has_amounts_of(@start)
+  claim @grid.has_walls_of(@start)
+  claim every at: Point { @grid.get(at) == @start.get(origin(at, @transfers)) }
+
+// Where the content of a cell came from, found by undoing the transfers' swaps.
+pub spec fn origin(at: Point, transfers: [Transfer]) -> Point {
+  last = transfers.last() else return at
+  origin(at.swapped(last.from, last.to), transfers[..transfers.size - 1])
 }
 
 pub fn Board.new(take grid: Grid) -> Board {
+  claim result.is_between_steps()
+
   size = grid.width * grid.height
   Board {
+    start: proof_only(grid),
     grid,
     transfers: [],
     changes: List.filled(size, none),
@@ -35,7 +49,10 @@ pub fn Board.new(take grid: Grid) -> Board {
 
 // For the user's own edits, between steps.
 pub fn Board.set(edit self, at: Point, cell: Cell) {
+  proved require @is_between_steps()
+
   @grid.set(at, cell)
+  @start = proof_only(@grid)
   wake_around(@grid, at, edit @awake)
 
   // A unit from a tap joins the stream that's leaving it.
@@ -93,6 +110,9 @@ pub fn Board.land(edit self, at: Point) { @in_flight[@grid.index(at)] = false }
 
 // Returns the step's transfers, and forgets them. The next step starts with the cells in `awake`.
 pub fn Board.finish_step(edit self, take awake: List<Bool>) -> List<Transfer> {
+  claim @is_between_steps() and result == old @transfers
+
+  @start = proof_only(@grid)
   @awake = awake
   for transfer in @transfers {
     @changes[@grid.index(transfer.from)] = none
@@ -100,4 +120,8 @@ pub fn Board.finish_step(edit self, take awake: List<Bool>) -> List<Transfer> {
   }
 
   replace(edit @transfers, [])
+}
+
+pub spec fn Board.is_between_steps(self) -> Bool {
+  @transfers.is_empty() and identical(@grid, @start)
 }

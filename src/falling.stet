@@ -5,6 +5,8 @@ import ./grid { Grid, Point }
 import ./materials { MaterialId, Pull, Table }
 
 pub fn run(edit board: Board, table: Table, edit rng: Rng) {
+  claim identical(board.start, old board.start)
+
   // Gases go first, so that a bubble picks its own way up before the water falls into it.
   if table.has_gas() { advance(edit board, table, :up, edit rng) }
   advance(edit board, table, :down, edit rng)

@@ -26,14 +26,45 @@ pub fn Grid.row(self, y: Int) -> [Cell] { @cells[y * @width..(y + 1) * @width] }
 
 pub fn Grid.set(edit self, at: Point, cell: Cell) {
   require @has(at)
+  claim @differs_only_at(old self, at) and @get(at) == cell
+  claim every id: MaterialId {
+    @amount(id)
+      == (old self).amount(id)
+        + Int(cell == :material(id))
+        - Int((old self).get(at) == :material(id))
+  }
 
   @cells[@index(at)] = cell
 }
 
 pub fn Grid.swap(edit self, a: Point, b: Point) {
   require @has(a), @has(b)
+  claim @width == old @width and @height == old @height
+  claim every at: Point { @get(at) == (old self).get(at.swapped(a, b)) }
+  claim @has_amounts_of(old self)
 
-  @cells.swap(@index(a), @index(b))
+  (first, second) = (@get(a), @get(b))
+  @set(a, second)
+  @set(b, first)
 }
 
 pub fn Grid.amount(self, id: MaterialId) -> Int { @cells.count(cell => cell == :material(id)) }
+
+// Where the content of this point ends up if those of `a` and `b` are swapped.
+pub spec fn Point.swapped(self, a: Point, b: Point) -> Point {
+  if self == a { b } else if self == b { a } else { self }
+}
+
+pub spec fn Grid.differs_only_at(self, other: Grid, changed: Point) -> Bool {
+  @width == other.width
+    and @height == other.height
+    and every at: Point { at == changed or @get(at) == other.get(at) }
+}
+
+pub spec fn Grid.has_amounts_of(self, other: Grid) -> Bool {
+  every id: MaterialId { @amount(id) == other.amount(id) }
+}
+
+pub spec fn Grid.has_walls_of(self, other: Grid) -> Bool {
+  every at: Point { (@get(at) is :wall) == (other.get(at) is :wall) }
+}

@@ -21,6 +21,10 @@ pub data Pool {
 }
 
 pub fn find(grid: Grid, table: Table, runs: Runs, stirring: Stirring) -> List<Pool> {
+  claim every pool in result {
+    if pool.is_at_rest { is_level(grid, pool.spans) }
+  }
+
   gather(table, runs).map(((material, spans)) => describe(grid, stirring, material, spans))
 }
 
@@ -44,13 +48,19 @@ fn gather(table: Table, runs: Runs) -> List<(MaterialId, List<Span>)> {
 }
 
 fn describe(grid: Grid, stirring: Stirring, material: MaterialId, spans: [Span]) -> Pool {
+  claim if result.is_at_rest { is_level(grid, result.spans) }
+
   surface = find_surface(grid, spans)
-  is_level = if surface is some(rows) { rows.bottom - rows.top <= 1 } else { true }
-  is_at_rest = is_level and not spans.any(span => stirring.touches(span))
+  is_flat = if surface is some(rows) { rows.bottom - rows.top <= 1 } else { true }
+  is_at_rest = is_flat and not spans.any(span => stirring.touches(span))
   Pool { material, amount: spans.sum(span => span.end - span.start), spans, surface, is_at_rest }
 }
 
 fn find_surface(grid: Grid, spans: [Span]) -> Surface? {
+  claim every span in spans {
+    if has_open_surface(grid, span) { result is some(rows) and rows.top <= span.y <= rows.bottom }
+  }
+
   var surface: Surface? = none
   for span in spans {
     if not is_open(grid, span) { continue }
@@ -62,9 +72,24 @@ fn find_surface(grid: Grid, spans: [Span]) -> Surface? {
 }
 
 fn is_open(grid: Grid, span: Span) -> Bool {
+  claim result == has_open_surface(grid, span)
+
   for x in span.start..span.end {
     if grid.get(Point { x, y: span.y - 1 }) is :empty { return true }
   }
 
   false
+}
+
+pub spec fn has_open_surface(grid: Grid, span: Span) -> Bool {
+  span.y > 0 and any x in span.start..span.end { grid.get(Point { x, y: span.y - 1 }) is :empty }
+}
+
+// Whether all the open surfaces in these spans are within one cell of level.
+pub spec fn is_level(grid: Grid, spans: [Span]) -> Bool {
+  every a in spans {
+    every b in spans {
+      if has_open_surface(grid, a) and has_open_surface(grid, b) { a.y - b.y <= 1 }
+    }
+  }
 }

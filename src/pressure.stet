@@ -30,6 +30,8 @@ data Node {
 type Network { nodes: List<Node>, links: List<Link>, contacts: List<Contact>, is_leftward: Bool }
 
 pub fn run(edit board: Board, table: Table, edit rng: Rng) {
+  claim identical(board.start, old board.start)
+
   var network = Network.new(board, table, edit rng)
   network.turn_rings(edit board)
 }

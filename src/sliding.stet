@@ -7,6 +7,8 @@ import ./grid { Grid, Point }
 import ./materials { MaterialId, Phase, Table }
 
 pub fn run(edit board: Board, table: Table, edit rng: Rng) {
+  claim identical(board.start, old board.start)
+
   for y in reverse 0..board.grid.height {
     board.sweep(y, rng.below(2) == 0, (edit swept, at, material) => {
       to = next_cell(swept, table, at, material, edit rng) else return
