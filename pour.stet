@@ -81,6 +81,7 @@ pub fn World.amount(self, material: MaterialId) -> Int { @board.grid.amount(mate
 // the step's choices come from it.
 pub fn World.step(edit self, random_number: u64) -> Report {
   claim every material: MaterialId { @amount(material) == (old self).amount(material) }
+  claim every transfer in result.transfers { board.avoids_walls(old @board.grid, transfer) }
   claim every at: Point { (@get(at) is :wall) == ((old self).get(at) is :wall) }
   claim every at: Point {
     @get(at) == (old self).get(board.origin(at, result.transfers))

@@ -2,6 +2,7 @@
 // writes that down, so no rule of movement can make, lose or hide a unit.
 import ./grid { Grid, Point }
 import ./materials { Cell, MaterialId }
+import ./paths { connects, is_short_move }
 
 // Pressure carries a unit any distance through its own body of fluid. The others move it to one of
 // the eight cells around it.
@@ -26,6 +27,12 @@ pub type Board {
   claim @grid.has_amounts_of(@start)
   claim @grid.has_walls_of(@start)
   claim every at: Point { @grid.get(at) == @start.get(origin(at, @transfers)) }
+  claim every transfer in @transfers { avoids_walls(@start, transfer) }
+
+pub spec fn avoids_walls(grid: Grid, transfer: Transfer) -> Bool {
+  Transfer { from, to, cause, .. } = transfer
+  connects(grid, from, to) and (cause is :pressure or is_short_move(grid, from, to))
+}
 
 // Where the content of a cell came from, found by undoing the transfers' swaps.
 pub spec fn origin(at: Point, transfers: [Transfer]) -> Point {
@@ -61,9 +68,18 @@ pub fn Board.set(edit self, at: Point, cell: Cell) {
 }
 
 pub fn Board.transfer(edit self, from: Point, to: Point, cause: Cause) {
+  proved require is_short_move(@grid, from, to)
+    or (cause is :pressure and connects(@grid, from, to))
+  claim identical(@start, old @start)
+
   :material(material) = @grid.get(from) else panic("a transfer starts at a unit")
   displaced = @grid.get(to)
   if displaced is :wall { panic("a transfer doesn't end in a wall") }
+
+  prove connects(@start, from, to) by {
+    if is_short_move(@grid, from, to) { paths.by_short_move(@grid, from, to) }
+    paths.by_same_walls(@grid, @start, from, to)
+  }
 
   @grid.swap(from, to)
   @transfers.push(Transfer { from, to, material, displaced, cause })

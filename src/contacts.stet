@@ -2,7 +2,10 @@
 import ./board { Board }
 import ./grid { Grid, Point }
 import ./materials { Cell, Table }
-import ./runs { Run, Runs, Span }
+import ./paths { connects }
+import ./runs { Run, Runs, Span, enter }
+
+part proofs/contacts
 
 // All the empty cells make up one body, so that empty space is never trapped.
 pub const air = 0
@@ -24,24 +27,39 @@ pub type Bodies {
   pub readonly contents: List<Cell>,
   // The body of each run, if it's in one.
   of_run: List<Size?>,
+  pub readonly runs: Runs,
+  // A cell of each body. The air's means nothing.
+  origins: ProofOnly<List<Point>>,
 }
+  claim are_reached(@runs, @origins, @of_run) and @of_run.size == @runs.all.size
 
-pub fn Bodies.find(board: Board, table: Table, runs: Runs) -> Bodies {
+pub fn Bodies.find(board: Board, table: Table) -> Bodies {
+  claim identical(result.runs.grid, board.grid)
+
+  runs = Runs.of(board.grid)
   is_member = runs.all.map(run => carries_pressure(board, table, run))
   leaders = runs.leaders(is_member)
   var contents: List<Cell> = [:empty], of_run = List<Size?>()
+  spec var origins: List<Point> = [Point { x: 0, y: 0 }]
   for at, run in runs.all {
+    invariant of_run.size == at
+      and origins.size == contents.size
+      and are_reached(runs, origins, of_run)
+
     if not is_member[at] {
       of_run.push(if run.cell is :empty { air } else { none })
     } else if leaders[at] < at {
+      proof follows_leader(runs, origins, of_run, leaders[at], at)
       of_run.push(of_run[leaders[at]])
     } else {
+      proof leads(runs, run.span)
+      spec origins = origins + [run.span.first()]
       of_run.push(contents.size)
       contents.push(run.cell)
     }
   }
 
-  Bodies { contents, of_run }
+  Bodies { contents, of_run, runs, origins: proof_only(origins) }
 }
 
 // A stream in free fall doesn't press on the pool below it. But a run that's only partly in flight
@@ -55,34 +73,55 @@ fn carries_pressure(board: Board, table: Table, run: Run) -> Bool {
   false
 }
 
-pub fn Bodies.contacts(self, grid: Grid, table: Table, runs: Runs) -> List<Contact> {
+pub fn Bodies.contacts(self, grid: Grid, table: Table) -> List<Contact> {
+  proved require identical(grid, @runs.grid)
+  claim @can_use(result)
+
   var contacts = List<Contact>()
-  @add_sides(table, runs, edit contacts)
-  @add_layers(table, runs, edit contacts)
-  @add_rafts(grid, table, runs, edit contacts)
-  @add_vents(table, runs, edit contacts)
+  @add_sides(table, edit contacts)
+  @add_layers(table, edit contacts)
+  @add_rafts(grid, table, edit contacts)
+  @add_vents(table, edit contacts)
   contacts
 }
 
 // Where two bodies are side by side.
-fn Bodies.add_sides(self, table: Table, runs: Runs, edit contacts: List<Contact>) {
-  for at in 1..runs.all.size {
+fn Bodies.add_sides(self, table: Table, edit contacts: List<Contact>) {
+  proved require @can_use(contacts)
+  claim @can_use(contacts)
+
+  for at in 1..@runs.all.size {
+    invariant @can_use(contacts)
+
     left = @of_run[at - 1] else continue
     right = @of_run[at] else continue
-    Span { y, start: x, .. } = runs.all[at].span
-    if runs.all[at - 1].span.y != y or runs.all[at - 1].span.end != x { continue }
-    contacts.push(@contact(table, left, right, Span { y, start: x, end: x + 1 }))
-    contacts.push(@contact(table, right, left, Span { y, start: x - 1, end: x }))
+    Span { y, start: x, .. } = @runs.all[at].span
+    if @runs.all[at - 1].span.y != y or @runs.all[at - 1].span.end != x { continue }
+    proof touch(self, at - 1, at, Point { x: x - 1, y }, Point { x, y })
+    contacts.push(@contact(table, left, right, Span.of(Point { x, y })))
+    contacts.push(@contact(table, right, left, Span.of(Point { x: x - 1, y })))
   }
 }
 
 // Where one body lies on another.
-fn Bodies.add_layers(self, table: Table, runs: Runs, edit contacts: List<Contact>) {
-  for overlap in runs.overlaps {
+fn Bodies.add_layers(self, table: Table, edit contacts: List<Contact>) {
+  proved require @can_use(contacts)
+  claim @can_use(contacts)
+
+  for overlap in @runs.overlaps {
+    invariant @can_use(contacts)
+
     upper = @of_run[overlap.upper] else continue
     lower = @of_run[overlap.lower] else continue
     if upper == lower { continue }
-    span = Span { y: runs.all[overlap.lower].span.y, start: overlap.start, end: overlap.end }
+    span = Span { y: @runs.all[overlap.lower].span.y, start: overlap.start, end: overlap.end }
+    proof touch(
+      self,
+      overlap.upper,
+      overlap.lower,
+      Point { x: span.start, y: span.y - 1 },
+      span.first(),
+    )
     contacts.push(@contact(table, upper, lower, span))
     contacts.push(@contact(table, lower, upper, Span { ..span, y: span.y - 1 }))
   }
@@ -90,42 +129,87 @@ fn Bodies.add_layers(self, table: Table, runs: Runs, edit contacts: List<Contact
 
 // Where a column of grains floats between a liquid and something lighter. Without these, one grain
 // of sawdust would cork a pipe, and a heap of it would ride on a pond without sinking in.
-fn Bodies.add_rafts(self, grid: Grid, table: Table, runs: Runs, edit contacts: List<Contact>) {
-  for overlap in runs.overlaps {
+fn Bodies.add_rafts(self, grid: Grid, table: Table, edit contacts: List<Contact>) {
+  proved require @can_use(contacts), identical(grid, @runs.grid)
+  claim @can_use(contacts)
+
+  for overlap in @runs.overlaps {
+    invariant @can_use(contacts)
+
     lower = @of_run[overlap.lower] else continue
-    Run { span, cell: liquid } = runs.all[overlap.lower]
-    if not table.is_liquid(liquid) or not table.is_powder(runs.all[overlap.upper].cell) { continue }
+    Run { span, cell: liquid } = @runs.all[overlap.lower]
+    if not table.is_liquid(liquid) or not table.is_powder(@runs.all[overlap.upper].cell) {
+      continue
+    }
 
     for x in overlap.start..overlap.end {
-      var above = Point { x, y: span.y - 1 }, grains = 0, load = 0
-      while table.is_powder(grid.get(above)) {
-        load += table.weight(grid.get(above))
-        grains += 1
-        above = above.plus(0, -1)
-      }
+      invariant @can_use(contacts)
 
-      // Grains that are against a ceiling can't be lifted, but they can sink away from it.
-      upper = if runs.find(above) is some(run) { @of_run[run] else continue } else { air }
-      (light, heavy) = (table.weight(@contents[upper]), table.weight(liquid))
-      if light >= heavy { continue }
-      lift = @contact(table, lower, upper, Span { y: above.y, start: x, end: x + 1 })
-      sink = @contact(table, upper, lower, Span { y: span.y, start: x, end: x + 1 })
-      contacts.push(Contact { ..lift, cost: lift.cost + load - grains * heavy, raft: grains })
-      contacts.push(Contact { ..sink, cost: sink.cost - load + grains * light, raft: -grains })
+      @add_raft(grid, table, lower, Point { x, y: span.y }, edit contacts)
     }
   }
 }
 
+// `below` is the cell of the body `lower` that the grains float on.
+fn Bodies.add_raft(
+  self,
+  grid: Grid,
+  table: Table,
+  lower: Size,
+  below: Point,
+  edit contacts: List<Contact>,
+) {
+  proved require @can_use(contacts), identical(grid, @runs.grid), @reaches(lower, below)
+  proved require grid.get(below) is not :wall
+  claim @can_use(contacts)
+
+  var top = below, load = 0
+  proof paths.by_side(grid, below, below)
+  while table.is_powder(grid.get(top.plus(0, -1))) {
+    invariant connects(grid, below, top) and grid.get(top) is not :wall
+
+    proof paths.onward(grid, below, top, top.plus(0, -1))
+    top = top.plus(0, -1)
+    load += table.weight(grid.get(top))
+  }
+
+  // Grains that are against a ceiling can't be lifted, but they can sink away from it.
+  (above, grains) = (top.plus(0, -1), below.y - top.y)
+  run_above = @runs.find(above)
+  upper = if run_above is some(run) { @of_run[run] else return } else { air }
+  (light, heavy) = (table.weight(@contents[upper]), table.weight(@contents[lower]))
+  if light >= heavy { return }
+
+  if run_above is not none {
+    proof paths.onward(grid, below, top, above)
+    proof joined(self, lower, upper, below, above)
+    lift = @contact(table, lower, upper, Span.of(above))
+    contacts.push(Contact { ..lift, cost: lift.cost + load - grains * heavy, raft: grains })
+  }
+
+  sink = @contact(table, upper, lower, Span.of(below))
+  contacts.push(Contact { ..sink, cost: sink.cost - load + grains * light, raft: -grains })
+}
+
 // Empty space can always open at the top of a liquid or the bottom of a gas. Otherwise suction
 // would keep a full tank with a lid from draining.
-fn Bodies.add_vents(self, table: Table, runs: Runs, edit contacts: List<Contact>) {
+fn Bodies.add_vents(self, table: Table, edit contacts: List<Contact>) {
+  proved require @can_use(contacts)
+  claim @can_use(contacts)
+
   var vents = List<Span?>.filled(@contents.size, none)
-  for at, run in runs.all {
+  for at, run in @runs.all {
+    invariant every body, vent in vents {
+      if vent is some(span) { @meet_at(air, body, span) }
+    }
+
     body = @of_run[at] else continue
     if vents[body] is none or not table.is_liquid(run.cell) { vents[body] = run.span }
   }
 
   for body, vent in vents {
+    invariant @can_use(contacts)
+
     if body != air and vent is some(span) { contacts.push(@contact(table, air, body, span)) }
   }
 }
@@ -133,4 +217,20 @@ fn Bodies.add_vents(self, table: Table, runs: Runs, edit contacts: List<Contact>
 fn Bodies.contact(self, table: Table, taker: Size, giver: Size, span: Span) -> Contact {
   gain = table.weight(@contents[taker]) - table.weight(@contents[giver])
   Contact { taker, giver, span, cost: gain * -span.y }
+}
+
+// Whether a body has a way to a cell that passes through no wall. The air needs none.
+pub spec fn Bodies.reaches(self, body: Size, at: Point) -> Bool {
+  body == air or (body < @origins.size and connects(@runs.grid, @origins[body], at))
+}
+
+// Whether both bodies of each contact reach all of its cells.
+pub spec fn Bodies.can_use(self, contacts: [Contact]) -> Bool {
+  every contact in contacts { @meet_at(contact.taker, contact.giver, contact.span) }
+}
+
+pub spec fn Bodies.meet_at(self, a: Size, b: Size, span: Span) -> Bool {
+  span.start < span.end and every at: Point {
+    if span.holds(at) { @reaches(a, at) and @reaches(b, at) }
+  }
 }

@@ -3,6 +3,7 @@ import random { Rng }
 import ./board { Board }
 import ./grid { Grid, Point }
 import ./materials { MaterialId, Pull, Table }
+import ./paths { is_short_move }
 
 pub fn run(edit board: Board, table: Table, edit rng: Rng) {
   claim identical(board.start, old board.start)
@@ -41,6 +42,8 @@ fn advance(edit board: Board, table: Table, pull: Pull, edit rng: Rng) {
 }
 
 fn next_cell(board: Board, table: Table, at: Point, material: MaterialId, edit rng: Rng) -> Point? {
+  claim if result is some(to) { is_short_move(board.grid, at, to) }
+
   if not is_unsupported(board.grid, table, at, material) { return none }
   if board.change_at(at) is not none { return none }
 

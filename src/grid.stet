@@ -22,7 +22,12 @@ pub fn Grid.get(self, at: Point) -> Cell {
   if @has(at) { @cells[@index(at)] } else { :wall }
 }
 
-pub fn Grid.row(self, y: Int) -> [Cell] { @cells[y * @width..(y + 1) * @width] }
+pub fn Grid.row(self, y: Int) -> [Cell] {
+  require 0 <= y < @height
+  claim result.size == @width and every x in 0..@width { result[x] == @get(Point { x, y }) }
+
+  @cells[y * @width..(y + 1) * @width]
+}
 
 pub fn Grid.set(edit self, at: Point, cell: Cell) {
   require @has(at)

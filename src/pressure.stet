@@ -7,17 +7,15 @@
 // They're the negative cycles of a graph, which are found while searching it for shortest paths.
 import random { Rng }
 import ./board { Board }
-import ./contacts { Bodies, Contact, air }
+import ./contacts { Bodies, Contact, air, through_body }
 import ./grid { Point }
-import ./materials { Cell, Table }
-import ./runs { Runs }
+import ./materials { Table }
 
 // All the contacts through which one body can take from another, cheapest first. Those in
 // `next..end` aren't used up yet.
 data Link { taker: Size, giver: Size, next: Size, end: Size }
 
 data Node {
-  content: Cell,
   // The links through which this body takes.
   first_link: Size = 0,
   link_count: Size = 0,
@@ -27,7 +25,14 @@ data Node {
   is_queued: Bool = false,
 }
 
-type Network { nodes: List<Node>, links: List<Link>, contacts: List<Contact>, is_leftward: Bool }
+type Network {
+  bodies: Bodies,
+  nodes: List<Node>,
+  links: List<Link>,
+  contacts: List<Contact>,
+  is_leftward: Bool,
+}
+  claim @bodies.can_use(@contacts)
 
 pub fn run(edit board: Board, table: Table, edit rng: Rng) {
   claim identical(board.start, old board.start)
@@ -37,9 +42,10 @@ pub fn run(edit board: Board, table: Table, edit rng: Rng) {
 }
 
 fn Network.new(board: Board, table: Table, edit rng: Rng) -> Network {
-  runs = Runs.of(board.grid)
-  bodies = Bodies.find(board, table, runs)
-  var contacts = bodies.contacts(board.grid, table, runs)
+  claim identical(result.bodies.runs.grid, board.grid)
+
+  bodies = Bodies.find(board, table)
+  var contacts = bodies.contacts(board.grid, table)
 
   // Of equal contacts the narrowest goes first, so that a surface's gaps fill and its bumps go.
   rng.shuffle(edit contacts)
@@ -47,7 +53,7 @@ fn Network.new(board: Board, table: Table, edit rng: Rng) -> Network {
     contact => (contact.taker, contact.giver, contact.cost, contact.span.end - contact.span.start)
   )
 
-  var nodes = bodies.contents.map(content => Node { content }), links = List<Link>()
+  var nodes = List.filled(bodies.contents.size, Node {}), links = List<Link>()
   for at, contact in contacts {
     Contact { taker, giver, .. } = contact
     if edit links.last() is some(link) and link.taker == taker and link.giver == giver {
@@ -59,13 +65,16 @@ fn Network.new(board: Board, table: Table, edit rng: Rng) -> Network {
     }
   }
 
-  Network { nodes, links, contacts, is_leftward: rng.below(2) == 0 }
+  Network { bodies, nodes, links, contacts, is_leftward: rng.below(2) == 0 }
 }
 
 // Bellman-Ford from the air. A link that would shorten the path to one of its own ancestors closes
 // a ring, which is turned instead, so the paths always form a tree. Turning leaves some distances
 // out of date, and any ring that's missed for that reason waits for the next step.
 fn Network.turn_rings(edit self, edit board: Board) {
+  proved require @bodies.runs.grid.has_walls_of(board.start)
+  claim identical(board.start, old board.start)
+
   var queue = Deque<Size>()
   @nodes[air].distance = 0
   queue.push_back(air)
@@ -113,20 +122,32 @@ fn Network.lowers_energy(edit self, board: Board, ring: [Size]) -> Bool {
 
 // Each body in turn sends a unit from the cell that it gives up to the one that it takes.
 fn Network.turn(self, edit board: Board, ring: [Size]) {
+  proved require @bodies.runs.grid.has_walls_of(board.start)
+  claim identical(board.start, old board.start)
+
   for at in 1..ring.size {
-    board.transfer(@next_cell(ring[at]), @next_cell(ring[at - 1]), :pressure)
+    body = @contact(ring[at]).giver
+    if body == air or body != @contact(ring[at - 1]).taker {
+      panic("a ring's links meet at fluids")
+    }
+
+    (from, to) = (@next_cell(ring[at]), @next_cell(ring[at - 1]))
+    proof through_body(@bodies, body, from, to, board.grid)
+    board.transfer(from, to, :pressure)
   }
 
   for link in ring {
-    shift_raft(edit board, @next_cell(link), @contacts[@links[link].next].raft)
+    shift_raft(edit board, @next_cell(link), @contact(link).raft)
   }
 }
 
 // Moves each grain of a raft by one cell, toward `start`.
 fn shift_raft(edit board: Board, start: Point, raft: Int) {
+  claim identical(board.start, old board.start)
+
   var gap = start
   for _ in 0..raft.abs() {
-    grain = gap.plus(0, raft.sign())
+    grain = gap.plus(0, if raft > 0 { 1 } else { -1 })
     board.transfer(grain, gap, :pressure)
     gap = grain
   }
@@ -134,7 +155,7 @@ fn shift_raft(edit board: Board, start: Point, raft: Int) {
 
 // Moves a link on to its cheapest cell that can still be taken, and returns the cost of that.
 fn Network.cheapest(edit self, board: Board, link: Size) -> Int? {
-  content = @nodes[@links[link].giver].content
+  content = @bodies.contents[@links[link].giver]
   while @links[link].next < @links[link].end {
     cell = @next_cell(link)
     edit contact = @contacts[@links[link].next]
@@ -160,7 +181,9 @@ fn is_free(board: Board, contact: Contact, cell: Point) -> Bool {
   board.can_yield(cell) or contact.taker == air
 }
 
+fn Network.contact(self, link: Size) -> Contact { @contacts[@links[link].next] }
+
 fn Network.next_cell(self, link: Size) -> Point {
-  span = @contacts[@links[link].next].span
+  span = @contact(link).span
   Point { x: if @is_leftward { span.end - 1 } else { span.start }, y: span.y }
 }

@@ -2,9 +2,16 @@
 // lake has far fewer runs than cells.
 import ./grid { Grid, Point }
 import ./materials { Cell }
+import ./paths { connects }
+
+part proofs/runs
 
 // The cells of row `y` whose x is in `start..end`.
 pub data Span { y: Int, start: Int, end: Int }
+
+internal fn Span.of(at: Point) -> Span { Span { y: at.y, start: at.x, end: at.x + 1 } }
+
+internal fn Span.first(self) -> Point { Point { x: @start, y: @y } }
 
 pub data Run { span: Span, cell: Cell }
 
@@ -15,19 +22,35 @@ pub type Runs {
   // In reading order. Walls are left out.
   pub readonly all: List<Run>,
   pub readonly overlaps: List<Overlap>,
+  pub readonly grid: ProofOnly<Grid>,
 }
+  claim every run in @all { run.span.is_clear(@grid) }
+  claim every overlap in @overlaps { overlap.fits(@all) }
 
 pub fn Runs.of(grid: Grid) -> Runs {
+  claim identical(result.grid, grid)
+
   var all = List<Run>()
-  for y in 0..grid.height { cut_row(grid, y, edit all) }
+  for y in 0..grid.height {
+    invariant every run in all { run.span.is_clear(grid) }
+
+    cut_row(grid, y, edit all)
+  }
+
   overlaps = find_overlaps(all)
-  Runs { all, overlaps }
+  Runs { all, overlaps, grid: proof_only(grid) }
 }
 
 fn cut_row(grid: Grid, y: Int, edit runs: List<Run>) {
+  proved require 0 <= y < grid.height, every run in runs { run.span.is_clear(grid) }
+  claim every run in runs { run.span.is_clear(grid) }
+
   row = grid.row(y)
   var start = 0
   for x, cell in row {
+    invariant every run in runs { run.span.is_clear(grid) }
+    invariant 0 <= start <= x and (x == row.size or every i in start..x { row[i] == row[x] })
+
     if x + 1 < row.size and row[x + 1] == cell { continue }
     if cell is not :wall { runs.push(Run { span: Span { y, start, end: x + 1 }, cell }) }
     start = x + 1
@@ -36,6 +59,8 @@ fn cut_row(grid: Grid, y: Int, edit runs: List<Run>) {
 
 // Walks through the runs with two positions, one of them a row behind the other.
 fn find_overlaps(runs: [Run]) -> List<Overlap> {
+  claim every overlap in result { overlap.fits(runs) }
+
   var overlaps = List<Overlap>(), upper: Size = 0, lower: Size = 0
   while upper < runs.size and lower < runs.size {
     decreases 2 * runs.size - upper - lower
@@ -54,6 +79,8 @@ fn find_overlaps(runs: [Run]) -> List<Overlap> {
 
 // The position of the run that holds a point, or none for a wall.
 pub fn Runs.find(self, at: Point) -> Size? {
+  claim if result is some(run) { run < @all.size and @all[run].span.holds(at) }
+
   found = @all.partition_point(run => (run.span.y, run.span.end) <= (at.y, at.x))
   span = (try @all.get(found)).span
   if span.y == at.y and span.start <= at.x < span.end { found } else { none }
@@ -62,27 +89,86 @@ pub fn Runs.find(self, at: Point) -> Size? {
 // Groups the chosen runs with those of the same content that they overlap. Returns, for each run,
 // the position of the first run in its group.
 pub fn Runs.leaders(self, is_chosen: [Bool]) -> List<Size> {
+  claim @are_connected_to(result)
+
   var leaders = List<Size>.filled_by(@all.size, run => run)
+  prove every run in @all { connects(@grid, run.span.first(), run.span.first()) } by {
+    paths.by_side(@grid, run.span.first(), run.span.first())
+  }
+
   for overlap in @overlaps {
+    invariant @are_connected_to(leaders)
+
     if not is_chosen[overlap.upper] or not is_chosen[overlap.lower] { continue }
     if @all[overlap.upper].cell != @all[overlap.lower].cell { continue }
-    a = find_leader(edit leaders, overlap.upper)
-    b = find_leader(edit leaders, overlap.lower)
+    a = @find_leader(edit leaders, overlap.upper)
+    b = @find_leader(edit leaders, overlap.lower)
+    proof across_overlap(self, overlap, @all[a].span.first(), @all[b].span.first())
     leaders[max(a, b)] = min(a, b)
   }
 
   // Each run points to an earlier one, so one pass in order takes them all to their leaders.
-  for run in 0..leaders.size { leaders[run] = leaders[leaders[run]] }
+  for run in 0..leaders.size {
+    invariant @are_connected_to(leaders)
+
+    @skip_leader(edit leaders, run)
+  }
+
   leaders
 }
 
 // Follows a run's chain to its end, and halves the chain on the way.
-fn find_leader(edit leaders: [Size], run: Size) -> Size {
+fn Runs.find_leader(self, edit leaders: [Size], run: Size) -> Size {
+  proved require @are_connected_to(leaders), run < @all.size
+  claim @are_connected_to(leaders) and result < @all.size and @connect(result, run)
+
   var at = run
+  proof paths.by_side(@grid, @all[run].span.first(), @all[run].span.first())
   while leaders[at] < at {
-    leaders[at] = leaders[leaders[at]]
+    invariant @are_connected_to(leaders) and at < @all.size and @connect(at, run)
+
+    @skip_leader(edit leaders, at)
+    proof via_run(self, leaders[at], at, run)
     at = leaders[at]
   }
 
   at
+}
+
+fn Runs.skip_leader(self, edit leaders: [Size], run: Size) {
+  proved require @are_connected_to(leaders), run < @all.size
+  claim @are_connected_to(leaders)
+
+  proof via_run(self, leaders[leaders[run]], leaders[run], run)
+  leaders[run] = leaders[leaders[run]]
+}
+
+internal spec fn Span.holds(self, at: Point) -> Bool { at.y == @y and @start <= at.x < @end }
+
+// Whether a span has some cells, and no wall among them.
+internal spec fn Span.is_clear(self, grid: Grid) -> Bool {
+  @start < @end and every at: Point {
+    if @holds(at) { grid.get(at) is not :wall }
+  }
+}
+
+internal spec fn Span.is_reached_from(self, grid: Grid, origin: Point) -> Bool {
+  every at: Point {
+    if @holds(at) { connects(grid, origin, at) }
+  }
+}
+
+pub spec fn Overlap.fits(self, runs: [Run]) -> Bool {
+  above = runs.get(@upper)?.span else return false
+  below = runs.get(@lower)?.span else return false
+  above.y + 1 == below.y
+    and max(above.start, below.start) <= @start < @end <= min(above.end, below.end)
+}
+
+pub spec fn Runs.connect(self, a: Size, b: Size) -> Bool {
+  a < @all.size and b < @all.size and connects(@grid, @all[a].span.first(), @all[b].span.first())
+}
+
+pub spec fn Runs.are_connected_to(self, leaders: [Size]) -> Bool {
+  leaders.size == @all.size and every run, leader in leaders { @connect(leader, run) }
 }

@@ -5,6 +5,7 @@ import ./board { Board }
 import ./falling
 import ./grid { Grid, Point }
 import ./materials { MaterialId, Phase, Table }
+import ./paths { is_short_move }
 
 pub fn run(edit board: Board, table: Table, edit rng: Rng) {
   claim identical(board.start, old board.start)
@@ -22,6 +23,8 @@ pub fn can_slide(grid: Grid, table: Table, at: Point, material: MaterialId, side
 }
 
 fn next_cell(board: Board, table: Table, at: Point, material: MaterialId, edit rng: Rng) -> Point? {
+  claim if result is some(to) { is_short_move(board.grid, at, to) }
+
   if board.is_in_flight(at) or board.change_at(at) == :slide { return none }
   if falling.is_unsupported(board.grid, table, at, material) { return none }
 
@@ -40,6 +43,8 @@ fn next_cell(board: Board, table: Table, at: Point, material: MaterialId, edit r
 
 // Returns -1 for left or 1 for right. A tie is settled at random.
 fn nearer_side(left: Int?, right: Int?, edit rng: Rng) -> Int? {
+  claim result is none or (result == -1 and left is not none) or (result == 1 and right is not none)
+
   match (left, right) {
     (none, none) => none
     (some(_), none) => -1
@@ -51,9 +56,13 @@ fn nearer_side(left: Int?, right: Int?, edit rng: Rng) -> Int? {
 // Follows the ground to one side of a unit, and returns how many cells away it first lies low
 // enough for the unit to slide.
 fn distance_to_drop(grid: Grid, table: Table, at: Point, material: MaterialId, side: Int) -> Int? {
+  claim if result is not none { grid.get(at.plus(side, 0)) is not :wall }
+
   phase = table.phase(material)
   var ground = at, depth = 0
   for distance in 1..grid.width {
+    invariant ground == at or grid.get(at.plus(side, 0)) is not :wall
+
     ground = ground.plus(side, 0)
     if not table.can_displace(material, grid.get(ground)) { return none }
     while falling.is_unsupported(grid, table, ground, material) {
