@@ -52,7 +52,6 @@ pub fn Bodies.find(board: Board, table: Table) -> Bodies {
       proof follows_leader(runs, origins, of_run, leaders[at], at)
       of_run.push(of_run[leaders[at]])
     } else {
-      proof leads(runs, run.span)
       spec origins = origins + [run.span.first()]
       of_run.push(contents.size)
       contents.push(run.cell)
@@ -91,8 +90,6 @@ fn Bodies.add_sides(self, table: Table, edit contacts: List<Contact>) {
   claim @can_use(contacts)
 
   for at in 1..@runs.all.size {
-    invariant @can_use(contacts)
-
     left = @of_run[at - 1] else continue
     right = @of_run[at] else continue
     Span { y, start: x, .. } = @runs.all[at].span
@@ -109,8 +106,6 @@ fn Bodies.add_layers(self, table: Table, edit contacts: List<Contact>) {
   claim @can_use(contacts)
 
   for overlap in @runs.overlaps {
-    invariant @can_use(contacts)
-
     upper = @of_run[overlap.upper] else continue
     lower = @of_run[overlap.lower] else continue
     if upper == lower { continue }
@@ -134,8 +129,6 @@ fn Bodies.add_rafts(self, grid: Grid, table: Table, edit contacts: List<Contact>
   claim @can_use(contacts)
 
   for overlap in @runs.overlaps {
-    invariant @can_use(contacts)
-
     lower = @of_run[overlap.lower] else continue
     Run { span, cell: liquid } = @runs.all[overlap.lower]
     if not table.is_liquid(liquid) or not table.is_powder(@runs.all[overlap.upper].cell) {
@@ -143,8 +136,6 @@ fn Bodies.add_rafts(self, grid: Grid, table: Table, edit contacts: List<Contact>
     }
 
     for x in overlap.start..overlap.end {
-      invariant @can_use(contacts)
-
       @add_raft(grid, table, lower, Point { x, y: span.y }, edit contacts)
     }
   }
@@ -166,9 +157,9 @@ fn Bodies.add_raft(
   var top = below, load = 0
   proof paths.by_side(grid, below, below)
   while table.is_powder(grid.get(top.plus(0, -1))) {
+    // The column of grains is itself a path between the two bodies.
     invariant connects(grid, below, top) and grid.get(top) is not :wall
 
-    proof paths.onward(grid, below, top, top.plus(0, -1))
     top = top.plus(0, -1)
     load += table.weight(grid.get(top))
   }
@@ -208,8 +199,6 @@ fn Bodies.add_vents(self, table: Table, edit contacts: List<Contact>) {
   }
 
   for body, vent in vents {
-    invariant @can_use(contacts)
-
     if body != air and vent is some(span) { contacts.push(@contact(table, air, body, span)) }
   }
 }

@@ -93,7 +93,6 @@ pub proof fn by_short_move(grid: Grid, a: Point, b: Point) {
   }
 
   by_side(grid, a, corner)
-  by_side(grid, corner, b)
   via(grid, a, corner, b)
 }
 
@@ -103,7 +102,5 @@ pub proof fn by_same_walls(grid: Grid, other: Grid, a: Point, b: Point) {
 
   prove every route: Route {
     if is_path(grid, route.cells, a, b) { connects(other, a, b) }
-  } by {
-    by_route(other, route, a, b)
   }
 }

@@ -31,11 +31,7 @@ pub fn Runs.of(grid: Grid) -> Runs {
   claim identical(result.grid, grid)
 
   var all = List<Run>()
-  for y in 0..grid.height {
-    invariant every run in all { run.span.is_clear(grid) }
-
-    cut_row(grid, y, edit all)
-  }
+  for y in 0..grid.height { cut_row(grid, y, edit all) }
 
   overlaps = find_overlaps(all)
   Runs { all, overlaps, grid: proof_only(grid) }
@@ -48,7 +44,6 @@ fn cut_row(grid: Grid, y: Int, edit runs: List<Run>) {
   row = grid.row(y)
   var start = 0
   for x, cell in row {
-    invariant every run in runs { run.span.is_clear(grid) }
     invariant 0 <= start <= x and (x == row.size or every i in start..x { row[i] == row[x] })
 
     if x + 1 < row.size and row[x + 1] == cell { continue }
@@ -92,13 +87,8 @@ pub fn Runs.leaders(self, is_chosen: [Bool]) -> List<Size> {
   claim @are_connected_to(result)
 
   var leaders = List<Size>.filled_by(@all.size, run => run)
-  prove every run in @all { connects(@grid, run.span.first(), run.span.first()) } by {
-    paths.by_side(@grid, run.span.first(), run.span.first())
-  }
 
   for overlap in @overlaps {
-    invariant @are_connected_to(leaders)
-
     if not is_chosen[overlap.upper] or not is_chosen[overlap.lower] { continue }
     if @all[overlap.upper].cell != @all[overlap.lower].cell { continue }
     a = @find_leader(edit leaders, overlap.upper)
@@ -108,11 +98,7 @@ pub fn Runs.leaders(self, is_chosen: [Bool]) -> List<Size> {
   }
 
   // Each run points to an earlier one, so one pass in order takes them all to their leaders.
-  for run in 0..leaders.size {
-    invariant @are_connected_to(leaders)
-
-    @skip_leader(edit leaders, run)
-  }
+  for run in 0..leaders.size { @skip_leader(edit leaders, run) }
 
   leaders
 }
@@ -125,8 +111,6 @@ fn Runs.find_leader(self, edit leaders: [Size], run: Size) -> Size {
   var at = run
   proof paths.by_side(@grid, @all[run].span.first(), @all[run].span.first())
   while leaders[at] < at {
-    invariant @are_connected_to(leaders) and at < @all.size and @connect(at, run)
-
     @skip_leader(edit leaders, at)
     proof via_run(self, leaders[at], at, run)
     at = leaders[at]

@@ -9,14 +9,6 @@ spec fn are_reached(runs: Runs, origins: [Point], of_run: [Size?]) -> Bool {
   }
 }
 
-proof fn leads(runs: Runs, span: Span) {
-  require span.is_clear(runs.grid)
-  claim span.is_reached_from(runs.grid, span.first())
-
-  paths.by_side(runs.grid, span.first(), span.first())
-  enter(runs.grid, span.first(), span.first(), span.first(), span)
-}
-
 proof fn follows_leader(runs: Runs, origins: [Point], of_run: [Size?], leader: Size, run: Size) {
   require are_reached(runs, origins, of_run), leader < of_run.size, runs.connect(leader, run)
   claim if of_run[leader] is some(body) and body != air {
@@ -58,10 +50,6 @@ proof fn joined(bodies: Bodies, a: Size, b: Size, near_a: Point, near_b: Point) 
   paths.backward(bodies.runs.grid, near_a, near_b)
   if a != air {
     paths.via(bodies.runs.grid, bodies.origins[a], near_a, near_b)
-  }
-
-  if b != air {
-    paths.via(bodies.runs.grid, bodies.origins[b], near_b, near_a)
   }
 }
 

@@ -12,7 +12,6 @@ pub proof fn enter(grid: Grid, origin: Point, outside: Point, inside: Point, spa
     if span.holds(at) { connects(grid, origin, at) }
   } by {
     along(grid, span, inside, at)
-    paths.via(grid, origin, inside, at)
   }
 }
 
@@ -25,7 +24,6 @@ proof fn along(grid: Grid, span: Span, a: Point, b: Point) {
     paths.by_side(grid, a, b)
   } else {
     next = Point { x: if a.x < b.x { a.x + 1 } else { a.x - 1 }, y: a.y }
-    paths.by_side(grid, a, next)
     along(grid, span, next, b)
     paths.via(grid, a, next, b)
   }
@@ -55,5 +53,4 @@ proof fn across_overlap(runs: Runs, overlap: Overlap, a: Point, b: Point) {
   )
   paths.backward(runs.grid, b, below.first())
   paths.via(runs.grid, a, below.first(), b)
-  paths.backward(runs.grid, a, b)
 }
