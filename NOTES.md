@@ -13,3 +13,15 @@
 5. Left alone, everything comes to rest, and then stays so until I change something.
 6. At rest, no pile is steeper than its slope, and nothing lies on a lighter liquid or gas.
 7. The same grid, edits and random numbers give the same run.
+
+## Other rules
+- A unit falls or rises by one cell a step, and has no momentum. A fall through empty space is straight, while gases and sinking units wander.
+- A unit in free fall neither slides nor presses on what's below it. A stream lands one unit a step.
+- A unit may make several transfers in one step, such as a fall and then a slide.
+- A slope is kept to the nearest whole cell above it: over d columns, a pile drops by at most d × rise / run, rounded up.
+- No powder sinks through another, and materials of equal density don't displace each other.
+- A powder that's at least as dense as a liquid holds it back like a wall. A lighter one floats, sinks in by its weight, and is lifted as the liquid rises.
+- Liquids balance by weight, so oil stands taller than the water in the other arm of a pipe.
+- Pressure moves a surface by one cell a step, however narrow the channel is. Liquids have no viscosity.
+- A trapped gas can't be squeezed, and keeps liquid out. Empty space is never trapped and has no suction, so a bell fills, a closed tank drains, and a siphon doesn't run.
+- Adding a material that isn't in the table is the caller's bug, and panics.

@@ -98,6 +98,7 @@ pub fn World.step(edit self, random_number: u64) -> Report {
   finish_step(edit @board, @table)
 }
 
+// Works out what's at rest, and leaves all else awake for the next step.
 fn finish_step(edit stepped: Board, table: Table) -> Report {
   claim stepped.is_between_steps() and identical(stepped.grid, old stepped.grid)
   claim result.transfers == old stepped.transfers

@@ -16,6 +16,8 @@ pub type Stirring { width: Size, height: Size, pub readonly cells: List<Bool> }
 pub fn Stirring.find(board: Board, table: Table, runs: Runs) -> Stirring {
   grid = board.grid
   var cells = copy board.in_flight
+
+  // The upper of two runs may sink into the lower, or the lower may rise into the upper.
   for overlap in runs.overlaps {
     for run in [runs.all[overlap.upper], runs.all[overlap.lower]] {
       :material(material) = run.cell else continue

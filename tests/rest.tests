@@ -35,6 +35,13 @@ fn expect_no_cliff(world: World, at: Point, slope: Slope) {
   }
 }
 
+fn expect_stable(world: World, table: [Material], at: Point) {
+  expect_layered(world, table, at)
+  if material_at(world, table, at)?.phase is some(:powder(slope)) {
+    expect_no_cliff(world, at, slope)
+  }
+}
+
 test "any world comes to rest, layered and level, and stays so" (seed: u64) {
   var rng = random.new(seed)
   (start, table) = random_world(edit rng)
@@ -44,14 +51,23 @@ test "any world comes to rest, layered and level, and stays so" (seed: u64) {
   expect report.transfers == []
   expect report.resting_areas.sum(area => area.width * area.height) == points(world).size
   expect report.pools.all(pool => pool.is_at_rest and model.is_level(world, model.cells_of(pool)))
-  for at in points(world) {
-    expect_layered(world, table, at)
-    if material_at(world, table, at)?.phase is some(:powder(slope)) {
-      expect_no_cliff(world, at, slope)
-    }
-  }
+  for at in points(world) { expect_stable(world, table, at) }
 
   for _ in 0..3 { expect world.step(rng.next()) == report }
+}
+
+test "nothing in a resting area is about to fall or slide" (seed: u64) {
+  var rng = random.new(seed)
+  (start, table) = random_world(edit rng)
+  var world = copy start
+  for _ in 0..20 {
+    for area in world.step(rng.next()).resting_areas {
+      // The last row is left out, since what rises into it belongs to the area below.
+      for y in area.y..area.y + area.height - 1 {
+        for x in area.x..area.x + area.width { expect_stable(world, table, point(x, y)) }
+      }
+    }
+  }
 }
 
 test "an area rests while another stirs" {
