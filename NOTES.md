@@ -20,8 +20,8 @@
 - A unit may make several transfers in one step, such as a fall and then a slide.
 - A slope is kept to the nearest whole cell above it: over d columns, a pile drops by at most d × rise / run, rounded up.
 - No powder sinks through another, and materials of equal density don't displace each other.
-- A powder that's at least as dense as a liquid holds it back like a wall. A lighter one floats, sinks in by its weight, and is lifted as the liquid rises.
+- A powder that's at least as dense as a liquid holds it back like a wall. A lighter one floats, sinks in by its weight, and is lifted as the liquid rises. Pressure never pushes a grain sideways, so even a light one clogs a level channel that's one cell high.
 - Liquids balance by weight, so oil stands taller than the water in the other arm of a pipe.
-- Pressure moves a surface by one cell a step, however narrow the channel is. Liquids have no viscosity.
+- Pressure moves a surface by about one cell a step, however narrow the channel is. Liquids have no viscosity.
 - A trapped gas can't be squeezed, and keeps liquid out. Empty space is never trapped and has no suction, so a bell fills, a closed tank drains, and a siphon doesn't run.
 - Adding a material that isn't in the table is the caller's bug, and panics.
