@@ -23,6 +23,11 @@ test "a transfer names what moved and what it displaced" {
   ]
 }
 
+test "a gas's transfer is a rise, through air or water" (seed: u64) {
+  var world = scene(each(".\ng", "w\ng"))
+  expect world.step(seed).transfers.map(transfer => transfer.cause) == [:rise]
+}
+
 test "a stream of sand lifts a drop by only one cell a step" {
   expect after_steps("s\ns\ns\nw", 1) == "s\ns\nw\ns"
 }

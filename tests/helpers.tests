@@ -53,6 +53,17 @@ pub fn random_world(edit rng: random.Rng) -> (World, List<Material>) {
   (world, table)
 }
 
+// Tries one of the four edits, on a cell or just outside the grid.
+pub fn random_edit(edit world: World, table: [Material], edit rng: random.Rng) {
+  at = point(rng.below(world.width() + 1), rng.below(world.height() + 1))
+  match rng.below(4) {
+    0 => _ = world.add(at, u16(rng.below(table.size)))
+    1 => _ = world.remove(at)
+    2 => _ = world.add_wall(at)
+    else => _ = world.remove_wall(at)
+  }
+}
+
 fn random_material(edit rng: random.Rng) -> Material {
   slope = Slope { rise: u16(1 + rng.below(4)), run: u16(1 + rng.below(4)) }
   match rng.below(4) {

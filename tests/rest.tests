@@ -1,6 +1,6 @@
 import pour { Area, Material, Point, Report, Slope, World }
 import random
-import ./helpers { materials, point, points, random_world, sand, scene, water }
+import ./helpers { legend, materials, point, points, random_world, sand, scene, water }
 import ./model
 
 fn settle(edit world: World, edit rng: random.Rng) -> Report {
@@ -81,6 +81,29 @@ test "an area rests while another stirs" {
 test "a pool rests while another levels" {
   var world = scene("w#.#.\nw#.#.\nwww#w")
   expect world.step(0).pools.map(pool => pool.is_at_rest) == [false, true]
+}
+
+test "a pool isn't at rest while something moves against any side of it" {
+  // A unit lands to the water's left, to its right, on top of it, and beside its last row only.
+  // In the last, mercury sinks away from under it.
+  var world = scene(each("s#\n.w", "#s\nw.", "o\n.\nw", "w##\nw#s\nww.", "w\nm\ns"))
+  report = world.step(0)
+  expect report.transfers.all(move => move.material != water and move.displaced != :material(water))
+  expect report.pools.filter(pool => pool.material == water).map(pool => pool.is_at_rest) == [false]
+}
+
+test "a pool rests while something moves past its corner" {
+  var world = scene("#s\n#.\nw#")
+  expect world.step(0).pools.map(pool => pool.is_at_rest) == [true]
+}
+
+test "a resting world answers each kind of edit in the very next step" {
+  var world = scene(".#s#s#.\n.#s####\n.#s#.#g")
+  expect world.step(0).is_at_rest
+  expect world.add(point(0, 0), sand) and world.remove(point(2, 1)) == sand
+  expect world.remove_wall(point(4, 1)) and world.remove_wall(point(6, 1))
+  _ = world.step(1)
+  expect world.picture(legend) == ".#.#.#.\ns#s#s#g\n.#s#.#."
 }
 
 test "opening a wall wakes a world" {

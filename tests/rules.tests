@@ -1,34 +1,26 @@
 // The rules in NOTES.md, on random worlds with random tables.
-import pour { Cell, Report, World }
+import pour { Cell, Material, Report, World }
 import random
-import ./helpers { point, points, random_world }
+import ./helpers { point, points, random_edit, random_world }
 import ./model
 
 // Runs a random world, with random edits between steps, and shows each step to `check`.
-fn each_step(seed: u64, check: fn(World, Report, World)) {
+fn each_step(seed: u64, check: fn(World, Report, World, [Material])) {
   var rng = random.new(seed)
   (start, table) = random_world(edit rng)
   var world = copy start
   for _ in 0..12 {
-    at = point(rng.below(world.width() + 1), rng.below(world.height() + 1))
-    match rng.below(8) {
-      0 => _ = world.add(at, u16(rng.below(table.size)))
-      1 => _ = world.remove(at)
-      2 => _ = world.add_wall(at)
-      3 => _ = world.remove_wall(at)
-      else => {}
-    }
-
+    if rng.chance(0.5) { random_edit(edit world, table, edit rng) }
     before = world
     report = world.step(rng.next())
-    check(before, report, world)
+    check(before, report, world, table)
   }
 }
 
 fn cells(world: World) -> List<Cell> { points(world).map(at => world.get(at)) }
 
 test "a step changes no amount and no wall" (seed: u64) {
-  each_step(seed, (before, _, after) => {
+  each_step(seed, (before, _, after, _) => {
     for id in 0..6 {
       expect after.amount(u16(id)) == cells(before).count(cell => cell == :material(u16(id)))
     }
@@ -38,7 +30,7 @@ test "a step changes no amount and no wall" (seed: u64) {
 }
 
 test "no transfer leaves its chamber" (seed: u64) {
-  each_step(seed, (before, report, _) => {
+  each_step(seed, (before, report, _, _) => {
     chambers = model.regions(before, (_, _) => true)
     for transfer in report.transfers {
       expect chambers.get(transfer.from) == chambers.get(transfer.to)
@@ -47,7 +39,7 @@ test "no transfer leaves its chamber" (seed: u64) {
 }
 
 test "but for pressure, a unit moves by one cell, and never between two walls" (seed: u64) {
-  each_step(seed, (before, report, _) => {
+  each_step(seed, (before, report, _, _) => {
     for transfer in report.transfers {
       if transfer.cause is :pressure { continue }
       (from, to) = (transfer.from, transfer.to)
@@ -57,8 +49,23 @@ test "but for pressure, a unit moves by one cell, and never between two walls" (
   })
 }
 
+test "a transfer's cause fits its material and its direction" (seed: u64) {
+  each_step(seed, (_, report, _, table) => {
+    for transfer in report.transfers {
+      (dx, dy) = (transfer.to.x - transfer.from.x, transfer.to.y - transfer.from.y)
+      phase = table[transfer.material].phase
+      match transfer.cause {
+        :fall => expect phase is not :gas and dy == 1
+        :rise => expect phase is :gas and dy == -1
+        :slide => expect dx.abs() == 1 and (dy == 0 or dy == if phase is :gas { -1 } else { 1 })
+        :pressure => expect phase is not :powder(_) or (dx == 0 and dy.abs() == 1)
+      }
+    }
+  })
+}
+
 test "replaying the transfers gives the new grid" (seed: u64) {
-  each_step(seed, (before, report, after) => {
+  each_step(seed, (before, report, after, _) => {
     var replayed = cells(before)
     for transfer in report.transfers {
       from = transfer.from.y * before.width() + transfer.from.x
@@ -72,22 +79,34 @@ test "replaying the transfers gives the new grid" (seed: u64) {
 }
 
 test "the same random number gives the same step" (seed: u64) {
-  each_step(seed, (before, _, _) => {
+  each_step(seed, (before, _, _, _) => {
     var first = copy before, second = copy before
     expect first.step(seed) == second.step(seed)
   })
 }
 
 test "a pool that's declared at rest is level" (seed: u64) {
-  each_step(seed, (_, report, after) => {
+  each_step(seed, (_, report, after, _) => {
     for pool in report.pools {
       if pool.is_at_rest { expect model.is_level(after, model.cells_of(pool)) }
     }
   })
 }
 
+test "a resting pool has no transfer in it or against it" (seed: u64) {
+  each_step(seed, (_, report, _, _) => {
+    changed = Set.of(report.transfers.flat_map(transfer => [transfer.from, transfer.to]))
+    for pool in report.pools {
+      if not pool.is_at_rest { continue }
+      for at in model.cells_of(pool) {
+        expect not changed.has(at) and not model.neighbors(at).any(next => changed.has(next))
+      }
+    }
+  })
+}
+
 test "a resting area has no transfer and no restless pool" (seed: u64) {
-  each_step(seed, (_, report, _) => {
+  each_step(seed, (_, report, _, _) => {
     var busy = report.transfers.flat_map(transfer => [transfer.from, transfer.to])
     for pool in report.pools {
       if not pool.is_at_rest { busy.append(model.cells_of(pool)) }
