@@ -18,6 +18,7 @@
 - A unit falls or rises by one cell a step, and has no momentum. A fall through empty space is straight, while gases and sinking units wander.
 - A unit in free fall neither slides nor presses on what's below it. A stream lands one unit a step.
 - A unit may make several transfers in one step, such as a fall and then a slide.
+- After an edit, units fall, rise and are pushed in the very next step. A slide may start one step later, and the world isn't at rest meanwhile.
 - A slope is kept to the nearest whole cell above it: over d columns, a pile drops by at most d × rise / run, rounded up.
 - No powder sinks through another, and materials of equal density don't displace each other.
 - A powder that's at least as dense as a liquid holds it back like a wall. A lighter one floats, sinks in by its weight, and is lifted as the liquid rises. Pressure never pushes a grain sideways, so even a light one clogs a level channel that's one cell high.

@@ -1,6 +1,6 @@
 import pour { Area, Material, Point, Report, Slope, World }
 import random
-import ./helpers { legend, materials, point, points, random_world, sand, scene, water }
+import ./helpers { legend, materials, point, points, random_edit, random_world, sand, scene, water }
 import ./model
 
 fn settle(edit world: World, edit rng: random.Rng) -> Report {
@@ -42,10 +42,7 @@ fn expect_stable(world: World, table: [Material], at: Point) {
   }
 }
 
-test "any world comes to rest, layered and level, and stays so" (seed: u64) {
-  var rng = random.new(seed)
-  (start, table) = random_world(edit rng)
-  var world = copy start
+fn expect_comes_to_rest(edit world: World, table: [Material], edit rng: random.Rng) {
   report = settle(edit world, edit rng)
 
   expect report.transfers == []
@@ -54,6 +51,55 @@ test "any world comes to rest, layered and level, and stays so" (seed: u64) {
   for at in points(world) { expect_stable(world, table, at) }
 
   for _ in 0..3 { expect world.step(rng.next()) == report }
+
+  // It rests because of what's in its cells, and not because some of them were left asleep.
+  var fresh = rebuilt(world, table)
+  expect fresh.step(rng.next()) == report
+}
+
+// A world with the same cells, and no memory of how they got there.
+fn rebuilt(world: World, table: [Material]) -> World {
+  symbols = legend[..table.size]
+  World.from_picture(world.picture(symbols), table, symbols)
+}
+
+test "any world comes to rest, layered and level, and stays so" (seed: u64) {
+  var rng = random.new(seed)
+  (start, table) = random_world(edit rng)
+  var world = copy start
+  expect_comes_to_rest(edit world, table, edit rng)
+}
+
+test "a resting world that's edited comes to rest again" (seed: u64) {
+  var rng = random.new(seed)
+  (start, table) = random_world(edit rng)
+  var world = copy start
+  _ = settle(edit world, edit rng)
+  for edits in [1, 1, 1, 5, 20] {
+    for _ in 0..edits { random_edit(edit world, table, edit rng) }
+    expect_comes_to_rest(edit world, table, edit rng)
+  }
+}
+
+test "a resting world that's edited falls and flows at once, as a new one would" (seed: u64) {
+  var rng = random.new(seed)
+  (start, table) = random_world(edit rng)
+  var world = copy start
+  _ = settle(edit world, edit rng)
+  for _ in 0..10 { random_edit(edit world, table, edit rng) }
+
+  // Slides are left out, since one that an edit allows may start a step late.
+  var fresh = rebuilt(world, table)
+  expect world.step(seed).transfers.filter(transfer => transfer.cause != :slide)
+    == fresh.step(seed).transfers.filter(transfer => transfer.cause != :slide)
+}
+
+test "an edit ends the rest of a drop that's far from it" (seed: u64) {
+  var world = scene("w" + ".".repeat(40) + "\n" + "#".repeat(41)), rng = random.new(seed)
+  expect world.step(rng.next()).is_at_rest
+  expect world.remove_wall(point(40, 1))
+  _ = settle(edit world, edit rng)
+  expect world.get(point(40, 1)) == :material(water)
 }
 
 test "nothing in a resting area is about to fall or slide" (seed: u64) {
