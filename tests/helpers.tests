@@ -1,5 +1,5 @@
 // The materials that the tests share.
-import pour { Material, MaterialId, Point, Slope, World }
+import pour { Material, MaterialId, Point, Report, Slope, World }
 import random
 
 pub const sand: MaterialId = 0
@@ -28,6 +28,15 @@ pub fn after_steps(picture: Str, steps: Int, seed: u64 = 0) -> Text {
   var world = scene(picture), rng = random.new(seed)
   for _ in 0..steps { _ = world.step(rng.next()) }
   world.picture(legend)
+}
+
+pub fn settle(edit world: World, edit rng: random.Rng) -> Report {
+  for _ in 0..1000 {
+    report = world.step(rng.next())
+    if report.is_at_rest { return report }
+  }
+
+  panic("it never came to rest")
 }
 
 pub fn points(world: World) -> List<Point> {

@@ -1,5 +1,5 @@
 // Slow, plain readings of the spec's words. They see a world only through `get`.
-import pour { Cell, Point, Pool, World }
+import pour { Cell, Material, Point, Pool, World }
 import ./helpers { point, points }
 
 pub fn neighbors(at: Point) -> List<Point> {
@@ -36,4 +36,30 @@ pub fn cells_of(pool: Pool) -> List<Point> {
 pub fn is_level(world: World, pool: [Point]) -> Bool {
   surfaces = pool.filter(at => world.get(point(at.x, at.y - 1)) is :empty)
   surfaces.all(a => surfaces.all(b => a.y - b.y <= 1))
+}
+
+pub fn material_at(world: World, table: [Material], at: Point) -> Material? {
+  :material(id) = world.get(at) else return none
+  table[id]
+}
+
+// How far a pile has dropped at each column to one side of a grain. The list ends at the pile's
+// foot, or where the ground rises.
+pub fn drops_beside(world: World, table: [Material], grain: Point, side: Int) -> List<Int> {
+  powder = material_at(world, table, grain) else panic("there's no grain there")
+  var drops = List<Int>(), x = grain.x + side, y = grain.y
+  while gives_way(world, table, point(x, y), powder) {
+    while gives_way(world, table, point(x, y + 1), powder) { y += 1 }
+    drops.push(y + 1 - grain.y)
+    if world.get(point(x, y + 1)) != world.get(grain) { break }
+    x += side
+  }
+
+  drops
+}
+
+// Whether a cell is empty, or holds a fluid that's lighter than a powder.
+fn gives_way(world: World, table: [Material], at: Point, powder: Material) -> Bool {
+  other = material_at(world, table, at) else return world.get(at) is :empty
+  other.phase is not :powder(_) and other.density < powder.density
 }

@@ -1,21 +1,9 @@
-import pour { Area, Material, Point, Report, Slope, World }
+import pour { Area, Material, Point, Report, World }
 import random
-import ./helpers { legend, materials, point, points, random_edit, random_world, sand, scene, water }
-import ./model
-
-fn settle(edit world: World, edit rng: random.Rng) -> Report {
-  for _ in 0..1000 {
-    report = world.step(rng.next())
-    if report.is_at_rest { return report }
-  }
-
-  panic("it never came to rest")
+import ./helpers {
+  legend, materials, point, points, random_edit, random_world, sand, scene, settle, water,
 }
-
-fn material_at(world: World, table: [Material], at: Point) -> Material? {
-  :material(id) = world.get(at) else return none
-  table[id]
-}
+import ./model { material_at }
 
 // Checks that a unit neither hangs over empty space nor lies on a lighter fluid.
 fn expect_layered(world: World, table: [Material], at: Point) {
@@ -26,20 +14,19 @@ fn expect_layered(world: World, table: [Material], at: Point) {
   }
 }
 
-// Checks that the empty space beside a grain isn't deeper than its slope allows.
-fn expect_no_cliff(world: World, at: Point, slope: Slope) {
+// Checks that the pile beside a grain is no steeper than its slope, for up to `columns` columns.
+fn expect_no_cliff(world: World, table: [Material], at: Point, columns: Size) {
+  some(:powder(slope)) = material_at(world, table, at)?.phase else return
   for side in [-1, 1] {
-    var depth = 0
-    while world.get(point(at.x + side, at.y + depth)) is :empty { depth += 1 }
-    expect depth <= Int(slope.rise).ceil_div(slope.run)
+    for column, drop in model.drops_beside(world, table, at, side).first_items(columns) {
+      expect drop <= ((column + 1) * slope.rise).ceil_div(slope.run)
+    }
   }
 }
 
-fn expect_stable(world: World, table: [Material], at: Point) {
+fn expect_stable(world: World, table: [Material], at: Point, columns: Size) {
   expect_layered(world, table, at)
-  if material_at(world, table, at)?.phase is some(:powder(slope)) {
-    expect_no_cliff(world, at, slope)
-  }
+  expect_no_cliff(world, table, at, columns)
 }
 
 fn expect_comes_to_rest(edit world: World, table: [Material], edit rng: random.Rng) {
@@ -48,7 +35,7 @@ fn expect_comes_to_rest(edit world: World, table: [Material], edit rng: random.R
   expect report.transfers == []
   expect report.resting_areas.sum(area => area.width * area.height) == points(world).size
   expect report.pools.all(pool => pool.is_at_rest and model.is_level(world, model.cells_of(pool)))
-  for at in points(world) { expect_stable(world, table, at) }
+  for at in points(world) { expect_stable(world, table, at, world.width()) }
 
   for _ in 0..3 { expect world.step(rng.next()) == report }
 
@@ -110,7 +97,8 @@ test "nothing in a resting area is about to fall or slide" (seed: u64) {
     for area in world.step(rng.next()).resting_areas {
       // The last row is left out, since what rises into it belongs to the area below.
       for y in area.y..area.y + area.height - 1 {
-        for x in area.x..area.x + area.width { expect_stable(world, table, point(x, y)) }
+        // Past the next column, a pile's slope depends on grains that may be in another area.
+        for x in area.x..area.x + area.width { expect_stable(world, table, point(x, y), 1) }
       }
     }
   }

@@ -1,33 +1,81 @@
 import pour { Material, Slope, World }
 import random
-import ./helpers { after_steps, point, points }
+import ./helpers { after_steps, point, points, settle }
 
 fn powder(rise: Int, run: Int) -> Material {
-  Material { phase: :powder(Slope { rise: u16(rise), run: u16(run) }), density: 1 }
+  Material { phase: :powder(Slope { rise: u16(rise), run: u16(run) }), density: 2 }
 }
 
 // Pours 100 grains onto the middle of a floor, and returns the height of each column.
-fn poured_pile(material: Material) -> List<Int> {
-  var world = World.new(51, 25, [material]), rng = random.new(1)
+fn poured_pile(material: Material, is_flooded: Bool = false) -> List<Int> {
+  liquid = Material { phase: :liquid, density: 1 }
+  var world = World.new(51, 25, [material, liquid]), rng = random.new(1)
+  for at in points(world) {
+    if is_flooded and at.y >= 10 { expect world.add(at, 1) }
+  }
+
   for step in 0..300 {
     if step < 200 and step % 2 == 0 { expect world.add(point(25, 0), 0) }
     _ = world.step(rng.next())
   }
 
-  grains = points(world).filter(at => world.get(at) != :empty)
-  List.filled_by(51, x => grains.count(at => at.x == x))
+  column_heights(world)
 }
 
-test "a pile takes its material's slope" {
-  (rise, run) = each((1, 1), (1, 3), (2, 3), (3, 2), (3, 1), (67, 100))
-  heights = poured_pile(powder(rise, run))
+fn column_heights(world: World) -> List<Int> {
+  grains = points(world).filter(at => world.get(at) == :material(0))
+  List.filled_by(world.width(), x => grains.count(at => at.x == x))
+}
+
+fn expect_no_steeper(heights: [Int], rise: Int, run: Int) {
   for a, high in heights {
     for b, low in heights { expect high - low <= ((a - b).abs() * rise).ceil_div(run) }
   }
+}
+
+fn expect_slope(heights: [Int], rise: Int, run: Int) {
+  expect_no_steeper(heights, rise, run)
 
   // Nor is it flatter: a triangle with this area and slope would be this tall.
   ideal = (100.0 * F64(rise) / F64(run)).sqrt()
   expect (F64(heights[25]) - ideal).abs() <= 1.5
+}
+
+test "a pile takes its material's slope" {
+  (rise, run) = each((1, 1), (1, 3), (2, 3), (3, 2), (3, 1), (67, 100))
+  expect_slope(poured_pile(powder(rise, run)), rise, run)
+}
+
+type Medium = air | gas | liquid
+type Length = Int where 1 <= it <= 5
+
+// Lets a tower of 40 grains collapse in a full tank, and returns the height of each column.
+fn collapsed_tower(slope: Slope, medium: Medium, seed: u64) -> List<Int> {
+  table = [
+    Material { phase: :powder(slope), density: 2 },
+    Material { phase: if medium is :gas { :gas } else { :liquid }, density: 1 },
+  ]
+
+  beside = (if medium is :air { "." } else { "~" }).repeat(15)
+  var world = World.from_picture("{beside}ss{beside}\n".repeat(20), table, "s~")
+  var rng = random.new(seed)
+  _ = settle(edit world, edit rng)
+  column_heights(world)
+}
+
+test "a tower collapses to its slope in air, a gas or a liquid" (
+  rise: Length,
+  run: Length,
+  medium: Medium,
+  seed: u64,
+) {
+  heights = collapsed_tower(Slope { rise: u16(rise), run: u16(run) }, medium, seed)
+  expect_no_steeper(heights, rise, run)
+}
+
+test "a pile that's poured into a liquid takes the same slope as in air" {
+  (rise, run) = each((1, 1), (1, 3), (2, 3), (3, 2))
+  expect_slope(poured_pile(powder(rise, run), is_flooded: true), rise, run)
 }
 
 test "a grain stays on a shelf, however its slope is written" {
