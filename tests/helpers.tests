@@ -46,6 +46,17 @@ pub fn points(world: World) -> List<Point> {
 // A small world with a table of its own, in which densities often tie.
 pub fn random_world(edit rng: random.Rng) -> (World, List<Material>) {
   table = List.filled_by(1 + rng.below(6), _ => random_material(edit rng))
+  (random_grid(table, edit rng), table)
+}
+
+// The same, with densities and slopes at and near the ends of their ranges.
+pub fn extreme_world(edit rng: random.Rng) -> (World, List<Material>) {
+  gas_limit = near_an_end(1, u32.max_value() - 1, edit rng)
+  table = List.filled_by(1 + rng.below(6), _ => extreme_material(gas_limit, edit rng))
+  (random_grid(table, edit rng), table)
+}
+
+fn random_grid(table: [Material], edit rng: random.Rng) -> World {
   var world = World.new(rng.below(20), rng.below(20), table)
   wall_share = rng.float() * 0.5
   unit_share = rng.float()
@@ -59,7 +70,7 @@ pub fn random_world(edit rng: random.Rng) -> (World, List<Material>) {
     }
   }
 
-  (world, table)
+  world
 }
 
 // Tries one of the four edits, on a cell or just outside the grid.
@@ -80,4 +91,20 @@ fn random_material(edit rng: random.Rng) -> Material {
     1 => Material { phase: :powder(slope), density: u32(4 + rng.below(9)) }
     else => Material { phase: :liquid, density: u32(4 + rng.below(9)) }
   }
+}
+
+fn extreme_material(gas_limit: Int, edit rng: random.Rng) -> Material {
+  rise = u16(near_an_end(1, u16.max_value(), edit rng))
+  run = u16(near_an_end(1, u16.max_value(), edit rng))
+  density = u32(near_an_end(gas_limit + 1, u32.max_value(), edit rng))
+  match rng.below(4) {
+    0 => Material { phase: :gas, density: u32(near_an_end(1, gas_limit, edit rng)) }
+    1 => Material { phase: :powder(Slope { rise, run }), density }
+    else => Material { phase: :liquid, density }
+  }
+}
+
+fn near_an_end(low: Int, high: Int, edit rng: random.Rng) -> Int {
+  gap = rng.below(min(3, high - low + 1))
+  if rng.chance(0.5) { low + gap } else { high - gap }
 }

@@ -1,5 +1,6 @@
+import pour { Material, World }
 import random
-import ./helpers { after_steps, point, scene, water }
+import ./helpers { after_steps, point, scene, settle, water }
 
 test "water climbs the far side of a bent pipe" (seed: u64) {
   pipe = """
@@ -71,4 +72,17 @@ test "floating grains sink in until they displace their weight" (seed: u64) {
   // Five grains weigh as much as three units of water.
   tube = ".#d\n.#d\n.#d\n.#d\nw#d\nw#w\nwww"
   expect after_steps(tube, 9, seed) == ".#.\n.#d\n.#d\nw#d\nw#d\nw#d\nwww"
+}
+
+test "the densest liquid levels under the lightest gas, far down a deep grid" {
+  table = [
+    Material { phase: :liquid, density: u32.max_value() },
+    Material { phase: :gas, density: 1 },
+    Material { phase: :gas, density: u32.max_value() - 1 },
+  ]
+
+  rock = "###\n".repeat(70_000)
+  var world = World.from_picture(rock + "ggg\nw#g\nw#g\nwww", table, "wgh"), rng = random.new(0)
+  _ = settle(edit world, edit rng)
+  expect world.picture("wgh").strip_prefix(rock) == "ggg\ng#g\nw#w\nwww"
 }

@@ -1,7 +1,8 @@
 import pour { Area, Material, Point, Report, World }
 import random
 import ./helpers {
-  legend, materials, point, points, random_edit, random_world, sand, scene, settle, water,
+  extreme_world, legend, materials, point, points, random_edit, random_world, sand, scene, settle,
+  water,
 }
 import ./model { material_at }
 
@@ -53,6 +54,13 @@ fn rebuilt(world: World, table: [Material]) -> World {
 test "any world comes to rest, layered and level, and stays so" (seed: u64) {
   var rng = random.new(seed)
   (start, table) = random_world(edit rng)
+  var world = copy start
+  expect_comes_to_rest(edit world, table, edit rng)
+}
+
+test "a world of extreme densities and slopes comes to rest too" (seed: u64) {
+  var rng = random.new(seed)
+  (start, table) = extreme_world(edit rng)
   var world = copy start
   expect_comes_to_rest(edit world, table, edit rng)
 }

@@ -78,8 +78,13 @@ test "a pile that's poured into a liquid takes the same slope as in air" {
   expect_slope(poured_pile(powder(rise, run), is_flooded: true), rise, run)
 }
 
+test "the steepest powder stands as a tower, and the flattest spreads out" {
+  expect collapsed_tower(Slope { rise: 65_535, run: 1 }, each(Medium.all), 0).max() == 20
+  expect collapsed_tower(Slope { rise: 1, run: 65_535 }, each(Medium.all), 0).max() == 2
+}
+
 test "a grain stays on a shelf, however its slope is written" {
-  size = each(1, 2, 100)
+  size = each(1, 2, 100, 65_535)
   picture = "s..\n##.\n##.\n##.\n##."
   var world = World.from_picture(picture, [powder(size, size)], "s")
   expect world.step(0).transfers == []
