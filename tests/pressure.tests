@@ -29,6 +29,11 @@ test "pressure doesn't pass between walls that touch at a corner" (seed: u64) {
   expect after_steps(pipes, 5, seed) == pipes
 }
 
+test "water doesn't jump through the air from one open beaker to another" (seed: u64) {
+  beakers = each("...\nw#.\nw#.\nw#.\nw#w", "ggg\nw#g\nw#g\nw#g\nw#w")
+  expect after_steps(beakers, 5, seed) == beakers
+}
+
 test "oil of half the density stands twice as tall, and stays in its own arm" (seed: u64) {
   tube = ".#o\n.#o\n.#o\n.#o\nw#w\nw#w\nwww"
   expect after_steps(tube, 9, seed) == ".#.\n.#o\n.#o\nw#o\nw#o\nw#w\nwww"

@@ -1,5 +1,5 @@
 // The rules in NOTES.md, on random worlds with random tables.
-import pour { Cell, Material, Report, World }
+import pour { Cell, Material, Point, Report, Transfer, World }
 import random
 import ./helpers { point, points, random_edit, random_world }
 import ./model
@@ -34,6 +34,44 @@ test "no transfer leaves its chamber" (seed: u64) {
     chambers = model.regions(before, (_, _) => true)
     for transfer in report.transfers {
       expect chambers.get(transfer.from) == chambers.get(transfer.to)
+    }
+  })
+}
+
+// The world once a step's falls and rises are done, which is when pressure starts.
+fn after_falls(before: World, transfers: [Transfer]) -> World {
+  var world = copy before
+  for transfer in transfers {
+    if transfer.cause is not :fall | :rise { break }
+    _ = world.remove(transfer.from)
+    if world.remove(transfer.to) is some(displaced) { expect world.add(transfer.from, displaced) }
+    expect world.add(transfer.to, transfer.material)
+  }
+
+  world
+}
+
+// The cells beside a point, and those at the far ends of any grains right above or below it.
+fn approaches(world: World, table: [Material], at: Point) -> List<Point> {
+  var found = model.neighbors(at)
+  for dy in [-1, 1] {
+    var y = at.y + dy
+    while model.material_at(world, table, point(at.x, y))?.phase is some(:powder(_)) { y += dy }
+    found.push(point(at.x, y))
+  }
+
+  found
+}
+
+test "pressure carries a unit only through its own body of fluid" (seed: u64) {
+  each_step(seed, (before, report, _, table) => {
+    world = after_falls(before, report.transfers)
+    bodies = model.regions(world, (a, b) => a == b)
+    for transfer in report.transfers {
+      if transfer.cause != :pressure or table[transfer.material].phase is :powder(_) { continue }
+      expect world.get(transfer.from) == :material(transfer.material)
+      body = bodies.get(transfer.from)
+      expect approaches(world, table, transfer.to).any(at => bodies.get(at) == body)
     }
   })
 }
