@@ -82,6 +82,7 @@ pub fn World.amount(self, material: MaterialId) -> Int { @board.grid.amount(mate
 pub fn World.step(edit self, random_number: u64) -> Report {
   claim every material: MaterialId { @amount(material) == (old self).amount(material) }
   claim every transfer in result.transfers { board.avoids_walls(old @board.grid, transfer) }
+  claim pressure.stays_in_fluids(old @board.grid, @table, result.transfers)
   claim every at: Point { (@get(at) is :wall) == ((old self).get(at) is :wall) }
   claim every at: Point {
     @get(at) == (old self).get(board.origin(at, result.transfers))
@@ -93,8 +94,11 @@ pub fn World.step(edit self, random_number: u64) -> Report {
 
   var rng = random.new(random_number)
   falling.run(edit @board, @table, edit rng)
+  spec pressed = @board
   pressure.run(edit @board, @table, edit rng)
+  spec pushed = @board
   sliding.run(edit @board, @table, edit rng)
+  proof pressure.whole_step(@table, pressed, pushed, @board)
   finish_step(edit @board, @table)
 }
 

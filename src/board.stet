@@ -26,12 +26,17 @@ pub type Board {
 }
   claim @grid.has_amounts_of(@start)
   claim @grid.has_walls_of(@start)
-  claim every at: Point { @grid.get(at) == @start.get(origin(at, @transfers)) }
+  claim is_replay(@start, @transfers, @grid)
   claim every transfer in @transfers { avoids_walls(@start, transfer) }
 
 pub spec fn avoids_walls(grid: Grid, transfer: Transfer) -> Bool {
   Transfer { from, to, cause, .. } = transfer
   connects(grid, from, to) and (cause is :pressure or is_short_move(grid, from, to))
+}
+
+// Whether swapping the cells of each transfer, in order, turns one grid into the other.
+pub spec fn is_replay(before: Grid, transfers: [Transfer], after: Grid) -> Bool {
+  every at: Point { after.get(at) == before.get(origin(at, transfers)) }
 }
 
 // Where the content of a cell came from, found by undoing the transfers' swaps.
@@ -140,4 +145,9 @@ pub fn Board.finish_step(edit self, take awake: List<Bool>) -> List<Transfer> {
 
 pub spec fn Board.is_between_steps(self) -> Bool {
   @transfers.is_empty() and identical(@grid, @start)
+}
+
+pub spec fn Board.adds_no_pressure_to(self, before: Board) -> Bool {
+  before.transfers.is_prefix_of(@transfers)
+    and every i in before.transfers.size..@transfers.size { @transfers[i].cause is not :pressure }
 }

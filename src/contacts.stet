@@ -3,7 +3,8 @@ import ./board { Board }
 import ./grid { Grid, Point }
 import ./materials { Cell, Table }
 import ./paths { connects }
-import ./runs { Run, Runs, Span, enter }
+import ./regions { has_grains_between, is_outlet, presses_on, same_region }
+import ./runs { Run, Runs, Span, along, enter }
 
 part proofs/contacts
 
@@ -30,11 +31,12 @@ pub type Bodies {
   pub readonly runs: Runs,
   // A cell of each body. The air's means nothing.
   origins: ProofOnly<List<Point>>,
+  pub readonly table: ProofOnly<Table>,
 }
   claim are_reached(@runs, @origins, @of_run) and @of_run.size == @runs.all.size
 
 pub fn Bodies.find(board: Board, table: Table) -> Bodies {
-  claim identical(result.runs.grid, board.grid)
+  claim result.are_of(board.grid, table)
 
   runs = Runs.of(board.grid)
   is_member = runs.all.map(run => carries_pressure(board, table, run))
@@ -52,13 +54,14 @@ pub fn Bodies.find(board: Board, table: Table) -> Bodies {
       proof follows_leader(runs, origins, of_run, leaders[at], at)
       of_run.push(of_run[leaders[at]])
     } else {
+      proof starts_body(runs.grid, run)
       spec origins = origins + [run.span.first()]
       of_run.push(contents.size)
       contents.push(run.cell)
     }
   }
 
-  Bodies { contents, of_run, runs, origins: proof_only(origins) }
+  Bodies { contents, of_run, runs, origins: proof_only(origins), table: proof_only(table) }
 }
 
 // A stream in free fall doesn't press on the pool below it. But a run that's only partly in flight
@@ -73,7 +76,7 @@ fn carries_pressure(board: Board, table: Table, run: Run) -> Bool {
 }
 
 pub fn Bodies.contacts(self, grid: Grid, table: Table) -> List<Contact> {
-  proved require identical(grid, @runs.grid)
+  proved require @are_of(grid, table)
   claim @can_use(result)
 
   var contacts = List<Contact>()
@@ -94,7 +97,8 @@ fn Bodies.add_sides(self, table: Table, edit contacts: List<Contact>) {
     right = @of_run[at] else continue
     Span { y, start: x, .. } = @runs.all[at].span
     if @runs.all[at - 1].span.y != y or @runs.all[at - 1].span.end != x { continue }
-    proof touch(self, at - 1, at, Point { x: x - 1, y }, Point { x, y })
+    proof press(self, left, Point { x: x - 1, y }, Point { x, y })
+    proof press(self, right, Point { x, y }, Point { x: x - 1, y })
     contacts.push(@contact(table, left, right, Span.of(Point { x, y })))
     contacts.push(@contact(table, right, left, Span.of(Point { x: x - 1, y })))
   }
@@ -110,13 +114,8 @@ fn Bodies.add_layers(self, table: Table, edit contacts: List<Contact>) {
     lower = @of_run[overlap.lower] else continue
     if upper == lower { continue }
     span = Span { y: @runs.all[overlap.lower].span.y, start: overlap.start, end: overlap.end }
-    proof touch(
-      self,
-      overlap.upper,
-      overlap.lower,
-      Point { x: span.start, y: span.y - 1 },
-      span.first(),
-    )
+    proof press_across(self, overlap.upper, overlap.lower, span)
+    proof press_across(self, overlap.lower, overlap.upper, Span { ..span, y: span.y - 1 })
     contacts.push(@contact(table, upper, lower, span))
     contacts.push(@contact(table, lower, upper, Span { ..span, y: span.y - 1 }))
   }
@@ -125,7 +124,7 @@ fn Bodies.add_layers(self, table: Table, edit contacts: List<Contact>) {
 // Where a column of grains floats between a liquid and something lighter. Without these, one grain
 // of sawdust would cork a pipe, and a heap of it would ride on a pond without sinking in.
 fn Bodies.add_rafts(self, grid: Grid, table: Table, edit contacts: List<Contact>) {
-  proved require @can_use(contacts), identical(grid, @runs.grid)
+  proved require @can_use(contacts), @are_of(grid, table)
   claim @can_use(contacts)
 
   for overlap in @runs.overlaps {
@@ -150,17 +149,21 @@ fn Bodies.add_raft(
   below: Point,
   edit contacts: List<Contact>,
 ) {
-  proved require @can_use(contacts), identical(grid, @runs.grid), @reaches(lower, below)
+  proved require @can_use(contacts), @are_of(grid, table), @holds(lower, below)
   proved require grid.get(below) is not :wall
   claim @can_use(contacts)
 
   var top = below, load = 0
-  proof paths.by_side(grid, below, below)
   while table.is_powder(grid.get(top.plus(0, -1))) {
-    // The column of grains is itself a path between the two bodies.
-    invariant connects(grid, below, top) and grid.get(top) is not :wall
+    invariant top.x == below.x
+      and 0 <= top.y <= below.y
+      and has_grains_between(grid, table, below, top.plus(0, -1))
 
     top = top.plus(0, -1)
+    prove every at: Point {
+      if at.x == top.x and at.y == top.y { grid.get(at) == grid.get(top) }
+    }
+
     load += table.weight(grid.get(top))
   }
 
@@ -172,8 +175,8 @@ fn Bodies.add_raft(
   if light >= heavy { return }
 
   if run_above is not none {
-    proof paths.onward(grid, below, top, above)
-    proof joined(self, lower, upper, below, above)
+    proof press(self, lower, below, above)
+    proof press(self, upper, above, below)
     lift = @contact(table, lower, upper, Span.of(above))
     contacts.push(Contact { ..lift, cost: lift.cost + load - grains * heavy, raft: grains })
   }
@@ -208,18 +211,27 @@ fn Bodies.contact(self, table: Table, taker: Size, giver: Size, span: Span) -> C
   Contact { taker, giver, span, cost: gain * -span.y }
 }
 
-// Whether a body has a way to a cell that passes through no wall. The air needs none.
-pub spec fn Bodies.reaches(self, body: Size, at: Point) -> Bool {
-  body == air or (body < @origins.size and connects(@runs.grid, @origins[body], at))
+pub spec fn Bodies.are_of(self, grid: Grid, table: Table) -> Bool {
+  identical(@runs.grid, grid) and identical(@table, table)
 }
 
-// Whether both bodies of each contact reach all of its cells.
+// Whether a cell is in a body's region. The air is anywhere.
+pub spec fn Bodies.holds(self, body: Size, at: Point) -> Bool {
+  body == air or (body < @origins.size and same_region(@runs.grid, @origins[body], at))
+}
+
+// Whether a body presses on a cell. The air presses on all of them.
+pub spec fn Bodies.reaches(self, body: Size, at: Point) -> Bool {
+  body == air or (body < @origins.size and presses_on(@runs.grid, @table, @origins[body], at))
+}
+
 pub spec fn Bodies.can_use(self, contacts: [Contact]) -> Bool {
   every contact in contacts { @meet_at(contact.taker, contact.giver, contact.span) }
 }
 
-pub spec fn Bodies.meet_at(self, a: Size, b: Size, span: Span) -> Bool {
+pub spec fn Bodies.meet_at(self, taker: Size, giver: Size, span: Span) -> Bool {
+  opaque
   span.start < span.end and every at: Point {
-    if span.holds(at) { @reaches(a, at) and @reaches(b, at) }
+    if span.holds(at) { @reaches(taker, at) and @holds(giver, at) }
   }
 }

@@ -7,6 +7,7 @@ import ./paths { is_short_move }
 
 pub fn run(edit board: Board, table: Table, edit rng: Rng) {
   claim identical(board.start, old board.start)
+  claim board.adds_no_pressure_to(old board)
 
   // Gases go first, so that a bubble picks its own way up before the water falls into it.
   if table.has_gas() { advance(edit board, table, :up, edit rng) }

@@ -77,6 +77,8 @@ pub fn Table.can_displace(self, mover: MaterialId, cell: Cell) -> Bool {
 }
 
 pub fn Table.is_powder(self, cell: Cell) -> Bool {
+  claim result == (@phase_in(cell) is some(:powder(_)))
+
   cell is :material(id) and @phase(id) is :powder(_)
 }
 
@@ -91,4 +93,10 @@ pub fn Table.weight(self, cell: Cell) -> Int {
   :material(id) = cell else return 0
   density = Int(@materials[id].density)
   if @phase(id) is :gas { density - @densest_gas - 1 } else { density }
+}
+
+// The phase of the unit in a cell, if there is one.
+pub spec fn Table.phase_in(self, cell: Cell) -> Phase? {
+  :material(id) = cell else return none
+  @materials.get(id)?.phase
 }

@@ -12,7 +12,7 @@ pub spec fn is_path(grid: Grid, path: [Point], a: Point, b: Point) -> Bool {
     and every i in 1..path.size { share_side(path[i - 1], path[i]) }
 }
 
-spec data Route { cells: List<Point> }
+pub spec data Route { cells: List<Point> }
 
 pub spec fn connects(grid: Grid, a: Point, b: Point) -> Bool {
   opaque
@@ -42,17 +42,6 @@ pub proof fn by_side(grid: Grid, a: Point, b: Point) {
     by_route(grid, Route { cells: [a] }, a, b)
   } else {
     by_route(grid, Route { cells: [a, b] }, a, b)
-  }
-}
-
-pub proof fn backward(grid: Grid, a: Point, b: Point) {
-  require connects(grid, a, b)
-  claim connects(grid, b, a)
-
-  prove every route: Route {
-    if is_path(grid, route.cells, a, b) { connects(grid, b, a) }
-  } by {
-    by_route(grid, Route { cells: route.cells.reversed() }, b, a)
   }
 }
 

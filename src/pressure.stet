@@ -6,10 +6,11 @@
 // takes a high one from the water. Longer rings let water lift oil, or push a trapped gas along.
 // They're the negative cycles of a graph, which are found while searching it for shortest paths.
 import random { Rng }
-import ./board { Board }
+import ./board { Board, Transfer, is_replay }
 import ./contacts { Bodies, Contact, air, through_body }
-import ./grid { Point }
+import ./grid { Grid, Point }
 import ./materials { Table }
+import ./regions { presses_on }
 
 // All the contacts through which one body can take from another, cheapest first. Those in
 // `next..end` aren't used up yet.
@@ -36,13 +37,14 @@ type Network {
 
 pub fn run(edit board: Board, table: Table, edit rng: Rng) {
   claim identical(board.start, old board.start)
+  claim only_pushes(old board.grid, table, old board.transfers, board.transfers)
 
   var network = Network.new(board, table, edit rng)
   network.turn_rings(edit board)
 }
 
 fn Network.new(board: Board, table: Table, edit rng: Rng) -> Network {
-  claim identical(result.bodies.runs.grid, board.grid)
+  claim result.bodies.are_of(board.grid, table)
 
   bodies = Bodies.find(board, table)
   var contacts = bodies.contacts(board.grid, table)
@@ -74,6 +76,7 @@ fn Network.new(board: Board, table: Table, edit rng: Rng) -> Network {
 fn Network.turn_rings(edit self, edit board: Board) {
   proved require @bodies.runs.grid.has_walls_of(board.start)
   claim identical(board.start, old board.start)
+  claim only_pushes(@bodies.runs.grid, @bodies.table, old board.transfers, board.transfers)
 
   var queue = Deque<Size>()
   @nodes[air].distance = 0
@@ -124,8 +127,11 @@ fn Network.lowers_energy(edit self, board: Board, ring: [Size]) -> Bool {
 fn Network.turn(self, edit board: Board, ring: [Size]) {
   proved require @bodies.runs.grid.has_walls_of(board.start)
   claim identical(board.start, old board.start)
+  claim only_pushes(@bodies.runs.grid, @bodies.table, old board.transfers, board.transfers)
 
   for at in 1..ring.size {
+    invariant only_pushes(@bodies.runs.grid, @bodies.table, old board.transfers, board.transfers)
+
     body = @contact(ring[at]).giver
     if body == air or body != @contact(ring[at - 1]).taker {
       panic("a ring's links meet at fluids")
@@ -137,18 +143,24 @@ fn Network.turn(self, edit board: Board, ring: [Size]) {
   }
 
   for link in ring {
-    shift_raft(edit board, @next_cell(link), @contact(link).raft)
+    invariant only_pushes(@bodies.runs.grid, @bodies.table, old board.transfers, board.transfers)
+
+    @shift_raft(edit board, @next_cell(link), @contact(link).raft)
   }
 }
 
 // Moves each grain of a raft by one cell, toward `start`.
-fn shift_raft(edit board: Board, start: Point, raft: Int) {
+fn Network.shift_raft(self, edit board: Board, start: Point, raft: Int) {
+  proved require @bodies.runs.grid.has_walls_of(board.start)
   claim identical(board.start, old board.start)
+  claim only_pushes(@bodies.runs.grid, @bodies.table, old board.transfers, board.transfers)
 
   var gap = start
   for _ in 0..raft.abs() {
     grain = gap.plus(0, if raft > 0 { 1 } else { -1 })
     board.transfer(grain, gap, :pressure)
+    proof regions.by_side(@bodies.runs.grid, grain, grain)
+    proof regions.by_outlet(@bodies.runs.grid, @bodies.table, grain, grain, gap)
     gap = grain
   }
 }
@@ -186,4 +198,43 @@ fn Network.contact(self, link: Size) -> Contact { @contacts[@links[link].next] }
 fn Network.next_cell(self, link: Size) -> Point {
   span = @contact(link).span
   Point { x: if @is_leftward { span.end - 1 } else { span.start }, y: span.y }
+}
+
+// Whether `after` adds to `before` nothing but moves that the pressure in `grid` could make.
+pub spec fn only_pushes(grid: Grid, table: Table, before: [Transfer], after: [Transfer]) -> Bool {
+  before.is_prefix_of(after) and every i in before.size..after.size {
+    after[i].cause is :pressure and presses_on(grid, table, after[i].from, after[i].to)
+  }
+}
+
+// Whether each pressure transfer of a step goes through its own fluid, as that lay when the first
+// of them was made.
+pub spec fn stays_in_fluids(start: Grid, table: Table, transfers: [Transfer]) -> Bool {
+  first = transfers.find_where(transfer => transfer.cause is :pressure) else return true
+  any pressed: Grid {
+    is_replay(start, transfers[..first], pressed) and allows(pressed, table, transfers)
+  }
+}
+
+spec fn allows(grid: Grid, table: Table, transfers: [Transfer]) -> Bool {
+  every transfer in transfers {
+    if transfer.cause is :pressure { presses_on(grid, table, transfer.from, transfer.to) }
+  }
+}
+
+// `pressed` is the board as pressure found it, and `pushed` is how pressure left it.
+pub proof fn whole_step(table: Table, pressed: Board, pushed: Board, ended: Board) {
+  require every transfer in pressed.transfers { transfer.cause is not :pressure }
+  require only_pushes(pressed.grid, table, pressed.transfers, pushed.transfers)
+  require ended.adds_no_pressure_to(pushed)
+  claim stays_in_fluids(pressed.start, table, ended.transfers)
+
+  prove allows(pressed.grid, table, ended.transfers)
+
+  if ended.transfers.find_where(transfer => transfer.cause is :pressure) is some(first) {
+    prove pressed.transfers.size <= first < pushed.transfers.size
+    prove ended.transfers[pressed.transfers.size].cause is :pressure
+    prove ended.transfers[..first] == pressed.transfers
+    prove is_replay(pressed.start, ended.transfers[..first], pressed.grid)
+  }
 }

@@ -2,7 +2,7 @@
 // lake has far fewer runs than cells.
 import ./grid { Grid, Point }
 import ./materials { Cell }
-import ./paths { connects }
+import ./regions { same_region }
 
 part proofs/runs
 
@@ -24,7 +24,7 @@ pub type Runs {
   pub readonly overlaps: List<Overlap>,
   pub readonly grid: ProofOnly<Grid>,
 }
-  claim every run in @all { run.span.is_clear(@grid) }
+  claim every run in @all { run.is_in(@grid) }
   claim every overlap in @overlaps { overlap.fits(@all) }
 
 pub fn Runs.of(grid: Grid) -> Runs {
@@ -38,8 +38,8 @@ pub fn Runs.of(grid: Grid) -> Runs {
 }
 
 fn cut_row(grid: Grid, y: Int, edit runs: List<Run>) {
-  proved require 0 <= y < grid.height, every run in runs { run.span.is_clear(grid) }
-  claim every run in runs { run.span.is_clear(grid) }
+  proved require 0 <= y < grid.height, every run in runs { run.is_in(grid) }
+  claim every run in runs { run.is_in(grid) }
 
   row = grid.row(y)
   var start = 0
@@ -109,7 +109,7 @@ fn Runs.find_leader(self, edit leaders: [Size], run: Size) -> Size {
   claim @are_connected_to(leaders) and result < @all.size and @connect(result, run)
 
   var at = run
-  proof paths.by_side(@grid, @all[run].span.first(), @all[run].span.first())
+  proof regions.by_side(@grid, @all[run].span.first(), @all[run].span.first())
   while leaders[at] < at {
     @skip_leader(edit leaders, at)
     proof via_run(self, leaders[at], at, run)
@@ -129,16 +129,16 @@ fn Runs.skip_leader(self, edit leaders: [Size], run: Size) {
 
 internal spec fn Span.holds(self, at: Point) -> Bool { at.y == @y and @start <= at.x < @end }
 
-// Whether a span has some cells, and no wall among them.
-internal spec fn Span.is_clear(self, grid: Grid) -> Bool {
-  @start < @end and every at: Point {
-    if @holds(at) { grid.get(at) is not :wall }
+// Whether a run has some cells, and the grid holds the run's content in each of them.
+internal spec fn Run.is_in(self, grid: Grid) -> Bool {
+  @span.start < @span.end and @cell is not :wall and every at: Point {
+    if @span.holds(at) { grid.get(at) == @cell }
   }
 }
 
-internal spec fn Span.is_reached_from(self, grid: Grid, origin: Point) -> Bool {
+internal spec fn Span.is_in_region(self, grid: Grid, origin: Point) -> Bool {
   every at: Point {
-    if @holds(at) { connects(grid, origin, at) }
+    if @holds(at) { same_region(grid, origin, at) }
   }
 }
 
@@ -150,7 +150,7 @@ pub spec fn Overlap.fits(self, runs: [Run]) -> Bool {
 }
 
 pub spec fn Runs.connect(self, a: Size, b: Size) -> Bool {
-  a < @all.size and b < @all.size and connects(@grid, @all[a].span.first(), @all[b].span.first())
+  a < @all.size and b < @all.size and same_region(@grid, @all[a].span.first(), @all[b].span.first())
 }
 
 pub spec fn Runs.are_connected_to(self, leaders: [Size]) -> Bool {

@@ -9,6 +9,7 @@ import ./paths { is_short_move }
 
 pub fn run(edit board: Board, table: Table, edit rng: Rng) {
   claim identical(board.start, old board.start)
+  claim board.adds_no_pressure_to(old board)
 
   for y in reverse 0..board.grid.height {
     board.sweep(y, rng.below(2) == 0, (edit swept, at, material) => {

@@ -1,65 +1,73 @@
 part of contacts
 
-// Whether each run that has been given a body can be reached from that body's origin.
+// Whether each run that has been given a body is in the region of that body's origin.
 spec fn are_reached(runs: Runs, origins: [Point], of_run: [Size?]) -> Bool {
   of_run.size <= runs.all.size and every at, owner in of_run {
     if owner is some(body) and body != air {
-      body < origins.size and runs.all[at].span.is_reached_from(runs.grid, origins[body])
+      body < origins.size and runs.all[at].span.is_in_region(runs.grid, origins[body])
     }
   }
+}
+
+proof fn starts_body(grid: Grid, run: Run) {
+  require run.is_in(grid)
+  claim run.span.is_in_region(grid, run.span.first())
+
+  along(grid, run, run.span.first(), run.span.first())
+  enter(grid, run.span.first(), run.span.first(), run)
 }
 
 proof fn follows_leader(runs: Runs, origins: [Point], of_run: [Size?], leader: Size, run: Size) {
   require are_reached(runs, origins, of_run), leader < of_run.size, runs.connect(leader, run)
   claim if of_run[leader] is some(body) and body != air {
-    runs.all[run].span.is_reached_from(runs.grid, origins[body])
+    runs.all[run].span.is_in_region(runs.grid, origins[body])
   }
 
-  span = runs.all[run].span
+  first = runs.all[run].span.first()
   if of_run[leader] is some(body) and body != air {
-    paths.via(runs.grid, origins[body], runs.all[leader].span.first(), span.first())
-    enter(runs.grid, origins[body], span.first(), span.first(), span)
+    regions.via(runs.grid, origins[body], runs.all[leader].span.first(), first)
+    enter(runs.grid, origins[body], first, runs.all[run])
   }
 }
 
-// The bodies of two runs that touch each reach both runs.
-proof fn touch(bodies: Bodies, first: Size, second: Size, in_first: Point, in_second: Point) {
+proof fn press(bodies: Bodies, body: Size, edge: Point, to: Point) {
+  require bodies.holds(body, edge), is_outlet(bodies.runs.grid, bodies.table, edge, to)
+  claim bodies.reaches(body, to)
+
+  if body != air {
+    regions.by_outlet(bodies.runs.grid, bodies.table, bodies.origins[body], edge, to)
+  }
+}
+
+// The body of one run can take from a run in the next row, wherever the two overlap.
+proof fn press_across(bodies: Bodies, taking: Size, giving: Size, span: Span) {
   spec all = bodies.runs.all
 
-  require first < all.size, second < all.size, paths.share_side(in_first, in_second)
-  require all[first].span.holds(in_first), all[second].span.holds(in_second)
+  require taking < all.size, giving < all.size
+  require span.y == all[giving].span.y, (all[taking].span.y - span.y).abs() == 1
+  require max(all[taking].span.start, all[giving].span.start) <= span.start
+  require span.start < span.end <= min(all[taking].span.end, all[giving].span.end)
 
-  claim if bodies.of_run[first] is some(a) and bodies.of_run[second] is some(b) {
-    bodies.meet_at(a, b, all[first].span) and bodies.meet_at(a, b, all[second].span)
+  claim if bodies.of_run[taking] is some(taker) and bodies.of_run[giving] is some(giver) {
+    bodies.meet_at(taker, giver, span)
   }
 
-  if bodies.of_run[first] is some(a) and a != air {
-    enter(bodies.runs.grid, bodies.origins[a], in_first, in_second, all[second].span)
-  }
-
-  if bodies.of_run[second] is some(b) and b != air {
-    enter(bodies.runs.grid, bodies.origins[b], in_second, in_first, all[first].span)
-  }
-}
-
-proof fn joined(bodies: Bodies, a: Size, b: Size, near_a: Point, near_b: Point) {
-  require bodies.reaches(a, near_a), bodies.reaches(b, near_b)
-  require connects(bodies.runs.grid, near_a, near_b)
-  claim bodies.reaches(a, near_b) and bodies.reaches(b, near_a)
-
-  paths.backward(bodies.runs.grid, near_a, near_b)
-  if a != air {
-    paths.via(bodies.runs.grid, bodies.origins[a], near_a, near_b)
+  if bodies.of_run[taking] is some(taker) {
+    prove every at: Point {
+      if span.holds(at) { bodies.reaches(taker, at) }
+    } by {
+      press(bodies, taker, Point { x: at.x, y: all[taking].span.y }, at)
+    }
   }
 }
 
-// Two cells that one fluid reaches are connected, for as long as the walls stay as they are.
-pub proof fn through_body(bodies: Bodies, body: Size, a: Point, b: Point, grid: Grid) {
-  require body != air, bodies.reaches(body, a), bodies.reaches(body, b)
+// A fluid can send a unit from any of its cells to any that it reaches.
+pub proof fn through_body(bodies: Bodies, body: Size, from: Point, to: Point, grid: Grid) {
+  require body != air, bodies.holds(body, from), bodies.reaches(body, to)
   require bodies.runs.grid.has_walls_of(grid)
-  claim connects(grid, a, b)
+  claim presses_on(bodies.runs.grid, bodies.table, from, to) and connects(grid, from, to)
 
-  paths.backward(bodies.runs.grid, bodies.origins[body], a)
-  paths.via(bodies.runs.grid, a, bodies.origins[body], b)
-  paths.by_same_walls(bodies.runs.grid, grid, a, b)
+  regions.from_anywhere(bodies.runs.grid, bodies.table, bodies.origins[body], from, to)
+  regions.pressure_avoids_walls(bodies.runs.grid, bodies.table, from, to)
+  paths.by_same_walls(bodies.runs.grid, grid, from, to)
 }

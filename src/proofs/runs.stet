@@ -1,31 +1,30 @@
 part of runs
 
-// A path that reaches a span, or a cell beside it, can go on to any of its cells.
-pub proof fn enter(grid: Grid, origin: Point, outside: Point, inside: Point, span: Span) {
-  require connects(grid, origin, outside), outside == inside or paths.share_side(outside, inside)
-  require span.is_clear(grid), span.holds(inside)
-  claim span.is_reached_from(grid, origin)
+// A region that has one cell of a run has them all.
+pub proof fn enter(grid: Grid, origin: Point, inside: Point, run: Run) {
+  require same_region(grid, origin, inside), run.is_in(grid), run.span.holds(inside)
+  claim run.span.is_in_region(grid, origin)
 
-  paths.by_side(grid, outside, inside)
-  paths.via(grid, origin, outside, inside)
   prove every at: Point {
-    if span.holds(at) { connects(grid, origin, at) }
+    if run.span.holds(at) { same_region(grid, origin, at) }
   } by {
-    along(grid, span, inside, at)
+    along(grid, run, inside, at)
+    regions.via(grid, origin, inside, at)
   }
 }
 
-proof fn along(grid: Grid, span: Span, a: Point, b: Point) {
-  require span.is_clear(grid), span.holds(a), span.holds(b)
-  claim connects(grid, a, b)
+pub proof fn along(grid: Grid, run: Run, a: Point, b: Point) {
+  require run.is_in(grid), run.span.holds(a), run.span.holds(b)
+  claim same_region(grid, a, b)
   decreases (a.x - b.x).abs()
 
   if a == b {
-    paths.by_side(grid, a, b)
+    regions.by_side(grid, a, b)
   } else {
     next = Point { x: if a.x < b.x { a.x + 1 } else { a.x - 1 }, y: a.y }
-    along(grid, span, next, b)
-    paths.via(grid, a, next, b)
+    along(grid, run, next, b)
+    regions.by_side(grid, a, next)
+    regions.via(grid, a, next, b)
   }
 }
 
@@ -33,24 +32,28 @@ proof fn via_run(runs: Runs, a: Size, b: Size, c: Size) {
   require runs.connect(a, b), runs.connect(b, c)
   claim runs.connect(a, c)
 
-  paths.via(runs.grid, runs.all[a].span.first(), runs.all[b].span.first(), runs.all[c].span.first())
+  regions.via(
+    runs.grid,
+    runs.all[a].span.first(),
+    runs.all[b].span.first(),
+    runs.all[c].span.first(),
+  )
 }
 
 proof fn across_overlap(runs: Runs, overlap: Overlap, a: Point, b: Point) {
-  require overlap.fits(runs.all)
-  require connects(runs.grid, a, runs.all[overlap.upper].span.first())
-  require connects(runs.grid, b, runs.all[overlap.lower].span.first())
-  claim connects(runs.grid, a, b) and connects(runs.grid, b, a)
+  require overlap.fits(runs.all), runs.all[overlap.upper].cell == runs.all[overlap.lower].cell
+  require same_region(runs.grid, a, runs.all[overlap.upper].span.first())
+  require same_region(runs.grid, b, runs.all[overlap.lower].span.first())
+  claim same_region(runs.grid, a, b) and same_region(runs.grid, b, a)
 
-  (above, below) = (runs.all[overlap.upper].span, runs.all[overlap.lower].span)
-  enter(runs.grid, a, above.first(), above.first(), above)
-  enter(
-    runs.grid,
-    a,
-    Point { x: overlap.start, y: above.y },
-    Point { x: overlap.start, y: below.y },
-    below,
-  )
-  paths.backward(runs.grid, b, below.first())
-  paths.via(runs.grid, a, below.first(), b)
+  (upper, lower) = (runs.all[overlap.upper], runs.all[overlap.lower])
+  above = Point { x: overlap.start, y: upper.span.y }
+  below = Point { x: overlap.start, y: lower.span.y }
+  enter(runs.grid, a, upper.span.first(), upper)
+  enter(runs.grid, b, lower.span.first(), lower)
+  regions.by_side(runs.grid, above, below)
+  regions.via(runs.grid, a, above, below)
+  regions.backward(runs.grid, b, below)
+  regions.via(runs.grid, a, below, b)
+  regions.backward(runs.grid, a, b)
 }
