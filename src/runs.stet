@@ -25,39 +25,57 @@ pub type Runs {
   pub readonly grid: ProofOnly<Grid>,
 }
   claim every run in @all { run.is_in(@grid) }
+  claim are_in_order(@all) and cover_up_to(@all, @grid, @grid.height, 0)
   claim every overlap in @overlaps { overlap.fits(@all) }
+  claim has_every_overlap(@overlaps, @all)
 
 pub fn Runs.of(grid: Grid) -> Runs {
   claim identical(result.grid, grid)
 
   var all = List<Run>()
-  for y in 0..grid.height { cut_row(grid, y, edit all) }
+  for y in 0..grid.height {
+    invariant are_cut_up_to(all, grid, y, 0)
+
+    cut_row(grid, y, edit all)
+  }
 
   overlaps = find_overlaps(all)
   Runs { all, overlaps, grid: proof_only(grid) }
 }
 
 fn cut_row(grid: Grid, y: Int, edit runs: List<Run>) {
-  proved require 0 <= y < grid.height, every run in runs { run.is_in(grid) }
-  claim every run in runs { run.is_in(grid) }
+  proved require 0 <= y < grid.height, are_cut_up_to(runs, grid, y, 0)
+  claim are_cut_up_to(runs, grid, y + 1, 0)
 
   row = grid.row(y)
   var start = 0
   for x, cell in row {
     invariant 0 <= start <= x and (x == row.size or every i in start..x { row[i] == row[x] })
+    invariant if x == row.size { start == x } else { start == 0 or row[start - 1] != row[x] }
+    invariant are_cut_up_to(runs, grid, y, start)
 
     if x + 1 < row.size and row[x + 1] == cell { continue }
-    if cell is not :wall { runs.push(Run { span: Span { y, start, end: x + 1 }, cell }) }
+    run = Run { span: Span { y, start, end: x + 1 }, cell }
+    proof next_run(runs, grid, run)
+    if cell is not :wall { runs.push(run) }
     start = x + 1
   }
 }
 
 // Walks through the runs with two positions, one of them a row behind the other.
 fn find_overlaps(runs: [Run]) -> List<Overlap> {
+  proved require are_in_order(runs), every run in runs { run.span.start < run.span.end }
   claim every overlap in result { overlap.fits(runs) }
+  claim has_every_overlap(result, runs)
 
   var overlaps = List<Overlap>(), upper: Size = 0, lower: Size = 0
   while upper < runs.size and lower < runs.size {
+    invariant every a in 0..runs.size {
+      every b in 0..runs.size {
+        if (a < upper or b < lower) and runs[a].span.lies_on(runs[b].span) { lists(overlaps, a, b) }
+      }
+    }
+
     decreases 2 * runs.size - upper - lower
 
     (above, below) = (runs[upper].span, runs[lower].span)
@@ -129,11 +147,52 @@ fn Runs.skip_leader(self, edit leaders: [Size], run: Size) {
 
 internal spec fn Span.holds(self, at: Point) -> Bool { at.y == @y and @start <= at.x < @end }
 
-// Whether a run has some cells, and the grid holds the run's content in each of them.
-internal spec fn Run.is_in(self, grid: Grid) -> Bool {
-  @span.start < @span.end and @cell is not :wall and every at: Point {
-    if @span.holds(at) { grid.get(at) == @cell }
+internal spec fn Span.is_inside(self, grid: Grid) -> Bool {
+  0 <= @y < grid.height and 0 <= @start < @end <= grid.width
+}
+
+spec fn Span.ends_by(self, y: Int, x: Int) -> Bool { @y < y or (@y == y and @end <= x) }
+
+spec fn Span.lies_on(self, below: Span) -> Bool {
+  @y + 1 == below.y and max(@start, below.start) < min(@end, below.end)
+}
+
+spec fn are_in_order(runs: [Run]) -> Bool {
+  every b in 0..runs.size {
+    every a in 0..b { runs[a].span.ends_by(runs[b].span.y, runs[b].span.start) }
   }
+}
+
+// Whether each cell that comes before (x, y) in reading order is a wall or in a run.
+spec fn cover_up_to(runs: [Run], grid: Grid, y: Int, x: Int) -> Bool {
+  every at: Point {
+    if grid.get(at) is not :wall and (at.y < y or (at.y == y and at.x < x)) {
+      any run in runs { run.span.holds(at) }
+    }
+  }
+}
+
+spec fn has_every_overlap(overlaps: [Overlap], runs: [Run]) -> Bool {
+  every a in 0..runs.size {
+    every b in 0..runs.size {
+      if runs[a].span.lies_on(runs[b].span) { lists(overlaps, a, b) }
+    }
+  }
+}
+
+spec fn lists(overlaps: [Overlap], upper: Int, lower: Int) -> Bool {
+  any overlap in overlaps { overlap.upper == upper and overlap.lower == lower }
+}
+
+// Whether the grid holds a run's content in each of its cells, and in neither cell beside it.
+internal spec fn Run.is_in(self, grid: Grid) -> Bool {
+  @span.is_inside(grid)
+    and @cell is not :wall
+    and grid.get(Point { x: @span.start - 1, y: @span.y }) != @cell
+    and grid.get(Point { x: @span.end, y: @span.y }) != @cell
+    and every at: Point {
+      if @span.holds(at) { grid.get(at) == @cell }
+    }
 }
 
 internal spec fn Span.is_in_region(self, grid: Grid, origin: Point) -> Bool {
@@ -145,8 +204,9 @@ internal spec fn Span.is_in_region(self, grid: Grid, origin: Point) -> Bool {
 pub spec fn Overlap.fits(self, runs: [Run]) -> Bool {
   above = runs.get(@upper)?.span else return false
   below = runs.get(@lower)?.span else return false
-  above.y + 1 == below.y
-    and max(above.start, below.start) <= @start < @end <= min(above.end, below.end)
+  above.lies_on(below)
+    and @start == max(above.start, below.start)
+    and @end == min(above.end, below.end)
 }
 
 pub spec fn Runs.connect(self, a: Size, b: Size) -> Bool {

@@ -1,5 +1,23 @@
 part of runs
 
+// Whether these are exactly the runs that come before (x, y) in reading order.
+spec fn are_cut_up_to(runs: [Run], grid: Grid, y: Int, x: Int) -> Bool {
+  are_in_order(runs)
+    and cover_up_to(runs, grid, y, x)
+    and every run in runs { run.is_in(grid) and run.span.ends_by(y, x) }
+}
+
+proof fn next_run(runs: [Run], grid: Grid, run: Run) {
+  require are_cut_up_to(runs, grid, run.span.y, run.span.start), run.span.start < run.span.end
+  require run.cell is :wall or run.is_in(grid)
+  require every at: Point {
+    if run.span.holds(at) { grid.get(at) == run.cell }
+  }
+
+  claim if run.cell is :wall { are_cut_up_to(runs, grid, run.span.y, run.span.end) }
+  claim if run.cell is not :wall { are_cut_up_to(runs + [run], grid, run.span.y, run.span.end) }
+}
+
 // A region that has one cell of a run has them all.
 pub proof fn enter(grid: Grid, origin: Point, inside: Point, run: Run) {
   require same_region(grid, origin, inside), run.is_in(grid), run.span.holds(inside)
