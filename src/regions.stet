@@ -15,7 +15,7 @@ pub spec fn same_region(grid: Grid, a: Point, b: Point) -> Bool {
   any route: Route { is_uniform_path(grid, route, a, b) }
 }
 
-spec fn is_uniform_path(grid: Grid, route: Route, a: Point, b: Point) -> Bool {
+pub spec fn is_uniform_path(grid: Grid, route: Route, a: Point, b: Point) -> Bool {
   is_path(grid, route.cells, a, b) and every at in route.cells { grid.get(at) == grid.get(a) }
 }
 

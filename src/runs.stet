@@ -2,7 +2,8 @@
 // lake has far fewer runs than cells.
 import ./grid { Grid, Point }
 import ./materials { Cell }
-import ./regions { same_region }
+import ./paths { Route, share_side }
+import ./regions { is_uniform_path, same_region }
 
 part proofs/runs
 
@@ -102,33 +103,53 @@ pub fn Runs.find(self, at: Point) -> Size? {
 // Groups the chosen runs with those of the same content that they overlap. Returns, for each run,
 // the position of the first run in its group.
 pub fn Runs.leaders(self, is_chosen: [Bool]) -> List<Size> {
-  claim @are_connected_to(result)
+  claim @are_grouped_by(result, is_chosen)
 
   var leaders = List<Size>.filled_by(@all.size, run => run)
 
-  for overlap in @overlaps {
+  for at, overlap in @overlaps {
+    invariant @are_connected_to(leaders) and share_roots(self, leaders, is_chosen, at)
+
     if not is_chosen[overlap.upper] or not is_chosen[overlap.lower] { continue }
     if @all[overlap.upper].cell != @all[overlap.lower].cell { continue }
     a = @find_leader(edit leaders, overlap.upper)
     b = @find_leader(edit leaders, overlap.lower)
     proof across_overlap(self, overlap, @all[a].span.first(), @all[b].span.first())
+    proof redirect(leaders, max(a, b), min(a, b))
     leaders[max(a, b)] = min(a, b)
   }
 
-  // Each run points to an earlier one, so one pass in order takes them all to their leaders.
-  for run in 0..leaders.size { @skip_leader(edit leaders, run) }
-
+  @flatten(edit leaders)
   leaders
+}
+
+// Each run points to an earlier one, so one pass in order takes them all to their leaders.
+fn Runs.flatten(self, edit leaders: [Size]) {
+  proved require @are_connected_to(leaders)
+  claim @are_connected_to(leaders)
+  claim every run, leader in leaders { leader == root(old leaders, run) }
+
+  for run in 0..leaders.size {
+    invariant @are_connected_to(leaders) and has_roots_of(leaders, old leaders)
+    invariant every done in 0..run { leaders[done] == root(old leaders, done) }
+
+    prove root(leaders, run) == root(leaders, leaders[run])
+    @skip_leader(edit leaders, run)
+  }
 }
 
 // Follows a run's chain to its end, and halves the chain on the way.
 fn Runs.find_leader(self, edit leaders: [Size], run: Size) -> Size {
   proved require @are_connected_to(leaders), run < @all.size
   claim @are_connected_to(leaders) and result < @all.size and @connect(result, run)
+  claim has_roots_of(leaders, old leaders) and result == root(leaders, run)
 
   var at = run
   proof regions.by_side(@grid, @all[run].span.first(), @all[run].span.first())
   while leaders[at] < at {
+    invariant @are_connected_to(leaders) and @connect(at, run)
+    invariant has_roots_of(leaders, old leaders) and root(leaders, at) == root(leaders, run)
+
     @skip_leader(edit leaders, at)
     proof via_run(self, leaders[at], at, run)
     at = leaders[at]
@@ -139,9 +160,12 @@ fn Runs.find_leader(self, edit leaders: [Size], run: Size) -> Size {
 
 fn Runs.skip_leader(self, edit leaders: [Size], run: Size) {
   proved require @are_connected_to(leaders), run < @all.size
-  claim @are_connected_to(leaders)
+  claim @are_connected_to(leaders) and has_roots_of(leaders, old leaders)
+  claim leaders == (old leaders).with_item_at(run, (old leaders)[(old leaders)[run]])
 
   proof via_run(self, leaders[leaders[run]], leaders[run], run)
+  prove root(leaders, run) == root(leaders, leaders[run]) == root(leaders, leaders[leaders[run]])
+  proof redirect(leaders, run, leaders[leaders[run]])
   leaders[run] = leaders[leaders[run]]
 }
 
@@ -214,5 +238,33 @@ pub spec fn Runs.connect(self, a: Size, b: Size) -> Bool {
 }
 
 pub spec fn Runs.are_connected_to(self, leaders: [Size]) -> Bool {
-  leaders.size == @all.size and every run, leader in leaders { @connect(leader, run) }
+  leaders.size == @all.size
+    and every run, leader in leaders { leader <= run and @connect(leader, run) }
+}
+
+// Whether each run has a leader in its own region, which it shares with all that it's joined to.
+pub spec fn Runs.are_grouped_by(self, leaders: [Size], is_chosen: [Bool]) -> Bool {
+  @are_connected_to(leaders)
+    and (every leader in leaders { leaders[leader] == leader })
+    and every overlap in @overlaps {
+      if @joins(overlap, is_chosen) { leaders[overlap.upper] == leaders[overlap.lower] }
+    }
+}
+
+spec fn Runs.joins(self, overlap: Overlap, is_chosen: [Bool]) -> Bool {
+  is_chosen.get(overlap.upper) == true
+    and is_chosen.get(overlap.lower) == true
+    and @all.get(overlap.upper)?.cell == @all.get(overlap.lower)?.cell
+}
+
+// The position of the run that holds a cell. It means nothing for a wall.
+pub spec fn Runs.position_of(self, at: Point) -> Int {
+  opaque
+
+  claim if @grid.get(at) is not :wall { 0 <= result < @all.size and @all[result].span.holds(at) }
+  claim every i, run in @all {
+    if run.span.holds(at) { result == i }
+  }
+
+  @all.find_where(run => run.span.holds(at)) else -1
 }

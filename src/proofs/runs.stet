@@ -75,3 +75,147 @@ proof fn across_overlap(runs: Runs, overlap: Overlap, a: Point, b: Point) {
   regions.via(runs.grid, a, below, b)
   regions.backward(runs.grid, a, b)
 }
+
+// Where a run's chain of leaders ends.
+spec fn root(leaders: [Size], run: Size) -> Size {
+  claim result <= run and (result >= leaders.size or leaders[result] >= result)
+  decreases run
+
+  if run < leaders.size and leaders[run] < run { root(leaders, leaders[run]) } else { run }
+}
+
+spec fn has_roots_of(leaders: [Size], other: [Size]) -> Bool {
+  every run: Size { root(leaders, run) == root(other, run) }
+}
+
+// Whether the runs that are joined by the first `count` overlaps have been given the same root.
+spec fn share_roots(runs: Runs, leaders: [Size], is_chosen: [Bool], count: Int) -> Bool {
+  every at, overlap in runs.overlaps {
+    if at < count and runs.joins(overlap, is_chosen) {
+      root(leaders, overlap.upper) == root(leaders, overlap.lower)
+    }
+  }
+}
+
+// Pointing a root at an earlier run takes its whole group along, and a shortcut changes no root.
+proof fn redirect(leaders: [Size], run: Size, target: Size) {
+  require target <= run < leaders.size
+  require root(leaders, run) == run
+    or (target < run and root(leaders, target) == root(leaders, run))
+  claim every other: Size { is_redirected(leaders, run, target, other) }
+
+  prove every other: Size { is_redirected(leaders, run, target, other) } by {
+    redirect_one(leaders, run, target, other)
+  }
+}
+
+spec fn is_redirected(leaders: [Size], run: Size, target: Size, other: Size) -> Bool {
+  root(leaders.with_item_at(run, target), other)
+    == if root(leaders, other) == root(leaders, run) {
+      root(leaders, target)
+    } else {
+      root(leaders, other)
+    }
+}
+
+proof fn redirect_one(leaders: [Size], run: Size, target: Size, other: Size) {
+  require target <= run < leaders.size
+  require root(leaders, run) == run
+    or (target < run and root(leaders, target) == root(leaders, run))
+  claim is_redirected(leaders, run, target, other)
+  decreases other
+
+  if other == run and target < run {
+    redirect_one(leaders, run, target, target)
+  } else if other < leaders.size and leaders[other] < other {
+    redirect_one(leaders, run, target, leaders[other])
+  }
+}
+
+// If all the runs of some content are chosen, two of its cells have the same leader just when
+// they're in the same region.
+pub proof fn groups_are_regions(
+  runs: Runs,
+  leaders: [Size],
+  is_chosen: [Bool],
+  a: Point,
+  b: Point,
+) {
+  require runs.are_grouped_by(leaders, is_chosen), are_all_chosen(runs, is_chosen, runs.grid.get(a))
+  require runs.grid.get(a) is not :wall, runs.grid.get(b) is not :wall
+  claim same_region(runs.grid, a, b)
+    == (leaders[runs.position_of(a)] == leaders[runs.position_of(b)])
+
+  if same_region(runs.grid, a, b) {
+    prove every route: Route {
+      if is_uniform_path(runs.grid, route, a, b) {
+        leaders[runs.position_of(a)] == leaders[runs.position_of(b)]
+      }
+    } by {
+      leader_along(runs, leaders, is_chosen, route, a, b, route.cells.size - 1)
+    }
+  } else if leaders[runs.position_of(a)] == leaders[runs.position_of(b)] {
+    origin = runs.all[leaders[runs.position_of(a)]].span.first()
+    from_leader(runs, leaders, a)
+    from_leader(runs, leaders, b)
+    regions.backward(runs.grid, origin, a)
+    regions.via(runs.grid, a, origin, b)
+  }
+}
+
+pub spec fn are_all_chosen(runs: Runs, is_chosen: [Bool], cell: Cell) -> Bool {
+  every at, run in runs.all {
+    if run.cell == cell { is_chosen.get(at) == true }
+  }
+}
+
+proof fn from_leader(runs: Runs, leaders: [Size], at: Point) {
+  require runs.are_connected_to(leaders), runs.grid.get(at) is not :wall
+  claim same_region(runs.grid, runs.all[leaders[runs.position_of(at)]].span.first(), at)
+
+  run = runs.position_of(at)
+  enter(runs.grid, runs.all[leaders[run]].span.first(), runs.all[run].span.first(), runs.all[run])
+}
+
+proof fn leader_along(
+  runs: Runs,
+  leaders: [Size],
+  is_chosen: [Bool],
+  route: Route,
+  a: Point,
+  b: Point,
+  steps: Int,
+) {
+  require runs.are_grouped_by(leaders, is_chosen), are_all_chosen(runs, is_chosen, runs.grid.get(a))
+  require is_uniform_path(runs.grid, route, a, b), 0 <= steps < route.cells.size
+  claim leaders[runs.position_of(a)] == leaders[runs.position_of(route.cells[steps])]
+  decreases steps
+
+  if steps > 0 {
+    leader_along(runs, leaders, is_chosen, route, a, b, steps - 1)
+    leader_beside(runs, leaders, is_chosen, route.cells[steps - 1], route.cells[steps])
+  }
+}
+
+proof fn leader_beside(runs: Runs, leaders: [Size], is_chosen: [Bool], a: Point, b: Point) {
+  require runs.are_grouped_by(leaders, is_chosen), are_all_chosen(runs, is_chosen, runs.grid.get(a))
+  require share_side(a, b), runs.grid.get(a) is not :wall, runs.grid.get(a) == runs.grid.get(b)
+  claim leaders[runs.position_of(a)] == leaders[runs.position_of(b)]
+
+  if a.y == b.y {
+    prove runs.all[runs.position_of(a)].span.holds(b)
+  } else if a.y < b.y {
+    stacked(runs, a, b)
+  } else {
+    stacked(runs, b, a)
+  }
+}
+
+// Wherever one cell lies on another, their runs' overlap is listed.
+pub proof fn stacked(runs: Runs, above: Point, below: Point) {
+  require above.x == below.x, above.y + 1 == below.y
+  require runs.grid.get(above) is not :wall, runs.grid.get(below) is not :wall
+  claim lists(runs.overlaps, runs.position_of(above), runs.position_of(below))
+
+  prove runs.all[runs.position_of(above)].span.lies_on(runs.all[runs.position_of(below)].span)
+}
