@@ -88,6 +88,8 @@ pub fn World.step(edit self, random_number: u64) -> Report {
     @get(at) == (old self).get(board.origin(at, result.transfers))
   }
 
+  claim pools.are_the_pools(@board.grid, @table, result.pools)
+  claim pools.rest_only_when_level(@board.grid, result.pools)
   claim every pool in result.pools {
     if pool.is_at_rest { pools.is_level(@board.grid, pool.spans) }
   }
@@ -106,6 +108,8 @@ pub fn World.step(edit self, random_number: u64) -> Report {
 fn finish_step(edit stepped: Board, table: Table) -> Report {
   claim stepped.is_between_steps() and identical(stepped.grid, old stepped.grid)
   claim result.transfers == old stepped.transfers
+  claim pools.are_the_pools(stepped.grid, table, result.pools)
+  claim pools.rest_only_when_level(stepped.grid, result.pools)
   claim every pool in result.pools {
     if pool.is_at_rest { pools.is_level(stepped.grid, pool.spans) }
   }

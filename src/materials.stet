@@ -82,7 +82,11 @@ pub fn Table.is_powder(self, cell: Cell) -> Bool {
   cell is :material(id) and @phase(id) is :powder(_)
 }
 
-pub fn Table.is_liquid(self, cell: Cell) -> Bool { cell is :material(id) and @phase(id) is :liquid }
+pub fn Table.is_liquid(self, cell: Cell) -> Bool {
+  claim result == (@phase_in(cell) == :liquid)
+
+  cell is :material(id) and @phase(id) is :liquid
+}
 
 pub fn Table.is_fluid(self, cell: Cell) -> Bool {
   cell is :material(id) and @phase(id) is :liquid | :gas

@@ -1,8 +1,11 @@
 // Finds the connected pools of liquid.
 import ./grid { Grid, Point }
 import ./materials { MaterialId, Table }
+import ./regions { same_region }
 import ./rest { Stirring }
-import ./runs { Runs, Span }
+import ./runs { Runs, Span, are_all_chosen, groups_are_regions }
+
+part proofs/pools
 
 // The rows of a pool's highest and lowest open surfaces. An open surface is a cell of the pool
 // that has an empty cell right above it.
@@ -20,34 +23,52 @@ pub data Pool {
   is_at_rest: Bool,
 }
 
+// The material and the cells of a pool.
+data Group { material: MaterialId, spans: List<Span> }
+
 pub fn find(grid: Grid, table: Table, runs: Runs, stirring: Stirring) -> List<Pool> {
+  proved require identical(runs.grid, grid)
+  claim are_the_pools(grid, table, result) and rest_only_when_level(grid, result)
   claim every pool in result {
     if pool.is_at_rest { is_level(grid, pool.spans) }
   }
 
-  gather(table, runs).map(((material, spans)) => describe(grid, stirring, material, spans))
-}
-
-// The material and the cells of each pool.
-fn gather(table: Table, runs: Runs) -> List<(MaterialId, List<Span>)> {
-  is_liquid = runs.all.map(run => table.is_liquid(run.cell))
-  leaders = runs.leaders(is_liquid)
-  var pools = List<(MaterialId, List<Span>)>(), pool_of = List.filled(runs.all.size, 0)
-  for at, run in runs.all {
-    :material(material) = run.cell else continue
-    if not is_liquid[at] { continue }
-    if leaders[at] == at {
-      pool_of[at] = pools.size
-      pools.push((material, []))
-    }
-
-    pools[pool_of[leaders[at]]].1.push(run.span)
-  }
-
+  groups = gather(table, runs)
+  pools = groups.map(group => describe(grid, stirring, group.material, group.spans))
+  proof described(grid, table, groups, pools)
+  proof whole_and_level(grid, table, pools)
   pools
 }
 
+fn gather(table: Table, runs: Runs) -> List<Group> {
+  claim are_the_groups(runs.grid, table, result)
+
+  is_liquid = runs.all.map(run => table.is_liquid(run.cell))
+  leaders = runs.leaders(is_liquid)
+  var groups = List<Group>(), group_of = List<Size>.filled(runs.all.size, 0)
+  for at, run in runs.all {
+    invariant are_numbered(runs, is_liquid, leaders, group_of, groups, at)
+    invariant are_filed(runs, is_liquid, group_of, groups, at)
+
+    :material(material) = run.cell else continue
+    if not is_liquid[at] { continue }
+    prove runs.all[leaders[at]].cell == run.cell and is_liquid[leaders[at]]
+    if leaders[at] == at {
+      group_of[at] = groups.size
+      groups.push(Group { material, spans: [] })
+    } else {
+      group_of[at] = group_of[leaders[at]]
+    }
+
+    groups[group_of[at]].spans.push(run.span)
+  }
+
+  proof gathered(table, runs, is_liquid, leaders, group_of, groups)
+  groups
+}
+
 fn describe(grid: Grid, stirring: Stirring, material: MaterialId, spans: [Span]) -> Pool {
+  claim result.material == material and result.spans == spans
   claim if result.is_at_rest { is_level(grid, result.spans) }
 
   surface = find_surface(grid, spans)
@@ -79,6 +100,62 @@ fn is_open(grid: Grid, span: Span) -> Bool {
   }
 
   false
+}
+
+// Whether each pool is a whole connected body of liquid, and each unit of liquid is in just one.
+pub spec fn are_the_pools(grid: Grid, table: Table, pools: [Pool]) -> Bool {
+  (every pool in pools { is_whole(grid, table, pool.material, pool.spans) }) and every at: Point {
+    (if table.phase_in(grid.get(at)) == :liquid {
+      any pool in pools { covers(pool.spans, at) }
+    })
+      and every b in 0..pools.size {
+        every a in 0..b {
+          not (covers(pools[a].spans, at) and covers(pools[b].spans, at))
+        }
+      }
+  }
+}
+
+// Whether some spans hold a liquid, in all the cells that are connected to theirs and no others.
+pub spec fn is_whole(grid: Grid, table: Table, material: MaterialId, spans: [Span]) -> Bool {
+  table.phase_in(:material(material)) == :liquid
+    and spans.size > 0
+    and (every span in spans { span.is_inside(grid) })
+    and every at: Point {
+      if covers(spans, at) {
+        grid.get(at) == :material(material)
+          and every other: Point { covers(spans, other) == same_region(grid, at, other) }
+      }
+    }
+}
+
+pub spec fn covers(spans: [Span], at: Point) -> Bool {
+  opaque
+  any span in spans { span.holds(at) }
+}
+
+// The spec's own rule, which doesn't rely on the cells that are reported: whether all the open
+// surfaces that are connected to a cell are within one cell of level.
+pub spec fn is_level_around(grid: Grid, at: Point) -> Bool {
+  every a: Point {
+    every b: Point {
+      if is_surface_of(grid, at, a) and is_surface_of(grid, at, b) { a.y - b.y <= 1 }
+    }
+  }
+}
+
+spec fn is_surface_of(grid: Grid, at: Point, surface: Point) -> Bool {
+  same_region(grid, at, surface)
+    and surface.y > 0
+    and grid.get(Point { x: surface.x, y: surface.y - 1 }) is :empty
+}
+
+pub spec fn rest_only_when_level(grid: Grid, pools: [Pool]) -> Bool {
+  every pool in pools {
+    every at: Point {
+      if pool.is_at_rest and covers(pool.spans, at) { is_level_around(grid, at) }
+    }
+  }
 }
 
 pub spec fn has_open_surface(grid: Grid, span: Span) -> Bool {
