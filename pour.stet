@@ -6,14 +6,21 @@ pub module
 import random
 import ./src/board { Board }
 import ./src/falling
-import ./src/grid { Grid }
-import ./src/materials { Table }
+import ./src/grid
+import ./src/materials
 import ./src/pictures { Legend }
 import ./src/pools
 import ./src/pressure
 import ./src/rest { Stirring }
 import ./src/runs { Runs }
 import ./src/sliding
+import ./src/stability
+
+pub type Pull = materials.Pull
+
+pub type Table = materials.Table
+
+pub type Grid = grid.Grid
 
 pub type SlopeLength = materials.SlopeLength
 
@@ -94,6 +101,8 @@ pub fn World.step(edit self, random_number: u64) -> Report {
     if pool.is_at_rest { pools.is_level(@board.grid, pool.spans) }
   }
 
+  claim result.is_true_to_rest(@board.grid, @table)
+
   var rng = random.new(random_number)
   falling.run(edit @board, @table, edit rng)
   spec pressed = @board
@@ -114,13 +123,12 @@ fn finish_step(edit stepped: Board, table: Table) -> Report {
     if pool.is_at_rest { pools.is_level(stepped.grid, pool.spans) }
   }
 
+  claim result.is_true_to_rest(stepped.grid, table)
+
   layout = Runs.of(stepped.grid)
   var stirring = Stirring.find(stepped, table, layout)
   found = pools.find(stepped.grid, table, layout, stirring)
-  for pool in found {
-    if pool.is_at_rest { continue }
-    for span in pool.spans { stirring.mark(span) }
-  }
+  pools.mark_restless(found, edit stirring)
 
   Report {
     transfers: stepped.finish_step(stirring.cells),
@@ -189,4 +197,25 @@ fn World.change(edit self, at: Point, expected: Cell, cell: Cell) -> Bool {
 // Whether this world has `cell` at one point, and otherwise the cells of `before`.
 pub spec fn World.is_edit_of(self, before: World, at: Point, cell: Cell) -> Bool {
   @get(at) == cell and @board.grid.differs_only_at(before.board.grid, at)
+}
+
+// Whether every cell is at rest that the report says is: those of its resting areas, or all of
+// them.
+pub spec fn Report.is_true_to_rest(self, cells: Grid, table: Table) -> Bool {
+  (every area in @resting_areas {
+    every at: Point {
+      if area.holds(at) { @rests_at(at) and stability.is_stuck(cells, table, at) }
+    }
+  })
+    and if @is_at_rest {
+      @transfers.is_empty()
+        and (every pool in @pools { pool.is_at_rest })
+        and stability.is_all_stuck(cells, table)
+    }
+}
+
+// Whether a cell had no transfer, and is in no restless pool.
+spec fn Report.rests_at(self, at: Point) -> Bool {
+  (every transfer in @transfers { transfer.from != at and transfer.to != at })
+    and every pool in @pools { pool.is_at_rest or not pools.covers(pool.spans, at) }
 }

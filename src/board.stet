@@ -24,6 +24,7 @@ pub type Board {
   // The grid as it was when the step began.
   pub readonly start: ProofOnly<Grid>,
 }
+  claim @changes.size == @in_flight.size == @awake.size == @grid.width * @grid.height
   claim @grid.has_amounts_of(@start)
   claim @grid.has_walls_of(@start)
   claim is_replay(@start, @transfers, @grid)
@@ -131,6 +132,7 @@ pub fn Board.land(edit self, at: Point) { @in_flight[@grid.index(at)] = false }
 
 // Returns the step's transfers, and forgets them. The next step starts with the cells in `awake`.
 pub fn Board.finish_step(edit self, take awake: List<Bool>) -> List<Transfer> {
+  proved require awake.size == @grid.width * @grid.height
   claim @is_between_steps() and result == old @transfers
 
   @start = proof_only(@grid)

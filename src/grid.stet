@@ -19,6 +19,8 @@ pub fn Grid.has(self, at: Point) -> Bool { 0 <= at.x < @width and 0 <= at.y < @h
 pub fn Grid.index(self, at: Point) -> Int { at.y * @width + at.x }
 
 pub fn Grid.get(self, at: Point) -> Cell {
+  claim result == @cell(at.x, at.y)
+
   if @has(at) { @cells[@index(at)] } else { :wall }
 }
 
@@ -54,6 +56,12 @@ pub fn Grid.swap(edit self, a: Point, b: Point) {
 }
 
 pub fn Grid.amount(self, id: MaterialId) -> Int { @cells.count(cell => cell == :material(id)) }
+
+// The same as `get`, for numbers of any size.
+pub spec fn Grid.cell(self, x: Int, y: Int) -> Cell {
+  opaque
+  if 0 <= x < @width and 0 <= y < @height { @cells[y * @width + x] } else { :wall }
+}
 
 // Where the content of this point ends up if those of `a` and `b` are swapped.
 pub spec fn Point.swapped(self, a: Point, b: Point) -> Point {

@@ -66,6 +66,8 @@ pub fn Table.pull(self, id: MaterialId) -> Pull {
 // Whether a unit of `mover` can take the place of what's in `cell`. Grains lock together, so no
 // powder sinks through another, and a gas can't push one aside.
 pub fn Table.can_displace(self, mover: MaterialId, cell: Cell) -> Bool {
+  claim result == @gives_way(cell, mover)
+
   :material(other) = cell else return cell is :empty
   is_lighter = @materials[other].density < @materials[mover].density
   is_heavier = @materials[other].density > @materials[mover].density
@@ -99,8 +101,17 @@ pub fn Table.weight(self, cell: Cell) -> Int {
   if @phase(id) is :gas { density - @densest_gas - 1 } else { density }
 }
 
-// The phase of the unit in a cell, if there is one.
-pub spec fn Table.phase_in(self, cell: Cell) -> Phase? {
+pub spec fn Table.material_in(self, cell: Cell) -> Material? {
   :material(id) = cell else return none
-  @materials.get(id)?.phase
+  @materials.get(id)
+}
+
+pub spec fn Table.phase_in(self, cell: Cell) -> Phase? { @material_in(cell)?.phase }
+
+// Whether `mover` can move into a cell.
+pub spec fn Table.gives_way(self, cell: Cell, mover: MaterialId) -> Bool {
+  other = @material_in(cell) else return cell is :empty
+  unit = @materials.get(mover) else return false
+  (unit.phase is :liquid or other.phase is not :powder(_))
+    and if unit.phase is :gas { other.density > unit.density } else { other.density < unit.density }
 }

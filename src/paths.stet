@@ -16,6 +16,9 @@ pub spec data Route { cells: List<Point> }
 
 pub spec fn connects(grid: Grid, a: Point, b: Point) -> Bool {
   opaque
+
+  claim if result { grid.get(a) is not :wall and grid.get(b) is not :wall }
+
   any route: Route { is_path(grid, route.cells, a, b) }
 }
 

@@ -40,6 +40,29 @@ pub fn find(grid: Grid, table: Table, runs: Runs, stirring: Stirring) -> List<Po
   pools
 }
 
+pub fn mark_restless(pools: [Pool], edit stirring: Stirring) {
+  proved require every pool in pools {
+    every span in pool.spans { stirring.has_room_for(span) }
+  }
+
+  claim stirring.includes(old stirring)
+  claim every pool in pools { pool.is_at_rest or are_marked(pool.spans, stirring) }
+
+  for done, pool in pools {
+    invariant stirring.includes(old stirring)
+    invariant every i in 0..done { pools[i].is_at_rest or are_marked(pools[i].spans, stirring) }
+
+    if not pool.is_at_rest { mark_all(pool.spans, edit stirring) }
+  }
+}
+
+fn mark_all(spans: [Span], edit stirring: Stirring) {
+  proved require every span in spans { stirring.has_room_for(span) }
+  claim stirring.includes(old stirring) and are_marked(spans, stirring)
+
+  for span in spans { stirring.mark(span) }
+}
+
 fn gather(table: Table, runs: Runs) -> List<Group> {
   claim are_the_groups(runs.grid, table, result)
 
@@ -167,6 +190,14 @@ pub spec fn is_level(grid: Grid, spans: [Span]) -> Bool {
   every a in spans {
     every b in spans {
       if has_open_surface(grid, a) and has_open_surface(grid, b) { a.y - b.y <= 1 }
+    }
+  }
+}
+
+pub spec fn are_marked(spans: [Span], stirring: Stirring) -> Bool {
+  every span in spans {
+    stirring.has(span.first()) and every at: Point {
+      if span.holds(at) { stirring.has(at) }
     }
   }
 }

@@ -6,6 +6,7 @@ import ./falling
 import ./grid { Grid, Point }
 import ./materials { MaterialId, Phase, Table }
 import ./paths { is_short_move }
+import ./stability { View, is_held }
 
 pub fn run(edit board: Board, table: Table, edit rng: Rng) {
   claim identical(board.start, old board.start)
@@ -20,10 +21,14 @@ pub fn run(edit board: Board, table: Table, edit rng: Rng) {
 }
 
 pub fn can_slide(grid: Grid, table: Table, at: Point, material: MaterialId, side: Int) -> Bool {
+  proved require grid.get(at) == :material(material), side.abs() == 1
+  claim result == not is_held(grid, table, at, side)
+
   distance_to_drop(grid, table, at, material, side) is not none
 }
 
 fn next_cell(board: Board, table: Table, at: Point, material: MaterialId, edit rng: Rng) -> Point? {
+  proved require board.grid.get(at) == :material(material)
   claim if result is some(to) { is_short_move(board.grid, at, to) }
 
   if board.is_in_flight(at) or board.change_at(at) == :slide { return none }
@@ -57,16 +62,25 @@ fn nearer_side(left: Int?, right: Int?, edit rng: Rng) -> Int? {
 // Follows the ground to one side of a unit, and returns how many cells away it first lies low
 // enough for the unit to slide.
 fn distance_to_drop(grid: Grid, table: Table, at: Point, material: MaterialId, side: Int) -> Int? {
+  proved require grid.get(at) == :material(material), side.abs() == 1
+  claim (result is none) == is_held(grid, table, at, side)
   claim if result is not none { grid.get(at.plus(side, 0)) is not :wall }
 
   phase = table.phase(material)
+  spec view = View { grid, table, at, material, side }
+  spec slides = not is_held(grid, table, at, side)
   var ground = at, depth = 0
   for distance in 1..grid.width {
     invariant ground == at or grid.get(at.plus(side, 0)) is not :wall
+    invariant grid.has(ground) and depth >= 0 and view.is_at(ground, distance - 1, depth)
+    invariant slides == (view.is_open(distance, depth) and view.finds_drop(distance, depth))
 
     ground = ground.plus(side, 0)
     if not table.can_displace(material, grid.get(ground)) { return none }
     while falling.is_unsupported(grid, table, ground, material) {
+      invariant grid.has(ground) and depth >= 0 and view.is_at(ground, distance, depth)
+      invariant slides == view.finds_drop(distance, depth)
+
       ground = ground.plus(0, table.pull(material).dy)
       depth += 1
       if is_steep_enough(phase, depth, distance) { return distance }
