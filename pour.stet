@@ -102,6 +102,12 @@ pub fn World.step(edit self, random_number: u64) -> Report {
   }
 
   claim result.is_true_to_rest(@board.grid, @table)
+  claim if result.is_at_rest {
+    stability.is_layered(@board.grid, @table) and stability.keeps_slopes(@board.grid, @table)
+  } by {
+    stability.stuck_is_layered(@board.grid, @table)
+    stability.stuck_keeps_slopes(@board.grid, @table)
+  }
 
   var rng = random.new(random_number)
   falling.run(edit @board, @table, edit rng)

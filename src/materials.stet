@@ -36,6 +36,11 @@ TableError is Shown {
 
 // `densest_gas` is 0 if there is no gas.
 pub type Table { materials: List<Material>, densest_gas: u32 }
+  claim every gas in @materials {
+    every other in @materials {
+      if gas.phase is :gas and other.phase is not :gas { gas.density < other.density }
+    }
+  }
 
 pub fn Table.new(materials: [Material]) -> Table fails TableError {
   if materials.size > 1 << 16 { fail :too_many_materials }

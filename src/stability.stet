@@ -1,6 +1,8 @@
 // What it means for a grid to be at rest. Only claims and proofs use this.
 import ./grid { Grid, Point }
-import ./materials { Cell, MaterialId, Table }
+import ./materials { Cell, MaterialId, Slope, Table }
+
+part proofs/stability
 
 // Whether a cell has no unit that could fall, rise or slide.
 pub spec fn is_stuck(grid: Grid, table: Table, at: Point) -> Bool {
@@ -23,8 +25,57 @@ pub spec fn is_held(grid: Grid, table: Table, at: Point, side: Int) -> Bool {
   not (view.is_open(1, 0) and view.finds_drop(1, 0))
 }
 
+// Whether nothing hangs in empty space, or lies on a lighter liquid or gas.
+pub spec fn is_layered(grid: Grid, table: Table) -> Bool {
+  every at: Point {
+    if table.material_in(grid.get(at)) is some(unit) {
+      grid.cell(at.x, if unit.phase is :gas { at.y - 1 } else { at.y + 1 }) is not :empty
+        and if table.material_in(grid.cell(at.x, at.y + 1)) is some(under) {
+          under.phase is :powder(_) or under.density >= unit.density
+        }
+    }
+  }
+}
+
+// Whether each side of each pile drops, over d columns, by at most d * rise / run, rounded up.
+pub spec fn keeps_slopes(grid: Grid, table: Table) -> Bool {
+  every at: Point {
+    if grid.get(at) is :material(material)
+        and table.phase_in(grid.get(at)) is some(:powder(slope)) {
+      View { grid, table, at, material, side: -1 }.keeps(slope)
+        and View { grid, table, at, material, side: 1 }.keeps(slope)
+    }
+  }
+}
+
 // The grid as one unit sees it: `distance` goes out to one side, and `depth` the way it's pulled.
 pub spec data View { grid: Grid, table: Table, at: Point, material: MaterialId, side: Int }
+
+// For each column of a pile's side, how far below its first grain the surface lies.
+spec data Profile { drops: List<Int> }
+
+spec fn View.keeps(self, slope: Slope) -> Bool {
+  every profile: Profile {
+    if @has_side(profile.drops) { is_within(profile.drops, slope) }
+  }
+}
+
+// Whether the last drop is less than one cell more than the slope's.
+spec fn is_within(drops: [Int], slope: Slope) -> Bool {
+  drops.last() is some(drop) and (drop - 1) * slope.run < (drops.size - 1) * slope.rise
+}
+
+// Whether a staircase of this powder goes down by `drops`, with room for a grain to pass along it.
+// It may end on anything.
+spec fn View.has_side(self, drops: [Int]) -> Bool {
+  drops.first() == 0 and every distance in 1..drops.size {
+    0 <= drops[distance - 1] <= drops[distance]
+      and @cell(distance - 1, drops[distance - 1]) == :material(@material)
+      and every depth in max(drops[distance - 1] - 1, 0)..drops[distance] {
+        @is_open(distance, depth)
+      }
+  }
+}
 
 spec fn View.cell(self, distance: Int, depth: Int) -> Cell {
   @grid.cell(@column(distance), @row(depth))
