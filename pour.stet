@@ -42,7 +42,7 @@ pub type PictureError = pictures.PictureError
 
 // A grid of walls and materials. Everything outside it counts as wall.
 pub type World { table: Table, board: Board }
-  claim @board.is_between_steps()
+  claim @board.is_between_steps() and @board.grid.has_materials_below(@table.size())
 
 // What one step did.
 pub data Report {
@@ -121,6 +121,9 @@ pub fn World.step(edit self, random_number: u64) -> Report {
 
 // Works out what's at rest, and leaves all else awake for the next step.
 fn finish_step(edit stepped: Board, table: Table) -> Report {
+  proved require stepped.grid.has_materials_below(table.size())
+  claim never panics
+  claim terminates
   claim stepped.is_between_steps() and identical(stepped.grid, old stepped.grid)
   claim result.transfers == old stepped.transfers
   claim pools.are_the_pools(stepped.grid, table, result.pools)
@@ -195,6 +198,8 @@ pub fn World.remove_wall(edit self, at: Point) -> Bool {
 }
 
 fn World.change(edit self, at: Point, expected: Cell, cell: Cell) -> Bool {
+  proved require if cell is :material(id) { id < @table.size() }
+
   if not @board.grid.has(at) or @get(at) != expected { return false }
   @board.set(at, cell)
   true

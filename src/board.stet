@@ -100,6 +100,9 @@ pub fn Board.transfer(edit self, from: Point, to: Point, cause: Cause) {
 // Wakes a changed cell and those that could fall or rise into it. A unit that the change lets slide
 // may be far away, so it's found when the step ends.
 fn wake_around(grid: Grid, at: Point, edit awake: [Bool]) {
+  proved require grid.has(at), awake.size == grid.width * grid.height
+  claim never panics
+
   for dy in -1..=1 {
     if grid.has(at.plus(0, dy)) { awake[grid.index(at.plus(0, dy))] = true }
   }

@@ -6,6 +6,9 @@ import ./materials { MaterialId, Pull, Table }
 import ./paths { is_short_move }
 
 pub fn run(edit board: Board, table: Table, edit rng: Rng) {
+  proved require board.start.has_materials_below(table.size())
+  claim never panics
+  claim terminates
   claim identical(board.start, old board.start)
   claim board.adds_no_pressure_to(old board)
 

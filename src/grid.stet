@@ -81,3 +81,10 @@ pub spec fn Grid.has_amounts_of(self, other: Grid) -> Bool {
 pub spec fn Grid.has_walls_of(self, other: Grid) -> Bool {
   every at: Point { (@get(at) is :wall) == (other.get(at) is :wall) }
 }
+
+// Whether each unit is of one of a table's first `count` materials.
+pub spec fn Grid.has_materials_below(self, count: Int) -> Bool {
+  every at: Point {
+    if @get(at) is :material(id) { id < count }
+  }
+}

@@ -15,7 +15,7 @@ PictureError is Shown {
   }
 }
 
-pub type Legend { symbols: List<Char> }
+pub type Legend { pub readonly symbols: List<Char> }
 
 pub fn Legend.new(text: Str, material_count: Int) -> Legend fails PictureError {
   symbols = text.char_list()
@@ -41,6 +41,8 @@ fn Legend.symbol(self, cell: Cell) -> Char {
 }
 
 pub fn parse(picture: Str, legend: Legend) -> Grid fails PictureError {
+  claim if succeeds { result.has_materials_below(legend.symbols.size) }
+
   rows = picture.lines()
   var grid = Grid.new(rows.first()?.char_count() else 0, rows.size)
   for y, row in rows {

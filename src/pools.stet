@@ -27,7 +27,10 @@ pub data Pool {
 data Group { material: MaterialId, spans: List<Span> }
 
 pub fn find(grid: Grid, table: Table, runs: Runs, stirring: Stirring) -> List<Pool> {
-  proved require identical(runs.grid, grid)
+  proved require identical(runs.grid, grid),
+    stirring.fits(grid),
+    grid.has_materials_below(table.size())
+  claim never panics
   claim are_the_pools(grid, table, result) and rest_only_when_level(grid, result)
   claim every pool in result {
     if pool.is_at_rest { is_level(grid, pool.spans) }
@@ -64,14 +67,18 @@ fn mark_all(spans: [Span], edit stirring: Stirring) {
 }
 
 fn gather(table: Table, runs: Runs) -> List<Group> {
+  proved require runs.grid.has_materials_below(table.size())
+  claim never panics
   claim are_the_groups(runs.grid, table, result)
 
+  prove every run in runs.all { runs.grid.get(run.span.first()) == run.cell }
   is_liquid = runs.all.map(run => table.is_liquid(run.cell))
   leaders = runs.leaders(is_liquid)
   var groups = List<Group>(), group_of = List<Size>.filled(runs.all.size, 0)
   for at, run in runs.all {
     invariant are_numbered(runs, is_liquid, leaders, group_of, groups, at)
     invariant are_filed(runs, is_liquid, group_of, groups, at)
+    invariant every group in groups { are_in_reading_order(runs.grid, group.spans) }
 
     :material(material) = run.cell else continue
     if not is_liquid[at] { continue }
@@ -91,13 +98,32 @@ fn gather(table: Table, runs: Runs) -> List<Group> {
 }
 
 fn describe(grid: Grid, stirring: Stirring, material: MaterialId, spans: [Span]) -> Pool {
+  proved require stirring.fits(grid), are_in_reading_order(grid, spans)
+  claim never panics
   claim result.material == material and result.spans == spans
   claim if result.is_at_rest { is_level(grid, result.spans) }
 
   surface = find_surface(grid, spans)
   is_flat = if surface is some(rows) { rows.bottom - rows.top <= 1 } else { true }
   is_at_rest = is_flat and not spans.any(span => stirring.touches(span))
-  Pool { material, amount: spans.sum(span => span.end - span.start), spans, surface, is_at_rest }
+  Pool { material, amount: count_cells(spans, proof_only(grid)), spans, surface, is_at_rest }
+}
+
+fn count_cells(spans: [Span], grid: ProofOnly<Grid>) -> Int {
+  proved require are_in_reading_order(grid, spans)
+  claim never panics
+
+  var count = 0
+  for at, span in spans {
+    // No cell is counted twice, so this can't overflow.
+    invariant 0
+      <= count
+      <= if at == 0 { 0 } else { spans[at - 1].y * grid.width + spans[at - 1].end }
+
+    count += span.end - span.start
+  }
+
+  count
 }
 
 fn find_surface(grid: Grid, spans: [Span]) -> Surface? {
@@ -143,13 +169,18 @@ pub spec fn are_the_pools(grid: Grid, table: Table, pools: [Pool]) -> Bool {
 pub spec fn is_whole(grid: Grid, table: Table, material: MaterialId, spans: [Span]) -> Bool {
   table.phase_in(:material(material)) == :liquid
     and spans.size > 0
-    and (every span in spans { span.is_inside(grid) })
+    and are_in_reading_order(grid, spans)
     and every at: Point {
       if covers(spans, at) {
         grid.get(at) == :material(material)
           and every other: Point { covers(spans, other) == same_region(grid, at, other) }
       }
     }
+}
+
+spec fn are_in_reading_order(grid: Grid, spans: [Span]) -> Bool {
+  (every span in spans { span.is_inside(grid) })
+    and every i in 1..spans.size { spans[i - 1].ends_by(spans[i].y, spans[i].start) }
 }
 
 pub spec fn covers(spans: [Span], at: Point) -> Bool {

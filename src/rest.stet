@@ -18,7 +18,8 @@ pub type Stirring { width: Size, height: Size, pub readonly cells: List<Bool> }
   claim @cells.size == @width * @height
 
 pub fn Stirring.find(board: Board, table: Table, runs: Runs) -> Stirring {
-  proved require identical(runs.grid, board.grid)
+  proved require identical(runs.grid, board.grid), board.grid.has_materials_below(table.size())
+  claim never panics
   claim result.fits(board.grid)
   claim every at: Point { result.has(at) or is_stuck(board.grid, table, at) }
   claim every transfer in board.transfers { result.has(transfer.from) and result.has(transfer.to) }
@@ -37,7 +38,8 @@ pub fn Stirring.find(board: Board, table: Table, runs: Runs) -> Stirring {
 
 // The upper of two runs may sink into the lower, or the lower may rise into the upper.
 fn Stirring.mark_unsupported(edit self, table: Table, runs: Runs) {
-  proved require @fits(runs.grid)
+  proved require @fits(runs.grid), runs.grid.has_materials_below(table.size())
+  claim never panics
   claim @includes(old self) and every at: Point { @has(at) or is_supported(runs.grid, table, at) }
 
   for done, overlap in runs.overlaps {
@@ -45,6 +47,8 @@ fn Stirring.mark_unsupported(edit self, table: Table, runs: Runs) {
     invariant every i in 0..done { has_movers_of(self, table, runs, runs.overlaps[i]) }
 
     (upper, lower) = (runs.all[overlap.upper], runs.all[overlap.lower])
+    prove runs.grid.get(upper.span.first()) == upper.cell
+      and runs.grid.get(lower.span.first()) == lower.cell
     if is_pulled_into(table, upper.cell, :down, lower.cell) {
       @mark(Span { y: upper.span.y, start: overlap.start, end: overlap.end })
     }
@@ -67,7 +71,8 @@ fn is_pulled_into(table: Table, cell: Cell, pull: Pull, ahead: Cell) -> Bool {
 
 // Only the ends of a run have anywhere to slide.
 fn Stirring.mark_sliders(edit self, grid: Grid, table: Table, runs: Runs) {
-  proved require @fits(grid), identical(runs.grid, grid)
+  proved require @fits(grid), identical(runs.grid, grid), grid.has_materials_below(table.size())
+  claim never panics
   claim @includes(old self)
   claim every at: Point {
     @has(at) or (is_held(grid, table, at, -1) and is_held(grid, table, at, 1))
@@ -88,6 +93,9 @@ fn Stirring.mark_sliders(edit self, grid: Grid, table: Table, runs: Runs) {
 
 // Whether anything stirs in a span or in the cells that share a side with it.
 pub fn Stirring.touches(self, span: Span) -> Bool {
+  proved require @has_room_for(span)
+  claim never panics
+
   Span { y, start, end } = span
   @is_in_row(y, max(start - 1, 0), min(end + 1, @width))
     or (y > 0 and @is_in_row(y - 1, start, end))
@@ -129,6 +137,8 @@ pub fn Stirring.resting_areas(self) -> List<Area> {
 }
 
 fn Stirring.is_in_area(self, area: Area) -> Bool {
+  proved require 0 <= area.x <= area.x + area.width <= @width
+  proved require 0 <= area.y <= area.y + area.height <= @height
   claim result or @avoids(area)
 
   for y in area.y..area.y + area.height {
@@ -139,6 +149,8 @@ fn Stirring.is_in_area(self, area: Area) -> Bool {
 }
 
 fn Stirring.is_in_row(self, y: Int, start: Int, end: Int) -> Bool {
+  proved require 0 <= y < @height, 0 <= start <= end <= @width
+  claim never panics
   claim result or every at: Point { not (at.y == y and start <= at.x < end and @has(at)) }
 
   @cells[y * @width + start..y * @width + end].has(true)

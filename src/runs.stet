@@ -103,6 +103,8 @@ pub fn Runs.find(self, at: Point) -> Size? {
 // Groups the chosen runs with those of the same content that they overlap. Returns, for each run,
 // the position of the first run in its group.
 pub fn Runs.leaders(self, is_chosen: [Bool]) -> List<Size> {
+  proved require is_chosen.size == @all.size
+  claim never panics
   claim @are_grouped_by(result, is_chosen)
 
   var leaders = List<Size>.filled_by(@all.size, run => run)
@@ -175,7 +177,7 @@ internal spec fn Span.is_inside(self, grid: Grid) -> Bool {
   0 <= @y < grid.height and 0 <= @start < @end <= grid.width
 }
 
-spec fn Span.ends_by(self, y: Int, x: Int) -> Bool { @y < y or (@y == y and @end <= x) }
+internal spec fn Span.ends_by(self, y: Int, x: Int) -> Bool { @y < y or (@y == y and @end <= x) }
 
 spec fn Span.lies_on(self, below: Span) -> Bool {
   @y + 1 == below.y and max(@start, below.start) < min(@end, below.end)

@@ -9,6 +9,9 @@ import ./paths { is_short_move }
 import ./stability { View, is_held }
 
 pub fn run(edit board: Board, table: Table, edit rng: Rng) {
+  proved require board.start.has_materials_below(table.size())
+  claim never panics
+  claim terminates
   claim identical(board.start, old board.start)
   claim board.adds_no_pressure_to(old board)
 
@@ -22,6 +25,8 @@ pub fn run(edit board: Board, table: Table, edit rng: Rng) {
 
 pub fn can_slide(grid: Grid, table: Table, at: Point, material: MaterialId, side: Int) -> Bool {
   proved require grid.get(at) == :material(material), side.abs() == 1
+  proved require grid.has_materials_below(table.size())
+  claim never panics
   claim result == not is_held(grid, table, at, side)
 
   distance_to_drop(grid, table, at, material, side) is not none
@@ -29,6 +34,9 @@ pub fn can_slide(grid: Grid, table: Table, at: Point, material: MaterialId, side
 
 fn next_cell(board: Board, table: Table, at: Point, material: MaterialId, edit rng: Rng) -> Point? {
   proved require board.grid.get(at) == :material(material)
+  proved require board.grid.has_materials_below(table.size())
+  claim never panics
+  claim if result is some(to) { board.grid.get(to) is not :wall }
   claim if result is some(to) { is_short_move(board.grid, at, to) }
 
   if board.is_in_flight(at) or board.change_at(at) == :slide { return none }
@@ -63,6 +71,8 @@ fn nearer_side(left: Int?, right: Int?, edit rng: Rng) -> Int? {
 // enough for the unit to slide.
 fn distance_to_drop(grid: Grid, table: Table, at: Point, material: MaterialId, side: Int) -> Int? {
   proved require grid.get(at) == :material(material), side.abs() == 1
+  proved require grid.has_materials_below(table.size())
+  claim never panics
   claim (result is none) == is_held(grid, table, at, side)
   claim if result is not none { grid.get(at.plus(side, 0)) is not :wall }
 
@@ -95,9 +105,9 @@ fn distance_to_drop(grid: Grid, table: Table, at: Point, material: MaterialId, s
 
 fn is_steep_enough(phase: Phase, depth: Int, distance: Int) -> Bool {
   :powder(slope) = phase else return true
-  depth * slope.run >= distance * slope.rise
+  i128(depth) * slope.run >= i128(distance) * slope.rise
 }
 
 fn is_gentle(phase: Phase, depth: Int, distance: Int) -> Bool {
-  phase is :powder(slope) and depth * slope.run <= distance * slope.rise
+  phase is :powder(slope) and i128(depth) * slope.run <= i128(distance) * slope.rise
 }

@@ -101,6 +101,7 @@ proof fn gathered(
   require marks_liquids(table, runs, is_liquid), runs.are_grouped_by(leaders, is_liquid)
   require are_numbered(runs, is_liquid, leaders, group_of, groups, runs.all.size)
   require are_filed(runs, is_liquid, group_of, groups, runs.all.size)
+  require every group in groups { are_in_reading_order(runs.grid, group.spans) }
   claim are_the_groups(runs.grid, table, groups)
 
   filed(table, runs, is_liquid, group_of, groups)
