@@ -1,5 +1,6 @@
 // Finds the bodies of fluid that carry pressure, and the places where they touch.
 import ./board { Board }
+import ./energy
 import ./grid { Grid, Point }
 import ./materials { Cell, Table }
 import ./paths { connects }
@@ -34,11 +35,16 @@ pub type Bodies {
   pub readonly table: ProofOnly<Table>,
 }
   claim are_reached(@runs, @origins, @of_run) and @of_run.size == @runs.all.size
+  claim are_contents(@runs, @table, @contents, @of_run)
+    and @runs.grid.has_materials_below(@table.size())
 
 pub fn Bodies.find(board: Board, table: Table) -> Bodies {
+  proved require board.grid.has_materials_below(table.size())
+  claim never panics
   claim result.are_of(board.grid, table)
 
   runs = Runs.of(board.grid)
+  prove every run in runs.all { runs.grid.get(run.span.first()) == run.cell }
   is_member = runs.all.map(run => carries_pressure(board, table, run))
   leaders = runs.leaders(is_member)
   var contents: List<Cell> = [:empty], of_run = List<Size?>()
@@ -47,6 +53,7 @@ pub fn Bodies.find(board: Board, table: Table) -> Bodies {
     invariant of_run.size == at
       and origins.size == contents.size
       and are_reached(runs, origins, of_run)
+    invariant are_contents(runs, table, contents, of_run)
 
     if not is_member[at] {
       of_run.push(if run.cell is :empty { air } else { none })
@@ -67,6 +74,8 @@ pub fn Bodies.find(board: Board, table: Table) -> Bodies {
 // A stream in free fall doesn't press on the pool below it. But a run that's only partly in flight
 // does carry pressure, which lets deep water pour thickly over a ledge.
 fn carries_pressure(board: Board, table: Table, run: Run) -> Bool {
+  claim if result { table.phase_in(run.cell) is some(:liquid | :gas) }
+
   if not table.is_fluid(run.cell) { return false }
   for x in run.span.start..run.span.end {
     if not board.is_in_flight(Point { x, y: run.span.y }) { return true }
@@ -77,6 +86,8 @@ fn carries_pressure(board: Board, table: Table, run: Run) -> Bool {
 
 pub fn Bodies.contacts(self, grid: Grid, table: Table) -> List<Contact> {
   proved require @are_of(grid, table)
+  claim never panics except [energy.to_lift, energy.add]
+  claim terminates
   claim @can_use(result)
 
   var contacts = List<Contact>()
@@ -89,7 +100,8 @@ pub fn Bodies.contacts(self, grid: Grid, table: Table) -> List<Contact> {
 
 // Where two bodies are side by side.
 fn Bodies.add_sides(self, table: Table, edit contacts: List<Contact>) {
-  proved require @can_use(contacts)
+  proved require @can_use(contacts), identical(table, @table)
+  claim never panics except [energy.to_lift, energy.add]
   claim @can_use(contacts)
 
   for at in 1..@runs.all.size {
@@ -106,7 +118,8 @@ fn Bodies.add_sides(self, table: Table, edit contacts: List<Contact>) {
 
 // Where one body lies on another.
 fn Bodies.add_layers(self, table: Table, edit contacts: List<Contact>) {
-  proved require @can_use(contacts)
+  proved require @can_use(contacts), identical(table, @table)
+  claim never panics except [energy.to_lift, energy.add]
   claim @can_use(contacts)
 
   for overlap in @runs.overlaps {
@@ -125,11 +138,13 @@ fn Bodies.add_layers(self, table: Table, edit contacts: List<Contact>) {
 // of sawdust would cork a pipe, and a heap of it would ride on a pond without sinking in.
 fn Bodies.add_rafts(self, grid: Grid, table: Table, edit contacts: List<Contact>) {
   proved require @can_use(contacts), @are_of(grid, table)
+  claim never panics except [energy.to_lift, energy.add]
   claim @can_use(contacts)
 
   for overlap in @runs.overlaps {
     lower = @of_run[overlap.lower] else continue
     Run { span, cell: liquid } = @runs.all[overlap.lower]
+    prove grid.get(@runs.all[overlap.upper].span.first()) == @runs.all[overlap.upper].cell
     if not table.is_liquid(liquid) or not table.is_powder(@runs.all[overlap.upper].cell) {
       continue
     }
@@ -149,8 +164,8 @@ fn Bodies.add_raft(
   below: Point,
   edit contacts: List<Contact>,
 ) {
-  proved require @can_use(contacts), @are_of(grid, table), @holds(lower, below)
-  proved require grid.get(below) is not :wall
+  proved require @can_use(contacts), @are_of(grid, table), @body_at(below) == lower
+  claim never panics except [energy.to_lift, energy.add]
   claim @can_use(contacts)
 
   var top = below, load = 0
@@ -158,13 +173,15 @@ fn Bodies.add_raft(
     invariant top.x == below.x
       and 0 <= top.y <= below.y
       and has_grains_between(grid, table, below, top.plus(0, -1))
+    invariant load >= 0
+    decreases top.y
 
     top = top.plus(0, -1)
     prove every at: Point {
       if at.x == top.x and at.y == top.y { grid.get(at) == grid.get(top) }
     }
 
-    load += table.weight(grid.get(top))
+    load = energy.add(load, table.weight(grid.get(top)))
   }
 
   // Grains that are against a ceiling can't be lifted, but they can sink away from it.
@@ -174,27 +191,31 @@ fn Bodies.add_raft(
   (light, heavy) = (table.weight(@contents[upper]), table.weight(@contents[lower]))
   if light >= heavy { return }
 
+  proof whole_raft(self, below, above)
   if run_above is not none {
     proof press(self, lower, below, above)
     proof press(self, upper, above, below)
     lift = @contact(table, lower, upper, Span.of(above))
-    contacts.push(Contact { ..lift, cost: lift.cost + load - grains * heavy, raft: grains })
+    lifting = energy.add(load, energy.to_lift(heavy, -grains))
+    contacts.push(Contact { ..lift, cost: energy.add(lift.cost, lifting), raft: grains })
   }
 
   sink = @contact(table, upper, lower, Span.of(below))
-  contacts.push(Contact { ..sink, cost: sink.cost - load + grains * light, raft: -grains })
+  sinking = energy.add(-load, energy.to_lift(light, grains))
+  contacts.push(Contact { ..sink, cost: energy.add(sink.cost, sinking), raft: -grains })
 }
 
 // Empty space can always open at the top of a liquid or the bottom of a gas. Otherwise suction
 // would keep a full tank with a lid from draining.
 fn Bodies.add_vents(self, table: Table, edit contacts: List<Contact>) {
-  proved require @can_use(contacts)
+  proved require @can_use(contacts), identical(table, @table)
+  claim never panics except [energy.to_lift, energy.add]
   claim @can_use(contacts)
 
   var vents = List<Span?>.filled(@contents.size, none)
   for at, run in @runs.all {
     invariant every body, vent in vents {
-      if vent is some(span) { @meet_at(air, body, span) }
+      if vent is some(span) { body == air or @meet_at(air, body, span, 0) }
     }
 
     body = @of_run[at] else continue
@@ -207,8 +228,14 @@ fn Bodies.add_vents(self, table: Table, edit contacts: List<Contact>) {
 }
 
 fn Bodies.contact(self, table: Table, taker: Size, giver: Size, span: Span) -> Contact {
+  proved require taker < @contents.size,
+    giver < @contents.size,
+    span.y >= 0,
+    identical(table, @table)
+  claim never panics except [energy.to_lift, energy.add]
+
   gain = table.weight(@contents[taker]) - table.weight(@contents[giver])
-  Contact { taker, giver, span, cost: gain * -span.y }
+  Contact { taker, giver, span, cost: energy.to_lift(gain, -span.y) }
 }
 
 pub spec fn Bodies.are_of(self, grid: Grid, table: Table) -> Bool {
@@ -226,12 +253,53 @@ pub spec fn Bodies.reaches(self, body: Size, at: Point) -> Bool {
 }
 
 pub spec fn Bodies.can_use(self, contacts: [Contact]) -> Bool {
-  every contact in contacts { @meet_at(contact.taker, contact.giver, contact.span) }
+  every contact in contacts {
+    @meet_at(contact.taker, contact.giver, contact.span, contact.raft)
+  }
 }
 
-pub spec fn Bodies.meet_at(self, taker: Size, giver: Size, span: Span) -> Bool {
+pub spec fn Bodies.meet_at(self, taker: Size, giver: Size, span: Span, raft: Int) -> Bool {
   opaque
-  span.start < span.end and every at: Point {
-    if span.holds(at) { @reaches(taker, at) and @holds(giver, at) }
+  taker != giver
+    and max(taker, giver) < @contents.size
+    and span.is_inside(@runs.grid)
+    and every at: Point {
+      if span.holds(at) {
+        @reaches(taker, at) and @body_at(at) == giver and @has_raft(at, raft)
+      }
+    }
+}
+
+pub spec fn Bodies.body_at(self, at: Point) -> Size? {
+  opaque
+
+  claim if result is some(body) {
+    @contents.get(body) == @runs.grid.get(at)
+      and @runs.grid.get(at) is not :wall
+      and @holds(body, at)
   }
+
+  claim every i, run in @runs.all {
+    if run.span.holds(at) { result == @of_run[i] }
+  }
+
+  if @runs.grid.get(at) is :wall { none } else { @of_run[@runs.position_of(at)] }
+}
+
+// Whether the column of grains that starts next to a cell ends `raft` rows from it.
+pub spec fn Bodies.has_raft(self, at: Point, raft: Int) -> Bool {
+  (top, bottom) = if raft > 0 { (at.y + 1, at.y + raft) } else { (at.y + raft, at.y - 1) }
+  raft == 0
+    or (@are_grains(at.x, top, bottom)
+      and not @is_grain(at.x, top - 1)
+      and not @is_grain(at.x, bottom + 1))
+}
+
+pub spec fn Bodies.are_grains(self, x: Int, top: Int, bottom: Int) -> Bool {
+  every y in top..bottom + 1 { @is_grain(x, y) }
+}
+
+pub spec fn Bodies.is_grain(self, x: Int, y: Int) -> Bool {
+  opaque
+  @table.phase_in(@runs.grid.cell(x, y)) is some(:powder(_))
 }

@@ -36,6 +36,7 @@ type Network {
   claim @bodies.can_use(@contacts)
 
 pub fn run(edit board: Board, table: Table, edit rng: Rng) {
+  proved require board.start.has_materials_below(table.size())
   claim identical(board.start, old board.start)
   claim only_pushes(old board.grid, table, old board.transfers, board.transfers)
 
@@ -44,6 +45,7 @@ pub fn run(edit board: Board, table: Table, edit rng: Rng) {
 }
 
 fn Network.new(board: Board, table: Table, edit rng: Rng) -> Network {
+  proved require board.grid.has_materials_below(table.size())
   claim result.bodies.are_of(board.grid, table)
 
   bodies = Bodies.find(board, table)

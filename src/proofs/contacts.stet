@@ -9,6 +9,31 @@ spec fn are_reached(runs: Runs, origins: [Point], of_run: [Size?]) -> Bool {
   }
 }
 
+// Whether the air is empty, the other bodies are fluids, and each holds what its runs do.
+spec fn are_contents(runs: Runs, table: Table, contents: [Cell], of_run: [Size?]) -> Bool {
+  contents.get(air) == :empty
+    and (every body in 1..contents.size { table.phase_in(contents[body]) is some(:liquid | :gas) })
+    and every at, owner in of_run {
+      if owner is some(body) {
+        body < contents.size and runs.all.get(at)?.cell == contents[body]
+      }
+    }
+}
+
+proof fn whole_raft(bodies: Bodies, below: Point, above: Point) {
+  spec grains = below.y - above.y - 1
+
+  require has_grains_between(bodies.runs.grid, bodies.table, below, above), grains >= 0
+  require bodies.table.phase_in(bodies.runs.grid.get(below)) is not some(:powder(_))
+  require bodies.table.phase_in(bodies.runs.grid.get(above)) is not some(:powder(_))
+
+  claim bodies.has_raft(above, grains) and bodies.has_raft(below, -grains)
+
+  prove every y in above.y + 1..below.y { bodies.is_grain(below.x, y) } by {
+    prove bodies.table.phase_in(bodies.runs.grid.get(Point { x: below.x, y })) is some(:powder(_))
+  }
+}
+
 proof fn starts_body(grid: Grid, run: Run) {
   require run.is_in(grid)
   claim run.span.is_in_region(grid, run.span.first())
@@ -49,7 +74,7 @@ proof fn press_across(bodies: Bodies, taking: Size, giving: Size, span: Span) {
   require span.start < span.end <= min(all[taking].span.end, all[giving].span.end)
 
   claim if bodies.of_run[taking] is some(taker) and bodies.of_run[giving] is some(giver) {
-    bodies.meet_at(taker, giver, span)
+    taker == giver or bodies.meet_at(taker, giver, span, 0)
   }
 
   if bodies.of_run[taking] is some(taker) {
