@@ -101,7 +101,7 @@ pub fn Bodies.contacts(self, grid: Grid, table: Table) -> List<Contact> {
 // Where two bodies are side by side.
 fn Bodies.add_sides(self, table: Table, edit contacts: List<Contact>) {
   proved require @can_use(contacts), identical(table, @table)
-  claim never panics except [energy.to_lift, energy.add]
+  claim never panics except [energy.to_lift]
   claim @can_use(contacts)
 
   for at in 1..@runs.all.size {
@@ -119,7 +119,7 @@ fn Bodies.add_sides(self, table: Table, edit contacts: List<Contact>) {
 // Where one body lies on another.
 fn Bodies.add_layers(self, table: Table, edit contacts: List<Contact>) {
   proved require @can_use(contacts), identical(table, @table)
-  claim never panics except [energy.to_lift, energy.add]
+  claim never panics except [energy.to_lift]
   claim @can_use(contacts)
 
   for overlap in @runs.overlaps {
@@ -209,7 +209,7 @@ fn Bodies.add_raft(
 // would keep a full tank with a lid from draining.
 fn Bodies.add_vents(self, table: Table, edit contacts: List<Contact>) {
   proved require @can_use(contacts), identical(table, @table)
-  claim never panics except [energy.to_lift, energy.add]
+  claim never panics except [energy.to_lift]
   claim @can_use(contacts)
 
   var vents = List<Span?>.filled(@contents.size, none)
@@ -232,7 +232,7 @@ fn Bodies.contact(self, table: Table, taker: Size, giver: Size, span: Span) -> C
     giver < @contents.size,
     span.y >= 0,
     identical(table, @table)
-  claim never panics except [energy.to_lift, energy.add]
+  claim never panics except [energy.to_lift]
 
   gain = table.weight(@contents[taker]) - table.weight(@contents[giver])
   Contact { taker, giver, span, cost: energy.to_lift(gain, -span.y) }

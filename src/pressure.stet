@@ -8,9 +8,12 @@
 import random { Rng }
 import ./board { Board, Transfer, is_replay }
 import ./contacts { Bodies, Contact, air, through_body }
+import ./energy
 import ./grid { Grid, Point }
 import ./materials { Table }
 import ./regions { presses_on }
+
+part proofs/pressure
 
 // All the contacts through which one body can take from another, cheapest first. Those in
 // `next..end` aren't used up yet.
@@ -32,8 +35,11 @@ type Network {
   links: List<Link>,
   contacts: List<Contact>,
   is_leftward: Bool,
+  ranks: ProofOnly<Ranks>,
 }
-  claim @bodies.can_use(@contacts)
+  claim @bodies.can_use(@contacts) and @nodes.size == @bodies.contents.size
+  claim are_links_of(@links, @contacts, @nodes.size) and are_nodes_of(@nodes, @links)
+  claim is_tree(@nodes, @links, @ranks.of)
 
 pub fn run(edit board: Board, table: Table, edit rng: Rng) {
   proved require board.start.has_materials_below(table.size())
@@ -46,6 +52,8 @@ pub fn run(edit board: Board, table: Table, edit rng: Rng) {
 
 fn Network.new(board: Board, table: Table, edit rng: Rng) -> Network {
   proved require board.grid.has_materials_below(table.size())
+  claim never panics except [energy.to_lift, energy.add]
+  claim terminates
   claim result.bodies.are_of(board.grid, table)
 
   bodies = Bodies.find(board, table)
@@ -57,8 +65,44 @@ fn Network.new(board: Board, table: Table, edit rng: Rng) -> Network {
     contact => (contact.taker, contact.giver, contact.cost, contact.span.end - contact.span.start)
   )
 
-  var nodes = List.filled(bodies.contents.size, Node {}), links = List<Link>()
+  prove bodies.can_use(contacts)
+  (nodes, links) = link_up(contacts, bodies.contents.size)
+  spec ranks = Ranks { of: nodes.map(_ => 0) }
+  Network {
+    bodies,
+    nodes,
+    links,
+    contacts,
+    is_leftward: rng.below(2) == 0,
+    ranks: proof_only(ranks),
+  }
+}
+
+// Groups sorted contacts into links, and gives each body the links through which it takes.
+fn link_up(contacts: [Contact], body_count: Size) -> (List<Node>, List<Link>) {
+  proved require every contact in contacts {
+    contact.taker != contact.giver and max(contact.taker, contact.giver) < body_count
+  }
+
+  proved require every at in 1..contacts.size { contacts[at - 1].taker <= contacts[at].taker }
+  claim never panics
+  claim are_links_of(result.1, contacts, body_count) and are_nodes_of(result.0, result.1)
+  claim result.0.size == body_count
+    and every node in result.0 { node.distance is none and node.reached_by is none }
+
+  var nodes = List.filled(body_count, Node {}), links = List<Link>()
   for at, contact in contacts {
+    invariant are_links_of(links, contacts, body_count) and are_nodes_of(nodes, links)
+    invariant nodes.size == body_count
+      and every node in nodes { node.distance is none and node.reached_by is none }
+    invariant if links.last() is some(last) {
+      at > 0
+        and last.end == at
+        and last.taker == contacts[at - 1].taker
+        and nodes[last.taker].first_link + nodes[last.taker].link_count == links.size
+        and every body in last.taker + 1..body_count { nodes[body].link_count == 0 }
+    }
+
     Contact { taker, giver, .. } = contact
     if edit links.last() is some(link) and link.taker == taker and link.giver == giver {
       link.end += 1
@@ -69,7 +113,7 @@ fn Network.new(board: Board, table: Table, edit rng: Rng) -> Network {
     }
   }
 
-  Network { bodies, nodes, links, contacts, is_leftward: rng.below(2) == 0 }
+  (nodes, links)
 }
 
 // Bellman-Ford from the air. A link that would shorten the path to one of its own ancestors closes
@@ -84,10 +128,15 @@ fn Network.turn_rings(edit self, edit board: Board) {
   @nodes[air].distance = 0
   queue.push_back(air)
   while queue.pop_front() is some(body) {
+    invariant every queued in queue { is_reached(@nodes, queued) }
+
     @nodes[body].is_queued = false
     Node { first_link, link_count, .. } = @nodes[body]
     start = @nodes[body].distance else panic("a queued body has been reached")
     for link in first_link..first_link + link_count {
+      invariant is_reached(@nodes, body) and every queued in queue { is_reached(@nodes, queued) }
+      invariant @nodes[body].first_link == first_link and @nodes[body].link_count == link_count
+
       cost = @cheapest(board, link) else continue
       giver = @links[link].giver
       if @nodes[giver].distance is some(known) {
@@ -98,19 +147,45 @@ fn Network.turn_rings(edit self, edit board: Board) {
         }
       }
 
-      edit node = @nodes[giver]
-      node.distance = start + cost
-      node.reached_by = link
-      if not replace(edit node.is_queued, true) { queue.push_back(giver) }
+      @reach_by(link, start + cost)
+      if not replace(edit @nodes[giver].is_queued, true) { queue.push_back(giver) }
     }
   }
+}
+
+// Makes a link the last of the path to its giver.
+fn Network.reach_by(edit self, link: Size, distance: Int) {
+  proved require link < @links.size, is_reached(@nodes, @links[link].taker)
+  proved require not @descends(@links[link].taker, @links[link].giver)
+
+  @ranks = proof_only(@ranks_through(@links[link]))
+  edit node = @nodes[@links[link].giver]
+  node.distance = distance
+  node.reached_by = link
 }
 
 // If the path to a link's taker passes through its giver, returns the link and then that part of
 // the path, backward.
 fn Network.ring_closed_by(self, closing: Size) -> List<Size>? {
+  proved require closing < @links.size
+  claim never panics
+  claim if result is some(ring) {
+    is_ring(@links, ring)
+  } else {
+    not @descends(@links[closing].taker, @links[closing].giver)
+  }
+
   var ring: List<Size> = [closing], body = @links[closing].taker
   while body != @links[closing].giver {
+    invariant ring.size > 0
+      and ring[0] == closing
+      and is_chain(@links, ring)
+      and body == @links[ring[ring.size - 1]].taker
+    invariant every at in 1..ring.size { @ranks.of[body] < @ranks.of[@links[ring[at]].giver] }
+    invariant @descends(body, @links[closing].giver)
+      == @descends(@links[closing].taker, @links[closing].giver)
+    decreases @ranks.of[body]
+
     link = try @nodes[body].reached_by
     ring.push(link)
     body = @links[link].taker
@@ -120,6 +195,8 @@ fn Network.ring_closed_by(self, closing: Size) -> List<Size>? {
 }
 
 fn Network.lowers_energy(edit self, board: Board, ring: [Size]) -> Bool {
+  claim @has_shape_of(old self)
+
   var total = 0
   for link in ring { total += @cheapest(board, link) else return false }
   total < 0
@@ -127,6 +204,7 @@ fn Network.lowers_energy(edit self, board: Board, ring: [Size]) -> Bool {
 
 // Each body in turn sends a unit from the cell that it gives up to the one that it takes.
 fn Network.turn(self, edit board: Board, ring: [Size]) {
+  proved require is_ring(@links, ring)
   proved require @bodies.runs.grid.has_walls_of(board.start)
   claim identical(board.start, old board.start)
   claim only_pushes(@bodies.runs.grid, @bodies.table, old board.transfers, board.transfers)
@@ -169,6 +247,8 @@ fn Network.shift_raft(self, edit board: Board, start: Point, raft: Int) {
 
 // Moves a link on to its cheapest cell that can still be taken, and returns the cost of that.
 fn Network.cheapest(edit self, board: Board, link: Size) -> Int? {
+  claim @has_shape_of(old self)
+
   content = @bodies.contents[@links[link].giver]
   while @links[link].next < @links[link].end {
     cell = @next_cell(link)
