@@ -5,6 +5,7 @@ pub module
 
 import random
 import ./src/board { Board }
+import ./src/energy
 import ./src/falling
 import ./src/grid
 import ./src/materials
@@ -87,6 +88,7 @@ pub fn World.amount(self, material: MaterialId) -> Int { @board.grid.amount(mate
 // Moves everything that can move. Bring a new random number for each step, from any source: all of
 // the step's choices come from it.
 pub fn World.step(edit self, random_number: u64) -> Report {
+  claim never panics except [energy.to_lift, energy.add]
   claim every material: MaterialId { @amount(material) == (old self).amount(material) }
   claim every transfer in result.transfers { board.avoids_walls(old @board.grid, transfer) }
   claim pressure.stays_in_fluids(old @board.grid, @table, result.transfers)

@@ -76,7 +76,13 @@ pub fn Board.set(edit self, at: Point, cell: Cell) {
 pub fn Board.transfer(edit self, from: Point, to: Point, cause: Cause) {
   proved require is_short_move(@grid, from, to)
     or (cause is :pressure and connects(@grid, from, to))
+  proved require @grid.get(from) is :material(_), @grid.get(to) is not :wall
+  claim never panics
   claim identical(@start, old @start)
+  claim every at: Point { @grid.get(at) == (old @grid).get(at.swapped(from, to)) }
+  claim every at: Point {
+    @has_changed(at) == ((old self).has_changed(at) or at == from or at == to)
+  }
 
   :material(material) = @grid.get(from) else panic("a transfer starts at a unit")
   displaced = @grid.get(to)
@@ -121,7 +127,11 @@ pub fn Board.sweep(edit self, y: Int, is_leftward: Bool, visit: fn(edit Board, P
 }
 
 // Why a cell last changed in this step, or none if it hasn't.
-pub fn Board.change_at(self, at: Point) -> Cause? { @changes[@grid.index(at)] }
+pub fn Board.change_at(self, at: Point) -> Cause? {
+  claim if @grid.has(at) { (result is not none) == @has_changed(at) }
+
+  @changes[@grid.index(at)]
+}
 
 // Whether a cell can be moved into. A unit that has moved in this step can't be pushed aside, or a
 // stream of sand would carry a drop of water all the way up to its tap.
@@ -155,4 +165,9 @@ pub spec fn Board.is_between_steps(self) -> Bool {
 pub spec fn Board.adds_no_pressure_to(self, before: Board) -> Bool {
   before.transfers.is_prefix_of(@transfers)
     and every i in before.transfers.size..@transfers.size { @transfers[i].cause is not :pressure }
+}
+
+pub spec fn Board.has_changed(self, at: Point) -> Bool {
+  opaque
+  @grid.has(at) and @changes[at.y * @grid.width + at.x] is not none
 }

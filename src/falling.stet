@@ -24,6 +24,10 @@ pub fn is_unsupported(grid: Grid, table: Table, at: Point, material: MaterialId)
 
 // Moves the units that are pulled one way. The row at the front goes first, to make room.
 fn advance(edit board: Board, table: Table, pull: Pull, edit rng: Rng) {
+  proved require board.start.has_materials_below(table.size())
+  claim never panics
+  claim identical(board.start, old board.start) and board.adds_no_pressure_to(old board)
+
   var flying = List<Point>()
   for row in 0..board.grid.height {
     y = if pull is :up { row } else { board.grid.height - 1 - row }
@@ -46,7 +50,12 @@ fn advance(edit board: Board, table: Table, pull: Pull, edit rng: Rng) {
 }
 
 fn next_cell(board: Board, table: Table, at: Point, material: MaterialId, edit rng: Rng) -> Point? {
-  claim if result is some(to) { is_short_move(board.grid, at, to) }
+  proved require board.grid.get(at) == :material(material),
+    board.grid.has_materials_below(table.size())
+  claim never panics
+  claim if result is some(to) {
+    is_short_move(board.grid, at, to) and board.grid.get(to) is not :wall
+  }
 
   if not is_unsupported(board.grid, table, at, material) { return none }
   if board.change_at(at) is not none { return none }
@@ -65,6 +74,10 @@ fn next_cell(board: Board, table: Table, at: Point, material: MaterialId, edit r
 }
 
 fn is_on_ground(board: Board, table: Table, at: Point, pull: Pull) -> Bool {
+  proved require board.grid.has_materials_below(table.size())
+  claim never panics
+  claim if result { board.grid.has(at) }
+
   :material(material) = board.grid.get(at) else return false
   not is_unsupported(board.grid, table, at, material)
     and not board.is_in_flight(at.plus(0, pull.dy))

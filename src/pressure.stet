@@ -43,6 +43,7 @@ type Network {
 
 pub fn run(edit board: Board, table: Table, edit rng: Rng) {
   proved require board.start.has_materials_below(table.size())
+  claim never panics except [energy.to_lift, energy.add]
   claim identical(board.start, old board.start)
   claim only_pushes(old board.grid, table, old board.transfers, board.transfers)
 
@@ -120,34 +121,36 @@ fn link_up(contacts: [Contact], body_count: Size) -> (List<Node>, List<Link>) {
 // a ring, which is turned instead, so the paths always form a tree. Turning leaves some distances
 // out of date, and any ring that's missed for that reason waits for the next step.
 fn Network.turn_rings(edit self, edit board: Board) {
-  proved require @bodies.runs.grid.has_walls_of(board.start)
-  claim identical(board.start, old board.start)
-  claim only_pushes(@bodies.runs.grid, @bodies.table, old board.transfers, board.transfers)
+  proved require is_pressed_by(board, @bodies)
+  claim never panics except [energy.add]
+  claim is_pushed_on(board, old board, @bodies)
 
   var queue = Deque<Size>()
   @nodes[air].distance = 0
   queue.push_back(air)
   while queue.pop_front() is some(body) {
+    invariant identical(@bodies, old @bodies) and is_pushed_on(board, old board, @bodies)
     invariant every queued in queue { is_reached(@nodes, queued) }
 
     @nodes[body].is_queued = false
     Node { first_link, link_count, .. } = @nodes[body]
     start = @nodes[body].distance else panic("a queued body has been reached")
     for link in first_link..first_link + link_count {
+      invariant identical(@bodies, old @bodies) and is_pushed_on(board, old board, @bodies)
       invariant is_reached(@nodes, body) and every queued in queue { is_reached(@nodes, queued) }
       invariant @nodes[body].first_link == first_link and @nodes[body].link_count == link_count
 
       cost = @cheapest(board, link) else continue
-      giver = @links[link].giver
+      (giver, distance) = (@links[link].giver, energy.add(start, cost))
       if @nodes[giver].distance is some(known) {
-        if known <= start + cost { continue }
+        if known <= distance { continue }
         if @ring_closed_by(link) is some(ring) {
-          while @lowers_energy(board, ring) { @turn(edit board, ring) }
+          @turn_while_lower(edit board, ring)
           continue
         }
       }
 
-      @reach_by(link, start + cost)
+      @reach_by(link, distance)
       if not replace(edit @nodes[giver].is_queued, true) { queue.push_back(giver) }
     }
   }
@@ -194,64 +197,131 @@ fn Network.ring_closed_by(self, closing: Size) -> List<Size>? {
   ring
 }
 
+fn Network.turn_while_lower(edit self, edit board: Board, ring: [Size]) {
+  proved require is_ring(@links, ring), is_pressed_by(board, @bodies)
+  claim never panics except [energy.add]
+  claim @has_shape_of(old self) and is_pushed_on(board, old board, @bodies)
+
+  while @lowers_energy(board, ring) {
+    invariant @has_shape_of(old self) and is_pushed_on(board, old board, @bodies)
+
+    @turn(edit board, ring)
+  }
+}
+
 fn Network.lowers_energy(edit self, board: Board, ring: [Size]) -> Bool {
+  proved require is_ring(@links, ring), is_pressed_by(board, @bodies)
+  claim never panics except [energy.add]
   claim @has_shape_of(old self)
+  claim if result {
+    every link in ring { @can_take(board, link) }
+  }
 
   var total = 0
-  for link in ring { total += @cheapest(board, link) else return false }
+  for at, link in ring {
+    invariant @has_shape_of(old self) and every done in 0..at { @can_take(board, ring[done]) }
+
+    total = energy.add(total, @cheapest(board, link) else return false)
+  }
+
   total < 0
 }
 
-// Each body in turn sends a unit from the cell that it gives up to the one that it takes.
 fn Network.turn(self, edit board: Board, ring: [Size]) {
-  proved require is_ring(@links, ring)
-  proved require @bodies.runs.grid.has_walls_of(board.start)
-  claim identical(board.start, old board.start)
-  claim only_pushes(@bodies.runs.grid, @bodies.table, old board.transfers, board.transfers)
+  proved require is_ring(@links, ring), every link in ring { @can_take(board, link) }
+  proved require is_pressed_by(board, @bodies)
+  claim never panics
+  claim is_pushed_on(board, old board, @bodies)
+
+  proof ready_to_turn(self, board, ring)
+  @send_units(edit board, ring)
+  @shift_rafts(edit board, ring)
+}
+
+// Each body in turn sends a unit from the cell that it gives up to the one that it takes.
+fn Network.send_units(self, edit board: Board, ring: [Size]) {
+  proved require is_ring(@links, ring), @has_cells(ring), is_pressed_by(board, @bodies)
+  proved require every link in ring {
+    board.grid.get(@cell_of(link)) == @bodies.runs.grid.get(@cell_of(link))
+  }
+
+  claim never panics
+  claim is_pushed_on(board, old board, @bodies) and @has_filled(board, ring, ring.size - 1)
+  claim has_grains_of(board, old board, @bodies)
 
   for at in 1..ring.size {
-    invariant only_pushes(@bodies.runs.grid, @bodies.table, old board.transfers, board.transfers)
-
-    body = @contact(ring[at]).giver
-    if body == air or body != @contact(ring[at - 1]).taker {
-      panic("a ring's links meet at fluids")
+    invariant is_pushed_on(board, old board, @bodies) and @has_filled(board, ring, at - 1)
+    invariant has_grains_of(board, old board, @bodies)
+    invariant every i in at..ring.size {
+      board.grid.get(@cell_of(ring[i])) == @bodies.runs.grid.get(@cell_of(ring[i]))
     }
 
     (from, to) = (@next_cell(ring[at]), @next_cell(ring[at - 1]))
-    proof through_body(@bodies, body, from, to, board.grid)
+    proof through_body(@bodies, @links[ring[at]].giver, from, to, board.grid)
     board.transfer(from, to, :pressure)
   }
+}
 
-  for link in ring {
-    invariant only_pushes(@bodies.runs.grid, @bodies.table, old board.transfers, board.transfers)
+// Only the last link's cell can be empty by now, so every raft is still whole when its turn comes.
+fn Network.shift_rafts(self, edit board: Board, ring: [Size]) {
+  proved require @has_cells(ring),
+    is_pressed_by(board, @bodies),
+    @has_filled(board, ring, ring.size - 1)
+  proved require every link in ring { has_units_on(board, @cell_of(link), @raft_of(link)) }
+  claim never panics
+  claim is_pushed_on(board, old board, @bodies) and @has_filled(board, ring, ring.size - 1)
 
-    @shift_raft(edit board, @next_cell(link), @contact(link).raft)
+  for at, link in ring {
+    invariant is_pushed_on(board, old board, @bodies) and @has_filled(board, ring, ring.size - 1)
+    invariant at == ring.size or has_no_new_gap(board, old board)
+
+    shift_raft(edit board, @next_cell(link), @contact(link).raft, @bodies)
   }
 }
 
 // Moves each grain of a raft by one cell, toward `start`.
-fn Network.shift_raft(self, edit board: Board, start: Point, raft: Int) {
-  proved require @bodies.runs.grid.has_walls_of(board.start)
-  claim identical(board.start, old board.start)
-  claim only_pushes(@bodies.runs.grid, @bodies.table, old board.transfers, board.transfers)
+fn shift_raft(edit board: Board, start: Point, raft: Int, bodies: Bodies) {
+  proved require is_pressed_by(board, bodies), bodies.body_at(start) is not none
+  proved require bodies.has_raft(start, raft), has_units_on(board, start, raft)
+  claim never panics
+  claim is_pushed_on(board, old board, bodies)
+  claim if (old board).grid.get(start) is :material(_) { has_no_new_gap(board, old board) }
+  claim every at: Point {
+    at == start or bodies.is_grain(at.x, at.y) or board.grid.get(at) == (old board).grid.get(at)
+  }
 
+  prove raft == 0 or bodies.is_grain(start.x, start.y + raft)
   var gap = start
-  for _ in 0..raft.abs() {
+  for shifted in 0..raft.abs() {
+    invariant gap.x == start.x
+      and gap.y == if raft > 0 { start.y + shifted } else { start.y - shifted }
+    invariant is_shifted(board, old board, start, gap)
+    invariant only_pushes(bodies.runs.grid, bodies.table, old board.transfers, board.transfers)
+
     grain = gap.plus(0, if raft > 0 { 1 } else { -1 })
+    prove (old board).grid.get(grain) is :material(_) and bodies.is_grain(grain.x, grain.y)
     board.transfer(grain, gap, :pressure)
-    proof regions.by_side(@bodies.runs.grid, grain, grain)
-    proof regions.by_outlet(@bodies.runs.grid, @bodies.table, grain, grain, gap)
+    proof regions.by_side(bodies.runs.grid, grain, grain)
+    proof regions.by_outlet(bodies.runs.grid, bodies.table, grain, grain, gap)
     gap = grain
   }
+
+  proof shifted_whole(board, old board, bodies, start, gap)
 }
 
 // Moves a link on to its cheapest cell that can still be taken, and returns the cost of that.
 fn Network.cheapest(edit self, board: Board, link: Size) -> Int? {
-  claim @has_shape_of(old self)
+  proved require link < @links.size, is_pressed_by(board, @bodies)
+  claim never panics
+  claim @has_shape_of(old self) and @differs_only_in(old self, @links[link].giver)
+  claim if result is not none { @can_take(board, link) }
 
   content = @bodies.contents[@links[link].giver]
   while @links[link].next < @links[link].end {
+    invariant @has_shape_of(old self) and @differs_only_in(old self, @links[link].giver)
+
     cell = @next_cell(link)
+    proof offered(self, board, link)
     edit contact = @contacts[@links[link].next]
     if board.grid.get(cell) == content and is_free(board, contact, cell) { return contact.cost }
 
@@ -268,6 +338,9 @@ fn Network.cheapest(edit self, board: Board, link: Size) -> Int? {
 }
 
 fn is_free(board: Board, contact: Contact, cell: Point) -> Bool {
+  proved require board.grid.has(cell), 0 <= cell.y + contact.raft < board.grid.height
+  claim never panics
+
   // A raft that has already shifted is no longer where its contacts say.
   if contact.raft != 0 and board.change_at(cell.plus(0, contact.raft)) is not none { return false }
 
@@ -275,17 +348,38 @@ fn is_free(board: Board, contact: Contact, cell: Point) -> Bool {
   board.can_yield(cell) or contact.taker == air
 }
 
-fn Network.contact(self, link: Size) -> Contact { @contacts[@links[link].next] }
+fn Network.contact(self, link: Size) -> Contact {
+  proved require @contact_of(link) is not none
+  claim never panics
+  claim result == @contact_of(link)
+
+  @contacts[@links[link].next]
+}
 
 fn Network.next_cell(self, link: Size) -> Point {
+  proved require @contact_of(link) is not none
+  claim never panics
+  claim result == @cell_of(link)
+
   span = @contact(link).span
   Point { x: if @is_leftward { span.end - 1 } else { span.start }, y: span.y }
+}
+
+// Whether a unit goes through its own material, or a raft shifts it up or down by one cell.
+spec fn is_push(grid: Grid, table: Table, transfer: Transfer) -> Bool {
+  Transfer { from, to, material, .. } = transfer
+  presses_on(grid, table, from, to)
+    and if table.phase_in(grid.get(from)) is some(:powder(_)) {
+      from.x == to.x and (from.y - to.y).abs() == 1
+    } else {
+      grid.get(from) == :material(material)
+    }
 }
 
 // Whether `after` adds to `before` nothing but moves that the pressure in `grid` could make.
 pub spec fn only_pushes(grid: Grid, table: Table, before: [Transfer], after: [Transfer]) -> Bool {
   before.is_prefix_of(after) and every i in before.size..after.size {
-    after[i].cause is :pressure and presses_on(grid, table, after[i].from, after[i].to)
+    after[i].cause is :pressure and is_push(grid, table, after[i])
   }
 }
 
@@ -300,7 +394,7 @@ pub spec fn stays_in_fluids(start: Grid, table: Table, transfers: [Transfer]) ->
 
 spec fn allows(grid: Grid, table: Table, transfers: [Transfer]) -> Bool {
   every transfer in transfers {
-    if transfer.cause is :pressure { presses_on(grid, table, transfer.from, transfer.to) }
+    if transfer.cause is :pressure { is_push(grid, table, transfer) }
   }
 }
 

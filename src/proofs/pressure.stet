@@ -86,9 +86,173 @@ spec fn is_chain(links: [Link], chain: [Size]) -> Bool {
 // Whether all that has changed is that some contacts have been used up.
 spec fn Network.has_shape_of(self, other: Network) -> Bool {
   identical(@bodies, other.bodies)
+    and @is_leftward == other.is_leftward
     and identical(@nodes, other.nodes)
     and @links.size == other.links.size
     and every at, link in @links {
       link.taker == other.links[at].taker and link.giver == other.links[at].giver
     }
+}
+
+// A link's cheapest contact that isn't used up.
+spec fn Network.contact_of(self, link: Size) -> Contact? {
+  Link { next, end, .. } = try @links.get(link)
+  if next < end { @contacts.get(next) } else { none }
+}
+
+spec fn Network.cell_of(self, link: Size) -> Point {
+  span = @contact_of(link)?.span else return Point { x: 0, y: 0 }
+  Point { x: if @is_leftward { span.end - 1 } else { span.start }, y: span.y }
+}
+
+spec fn Network.raft_of(self, link: Size) -> Int { @contact_of(link)?.raft else 0 }
+
+spec fn Network.differs_only_in(self, other: Network, giver: Size) -> Bool {
+  every at, link in @links {
+    link.giver == giver or @contact_of(at) == other.contact_of(at)
+  }
+}
+
+// Whether a link's next cell still holds its giver's content, and its raft hasn't shifted.
+spec fn Network.can_take(self, board: Board, link: Size) -> Bool {
+  contact = @contact_of(link) else return false
+  cell = @cell_of(link)
+  board.grid.get(cell) == @bodies.runs.grid.get(cell)
+    and (board.grid.get(cell) is :empty or not board.has_changed(cell) or contact.taker == air)
+    and has_units_on(board, cell, contact.raft)
+}
+
+spec fn has_units_on(board: Board, start: Point, raft: Int) -> Bool {
+  every at: Point {
+    if is_between(at, start, start.y + raft) and at.y != start.y {
+      board.grid.get(at) is :material(_)
+    }
+  }
+}
+
+// Whether a cell is in the column that goes from `start` to row `y`, or at either end of it.
+spec fn is_between(at: Point, start: Point, y: Int) -> Bool {
+  at.x == start.x and min(start.y, y) <= at.y <= max(start.y, y)
+}
+
+// Whether a board is near enough to the one that the bodies were found in. It has the same walls,
+// and a column of grains has a gap in it only if the whole column has changed.
+spec fn is_pressed_by(board: Board, bodies: Bodies) -> Bool {
+  bodies.runs.grid.has_walls_of(board.start) and every gap: Point {
+    every at: Point {
+      if board.grid.get(gap) is :empty and share_column(bodies, gap, at) { board.has_changed(at) }
+    }
+  }
+}
+
+spec fn share_column(bodies: Bodies, a: Point, b: Point) -> Bool {
+  opaque
+
+  claim if result { bodies.is_grain(a.x, a.y) }
+
+  a.x == b.x and bodies.are_grains(a.x, min(a.y, b.y), max(a.y, b.y))
+}
+
+// Whether a board has come from an earlier one by the bodies' pressure alone.
+spec fn is_pushed_on(board: Board, before: Board, bodies: Bodies) -> Bool {
+  is_later(board, before)
+    and is_pressed_by(board, bodies)
+    and only_pushes(bodies.runs.grid, bodies.table, before.transfers, board.transfers)
+}
+
+spec fn is_later(board: Board, before: Board) -> Bool {
+  identical(board.start, before.start)
+    and every at: Point { board.has_changed(at) or not before.has_changed(at) }
+}
+
+spec fn has_grains_of(board: Board, before: Board, bodies: Bodies) -> Bool {
+  every at: Point {
+    if bodies.is_grain(at.x, at.y) { board.grid.get(at) == before.grid.get(at) }
+  }
+}
+
+spec fn has_no_new_gap(board: Board, before: Board) -> Bool {
+  every at: Point {
+    if before.grid.get(at) is :material(_) { board.grid.get(at) is :material(_) }
+  }
+}
+
+// Whether the content of `start` has gone along a column of units as far as `gap`.
+spec fn is_shifted(board: Board, before: Board, start: Point, gap: Point) -> Bool {
+  is_later(board, before) and board.grid.get(gap) == before.grid.get(start) and every at: Point {
+    if gap != start and is_between(at, start, gap.y) {
+      board.has_changed(at) and (at == gap or board.grid.get(at) is :material(_))
+    } else {
+      board.grid.get(at) == before.grid.get(at)
+    }
+  }
+}
+
+// Whether a link has a next cell, which is in its giver and in reach of its taker.
+spec fn Network.has_cell(self, link: Size) -> Bool {
+  cell = @cell_of(link)
+  @contact_of(link) is not none
+    and @bodies.body_at(cell) == @links[link].giver
+    and @bodies.reaches(@links[link].taker, cell)
+    and @bodies.has_raft(cell, @raft_of(link))
+    and not @bodies.is_grain(cell.x, cell.y)
+}
+
+spec fn Network.has_cells(self, ring: [Size]) -> Bool {
+  every b in 0..ring.size {
+    @has_cell(ring[b]) and every a in 0..b { @cell_of(ring[a]) != @cell_of(ring[b]) }
+  }
+}
+
+// Whether units have been moved into the cells of a ring's first `count` links.
+spec fn Network.has_filled(self, board: Board, ring: [Size], count: Int) -> Bool {
+  every at, link in ring {
+    if at < count {
+      board.grid.get(@cell_of(link)) is :material(_) and board.has_changed(@cell_of(link))
+    }
+  }
+}
+
+// If the far end of a link's raft hasn't changed, the raft has no gap.
+proof fn offered(network: Network, board: Board, link: Size) {
+  spec cell = network.cell_of(link)
+  spec raft = network.raft_of(link)
+
+  require network.contact_of(link) is not none, is_pressed_by(board, network.bodies)
+
+  claim network.has_cell(link) and board.grid.has(cell) and 0 <= cell.y + raft < board.grid.height
+  claim board.has_changed(Point { x: cell.x, y: cell.y + raft }) or has_units_on(board, cell, raft)
+
+  contact = network.contact_of(link) else return
+  prove network.bodies.meet_at(contact.taker, contact.giver, contact.span, raft)
+    and contact.span.holds(cell)
+  prove network.has_cell(link)
+  if raft != 0 {
+    prove network.bodies.is_grain(cell.x, cell.y + raft)
+    far = Point { x: cell.x, y: cell.y + raft }
+    prove network.bodies.runs.grid.get(far) is not :wall and board.grid.get(far) is not :wall
+    prove every at: Point {
+      if is_between(at, cell, far.y) and at.y != cell.y {
+        share_column(network.bodies, at, far) and network.bodies.runs.grid.get(at) is not :wall
+      }
+    }
+  }
+}
+
+proof fn ready_to_turn(network: Network, board: Board, ring: [Size]) {
+  require is_ring(network.links, ring), is_pressed_by(board, network.bodies)
+  require every link in ring { network.contact_of(link) is not none }
+  claim network.has_cells(ring)
+
+  prove every link in ring { network.has_cell(link) } by { offered(network, board, link) }
+}
+
+proof fn shifted_whole(board: Board, before: Board, bodies: Bodies, start: Point, end: Point) {
+  require is_pressed_by(before, bodies), is_shifted(board, before, start, end)
+  require start.x == end.x, bodies.has_raft(start, end.y - start.y)
+  claim is_pressed_by(board, bodies)
+
+  prove every at: Point {
+    if start != end and share_column(bodies, end, at) { is_between(at, start, end.y) }
+  }
 }
