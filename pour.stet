@@ -89,6 +89,7 @@ pub fn World.amount(self, material: MaterialId) -> Int { @board.grid.amount(mate
 // the step's choices come from it.
 pub fn World.step(edit self, random_number: u64) -> Report {
   claim never panics except [energy.to_lift, energy.add]
+  claim terminates
   claim every material: MaterialId { @amount(material) == (old self).amount(material) }
   claim every transfer in result.transfers { board.avoids_walls(old @board.grid, transfer) }
   claim pressure.stays_in_fluids(old @board.grid, @table, result.transfers)

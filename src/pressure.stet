@@ -44,6 +44,7 @@ type Network {
 pub fn run(edit board: Board, table: Table, edit rng: Rng) {
   proved require board.start.has_materials_below(table.size())
   claim never panics except [energy.to_lift, energy.add]
+  claim terminates
   claim identical(board.start, old board.start)
   claim only_pushes(old board.grid, table, old board.transfers, board.transfers)
 
@@ -123,6 +124,7 @@ fn link_up(contacts: [Contact], body_count: Size) -> (List<Node>, List<Link>) {
 fn Network.turn_rings(edit self, edit board: Board) {
   proved require is_pressed_by(board, @bodies)
   claim never panics except [energy.add]
+  claim terminates
   claim is_pushed_on(board, old board, @bodies)
 
   var queue = Deque<Size>()
@@ -131,7 +133,9 @@ fn Network.turn_rings(edit self, edit board: Board) {
   while queue.pop_front() is some(body) {
     invariant identical(@bodies, old @bodies) and is_pushed_on(board, old board, @bodies)
     invariant every queued in queue { is_reached(@nodes, queued) }
+    decreases (room_to_shorten(@nodes), queue.size)
 
+    spec before = (room_to_shorten(@nodes), queue.size)
     @nodes[body].is_queued = false
     Node { first_link, link_count, .. } = @nodes[body]
     start = @nodes[body].distance else panic("a queued body has been reached")
@@ -139,6 +143,8 @@ fn Network.turn_rings(edit self, edit board: Board) {
       invariant identical(@bodies, old @bodies) and is_pushed_on(board, old board, @bodies)
       invariant is_reached(@nodes, body) and every queued in queue { is_reached(@nodes, queued) }
       invariant @nodes[body].first_link == first_link and @nodes[body].link_count == link_count
+      invariant room_to_shorten(@nodes) < before.0
+        or (room_to_shorten(@nodes), queue.size) == before
 
       cost = @cheapest(board, link) else continue
       (giver, distance) = (@links[link].giver, energy.add(start, cost))
@@ -160,6 +166,8 @@ fn Network.turn_rings(edit self, edit board: Board) {
 fn Network.reach_by(edit self, link: Size, distance: Int) {
   proved require link < @links.size, is_reached(@nodes, @links[link].taker)
   proved require not @descends(@links[link].taker, @links[link].giver)
+  proved require if @nodes[@links[link].giver].distance is some(known) { distance < known }
+  claim room_to_shorten(@nodes) < room_to_shorten(old @nodes)
 
   @ranks = proof_only(@ranks_through(@links[link]))
   edit node = @nodes[@links[link].giver]
@@ -200,10 +208,12 @@ fn Network.ring_closed_by(self, closing: Size) -> List<Size>? {
 fn Network.turn_while_lower(edit self, edit board: Board, ring: [Size]) {
   proved require is_ring(@links, ring), is_pressed_by(board, @bodies)
   claim never panics except [energy.add]
+  claim terminates
   claim @has_shape_of(old self) and is_pushed_on(board, old board, @bodies)
 
   while @lowers_energy(board, ring) {
     invariant @has_shape_of(old self) and is_pushed_on(board, old board, @bodies)
+    decreases (@contacts_left(ring[0]), @cells_left(ring[0]), Int(@can_take(board, ring[0])))
 
     @turn(edit board, ring)
   }
@@ -212,7 +222,7 @@ fn Network.turn_while_lower(edit self, edit board: Board, ring: [Size]) {
 fn Network.lowers_energy(edit self, board: Board, ring: [Size]) -> Bool {
   proved require is_ring(@links, ring), is_pressed_by(board, @bodies)
   claim never panics except [energy.add]
-  claim @has_shape_of(old self)
+  claim @has_shape_of(old self) and @has_no_more_than(old self, ring[0])
   claim if result {
     every link in ring { @can_take(board, link) }
   }
@@ -220,6 +230,7 @@ fn Network.lowers_energy(edit self, board: Board, ring: [Size]) -> Bool {
   var total = 0
   for at, link in ring {
     invariant @has_shape_of(old self) and every done in 0..at { @can_take(board, ring[done]) }
+    invariant @has_no_more_than(old self, ring[0])
 
     total = energy.add(total, @cheapest(board, link) else return false)
   }
@@ -232,6 +243,7 @@ fn Network.turn(self, edit board: Board, ring: [Size]) {
   proved require is_pressed_by(board, @bodies)
   claim never panics
   claim is_pushed_on(board, old board, @bodies)
+  claim not @can_take(board, ring[0])
 
   proof ready_to_turn(self, board, ring)
   @send_units(edit board, ring)
@@ -314,11 +326,15 @@ fn Network.cheapest(edit self, board: Board, link: Size) -> Int? {
   proved require link < @links.size, is_pressed_by(board, @bodies)
   claim never panics
   claim @has_shape_of(old self) and @differs_only_in(old self, @links[link].giver)
+  claim terminates
+  claim @has_no_more_than(old self, link)
   claim if result is not none { @can_take(board, link) }
 
   content = @bodies.contents[@links[link].giver]
   while @links[link].next < @links[link].end {
     invariant @has_shape_of(old self) and @differs_only_in(old self, @links[link].giver)
+    invariant @has_no_more_than(old self, link)
+    decreases (@contacts_left(link), @cells_left(link))
 
     cell = @next_cell(link)
     proof offered(self, board, link)

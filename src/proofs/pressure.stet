@@ -46,6 +46,15 @@ spec fn is_reached(nodes: [Node], body: Size) -> Bool {
   body < nodes.size and nodes[body].distance is not none
 }
 
+// How much the distances can still fall. This shows that the search ends, but not how soon.
+spec fn room_to_shorten(nodes: [Node]) -> Int {
+  claim result >= 0
+
+  nodes.sum(
+    node => (node.distance else Int.max_value()) - Int.min_value() + Int(node.distance is none)
+  )
+}
+
 // Whether `ancestor` is on a body's path back to the air.
 spec fn Network.descends(self, body: Size, ancestor: Size) -> Bool {
   require body < @nodes.size
@@ -107,9 +116,29 @@ spec fn Network.cell_of(self, link: Size) -> Point {
 
 spec fn Network.raft_of(self, link: Size) -> Int { @contact_of(link)?.raft else 0 }
 
+spec fn Network.contacts_left(self, link: Size) -> Int {
+  Link { next, end, .. } = @links.get(link) else return 0
+  end - next
+}
+
+// How many cells are left in a link's cheapest contact.
+spec fn Network.cells_left(self, link: Size) -> Int {
+  span = @contact_of(link)?.span else return 0
+  max(span.end - span.start, 0)
+}
+
+// Whether a link is as it was, or else has less left.
+spec fn Network.has_no_more_than(self, before: Network, link: Size) -> Bool {
+  if @contacts_left(link) == before.contacts_left(link) {
+    @cells_left(link) < before.cells_left(link) or @contact_of(link) == before.contact_of(link)
+  } else {
+    @contacts_left(link) < before.contacts_left(link)
+  }
+}
+
 spec fn Network.differs_only_in(self, other: Network, giver: Size) -> Bool {
   every at, link in @links {
-    link.giver == giver or @contact_of(at) == other.contact_of(at)
+    link.giver == giver or (other.links.get(at) == link and @contact_of(at) == other.contact_of(at))
   }
 }
 
@@ -220,6 +249,7 @@ proof fn offered(network: Network, board: Board, link: Size) {
 
   require network.contact_of(link) is not none, is_pressed_by(board, network.bodies)
 
+  claim network.cells_left(link) > 0
   claim network.has_cell(link) and board.grid.has(cell) and 0 <= cell.y + raft < board.grid.height
   claim board.has_changed(Point { x: cell.x, y: cell.y + raft }) or has_units_on(board, cell, raft)
 
