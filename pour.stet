@@ -112,6 +112,12 @@ pub fn World.step(edit self, random_number: u64) -> Report {
     stability.stuck_keeps_slopes(@board.grid, @table)
   }
 
+  // Where nothing can fall, rise or slide, nothing moves unless pressure moves something first.
+  claim if stability.is_all_stuck(old @board.grid, @table)
+      and result.transfers.first() is some(first) {
+    first.cause is :pressure
+  }
+
   var rng = random.new(random_number)
   falling.run(edit @board, @table, edit rng)
   spec pressed = @board

@@ -27,6 +27,7 @@ pub type Board {
   claim @changes.size == @in_flight.size == @awake.size == @grid.width * @grid.height
   claim @grid.has_amounts_of(@start)
   claim @grid.has_walls_of(@start)
+  claim if @transfers.is_empty() { identical(@grid, @start) }
   claim is_replay(@start, @transfers, @grid)
   claim every transfer in @transfers { avoids_walls(@start, transfer) }
 
@@ -170,4 +171,8 @@ pub spec fn Board.adds_no_pressure_to(self, before: Board) -> Bool {
 pub spec fn Board.has_changed(self, at: Point) -> Bool {
   opaque
   @grid.has(at) and @changes[at.y * @grid.width + at.x] is not none
+}
+
+pub spec fn Board.is_unmoved_since(self, before: Board) -> Bool {
+  identical(@grid, before.grid) and @transfers == before.transfers
 }

@@ -4,6 +4,7 @@ import ./board { Board }
 import ./grid { Grid, Point }
 import ./materials { MaterialId, Pull, Table }
 import ./paths { is_short_move }
+import ./stability { is_all_stuck, is_stuck }
 
 pub fn run(edit board: Board, table: Table, edit rng: Rng) {
   proved require board.start.has_materials_below(table.size())
@@ -11,6 +12,7 @@ pub fn run(edit board: Board, table: Table, edit rng: Rng) {
   claim terminates
   claim identical(board.start, old board.start)
   claim board.adds_no_pressure_to(old board)
+  claim if is_all_stuck(old board.grid, table) { board.is_unmoved_since(old board) }
 
   // Gases go first, so that a bubble picks its own way up before the water falls into it.
   if table.has_gas() { advance(edit board, table, :up, edit rng) }
@@ -27,6 +29,7 @@ fn advance(edit board: Board, table: Table, pull: Pull, edit rng: Rng) {
   proved require board.start.has_materials_below(table.size())
   claim never panics
   claim identical(board.start, old board.start) and board.adds_no_pressure_to(old board)
+  claim if is_all_stuck(old board.grid, table) { board.is_unmoved_since(old board) }
 
   var flying = List<Point>()
   for row in 0..board.grid.height {
@@ -53,6 +56,7 @@ fn next_cell(board: Board, table: Table, at: Point, material: MaterialId, edit r
   proved require board.grid.get(at) == :material(material),
     board.grid.has_materials_below(table.size())
   claim never panics
+  claim if is_stuck(board.grid, table, at) { result is none }
   claim if result is some(to) {
     is_short_move(board.grid, at, to) and board.grid.get(to) is not :wall
   }

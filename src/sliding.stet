@@ -6,7 +6,7 @@ import ./falling
 import ./grid { Grid, Point }
 import ./materials { MaterialId, Phase, Table }
 import ./paths { is_short_move }
-import ./stability { View, is_held }
+import ./stability { View, is_all_stuck, is_held, is_stuck }
 
 pub fn run(edit board: Board, table: Table, edit rng: Rng) {
   proved require board.start.has_materials_below(table.size())
@@ -14,6 +14,7 @@ pub fn run(edit board: Board, table: Table, edit rng: Rng) {
   claim terminates
   claim identical(board.start, old board.start)
   claim board.adds_no_pressure_to(old board)
+  claim if is_all_stuck(old board.grid, table) { board.is_unmoved_since(old board) }
 
   for y in reverse 0..board.grid.height {
     board.sweep(y, rng.below(2) == 0, (edit swept, at, material) => {
@@ -36,6 +37,7 @@ fn next_cell(board: Board, table: Table, at: Point, material: MaterialId, edit r
   proved require board.grid.get(at) == :material(material)
   proved require board.grid.has_materials_below(table.size())
   claim never panics
+  claim if is_stuck(board.grid, table, at) { result is none }
   claim if result is some(to) { board.grid.get(to) is not :wall }
   claim if result is some(to) { is_short_move(board.grid, at, to) }
 

@@ -143,6 +143,13 @@ test "a resting pool has no transfer in it or against it" (seed: u64) {
   })
 }
 
+test "a world is at rest just when all of its areas are" (seed: u64) {
+  each_step(seed, (_, report, after, _) => {
+    resting = report.resting_areas.sum(area => area.width * area.height)
+    expect report.is_at_rest == (resting == points(after).size)
+  })
+}
+
 test "a resting area has no transfer and no restless pool" (seed: u64) {
   each_step(seed, (_, report, _, _) => {
     var busy = report.transfers.flat_map(transfer => [transfer.from, transfer.to])
