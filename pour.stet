@@ -92,6 +92,7 @@ pub fn World.step(edit self, random_number: u64) -> Report {
   claim terminates
   claim every material: MaterialId { @amount(material) == (old self).amount(material) }
   claim every transfer in result.transfers { board.avoids_walls(old @board.grid, transfer) }
+  claim board.name_their_contents(old @board.grid, result.transfers)
   claim pressure.stays_in_fluids(old @board.grid, @table, result.transfers)
   claim every at: Point { (@get(at) is :wall) == ((old self).get(at) is :wall) }
   claim every at: Point {

@@ -29,6 +29,7 @@ pub type Board {
   claim @grid.has_walls_of(@start)
   claim if @transfers.is_empty() { identical(@grid, @start) }
   claim is_replay(@start, @transfers, @grid)
+  claim name_their_contents(@start, @transfers)
   claim every transfer in @transfers { avoids_walls(@start, transfer) }
 
 pub spec fn avoids_walls(grid: Grid, transfer: Transfer) -> Bool {
@@ -39,6 +40,14 @@ pub spec fn avoids_walls(grid: Grid, transfer: Transfer) -> Bool {
 // Whether swapping the cells of each transfer, in order, turns one grid into the other.
 pub spec fn is_replay(before: Grid, transfers: [Transfer], after: Grid) -> Bool {
   every at: Point { after.get(at) == before.get(origin(at, transfers)) }
+}
+
+// Whether each transfer names what its two cells held when its turn came.
+pub spec fn name_their_contents(start: Grid, transfers: [Transfer]) -> Bool {
+  every i, transfer in transfers {
+    start.get(origin(transfer.from, transfers[..i])) == :material(transfer.material)
+      and start.get(origin(transfer.to, transfers[..i])) == transfer.displaced
+  }
 }
 
 // Where the content of a cell came from, found by undoing the transfers' swaps.
