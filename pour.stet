@@ -90,21 +90,30 @@ pub fn World.amount(self, material: MaterialId) -> Int { @board.grid.amount(mate
 pub fn World.step(edit self, random_number: u64) -> Report {
   claim never panics except [energy.to_lift, energy.add]
   claim terminates
+
+  // No unit is made or lost, and no wall moves.
+  claim identical(@table, old @table)
   claim every material: MaterialId { @amount(material) == (old self).amount(material) }
-  claim every transfer in result.transfers { board.avoids_walls(old @board.grid, transfer) }
-  claim board.name_their_contents(old @board.grid, result.transfers)
-  claim pressure.stays_in_fluids(old @board.grid, @table, result.transfers)
   claim every at: Point { (@get(at) is :wall) == ((old self).get(at) is :wall) }
+
+  // Nothing passes through a wall, and pressure takes a unit only through its own fluid.
+  claim every transfer in result.transfers { board.avoids_walls(old @board.grid, transfer) }
+  claim pressure.stays_in_fluids(old @board.grid, @table, result.transfers)
+
+  // The transfers tell all that happened.
+  claim board.name_their_contents(old @board.grid, result.transfers)
   claim every at: Point {
     @get(at) == (old self).get(board.origin(at, result.transfers))
   }
 
+  // The pools are the whole connected bodies of liquid, and one rests only if it's level.
   claim pools.are_the_pools(@board.grid, @table, result.pools)
   claim pools.rest_only_when_level(@board.grid, result.pools)
   claim every pool in result.pools {
     if pool.is_at_rest { pools.is_level(@board.grid, pool.spans) }
   }
 
+  // What's said to be at rest is still, and a resting world is layered and keeps its slopes.
   claim result.is_true_to_rest(@board.grid, @table)
   claim if result.is_at_rest {
     stability.is_layered(@board.grid, @table) and stability.keeps_slopes(@board.grid, @table)

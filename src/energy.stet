@@ -1,5 +1,5 @@
-// Potential energy, as a weight times a number of rows. These two can overflow, but only if
-// densities near their limit meet a grid with hundreds of millions of cells.
+// Potential energy, as a weight times a number of rows. These are the only places where a step can
+// panic. A weight fits in 33 bits, so an overflow should take hundreds of millions of cells.
 
 pub fn to_lift(weight: Int, rows: Int) -> Int { weight * rows }
 
