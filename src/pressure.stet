@@ -146,20 +146,38 @@ fn Network.turn_rings(edit self, edit board: Board) {
       invariant room_to_shorten(@nodes) < before.0
         or (room_to_shorten(@nodes), queue.size) == before
 
-      cost = @cheapest(board, link) else continue
-      (giver, distance) = (@links[link].giver, energy.add(start, cost))
-      if @nodes[giver].distance is some(known) {
-        if known <= distance { continue }
-        if @ring_closed_by(link) is some(ring) {
-          @turn_while_lower(edit board, ring)
-          continue
-        }
-      }
-
-      @reach_by(link, distance)
+      giver = @links[link].giver
+      if not @follow(edit board, link, start) { continue }
       if not replace(edit @nodes[giver].is_queued, true) { queue.push_back(giver) }
     }
   }
+}
+
+// Follows a link from a taker at the distance `start`, and turns any ring that it closes. Returns
+// whether it has shortened the path to its giver.
+fn Network.follow(edit self, edit board: Board, link: Size, start: Int) -> Bool {
+  proved require link < @links.size, is_reached(@nodes, @links[link].taker)
+  proved require is_pressed_by(board, @bodies)
+  claim never panics except [energy.add]
+  claim terminates
+  claim @has_grown_from(old self) and is_pushed_on(board, old board, @bodies)
+  claim if result {
+    room_to_shorten(@nodes) < room_to_shorten(old @nodes)
+  } else {
+    identical(@nodes, old @nodes)
+  }
+
+  distance = energy.add(start, @cheapest(board, link) else return false)
+  if @nodes[@links[link].giver].distance is some(known) {
+    if known <= distance { return false }
+    if @ring_closed_by(link) is some(ring) {
+      @turn_while_lower(edit board, ring)
+      return false
+    }
+  }
+
+  @reach_by(link, distance)
+  true
 }
 
 // Makes a link the last of the path to its giver.
@@ -167,7 +185,7 @@ fn Network.reach_by(edit self, link: Size, distance: Int) {
   proved require link < @links.size, is_reached(@nodes, @links[link].taker)
   proved require not @descends(@links[link].taker, @links[link].giver)
   proved require if @nodes[@links[link].giver].distance is some(known) { distance < known }
-  claim room_to_shorten(@nodes) < room_to_shorten(old @nodes)
+  claim @has_grown_from(old self) and room_to_shorten(@nodes) < room_to_shorten(old @nodes)
 
   @ranks = proof_only(@ranks_through(@links[link]))
   edit node = @nodes[@links[link].giver]

@@ -103,6 +103,15 @@ spec fn Network.has_shape_of(self, other: Network) -> Bool {
     }
 }
 
+// Whether each body has the links that it had, and is still reached if it was.
+spec fn Network.has_grown_from(self, before: Network) -> Bool {
+  identical(@bodies, before.bodies) and every body, node in @nodes {
+    node.first_link == before.nodes[body].first_link
+      and node.link_count == before.nodes[body].link_count
+      and (node.distance is not none or before.nodes[body].distance is none)
+  }
+}
+
 // A link's cheapest contact that isn't used up.
 spec fn Network.contact_of(self, link: Size) -> Contact? {
   Link { next, end, .. } = try @links.get(link)
