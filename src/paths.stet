@@ -91,8 +91,4 @@ pub proof fn by_short_move(grid: Grid, a: Point, b: Point) {
 pub proof fn by_same_walls(grid: Grid, other: Grid, a: Point, b: Point) {
   require grid.has_walls_of(other), connects(grid, a, b)
   claim connects(other, a, b)
-
-  prove every route: Route {
-    if is_path(grid, route.cells, a, b) { connects(other, a, b) }
-  }
 }

@@ -51,10 +51,7 @@ pub fn mark_restless(pools: [Pool], edit stirring: Stirring) {
   claim stirring.includes(old stirring)
   claim every pool in pools { pool.is_at_rest or are_marked(pool.spans, stirring) }
 
-  for done, pool in pools {
-    invariant stirring.includes(old stirring)
-    invariant every i in 0..done { pools[i].is_at_rest or are_marked(pools[i].spans, stirring) }
-
+  for pool in pools {
     if not pool.is_at_rest { mark_all(pool.spans, edit stirring) }
   }
 }

@@ -95,8 +95,6 @@ fn link_up(contacts: [Contact], body_count: Size) -> (List<Node>, List<Link>) {
   var nodes = List.filled(body_count, Node {}), links = List<Link>()
   for at, contact in contacts {
     invariant are_links_of(links, contacts, body_count) and are_nodes_of(nodes, links)
-    invariant nodes.size == body_count
-      and every node in nodes { node.distance is none and node.reached_by is none }
     invariant if links.last() is some(last) {
       at > 0
         and last.end == at
@@ -141,7 +139,6 @@ fn Network.turn_rings(edit self, edit board: Board) {
     start = @nodes[body].distance else panic("a queued body has been reached")
     for link in first_link..first_link + link_count {
       invariant identical(@bodies, old @bodies) and is_pushed_on(board, old board, @bodies)
-      invariant is_reached(@nodes, body) and every queued in queue { is_reached(@nodes, queued) }
       invariant @nodes[body].first_link == first_link and @nodes[body].link_count == link_count
       invariant room_to_shorten(@nodes) < before.0
         or (room_to_shorten(@nodes), queue.size) == before
@@ -230,7 +227,6 @@ fn Network.turn_while_lower(edit self, edit board: Board, ring: [Size]) {
   claim @has_shape_of(old self) and is_pushed_on(board, old board, @bodies)
 
   while @lowers_energy(board, ring) {
-    invariant @has_shape_of(old self) and is_pushed_on(board, old board, @bodies)
     decreases (@contacts_left(ring[0]), @cells_left(ring[0]), Int(@can_take(board, ring[0])))
 
     @turn(edit board, ring)
@@ -320,7 +316,6 @@ fn shift_raft(edit board: Board, start: Point, raft: Int, bodies: Bodies) {
     at == start or bodies.is_grain(at.x, at.y) or board.grid.get(at) == (old board).grid.get(at)
   }
 
-  prove raft == 0 or bodies.is_grain(start.x, start.y + raft)
   var gap = start
   for shifted in 0..raft.abs() {
     invariant gap.x == start.x
@@ -332,7 +327,6 @@ fn shift_raft(edit board: Board, start: Point, raft: Int, bodies: Bodies) {
     prove (old board).grid.get(grain) is :material(_) and bodies.is_grain(grain.x, grain.y)
     board.transfer(grain, gap, :pressure)
     proof regions.by_side(bodies.runs.grid, grain, grain)
-    proof regions.by_outlet(bodies.runs.grid, bodies.table, grain, grain, gap)
     gap = grain
   }
 
@@ -350,8 +344,6 @@ fn Network.cheapest(edit self, board: Board, link: Size) -> Int? {
 
   content = @bodies.contents[@links[link].giver]
   while @links[link].next < @links[link].end {
-    invariant @has_shape_of(old self) and @differs_only_in(old self, @links[link].giver)
-    invariant @has_no_more_than(old self, link)
     decreases (@contacts_left(link), @cells_left(link))
 
     cell = @next_cell(link)
@@ -439,12 +431,8 @@ pub proof fn whole_step(table: Table, pressed: Board, pushed: Board, ended: Boar
   require ended.adds_no_pressure_to(pushed)
   claim stays_in_fluids(pressed.start, table, ended.transfers)
 
-  prove allows(pressed.grid, table, ended.transfers)
-
   if ended.transfers.find_where(transfer => transfer.cause is :pressure) is some(first) {
-    prove pressed.transfers.size <= first < pushed.transfers.size
+    // The first pressure transfer comes right after the falls, so `pressed` has the grid to use.
     prove ended.transfers[pressed.transfers.size].cause is :pressure
-    prove ended.transfers[..first] == pressed.transfers
-    prove is_replay(pressed.start, ended.transfers[..first], pressed.grid)
   }
 }

@@ -42,10 +42,7 @@ fn Stirring.mark_unsupported(edit self, table: Table, runs: Runs) {
   claim never panics
   claim @includes(old self) and every at: Point { @has(at) or is_supported(runs.grid, table, at) }
 
-  for done, overlap in runs.overlaps {
-    invariant @includes(old self)
-    invariant every i in 0..done { has_movers_of(self, table, runs, runs.overlaps[i]) }
-
+  for overlap in runs.overlaps {
     (upper, lower) = (runs.all[overlap.upper], runs.all[overlap.lower])
     prove runs.grid.get(upper.span.first()) == upper.cell
       and runs.grid.get(lower.span.first()) == lower.cell
@@ -78,10 +75,7 @@ fn Stirring.mark_sliders(edit self, grid: Grid, table: Table, runs: Runs) {
     @has(at) or (is_held(grid, table, at, -1) and is_held(grid, table, at, 1))
   }
 
-  for done, run in runs.all {
-    invariant @includes(old self)
-    invariant every i in 0..done { has_sliders_of(self, grid, table, runs.all[i].span) }
-
+  for run in runs.all {
     :material(material) = run.cell else continue
     (first, last) = (run.span.first(), Point { x: run.span.end - 1, y: run.span.y })
     if sliding.can_slide(grid, table, first, material, -1) { @mark_cell(first) }

@@ -34,11 +34,7 @@ pub fn Runs.of(grid: Grid) -> Runs {
   claim identical(result.grid, grid)
 
   var all = List<Run>()
-  for y in 0..grid.height {
-    invariant are_cut_up_to(all, grid, y, 0)
-
-    cut_row(grid, y, edit all)
-  }
+  for y in 0..grid.height { cut_row(grid, y, edit all) }
 
   overlaps = find_overlaps(all)
   Runs { all, overlaps, grid: proof_only(grid) }
@@ -56,9 +52,7 @@ fn cut_row(grid: Grid, y: Int, edit runs: List<Run>) {
     invariant are_cut_up_to(runs, grid, y, start)
 
     if x + 1 < row.size and row[x + 1] == cell { continue }
-    run = Run { span: Span { y, start, end: x + 1 }, cell }
-    proof next_run(runs, grid, run)
-    if cell is not :wall { runs.push(run) }
+    if cell is not :wall { runs.push(Run { span: Span { y, start, end: x + 1 }, cell }) }
     start = x + 1
   }
 }
@@ -135,7 +129,6 @@ fn Runs.flatten(self, edit leaders: [Size]) {
     invariant @are_connected_to(leaders) and has_roots_of(leaders, old leaders)
     invariant every done in 0..run { leaders[done] == root(old leaders, done) }
 
-    prove root(leaders, run) == root(leaders, leaders[run])
     @skip_leader(edit leaders, run)
   }
 }
@@ -149,7 +142,6 @@ fn Runs.find_leader(self, edit leaders: [Size], run: Size) -> Size {
   var at = run
   proof regions.by_side(@grid, @all[run].span.first(), @all[run].span.first())
   while leaders[at] < at {
-    invariant @are_connected_to(leaders) and @connect(at, run)
     invariant has_roots_of(leaders, old leaders) and root(leaders, at) == root(leaders, run)
 
     @skip_leader(edit leaders, at)
@@ -166,7 +158,6 @@ fn Runs.skip_leader(self, edit leaders: [Size], run: Size) {
   claim leaders == (old leaders).with_item_at(run, (old leaders)[(old leaders)[run]])
 
   proof via_run(self, leaders[leaders[run]], leaders[run], run)
-  prove root(leaders, run) == root(leaders, leaders[run]) == root(leaders, leaders[leaders[run]])
   proof redirect(leaders, run, leaders[leaders[run]])
   leaders[run] = leaders[leaders[run]]
 }

@@ -83,7 +83,6 @@ fn distance_to_drop(grid: Grid, table: Table, at: Point, material: MaterialId, s
   spec slides = not is_held(grid, table, at, side)
   var ground = at, depth = 0
   for distance in 1..grid.width {
-    invariant ground == at or grid.get(at.plus(side, 0)) is not :wall
     invariant grid.has(ground) and depth >= 0 and view.is_at(ground, distance - 1, depth)
     invariant slides == (view.is_open(distance, depth) and view.finds_drop(distance, depth))
 

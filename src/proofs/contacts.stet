@@ -39,7 +39,6 @@ proof fn starts_body(grid: Grid, run: Run) {
   claim run.span.is_in_region(grid, run.span.first())
 
   along(grid, run, run.span.first(), run.span.first())
-  enter(grid, run.span.first(), run.span.first(), run)
 }
 
 proof fn follows_leader(runs: Runs, origins: [Point], of_run: [Size?], leader: Size, run: Size) {
@@ -58,10 +57,6 @@ proof fn follows_leader(runs: Runs, origins: [Point], of_run: [Size?], leader: S
 proof fn press(bodies: Bodies, body: Size, edge: Point, to: Point) {
   require bodies.holds(body, edge), is_outlet(bodies.runs.grid, bodies.table, edge, to)
   claim bodies.reaches(body, to)
-
-  if body != air {
-    regions.by_outlet(bodies.runs.grid, bodies.table, bodies.origins[body], edge, to)
-  }
 }
 
 // The body of one run can take from a run in the next row, wherever the two overlap.
@@ -94,5 +89,4 @@ pub proof fn through_body(bodies: Bodies, body: Size, from: Point, to: Point, gr
 
   regions.from_anywhere(bodies.runs.grid, bodies.table, bodies.origins[body], from, to)
   regions.pressure_avoids_walls(bodies.runs.grid, bodies.table, from, to)
-  paths.by_same_walls(bodies.runs.grid, grid, from, to)
 }

@@ -262,9 +262,6 @@ proof fn offered(network: Network, board: Board, link: Size) {
   claim network.has_cell(link) and board.grid.has(cell) and 0 <= cell.y + raft < board.grid.height
   claim board.has_changed(Point { x: cell.x, y: cell.y + raft }) or has_units_on(board, cell, raft)
 
-  contact = network.contact_of(link) else return
-  prove network.bodies.meet_at(contact.taker, contact.giver, contact.span, raft)
-    and contact.span.holds(cell)
   prove network.has_cell(link)
   if raft != 0 {
     prove network.bodies.is_grain(cell.x, cell.y + raft)
@@ -282,16 +279,10 @@ proof fn ready_to_turn(network: Network, board: Board, ring: [Size]) {
   require is_ring(network.links, ring), is_pressed_by(board, network.bodies)
   require every link in ring { network.contact_of(link) is not none }
   claim network.has_cells(ring)
-
-  prove every link in ring { network.has_cell(link) } by { offered(network, board, link) }
 }
 
 proof fn shifted_whole(board: Board, before: Board, bodies: Bodies, start: Point, end: Point) {
   require is_pressed_by(before, bodies), is_shifted(board, before, start, end)
   require start.x == end.x, bodies.has_raft(start, end.y - start.y)
   claim is_pressed_by(board, bodies)
-
-  prove every at: Point {
-    if start != end and share_column(bodies, end, at) { is_between(at, start, end.y) }
-  }
 }

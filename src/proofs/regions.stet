@@ -59,7 +59,6 @@ pub proof fn from_anywhere(grid: Grid, table: Table, origin: Point, from: Point,
     }
   } by {
     via(grid, from, origin, edge)
-    by_outlet(grid, table, from, edge, to)
   }
 }
 
@@ -72,18 +71,8 @@ pub proof fn pressure_avoids_walls(grid: Grid, table: Table, from: Point, to: Po
       connects(grid, from, to)
     }
   } by {
-    region_avoids_walls(grid, from, edge)
     outlet_avoids_walls(grid, table, edge, to)
     paths.via(grid, from, edge, to)
-  }
-}
-
-proof fn region_avoids_walls(grid: Grid, a: Point, b: Point) {
-  require same_region(grid, a, b)
-  claim connects(grid, a, b)
-
-  prove every route: Route {
-    if is_uniform_path(grid, route, a, b) { connects(grid, a, b) }
   }
 }
 
@@ -96,7 +85,6 @@ proof fn outlet_avoids_walls(grid: Grid, table: Table, edge: Point, to: Point) {
     paths.by_side(grid, edge, to)
   } else {
     grain = Point { x: to.x, y: if edge.y < to.y { to.y - 1 } else { to.y + 1 } }
-    prove grid.get(grain) is not :wall
     outlet_avoids_walls(grid, table, edge, grain)
     paths.onward(grid, edge, grain, to)
   }

@@ -60,7 +60,6 @@ proof fn has_all_sliders(stirring: Stirring, table: Table, runs: Runs) {
     }
   } by {
     run = runs.all[runs.position_of(at)]
-    prove run.is_in(grid) and run.span.holds(at) and has_sliders_of(stirring, grid, table, run.span)
     if at.x > run.span.start {
       prove grid.get(Point { x: at.x - 1, y: at.y }) == grid.get(at)
     }

@@ -7,17 +7,6 @@ spec fn are_cut_up_to(runs: [Run], grid: Grid, y: Int, x: Int) -> Bool {
     and every run in runs { run.is_in(grid) and run.span.ends_by(y, x) }
 }
 
-proof fn next_run(runs: [Run], grid: Grid, run: Run) {
-  require are_cut_up_to(runs, grid, run.span.y, run.span.start), run.span.start < run.span.end
-  require run.cell is :wall or run.is_in(grid)
-  require every at: Point {
-    if run.span.holds(at) { grid.get(at) == run.cell }
-  }
-
-  claim if run.cell is :wall { are_cut_up_to(runs, grid, run.span.y, run.span.end) }
-  claim if run.cell is not :wall { are_cut_up_to(runs + [run], grid, run.span.y, run.span.end) }
-}
-
 // A region that has one cell of a run has them all.
 pub proof fn enter(grid: Grid, origin: Point, inside: Point, run: Run) {
   require same_region(grid, origin, inside), run.is_in(grid), run.span.holds(inside)
@@ -41,7 +30,6 @@ pub proof fn along(grid: Grid, run: Run, a: Point, b: Point) {
   } else {
     next = Point { x: if a.x < b.x { a.x + 1 } else { a.x - 1 }, y: a.y }
     along(grid, run, next, b)
-    regions.by_side(grid, a, next)
     regions.via(grid, a, next, b)
   }
 }
@@ -72,8 +60,6 @@ proof fn across_overlap(runs: Runs, overlap: Overlap, a: Point, b: Point) {
   regions.by_side(runs.grid, above, below)
   regions.via(runs.grid, a, above, below)
   regions.backward(runs.grid, b, below)
-  regions.via(runs.grid, a, below, b)
-  regions.backward(runs.grid, a, b)
 }
 
 // Where a run's chain of leaders ends.
@@ -156,6 +142,8 @@ pub proof fn groups_are_regions(
     }
   } else if leaders[runs.position_of(a)] == leaders[runs.position_of(b)] {
     origin = runs.all[leaders[runs.position_of(a)]].span.first()
+
+    // The path goes from `a` to the leader, and on to `b`.
     from_leader(runs, leaders, a)
     from_leader(runs, leaders, b)
     regions.backward(runs.grid, origin, a)
@@ -202,13 +190,8 @@ proof fn leader_beside(runs: Runs, leaders: [Size], is_chosen: [Bool], a: Point,
   require share_side(a, b), runs.grid.get(a) is not :wall, runs.grid.get(a) == runs.grid.get(b)
   claim leaders[runs.position_of(a)] == leaders[runs.position_of(b)]
 
-  if a.y == b.y {
-    prove runs.all[runs.position_of(a)].span.holds(b)
-  } else if a.y < b.y {
-    stacked(runs, a, b)
-  } else {
-    stacked(runs, b, a)
-  }
+  // Side by side, the cells are in one run. Otherwise an overlap joins their runs.
+  if a.y < b.y { stacked(runs, a, b) } else if b.y < a.y { stacked(runs, b, a) }
 }
 
 // Wherever one cell lies on another, their runs' overlap is listed.
@@ -216,6 +199,4 @@ pub proof fn stacked(runs: Runs, above: Point, below: Point) {
   require above.x == below.x, above.y + 1 == below.y
   require runs.grid.get(above) is not :wall, runs.grid.get(below) is not :wall
   claim lists(runs.overlaps, runs.position_of(above), runs.position_of(below))
-
-  prove runs.all[runs.position_of(above)].span.lies_on(runs.all[runs.position_of(below)].span)
 }

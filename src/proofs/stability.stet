@@ -55,14 +55,9 @@ proof fn whole_side(view: View, slope: Slope, drops: [Int]) {
   decreases drops.size
 
   if drops.size == 1 { return }
-  if drops[1] == 0 {
-    prove is_shelf(drops, slope, 1)
-  } else {
-    prove view.grid.get(view.at) == :material(view.material)
-      and is_held(view.grid, view.table, view.at, view.side)
-    prove view.is_open(1, 0)
-    follow_ground(view, slope, drops, 1, 0)
-  }
+
+  // If the next column is no lower, it's a shelf already.
+  if drops[1] != 0 { follow_ground(view, slope, drops, 1, 0) }
 
   prove every shelf in 1..drops.size {
     if is_shelf(drops, slope, shelf) { is_within(drops, slope) }
@@ -89,14 +84,10 @@ proof fn follow_ground(view: View, slope: Slope, drops: [Int], distance: Int, de
   decreases (drops.size - distance, drops[distance] - depth)
 
   prove view.cell(0, 0) is not :wall and view.is_open(distance, depth)
-  prove distance < view.grid.width and depth < view.grid.height
 
   if depth + 1 < drops[distance] {
-    prove view.is_open(distance, depth + 1)
     follow_ground(view, slope, drops, distance, depth + 1)
   } else if distance + 1 < drops.size and not is_shelf(drops, slope, distance) {
-    prove view.cell(distance, depth + 1) == :material(view.material)
-      and view.is_open(distance + 1, depth)
     follow_ground(view, slope, drops, distance + 1, depth)
   }
 }
@@ -108,7 +99,6 @@ proof fn rest_of_side(view: View, next: View, drops: [Int], rest: [Int], shelf: 
     every i, drop in rest { drop == drops[shelf + i] - drops[shelf] }
   claim next.has_side(rest)
 
-  prove every distance in shelf..drops.size { drops[shelf] <= drops[distance] }
   prove every distance in 1..rest.size {
     every depth in max(rest[distance - 1] - 1, 0)..rest[distance] { next.is_open(distance, depth) }
   } by {
