@@ -8,18 +8,19 @@
 ## Rules that must always hold
 1. The amount of each material changes only when I add or remove some.
 2. Nothing passes through a wall, even diagonally, and a step never moves a wall.
-3. A pool is declared at rest only when its open surfaces are within one cell of level.
+3. A pool is a whole connected body of one liquid, and is declared at rest only when its open surfaces are within one cell of level.
 4. The transfers tell me all that happened: replaying them on the old grid gives the new one.
 5. Left alone, everything comes to rest, and then stays so until I change something.
 6. At rest, no pile is steeper than its slope, and nothing lies on a lighter liquid or gas.
 7. The same grid, edits and random numbers give the same run.
+8. Pressure carries a unit only through its own body of fluid, and past any grains that float against it. Nothing jumps through the air.
 
 ## Other rules
 - A unit falls or rises by one cell a step, and has no momentum. A fall through empty space is straight, while gases and sinking units wander.
 - A unit in free fall neither slides nor presses on what's below it. A stream lands one unit a step.
 - A unit may make several transfers in one step, such as a fall and then a slide.
 - After an edit, units fall, rise and are pushed in the very next step. A slide may start one step later, and the world isn't at rest meanwhile.
-- A slope is kept to the nearest whole cell above it: over d columns, a pile drops by at most d × rise / run, rounded up.
+- A slope is kept to the nearest whole cell above it: over d columns, a pile drops by at most d × rise / run, rounded up. That's the same under a lighter liquid or gas.
 - No powder sinks through another, and materials of equal density don't displace each other.
 - A powder that's at least as dense as a liquid holds it back like a wall. A lighter one floats, sinks in by its weight, and is lifted as the liquid rises. Pressure never pushes a grain sideways, so even a light one clogs a level channel that's one cell high.
 - Liquids balance by weight, so oil stands taller than the water in the other arm of a pipe.
