@@ -43,6 +43,11 @@ fn Legend.symbol(self, cell: Cell) -> Char {
 pub fn parse(picture: Str, legend: Legend) -> Grid fails PictureError {
   claim if succeeds { result.has_materials_below(legend.symbols.size) }
 
+  // It only makes room for cells that the picture has.
+  claim before Grid.new(width, height) {
+    height == picture.lines().size and every row in picture.lines() { row.char_count() == width }
+  }
+
   rows = picture.lines()
   var grid = Grid.new(rows.first()?.char_count() else 0, rows.size)
   for y, row in rows {
