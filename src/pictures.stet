@@ -49,9 +49,11 @@ pub fn parse(picture: Str, legend: Legend) -> Grid fails PictureError {
   }
 
   rows = picture.lines()
-  var grid = Grid.new(rows.first()?.char_count() else 0, rows.size)
+  width = rows.first()?.char_count() else 0
+  if rows.find_where(row => row.char_count() != width) is some(y) { fail :uneven_row(y) }
+
+  var grid = Grid.new(width, rows.size)
   for y, row in rows {
-    if row.char_count() != grid.width { fail :uneven_row(y) }
     for x, symbol in row.char_list() {
       at = Point { x, y }
       cell = legend.cell(symbol) else fail :unknown_symbol(at)
