@@ -67,6 +67,9 @@ pub fn World.new(width: Size, height: Size, table: [Material]) -> World fails Ta
 // has a character for each material, in the table's order.
 pub fn World.from_picture(picture: Str, table: [Material], legend: Str) -> World
     fails TableError | PictureError {
+  // `Grid.new` multiplies the sides, which can't overflow for cells that a picture really has.
+  claim never panics except [Grid.new]
+
   drawn = pictures.parse(picture, Legend.new(legend, table.size))
   World { table: Table.new(table), board: Board.new(drawn) }
 }
