@@ -70,8 +70,9 @@ pub fn World.from_picture(picture: Str, table: [Material], legend: Str) -> World
   // `Grid.new` multiplies the sides, which can't overflow for cells that a picture really has.
   claim never panics except [Grid.new]
 
-  drawn = pictures.parse(picture, Legend.new(legend, table.size))
-  World { table: Table.new(table), board: Board.new(drawn) }
+  checked = Table.new(table)
+  drawn = pictures.parse(picture, Legend.new(legend, checked.size()))
+  World { table: checked, board: Board.new(drawn) }
 }
 
 // Draws the world as `from_picture` reads it.

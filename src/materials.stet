@@ -3,6 +3,8 @@
 // A material's position in the table that its world was made with.
 pub type MaterialId = u16
 
+pub const max_materials = 1 << 16
+
 // A cell holds at most one unit of one material.
 pub type Cell = empty | wall | material(MaterialId)
 
@@ -43,7 +45,7 @@ pub type Table { materials: List<Material>, densest_gas: u32 }
   }
 
 pub fn Table.new(materials: [Material]) -> Table fails TableError {
-  if materials.size > 1 << 16 { fail :too_many_materials }
+  if materials.size > max_materials { fail :too_many_materials }
 
   // Every gas rises and all else falls, so such a gas would end up on top of something lighter.
   lightest_falling = materials.filter(m => m.phase is not :gas).map(m => m.density).min()

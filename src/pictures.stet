@@ -1,7 +1,7 @@
 // Grids as text: a line for each row, with '#' for a wall and '.' for an empty cell. A legend has
 // one character for each material, in the table's order.
 import ./grid { Grid, Point }
-import ./materials { Cell }
+import ./materials { Cell, max_materials }
 
 pub type PictureError = bad_legend | uneven_row(Int) | unknown_symbol(Point)
 
@@ -16,8 +16,11 @@ PictureError is Shown {
 }
 
 pub type Legend { pub readonly symbols: List<Char> }
+  claim @symbols.size <= max_materials
 
 pub fn Legend.new(text: Str, material_count: Int) -> Legend fails PictureError {
+  proved require material_count <= max_materials
+
   symbols = text.char_list()
   if symbols.size != material_count or Set.of(symbols).size != symbols.size { fail :bad_legend }
   if symbols.any(symbol => symbol is '#' | '.' | '\n' | '\r') { fail :bad_legend }
