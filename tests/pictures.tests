@@ -1,5 +1,5 @@
 import pour { PictureError, TableError, World }
-import ./helpers { materials, point, scene, water }
+import ./helpers { legend, materials, point, scene, water }
 
 test "a long first row over many short ones is refused, without making room for them all" {
   expect scene(".".repeat(1_000_000) + "\n".repeat(1_000_000)) fails PictureError.uneven_row(1)
@@ -15,4 +15,13 @@ test "a picture's table is as long as ids allow" {
     table,
     symbols.join(""),
   ) fails TableError.too_many_materials
+}
+
+test "a byte order mark can start a picture, so it can't stand for a material" {
+  expect scene("\u{feff}w.").picture(legend) == "w."
+  expect World.from_picture(
+    "\u{feff}.",
+    [materials[water]],
+    "\u{feff}",
+  ) fails PictureError.bad_legend
 }
