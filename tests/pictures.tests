@@ -1,5 +1,6 @@
 import pour { PictureError, TableError, World }
-import ./helpers { legend, materials, point, scene, water }
+import random
+import ./helpers { legend, materials, point, points, random_world, scene, water }
 
 test "a long first row over many short ones is refused, without making room for them all" {
   expect scene(".".repeat(1_000_000) + "\n".repeat(1_000_000)) fails PictureError.uneven_row(1)
@@ -24,4 +25,31 @@ test "a byte order mark can start a picture, so it can't stand for a material" {
     [materials[water]],
     "\u{feff}",
   ) fails PictureError.bad_legend
+}
+
+test "a symbol is either refused, or read back as it was drawn in every corner" {
+  var world = World.new(2, 2, [materials[water]]), refused = List<Char>()
+  for at in points(world) { expect world.add(at, 0) }
+
+  // Every line ending, space and mark is in the first plane.
+  for code in 0..0x10000 {
+    symbol = Char.of(u32(code)) else continue
+    picture = world.picture("{symbol}") catch _ {
+      refused.push(symbol)
+      continue
+    }
+
+    expect World.from_picture(picture, [materials[water]], "{symbol}").picture("w") == "ww\nww"
+  }
+
+  expect refused == ['\n', '\r', '#', '.', '\u{feff}']
+}
+
+test "a world's picture reads back as the same cells" (seed: u64) {
+  var rng = random.new(seed)
+  (world, table) = random_world(edit rng)
+  symbols = legend[..table.size]
+  read_back = World.from_picture(world.picture(symbols), table, symbols)
+  expect points(read_back) == points(world)
+  expect points(world).all(at => read_back.get(at) == world.get(at))
 }
