@@ -23,7 +23,9 @@ pub fn Legend.new(text: Str, material_count: Int) -> Legend fails PictureError {
 
   symbols = text.char_list()
   if symbols.size != material_count or Set.of(symbols).size != symbols.size { fail :bad_legend }
-  if symbols.any(symbol => symbol is '#' | '.' | '\n' | '\r') { fail :bad_legend }
+
+  // Splitting a picture into lines drops their endings, and a byte order mark at its start.
+  if symbols.any(symbol => symbol is '#' | '.' | '\n' | '\r' | '\u{feff}') { fail :bad_legend }
   Legend { symbols }
 }
 
