@@ -76,6 +76,32 @@ test "pressure carries a unit only through its own body of fluid" (seed: u64) {
   })
 }
 
+// The test above follows only the unit that a transfer names, as the proof does. A gas that swapped
+// with water would pass it, even if that put the water in another beaker.
+test "a unit that pressure displaces ends up beside its own body too" (seed: u64) {
+  each_step(seed, (before, report, _, table) => {
+    var origins = Map<Point, Point>()
+    for transfer in report.transfers {
+      if transfer.cause != :pressure { continue }
+      Transfer { from, to, .. } = transfer
+      (moved, displaced) = (origins.get(from) else from, origins.get(to) else to)
+      origins[to] = moved
+      origins[from] = displaced
+    }
+
+    world = after_falls(before, report.transfers)
+    bodies = model.regions(world, (a, b) => a == b)
+    for end, start in origins {
+      unit = model.material_at(world, table, start) else continue
+      if unit.phase is :powder(_) {
+        expect end.x == start.x and (end.y - start.y).abs() == 1
+      } else {
+        expect model.neighbors(end).any(at => bodies.get(at) == bodies.get(start))
+      }
+    }
+  })
+}
+
 test "but for pressure, a unit moves by one cell, and never between two walls" (seed: u64) {
   each_step(seed, (before, report, _, _) => {
     for transfer in report.transfers {
