@@ -43,6 +43,46 @@ pub fn material_at(world: World, table: [Material], at: Point) -> Material? {
   table[id]
 }
 
+// A pool, or all of empty space.
+data Fluid { region: Int?, density: Int }
+
+const empty_space = Fluid { region: none, density: 0 }
+
+// Whether the liquids balance by weight. If so, each can be given a pressure that grows with depth,
+// and that keeps its neighbors, and empty space, out of each of its cells.
+pub fn is_balanced(world: World, table: [Material]) -> Bool {
+  fluids = find_fluids(world, table)
+  var pressure_at_top = Map<Fluid, Int>()
+  for _ in 0..=fluids.size {
+    before = pressure_at_top
+    for at, fluid in fluids {
+      for pusher in neighbors(at).filter_map(next => fluids.get(next)) + [empty_space] {
+        push = (pressure_at_top.get(pusher) else 0) + pusher.density * at.y
+        edit own = pressure_at_top.get_or_insert(fluid, 0)
+        own = max(own, push - fluid.density * at.y)
+      }
+    }
+
+    if pressure_at_top == before { return true }
+  }
+
+  false
+}
+
+fn find_fluids(world: World, table: [Material]) -> Map<Point, Fluid> {
+  var fluids = Map<Point, Fluid>()
+  for at, region in regions(world, (a, b) => a == b) {
+    match material_at(world, table, at) {
+      none => fluids[at] = empty_space
+      some(unit) => if unit.phase is :liquid {
+        fluids[at] = Fluid { region, density: unit.density }
+      }
+    }
+  }
+
+  fluids
+}
+
 // How far a pile has dropped at each column to one side of a grain. The list ends at the pile's
 // foot, or where the ground rises.
 pub fn drops_beside(world: World, table: [Material], grain: Point, side: Int) -> List<Int> {

@@ -36,6 +36,7 @@ fn expect_comes_to_rest(edit world: World, table: [Material], edit rng: random.R
   expect report.transfers == []
   expect report.resting_areas.sum(area => area.width * area.height) == points(world).size
   expect report.pools.all(pool => pool.is_at_rest and model.is_level(world, model.cells_of(pool)))
+  expect model.is_balanced(world, table)
   for at in points(world) { expect_stable(world, table, at, world.width()) }
 
   for _ in 0..3 { expect world.step(rng.next()) == report }
@@ -49,6 +50,11 @@ fn expect_comes_to_rest(edit world: World, table: [Material], edit rng: random.R
 fn rebuilt(world: World, table: [Material]) -> World {
   symbols = legend[..table.size]
   World.from_picture(world.picture(symbols), table, symbols)
+}
+
+test "the model tells a balanced tube from one that's only layered and level" {
+  expect model.is_balanced(scene(".#o\nw#o\nwww"), materials)
+  expect not model.is_balanced(scene(".#o\n.#o\n.#o\n.#o\nwww"), materials)
 }
 
 test "any world comes to rest, layered and level, and stays so" (seed: u64) {
