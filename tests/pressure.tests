@@ -1,5 +1,6 @@
 import pour { Material, World }
 import random
+import tasks
 import ./helpers { after_steps, point, scene, settle, water }
 
 test "water climbs the far side of a bent pipe" (seed: u64) {
@@ -90,4 +91,24 @@ test "the densest liquid levels under the lightest gas, far down a deep grid" {
   var world = World.from_picture(rock + "ggg\nw#g\nw#g\nwww", table, "wgh"), rng = random.new(0)
   _ = settle(edit world, edit rng)
   expect world.picture("wgh").strip_prefix(rock) == "ggg\ng#g\nw#w\nwww"
+}
+
+test "a long coil of oil and water steps without a stall" {
+  var picture = ""
+  for turn in 0..126 {
+    picture += "wwwooo".repeat(42) + "\n"
+    picture += if turn % 2 == 0 { "w" + "#".repeat(251) } else { "#".repeat(251) + "o" }
+    picture += "\n"
+  }
+
+  pushes = tasks.isolated(limits: tasks.Limits { cpu: :total(10s) }, () => {
+    var world = scene(picture + ".".repeat(252)), rng = random.new(1), count = 0
+    for _ in 0..6 {
+      count += world.step(rng.next()).transfers.count(move => move.cause == :pressure)
+    }
+
+    count
+  })
+
+  expect pushes > 0
 }
