@@ -1,0 +1,75 @@
+// No step stalls, for any of these mixes of fluids in any of these vessels. They have thousands of
+// bodies that press on one another, which is the hardest work that pressure gets.
+import pour { Material, MaterialId, Point, World }
+import random { Rng }
+import tasks
+
+const size = 96
+
+const gas: MaterialId = 0
+const water: MaterialId = 1
+const dyed_water: MaterialId = 2
+const oil: MaterialId = 3
+
+const materials: List<Material> = [
+  Material { phase: :gas, density: 1 },
+  Material { phase: :liquid, density: 1000 },
+  Material { phase: :liquid, density: 1000 },
+  Material { phase: :liquid, density: 800 },
+]
+
+type Mix = bubbles | emulsion | dyes | froth
+
+fn Mix.draw(self, edit rng: Rng) -> MaterialId {
+  choices = match self {
+    :bubbles => [water, water, water, gas]
+    :emulsion => [water, water, oil, oil]
+    :dyes => [water, water, dyed_water, dyed_water]
+    :froth => [water, dyed_water, oil, gas]
+  }
+
+  choices[rng.below(choices.size)]
+}
+
+type Vessel = tank | coil | wide_coil | radiator | sponge
+
+fn Vessel.has_wall(self, at: Point, edit rng: Rng) -> Bool {
+  match self {
+    :tank => false
+    :coil => is_baffle(at.y, at.x, 2)
+    :wide_coil => is_baffle(at.y, at.x, 3)
+    :radiator => is_baffle(at.x, at.y, 2)
+    :sponge => rng.chance(0.3)
+  }
+}
+
+// Whether a cell is in one of a row of walls, which have their gaps at alternate ends.
+fn is_baffle(across: Int, along: Int, spacing: Int) -> Bool {
+  across % spacing == 1 and along != if across / spacing % 2 == 0 { 0 } else { size - 1 }
+}
+
+// Fills all but the last rows, so that there's somewhere to flow.
+fn fill(vessel: Vessel, mix: Mix, edit rng: Rng) -> World {
+  var world = World.new(size, size, materials)
+  for y in 0..size {
+    for x in 0..size {
+      at = Point { x, y }
+      if vessel.has_wall(at, edit rng) {
+        _ = world.add_wall(at)
+      } else if y < size - 4 {
+        _ = world.add(at, mix.draw(edit rng))
+      }
+    }
+  }
+
+  world
+}
+
+test "a step's work is in proportion to the grid" (seed: u64, vessel: Vessel, mix: Mix) {
+  // In a test, CPU time is a count of the work done, so it's the same on any machine. The limit is
+  // about twice what the busiest scene needs.
+  tasks.isolated(limits: tasks.Limits { cpu: :total(500ms) }, () => {
+    var rng = random.new(seed), world = fill(vessel, mix, edit rng)
+    for _ in 0..10 { _ = world.step(rng.next()) }
+  })
+}
