@@ -38,6 +38,7 @@ TableError is Shown {
 
 // `densest_gas` is 0 if there is no gas.
 pub type Table { materials: List<Material>, densest_gas: u32 }
+  claim @materials.size <= max_materials
   claim every gas in @materials {
     every other in @materials {
       if gas.phase is :gas and other.phase is not :gas { gas.density < other.density }
