@@ -23,9 +23,11 @@ data Node {
   // The links through which this body takes.
   first_link: Size = 0,
   link_count: Size = 0,
-  // The cost of the cheapest known path to this body, and that path's last link.
+  // The cost of the cheapest known path to this body, and its last link unless it has been dropped.
   distance: Int? = none,
   reached_by: Size? = none,
+  // Whether another body's path may pass through this one.
+  leads_on: Bool = false,
   is_queued: Bool = false,
 }
 
@@ -130,16 +132,19 @@ fn Network.turn_rings(edit self, edit board: Board) {
   queue.push_back(air)
   while queue.pop_front() is some(body) {
     invariant identical(@bodies, old @bodies) and is_pushed_on(board, old board, @bodies)
-    invariant every queued in queue { is_reached(@nodes, queued) }
+    invariant is_reached(@nodes, air) and every queued in queue { queued < @nodes.size }
     decreases (room_to_shorten(@nodes), queue.size)
 
     spec before = (room_to_shorten(@nodes), queue.size)
     @nodes[body].is_queued = false
+    if body != air and @nodes[body].reached_by is none { continue }
+
     Node { first_link, link_count, .. } = @nodes[body]
-    start = @nodes[body].distance else panic("a queued body has been reached")
+    start = @nodes[body].distance else panic("a body with a path has a distance")
     for link in first_link..first_link + link_count {
       invariant identical(@bodies, old @bodies) and is_pushed_on(board, old board, @bodies)
       invariant @nodes[body].first_link == first_link and @nodes[body].link_count == link_count
+      invariant is_reached(@nodes, body) and is_reached(@nodes, air)
       invariant room_to_shorten(@nodes) < before.0
         or (room_to_shorten(@nodes), queue.size) == before
 
@@ -154,10 +159,11 @@ fn Network.turn_rings(edit self, edit board: Board) {
 // whether it has shortened the path to its giver.
 fn Network.follow(edit self, edit board: Board, link: Size, start: Int) -> Bool {
   proved require link < @links.size, is_reached(@nodes, @links[link].taker)
-  proved require is_pressed_by(board, @bodies)
+  proved require @nodes[@links[link].taker].takes_by(link), is_pressed_by(board, @bodies)
   claim never panics except [energy.add]
   claim terminates
   claim @has_grown_from(old self) and is_pushed_on(board, old board, @bodies)
+  claim is_reached(@nodes, (old @links)[link].taker)
   claim if result {
     room_to_shorten(@nodes) < room_to_shorten(old @nodes)
   } else {
@@ -173,18 +179,59 @@ fn Network.follow(edit self, edit board: Board, link: Size, start: Int) -> Bool 
     }
   }
 
+  @drop_paths_through(@links[link].giver)
   @reach_by(link, distance)
   true
+}
+
+// A body that's about to get a shorter path will pass it on to those beyond it. Until then they're
+// left out of the search, or a long pipe would be searched again for each body in it. (This is
+// Tarjan's subtree disassembly.)
+fn Network.drop_paths_through(edit self, root: Size) {
+  proved require root < @nodes.size
+  claim never panics
+  claim terminates
+  claim has_distances_of(@nodes, old @nodes) and not @nodes[root].leads_on
+  claim every body in 0..@nodes.size {
+    @nodes[body].reached_by == (old @nodes)[body].reached_by or (old self).descends(body, root)
+  }
+
+  if not @nodes[root].leads_on { return }
+
+  var dropped: List<Size> = [root]
+  while dropped.pop() is some(body) {
+    invariant (old self).is_dropping(root, @nodes, dropped)
+    decreases paths_left(@nodes) + dropped.size
+
+    Node { first_link, link_count, leads_on, .. } = @nodes[body]
+    if not leads_on { continue }
+    spec before = paths_left(@nodes) + dropped.size
+    for link in first_link..first_link + link_count {
+      invariant (old self).is_dropping(root, @nodes, dropped + [body])
+      invariant every done in first_link..link { @nodes[@links[done].giver].reached_by != done }
+      invariant paths_left(@nodes) + dropped.size == before
+
+      giver = @links[link].giver
+      if @nodes[giver].reached_by == link {
+        @nodes[giver].reached_by = none
+        dropped.push(giver)
+      }
+    }
+
+    @nodes[body].leads_on = false
+  }
 }
 
 // Makes a link the last of the path to its giver.
 fn Network.reach_by(edit self, link: Size, distance: Int) {
   proved require link < @links.size, is_reached(@nodes, @links[link].taker)
-  proved require not @descends(@links[link].taker, @links[link].giver)
+  proved require @nodes[@links[link].taker].takes_by(link)
+  proved require @links[link].giver != air and not @nodes[@links[link].giver].leads_on
   proved require if @nodes[@links[link].giver].distance is some(known) { distance < known }
   claim @has_grown_from(old self) and room_to_shorten(@nodes) < room_to_shorten(old @nodes)
 
   @ranks = proof_only(@ranks_through(@links[link]))
+  @nodes[@links[link].taker].leads_on = true
   edit node = @nodes[@links[link].giver]
   node.distance = distance
   node.reached_by = link
@@ -200,6 +247,8 @@ fn Network.ring_closed_by(self, closing: Size) -> List<Size>? {
   } else {
     not @descends(@links[closing].taker, @links[closing].giver)
   }
+
+  if not @nodes[@links[closing].giver].leads_on { return none }
 
   var ring: List<Size> = [closing], body = @links[closing].taker
   while body != @links[closing].giver {

@@ -35,15 +35,45 @@ spec fn is_tree(nodes: [Node], links: [Link], ranks: [Int]) -> Bool {
           and link < links.size
           and links[link].giver == body
           and is_reached(nodes, links[link].taker)
+          and nodes[links[link].taker].leads_on
+          and nodes[links[link].taker].takes_by(link)
           and ranks[links[link].taker] < ranks[body]
-      } else {
-        body == air or node.distance is none
       }
   }
 }
 
 spec fn is_reached(nodes: [Node], body: Size) -> Bool {
-  body < nodes.size and nodes[body].distance is not none
+  body < nodes.size
+    and nodes[body].distance is not none
+    and (body == air or nodes[body].reached_by is not none)
+}
+
+spec fn Node.takes_by(self, link: Int) -> Bool { @first_link <= link < @first_link + @link_count }
+
+spec fn paths_left(nodes: [Node]) -> Int { nodes.count(node => node.reached_by is not none) }
+
+// Whether each body has the links and the distance that it had.
+spec fn has_distances_of(nodes: [Node], before: [Node]) -> Bool {
+  nodes.size == before.size and every body, node in nodes {
+    node.first_link == before[body].first_link
+      and node.link_count == before[body].link_count
+      and node.distance == before[body].distance
+  }
+}
+
+// Whether `nodes` has lost only paths through `root`, and the rest of those pass through a body
+// that's waiting.
+spec fn Network.is_dropping(self, root: Size, nodes: [Node], waiting: [Size]) -> Bool {
+  has_distances_of(nodes, @nodes)
+    and (every body in waiting { body < nodes.size and @descends(body, root) })
+    and every body, node in nodes {
+      (node.reached_by == @nodes[body].reached_by
+          or (node.reached_by is none and @descends(body, root)))
+        and (if node.reached_by is some(link) { nodes[@links[link].taker].leads_on })
+        and if node.leads_on and (body == root or node.reached_by != @nodes[body].reached_by) {
+          waiting.has(body)
+        }
+    }
 }
 
 // How much the distances can still fall. This shows that the search ends, but not how soon.
@@ -58,7 +88,10 @@ spec fn room_to_shorten(nodes: [Node]) -> Int {
 // Whether `ancestor` is on a body's path back to the air.
 spec fn Network.descends(self, body: Size, ancestor: Size) -> Bool {
   require body < @nodes.size
-  claim if result and body != ancestor { is_reached(@nodes, ancestor) }
+  claim if result and body != ancestor {
+    is_reached(@nodes, ancestor) and @nodes[ancestor].leads_on
+  }
+
   claim if is_reached(@nodes, body) and ancestor == air { result }
   decreases @ranks.of[body]
 
@@ -66,18 +99,11 @@ spec fn Network.descends(self, body: Size, ancestor: Size) -> Bool {
     or (@nodes[body].reached_by is some(link) and @descends(@links[link].taker, ancestor))
 }
 
-// The ranks once a link's giver, and all that descends from it, is hung under the link's taker.
+// The ranks once a link's giver is hung under its taker.
 spec fn Network.ranks_through(self, link: Link) -> Ranks {
-  require link.taker < @nodes.size
-  claim result.of.size == @nodes.size
-  claim every body in 0..@nodes.size { result.of[body] == @rank_through(link, body) }
+  require link.taker < @nodes.size, link.giver < @nodes.size
 
-  Ranks { of: range_list(0, @nodes.size).map(body => @rank_through(link, body)) }
-}
-
-spec fn Network.rank_through(self, link: Link, body: Int) -> Int {
-  if not (0 <= body < @nodes.size and link.taker < @nodes.size) { return 0 }
-  @ranks.of[body] + if @descends(body, link.giver) { @ranks.of[link.taker] + 1 } else { 0 }
+  Ranks { of: @ranks.of.with_item_at(link.giver, @ranks.of[link.taker] + 1) }
 }
 
 // Whether each link's giver is the taker of the one before it. No body gives twice, and only the
@@ -103,7 +129,7 @@ spec fn Network.has_shape_of(self, other: Network) -> Bool {
     }
 }
 
-// Whether each body has the links that it had, and is still reached if it was.
+// Whether each body has the links that it had, and still has a distance if it had one.
 spec fn Network.has_grown_from(self, before: Network) -> Bool {
   identical(@bodies, before.bodies) and every body, node in @nodes {
     node.first_link == before.nodes[body].first_link
