@@ -143,7 +143,6 @@ fn Network.turn_rings(edit self, edit board: Board) {
     start = @nodes[body].distance else panic("a body with a path has a distance")
     for link in first_link..first_link + link_count {
       invariant identical(@bodies, old @bodies) and is_pushed_on(board, old board, @bodies)
-      invariant @nodes[body].first_link == first_link and @nodes[body].link_count == link_count
       invariant is_reached(@nodes, body) and is_reached(@nodes, air)
       invariant room_to_shorten(@nodes) < before.0
         or (room_to_shorten(@nodes), queue.size) == before
@@ -257,6 +256,8 @@ fn Network.ring_closed_by(self, closing: Size) -> List<Size>? {
       and is_chain(@links, ring)
       and body == @links[ring[ring.size - 1]].taker
     invariant every at in 1..ring.size { @ranks.of[body] < @ranks.of[@links[ring[at]].giver] }
+
+    // The giver is on the whole path just when it's on the part that's left.
     invariant @descends(body, @links[closing].giver)
       == @descends(@links[closing].taker, @links[closing].giver)
     decreases @ranks.of[body]

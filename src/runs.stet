@@ -127,6 +127,8 @@ fn Runs.flatten(self, edit leaders: [Size]) {
 
   for run in 0..leaders.size {
     invariant @are_connected_to(leaders) and has_roots_of(leaders, old leaders)
+
+    // Each run that's done points straight to its leader.
     invariant every done in 0..run { leaders[done] == root(old leaders, done) }
 
     @skip_leader(edit leaders, run)
