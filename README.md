@@ -68,22 +68,30 @@ The mean time of a step, on one core, from bench/main.stet:
 | 256 by 256 | 0.1 ms | 0.7 ms | 11 ms |
 | 1024 by 1024 | 1.6 ms | 10 ms | 280 ms |
 
+A grid that's packed with mixed fluids can take several times as long as the last column. Two kinds of scene cost more for each cell as they grow, even at rest, because each unit looks a long way for somewhere to slide: hundreds of tall towers of a very steep powder, and rows of hundreds of liquids in order of density. At 1024 by 1024, a step of either takes a second or two.
+
 ## What's proved
-These hold for any grid, table, edits and random numbers. They're claims on `World`'s methods in pour.stet, and they assume that Stet's own libraries work and that memory doesn't run out.
+These hold for any grid, table, edits and random numbers. They're claims on `World`'s methods in pour.stet, with one in src/pictures.stet, and they assume that Stet's own libraries work and that memory doesn't run out.
 - **Amounts.** A step changes the amount of no material, and moves no wall. An edit changes only its own cell, and an amount only by the unit that it adds or removes.
 - **Walls.** Nothing passes through a wall, even diagonally: the two ends of each transfer are joined by a path through the sides of cells that aren't walls. Only pressure moves a unit further than a neighboring cell in one transfer.
-- **Pressure.** It carries a unit only through connected cells of its own material, as they lay before the step's first push. The unit lands beside one of those, or at the far end of a column of grains that's right above or below one, and swaps with what's there. Within such a column, things shift by one cell at a time. So water can't jump from one open beaker to another.
+- **Pressure.** It carries the unit that a transfer names as its `material` only through connected cells of its own material, as they lay before the step's first push. The unit lands beside one of those, or at the far end of a column of grains that's right above or below one, and swaps with what's there. Within such a column, things shift by one cell at a time. Where a `displaced` unit ends up is only tested, and with it that water can't jump between beakers that share a gas.
 - **Transfers.** Swapping the cells of each transfer, in order, turns the old grid into the new one, and each names what its two cells held.
 - **Pools.** Each pool is a whole connected body of one liquid, and each unit of liquid is in exactly one. If a pool is declared at rest, all of that body's open surfaces are within one cell of level.
 - **Rest.** A resting area had no transfer, and has no restless pool and no unit that can fall, rise or slide. If the report's `is_at_rest` is true, the same goes for the whole grid. Until an edit, nothing then moves unless pressure moves something first, and that it doesn't is only tested.
 - **Layers and slopes.** If `is_at_rest` is true, nothing hangs in empty space or lies on a lighter liquid or gas. Over any d columns, a pile drops by at most d × rise / run, rounded up, in air or under lighter fluids. That covers a side that's all of one powder, never climbs, and has room above it for a grain to pass.
 - **Ending.** A step always ends, though the proof doesn't say how soon. It can panic only if a potential energy overflows 64 bits, which is checked at run time. By estimate, that takes densities near their limit and hundreds of millions of cells.
+- **Pictures.** `from_picture` makes room only for cells that the picture has, and can panic only if their number overflows 64 bits.
 
 ## What's only tested
 The proofs would allow a world that never moves or never rests. These are tested on examples and on random worlds with random tables:
 - A world comes to rest and stays so: from a fresh start, after edits to a resting world, and with densities and slopes at their limits.
-- A resting world answers an edit in the next step, and the same random numbers give the same run.
+- The liquids of a resting world balance by weight.
+- A liquid or a gas that pressure displaces ends up beside its own body.
+- After an edit, units fall, rise and are pushed in the next step, though a slide may start a step later.
+- The same random numbers give the same run, and a picture reads back as the same cells.
 - Each transfer's `cause`, and each pool's `amount`, `surface` and place in the list.
 - A pool isn't at rest while something moves in it or against it, and a world is at rest just when all of its areas are.
 
-These are tested on examples alone: how fast things move, that a pile isn't flatter than its slope, the balance of different liquids and floating grains, and pictures.
+That a step doesn't stall is tested on random mixes of fluids in tanks, coils and sponges.
+
+These are tested on examples alone: how fast things move, that a pile isn't flatter than its slope, that a pool levels under a gas, and the balance of gases and floating grains.

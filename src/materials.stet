@@ -8,7 +8,7 @@ pub const max_materials = 1 << 16
 // A cell holds at most one unit of one material.
 pub type Cell = empty | wall | material(MaterialId)
 
-// Any unit will do, since only the ratios matter.
+// Any unit will do, but empty space counts as one unit denser than the table's densest gas.
 pub type Density = u32 where it >= 1
 
 pub type SlopeLength = u16 where it >= 1
