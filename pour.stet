@@ -30,6 +30,7 @@ pub type Cell = materials.Cell
 pub type Material = materials.Material
 pub type MaterialId = materials.MaterialId
 pub type Density = materials.Density
+pub type Viscosity = materials.Viscosity
 pub type Phase = materials.Phase
 pub type Slope = materials.Slope
 pub type Transfer = board.Transfer

@@ -18,20 +18,25 @@ pub data Slope { rise: SlopeLength, run: SlopeLength }
 
 pub type Phase = powder(Slope) | liquid | gas
 
-pub data Material { phase: Phase, density: Density }
+// How many steps a thick liquid takes to move by one cell, unless it's in free fall.
+pub type Viscosity = u16 where 1 <= it <= 1000
+
+// Only a liquid can have a viscosity, and one that does is called thick.
+pub data Material { phase: Phase, density: Density, viscosity: Viscosity? = none }
 
 pub table Pull | dy: Int {
   down         | 1
   up           | -1
 }
 
-pub type TableError = too_many_materials | gas_too_dense(MaterialId)
+pub type TableError = too_many_materials | gas_too_dense(MaterialId) | not_a_liquid(MaterialId)
 
 TableError is Shown {
   fn text(self) -> Text {
     match self {
       :too_many_materials => "a table holds at most 65,536 materials"
       :gas_too_dense(id) => "gas {id} has to be less dense than every liquid and powder"
+      :not_a_liquid(id) => "material {id} can't have a viscosity, since it isn't a liquid"
     }
   }
 }
@@ -39,6 +44,7 @@ TableError is Shown {
 // `densest_gas` is 0 if there is no gas.
 pub type Table { materials: List<Material>, densest_gas: u32 }
   claim @materials.size <= max_materials
+  claim every material in @materials { material.viscosity is none or material.phase is :liquid }
   claim every gas in @materials {
     every other in @materials {
       if gas.phase is :gas and other.phase is not :gas { gas.density < other.density }
@@ -53,6 +59,10 @@ pub fn Table.new(materials: [Material]) -> Table fails TableError {
   for id, material in materials {
     if material.phase is :gas and lightest_falling is some(limit) and material.density >= limit {
       fail :gas_too_dense(u16(id))
+    }
+
+    if material.viscosity is not none and material.phase is not :liquid {
+      fail :not_a_liquid(u16(id))
     }
   }
 

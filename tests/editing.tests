@@ -1,4 +1,4 @@
-import pour { Material, Point, World }
+import pour { Material, Point, Viscosity, World }
 import ./helpers { legend, materials, oil, point, sand, scene, water }
 
 test "a unit goes only into an empty cell" {
@@ -27,6 +27,18 @@ test "a wall never buries a unit, and the edge can't be knocked down" {
 test "a gas has to be lighter than what falls" {
   fog = Material { phase: :gas, density: 500 }
   expect World.new(1, 1, materials + [fog]) fails :gas_too_dense(7)
+}
+
+test "a viscosity is from 1 to 1,000" {
+  honey = Material { phase: :liquid, density: 1400, viscosity: each(Viscosity(1), 1000) }
+  expect World.new(1, 1, [honey]).width() == 1
+  expect Viscosity.of(each(0, 1001)) is none
+}
+
+test "only a liquid can have a viscosity" {
+  steam = Material { phase: :gas, density: 1 }
+  sticky = Material { ..each(materials[sand], steam), viscosity: 10 }
+  expect World.new(1, 1, materials + [sticky]) fails :not_a_liquid(7)
 }
 
 test "a table is as long as ids allow" {
