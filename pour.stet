@@ -140,6 +140,7 @@ pub fn World.step(edit self, random_number: u64) -> Report {
   spec pushed = @board
   sliding.run(edit @board, @table, edit rng)
   proof pressure.whole_step(@table, pressed, pushed, @board)
+  if @table.has_thick_liquid() { @board.tick() }
   finish_step(edit @board, @table)
 }
 

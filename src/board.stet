@@ -1,7 +1,7 @@
 // A grid in motion. A step changes it only through `Board.transfer`, which swaps two cells and
 // writes that down, so no rule of movement can make, lose or hide a unit.
 import ./grid { Grid, Point }
-import ./materials { Cell, MaterialId }
+import ./materials { Cell, MaterialId, Viscosity }
 import ./paths { connects, is_short_move }
 
 // Pressure carries a unit any distance through its own body of fluid. The others move it to one of
@@ -21,10 +21,14 @@ pub type Board {
   pub readonly in_flight: List<Bool>,
   // For each cell, whether it's worth asking if its unit can fall or slide.
   awake: List<Bool>,
+  // For each cell, how many steps a thick liquid must wait to leave it, counting this one.
+  waits: List<u16>,
+  // How many steps have been counted off the waits.
+  clock: u64,
   // The grid as it was when the step began.
   pub readonly start: ProofOnly<Grid>,
 }
-  claim @changes.size == @in_flight.size == @awake.size == @grid.width * @grid.height
+  claim @changes.size == @in_flight.size == @awake.size == @waits.size == @grid.width * @grid.height
   claim @grid.has_amounts_of(@start)
   claim @grid.has_walls_of(@start)
   claim if @transfers.is_empty() { identical(@grid, @start) }
@@ -67,6 +71,8 @@ pub fn Board.new(take grid: Grid) -> Board {
     changes: List.filled(size, none),
     in_flight: List.filled(size, false),
     awake: List.filled(size, true),
+    waits: List.filled(size, u16(0)),
+    clock: 0,
   }
 }
 
@@ -77,6 +83,7 @@ pub fn Board.set(edit self, at: Point, cell: Cell) {
   @grid.set(at, cell)
   @start = proof_only(@grid)
   wake_around(@grid, at, edit @awake)
+  @hold(at, 0)
 
   // A unit from a tap joins the stream that's leaving it.
   is_at_stream = @is_in_flight(at.plus(0, 1)) or @is_in_flight(at.plus(0, -1))
@@ -152,6 +159,19 @@ pub fn Board.can_yield(self, at: Point) -> Bool {
 pub fn Board.is_in_flight(self, at: Point) -> Bool { @grid.has(at) and @in_flight[@grid.index(at)] }
 
 pub fn Board.land(edit self, at: Point) { @in_flight[@grid.index(at)] = false }
+
+pub fn Board.hold(edit self, at: Point, steps: u16) { @waits[@grid.index(at)] = steps }
+
+pub fn Board.is_waiting(self, at: Point) -> Bool { @waits[@grid.index(at)] > 0 }
+
+// This is true in one step of every `viscosity`.
+pub fn Board.is_beat_of(self, viscosity: Viscosity) -> Bool { @clock % viscosity == 0 }
+
+// Counts one step off each wait.
+pub fn Board.tick(edit self) {
+  @clock = @clock +% 1
+  for edit wait in @waits { wait = wait.saturating_sub(1) }
+}
 
 // Returns the step's transfers, and forgets them. The next step starts with the cells in `awake`.
 pub fn Board.finish_step(edit self, take awake: List<Bool>) -> List<Transfer> {

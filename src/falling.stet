@@ -3,6 +3,7 @@ import random { Rng }
 import ./board { Board }
 import ./grid { Grid, Point }
 import ./materials { MaterialId, Pull, Table }
+import ./pace
 import ./paths { is_short_move }
 import ./stability { is_all_stuck, is_stuck }
 
@@ -24,6 +25,13 @@ pub fn is_unsupported(grid: Grid, table: Table, at: Point, material: MaterialId)
   table.can_displace(material, grid.get(at.plus(0, table.pull(material).dy)))
 }
 
+// Whether the unit at `at` can move into a cell that may only share a corner with its own.
+pub fn can_cut_to(board: Board, table: Table, at: Point, material: MaterialId, to: Point) -> Bool {
+  table.can_displace(material, board.grid.get(to))
+    and board.can_yield(to)
+    and pace.between(board.grid, table, at, to) is none
+}
+
 // Moves the units that are pulled one way. The row at the front goes first, to make room.
 fn advance(edit board: Board, table: Table, pull: Pull, edit rng: Rng) {
   proved require board.start.has_materials_below(table.size())
@@ -36,8 +44,11 @@ fn advance(edit board: Board, table: Table, pull: Pull, edit rng: Rng) {
     y = if pull is :up { row } else { board.grid.height - 1 - row }
     board.sweep(y, rng.below(2) == 0, (edit swept, at, material) => {
       if table.pull(material) != pull { return }
-      if next_cell(swept, table, at, material, edit rng) is some(to) {
-        swept.transfer(at, to, if pull is :up { :rise } else { :fall })
+      if is_held_back(swept, table, at, material) {
+        // It's as good as on the ground, so what comes after it piles up and spreads.
+        swept.land(at)
+      } else if next_cell(swept, table, at, material, edit rng) is some(to) {
+        pace.transfer(edit swept, table, at, to, if pull is :up { :rise } else { :fall })
         flying.push(to)
       } else if swept.is_in_flight(at) {
         flying.push(at)
@@ -52,6 +63,14 @@ fn advance(edit board: Board, table: Table, pull: Pull, edit rng: Rng) {
   }
 }
 
+// Whether a unit has room to fall or rise, but has to wait for a thick liquid.
+fn is_held_back(board: Board, table: Table, at: Point, material: MaterialId) -> Bool {
+  table.has_thick_liquid()
+    and is_unsupported(board.grid, table, at, material)
+    and board.change_at(at) is none
+    and pace.holds_back(board, table, at, at.plus(0, table.pull(material).dy))
+}
+
 fn next_cell(board: Board, table: Table, at: Point, material: MaterialId, edit rng: Rng) -> Point? {
   proved require board.grid.get(at) == :material(material),
     board.grid.has_materials_below(table.size())
@@ -64,14 +83,19 @@ fn next_cell(board: Board, table: Table, at: Point, material: MaterialId, edit r
   if not is_unsupported(board.grid, table, at, material) { return none }
   if board.change_at(at) is not none { return none }
 
-  // Only a fall through empty space is straight. A gas wanders, and so does whatever sinks.
+  // A thick liquid, and whatever passes through it, goes straight.
   ahead = at.plus(0, table.pull(material).dy)
+  if pace.between(board.grid, table, at, ahead) is not none {
+    return if board.can_yield(ahead) { ahead } else { none }
+  }
+
+  // A fall through empty space is straight too. A gas wanders, and so does whatever sinks.
   may_wander = table.phase(material) is :gas or board.grid.get(ahead) is not :empty
   if board.can_yield(ahead) and not (may_wander and rng.below(2) == 0) { return ahead }
 
   side = if rng.below(2) == 0 { -1 } else { 1 }
   for to in [ahead.plus(side, 0), ahead.plus(-side, 0), ahead] {
-    if table.can_displace(material, board.grid.get(to)) and board.can_yield(to) { return to }
+    if can_cut_to(board, table, at, material, to) { return to }
   }
 
   none

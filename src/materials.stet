@@ -42,7 +42,7 @@ TableError is Shown {
 }
 
 // `densest_gas` is 0 if there is no gas.
-pub type Table { materials: List<Material>, densest_gas: u32 }
+pub type Table { materials: List<Material>, densest_gas: u32, is_any_thick: Bool }
   claim @materials.size <= max_materials
   claim every material in @materials { material.viscosity is none or material.phase is :liquid }
   claim every gas in @materials {
@@ -67,7 +67,8 @@ pub fn Table.new(materials: [Material]) -> Table fails TableError {
   }
 
   gas_densities = materials.filter(m => m.phase is :gas).map(m => u32(m.density))
-  Table { materials, densest_gas: gas_densities.max() else 0 }
+  is_any_thick = materials.any(m => m.viscosity is not none)
+  Table { materials, densest_gas: gas_densities.max() else 0, is_any_thick }
 }
 
 pub fn Table.size(self) -> Size { @materials.size }
@@ -75,6 +76,14 @@ pub fn Table.size(self) -> Size { @materials.size }
 pub fn Table.phase(self, id: MaterialId) -> Phase { @materials[id].phase }
 
 pub fn Table.has_gas(self) -> Bool { @densest_gas > 0 }
+
+pub fn Table.has_thick_liquid(self) -> Bool { @is_any_thick }
+
+// This is none unless the cell holds a thick liquid.
+pub fn Table.viscosity(self, cell: Cell) -> Viscosity? {
+  :material(id) = cell else return none
+  @materials[id].viscosity
+}
 
 // The way that a material goes when nothing stops it.
 pub fn Table.pull(self, id: MaterialId) -> Pull {

@@ -5,6 +5,7 @@ import ./board { Board }
 import ./falling
 import ./grid { Grid, Point }
 import ./materials { MaterialId, Phase, Table }
+import ./pace
 import ./paths { is_short_move }
 import ./stability { View, is_all_stuck, is_held, is_stuck }
 
@@ -19,7 +20,7 @@ pub fn run(edit board: Board, table: Table, edit rng: Rng) {
   for y in reverse 0..board.grid.height {
     board.sweep(y, rng.below(2) == 0, (edit swept, at, material) => {
       to = next_cell(swept, table, at, material, edit rng) else return
-      swept.transfer(at, to, :slide)
+      pace.transfer(edit swept, table, at, to, :slide)
     })
   }
 }
@@ -47,14 +48,11 @@ fn next_cell(board: Board, table: Table, at: Point, material: MaterialId, edit r
   left = distance_to_drop(board.grid, table, at, material, -1)
   right = distance_to_drop(board.grid, table, at, material, 1)
   aside = at.plus(try nearer_side(left, right, edit rng), 0)
-  if not board.can_yield(aside) { return none }
+  if not board.can_yield(aside) or pace.holds_back(board, table, at, aside) { return none }
+  if pace.between(board.grid, table, at, aside) is not none { return aside }
 
   lower = aside.plus(0, table.pull(material).dy)
-  if table.can_displace(material, board.grid.get(lower)) and board.can_yield(lower) {
-    lower
-  } else {
-    aside
-  }
+  if falling.can_cut_to(board, table, at, material, lower) { lower } else { aside }
 }
 
 // Returns -1 for left or 1 for right. A tie is settled at random.

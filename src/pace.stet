@@ -1,0 +1,40 @@
+// When a thick liquid may move. A unit of viscosity v stays for v steps in each cell that it comes
+// to, and leaves it only through a side. So a cell passes one unit in v steps, and a channel no
+// more than one for each cell of its width.
+//
+// It also waits for a beat, which comes every v steps. That keeps a pool's units in time with each
+// other, so that they can move in file, and it sets the pace of whatever passes through them.
+import ./board { Board, Cause }
+import ./grid { Grid, Point }
+import ./materials { Table, Viscosity }
+import ./paths { is_short_move }
+
+// The viscosity that sets the pace if two cells swap, or none if neither holds a thick liquid.
+pub fn between(grid: Grid, table: Table, a: Point, b: Point) -> Viscosity? {
+  if not table.has_thick_liquid() { return none }
+  thicker(table.viscosity(grid.get(a)), table.viscosity(grid.get(b)))
+}
+
+pub fn thicker(a: Viscosity?, b: Viscosity?) -> Viscosity? {
+  first = a else return b
+  second = b else return a
+  if first >= second { first } else { second }
+}
+
+// Whether a thick liquid keeps two cells from swapping in this step.
+pub fn holds_back(board: Board, table: Table, a: Point, b: Point) -> Bool {
+  viscosity = between(board.grid, table, a, b) else return false
+  not board.is_beat_of(viscosity) or board.is_waiting(a) or board.is_waiting(b)
+}
+
+// Makes a transfer, and starts the wait of any thick unit that it moves.
+pub fn transfer(edit board: Board, table: Table, from: Point, to: Point, cause: Cause) {
+  proved require is_short_move(board.grid, from, to)
+  proved require board.grid.get(from) is :material(_), board.grid.get(to) is not :wall
+
+  board.transfer(from, to, cause)
+  if between(board.grid, table, from, to) is none { return }
+
+  // A cell that a thick unit has left sits out this step, or a whole column would fall as one.
+  for at in [from, to] { board.hold(at, table.viscosity(board.grid.get(at)) else 1) }
+}

@@ -1,0 +1,44 @@
+// What the tests of thick liquids share.
+import pour { Material, MaterialId, Slope, Viscosity, World }
+import random
+import ./helpers { points }
+
+pub const honey: MaterialId = 0
+pub const water: MaterialId = 1
+pub const sand: MaterialId = 3
+pub const steam: MaterialId = 4
+pub const syrup: MaterialId = 5
+
+// Honey, water, oil, sand, steam, syrup and sawdust.
+pub const legend = "hwosgyd"
+
+// A world whose honey has the viscosity `v`, and whose syrup has `other`.
+pub fn scene(picture: Str, v: Viscosity, other: Viscosity = 1) -> World {
+  table = [
+    Material { phase: :liquid, density: 1400, viscosity: v },
+    Material { phase: :liquid, density: 1000 },
+    Material { phase: :liquid, density: 700 },
+    Material { phase: :powder(Slope { rise: 2, run: 3 }), density: 1600 },
+    Material { phase: :gas, density: 1 },
+    Material { phase: :liquid, density: 1300, viscosity: other },
+    Material { phase: :powder(Slope { rise: 1, run: 1 }), density: 300 },
+  ]
+
+  World.from_picture(picture, table, legend)
+}
+
+// The highest row that has some of a material.
+pub fn row_of(world: World, material: MaterialId) -> Int {
+  first = points(world).first_where(at => world.get(at) == :material(material))
+  first?.y else panic("there's none of that material")
+}
+
+pub fn steps_until(edit world: World, seed: u64, is_done: fn(World) -> Bool) -> Int {
+  var rng = random.new(seed)
+  for steps in 0..2000 {
+    if is_done(world) { return steps }
+    _ = world.step(rng.next())
+  }
+
+  panic("it never happened")
+}

@@ -1,0 +1,32 @@
+// How fast a thick liquid moves, and what moves through it.
+import pour { Viscosity }
+import random
+import ./helpers { point, points, settle }
+import ./thick { honey, row_of, sand, scene, steam, steps_until, syrup, water }
+
+test "a grain sinks through honey at about one cell in v steps" (seed: u64) {
+  var world = scene("....s....\n" + "hhhhhhhhh\n".repeat(20), 10)
+  expect 100 <= steps_until(edit world, seed, seen => row_of(seen, sand) == 20) <= 400
+}
+
+test "a drop of honey creeps along a shelf" (seed: u64) {
+  var world = scene("h.....\n#####.", 10)
+  expect 40 < steps_until(edit world, seed, seen => seen.get(point(5, 0)) != :empty) <= 50
+}
+
+test "sand that's poured on honey piles up while it waits to sink" (seed: u64) {
+  var world = scene("....s....\n".repeat(8) + "hhhhhhhhh\n".repeat(3), 1000), rng = random.new(seed)
+  for _ in 0..20 { _ = world.step(rng.next()) }
+  expect row_of(world, sand) >= 5
+}
+
+test "nothing rests while a grain waits to sink" (seed: u64) {
+  var world = scene("s\nh\nh", 50), rng = random.new(seed)
+  while row_of(world, sand) < 2 {
+    report = world.step(rng.next())
+    expect not report.is_at_rest and report.resting_areas == []
+    expect report.pools.all(pool => not pool.is_at_rest)
+  }
+
+  _ = settle(edit world, edit rng)
+}
