@@ -1,6 +1,7 @@
 // Powders and liquids fall, and gases rise, by one cell a step.
 import random { Rng }
 import ./board { Board }
+import ./dripping
 import ./grid { Grid, Point }
 import ./materials { MaterialId, Pull, Table }
 import ./pace
@@ -42,6 +43,10 @@ fn advance(edit board: Board, table: Table, pull: Pull, edit rng: Rng) {
   var flying = List<Point>()
   for row in 0..board.grid.height {
     y = if pull is :up { row } else { board.grid.height - 1 - row }
+    if pull is :down and table.has_thick_liquid() {
+      dripping.drop_row(edit board, table, y, edit flying)
+    }
+
     board.sweep(y, rng.below(2) == 0, (edit swept, at, material) => {
       if table.pull(material) != pull { return }
       if is_held_back(swept, table, at, material) {

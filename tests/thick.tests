@@ -33,6 +33,11 @@ pub fn row_of(world: World, material: MaterialId) -> Int {
   first?.y else panic("there's none of that material")
 }
 
+pub fn run(edit world: World, steps: Int, seed: u64) {
+  var rng = random.new(seed)
+  for _ in 0..steps { _ = world.step(rng.next()) }
+}
+
 pub fn steps_until(edit world: World, seed: u64, is_done: fn(World) -> Bool) -> Int {
   var rng = random.new(seed)
   for steps in 0..2000 {

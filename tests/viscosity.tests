@@ -2,7 +2,7 @@
 import pour { Viscosity }
 import random
 import ./helpers { point, points, settle }
-import ./thick { honey, row_of, sand, scene, steam, steps_until, syrup, water }
+import ./thick { honey, row_of, run, sand, scene, steam, steps_until, syrup, water }
 
 test "a grain sinks through honey at about one cell in v steps" (seed: u64) {
   var world = scene("....s....\n" + "hhhhhhhhh\n".repeat(20), 10)
@@ -15,8 +15,8 @@ test "a drop of honey creeps along a shelf" (seed: u64) {
 }
 
 test "sand that's poured on honey piles up while it waits to sink" (seed: u64) {
-  var world = scene("....s....\n".repeat(8) + "hhhhhhhhh\n".repeat(3), 1000), rng = random.new(seed)
-  for _ in 0..20 { _ = world.step(rng.next()) }
+  var world = scene("....s....\n".repeat(8) + "hhhhhhhhh\n".repeat(3), 1000)
+  run(edit world, 20, seed)
   expect row_of(world, sand) >= 5
 }
 
