@@ -1,0 +1,256 @@
+// Plans the lanes by which pressure moves a thick liquid. A lane is a file of units that each shift
+// by one cell, which empties a source at one end and fills a sink at the other. No two lanes share
+// a cell, so a channel has at most as many as it is wide.
+//
+// To find that many, a new lane may take over part of an earlier one, which then finds another way.
+// (These are the augmenting paths of a maximum flow.) So lanes are read off only at the end.
+import ./board { Board }
+import ./grid { Grid, Point }
+import ./materials { Cell }
+
+// How often a cell may be flooded in one step. A pool with thousands of drops in it has a plan for
+// each, and this keeps the work in proportion to the grid. What's left over waits for the next
+// beat.
+const max_floods = 32
+
+// A cell that a liquid could give up or fill, and the potential energy that doing so adds.
+pub data Opening { cell: Point, cost: Int }
+
+// Where a liquid could move from and to, cheapest first. A source and a sink can be joined if they
+// cost less than `budget` together.
+pub data Request { liquid: Cell, sources: List<Opening>, sinks: List<Opening>, budget: i128 }
+
+// `source` and `sink` are positions in a request's lists. The cells go from one to the other.
+pub data Lane { source: Size, sink: Size, cells: List<Point> }
+
+// Where a unit is to move, from its own cell.
+data Heading { dx: Offset, dy: Offset }
+
+type Offset = i8 where -1 <= it <= 1
+
+const stay = Heading { dx: 0, dy: 0 }
+
+const headings = [
+  stay,
+  Heading { dx: 0, dy: 1 },
+  Heading { dx: -1, dy: 0 },
+  Heading { dx: 1, dy: 0 },
+  Heading { dx: 0, dy: -1 },
+]
+
+data Spot {
+  heading: Heading = stay,
+  // How far the cell is from a source, if the flood has reached it.
+  distance: Size = 0,
+  is_flooded: Bool = false,
+  floods: u8 = 0,
+  // Whether its unit has been tried by the search that's under way, or by one that failed.
+  is_tried: Bool = false,
+}
+
+// This lasts for a step. Its lists say which spots have to be cleared.
+pub type Planner {
+  width: Size,
+  height: Size,
+  spots: List<Spot>,
+  // The flood has spread from the first `spread` of these.
+  flooded: List<Point> = [],
+  spread: Size = 0,
+  tried: List<Point> = [],
+  headed: List<Point> = [],
+}
+
+// The ends of one plan's lanes, by their positions in its request.
+data Ends { sources: Map<Point, Size>, sinks: Map<Point, Size> }
+
+pub fn Planner.new(grid: Grid) -> Planner {
+  Planner {
+    width: grid.width,
+    height: grid.height,
+    spots: List.filled(grid.width * grid.height, Spot {}),
+  }
+}
+
+// Returns as many lanes as there's room for, in the order of their sinks.
+pub fn Planner.plan(edit self, board: Board, request: Request) -> List<Lane> {
+  var ends = Ends { sources: Map(), sinks: Map() }, count = 0
+
+  // The cheapest sources get the first chance, or a pool would drain from its foot and not its top.
+  while count < request.sources.size {
+    last = request.sources[min(3 * count, request.sources.size - 1)]
+    count += 1
+    while count < request.sources.size and request.sources[count].cost <= last.cost { count += 1 }
+    @fill_sinks(board, request, count, edit ends)
+  }
+
+  lanes = @read_lanes(ends)
+  for at in replace(edit @headed, []) { @spots[@index(at)].heading = stay }
+  lanes
+}
+
+// Joins each sink that it can, in order, to one of the first `count` sources.
+fn Planner.fill_sinks(edit self, board: Board, request: Request, count: Size, edit ends: Ends) {
+  var unused = Map<Point, Size>()
+  for source in 0..count {
+    cell = request.sources[source].cell
+    if not ends.sources.has(cell) and @flood(board, request.liquid, cell, 0) {
+      unused[cell] = source
+    }
+  }
+
+  var cheapest = 0
+  for sink, opening in request.sinks {
+    while cheapest < count and not unused.has(request.sources[cheapest].cell) { cheapest += 1 }
+    if cheapest == count or not request.can_join(cheapest, opening) { break }
+    if ends.sinks.has(opening.cell) { continue }
+
+    // The flood spreads only as far as it has to, so a drop in a lake costs little.
+    loop {
+      if @find_lane(request, opening, unused) is some(cell) {
+        ends.sinks[opening.cell] = sink
+        if unused.swap_remove(cell) is some(source) { ends.sources[cell] = source }
+        break
+      }
+
+      if not @double_flood(board, request.liquid) { break }
+      @forget_tries(0)
+    }
+  }
+
+  @forget_tries(0)
+  for at in @flooded { @spots[@index(at)].is_flooded = false }
+  @flooded.clear()
+  @spread = 0
+}
+
+fn Request.can_join(self, source: Size, sink: Opening) -> Bool {
+  i128(@sources[source].cost) + sink.cost < @budget
+}
+
+// Adds a cell to the flood if it's new to it, and has a unit of the liquid that's ready to move.
+fn Planner.flood(edit self, board: Board, liquid: Cell, at: Point, distance: Size) -> Bool {
+  if not @has(at) { return false }
+  edit spot = @spots[@index(at)]
+  if spot.is_flooded or spot.floods >= max_floods { return false }
+  if board.grid.get(at) != liquid or board.is_waiting(at) { return false }
+
+  spot = Spot { ..spot, distance, is_flooded: true, floods: spot.floods + 1 }
+  @flooded.push(at)
+  true
+}
+
+// Spreads the flood about twice as far. Returns false if it can't spread at all.
+fn Planner.double_flood(edit self, board: Board, liquid: Cell) -> Bool {
+  (start, end) = (@spread, min(2 * @flooded.size, @spots.size))
+  while @spread < min(end, @flooded.size) {
+    at = @flooded[@spread]
+    distance = @spots[@index(at)].distance + 1
+    for heading in headings[1..] {
+      _ = @flood(board, liquid, at.plus(heading.dx, heading.dy), distance)
+    }
+
+    @spread += 1
+  }
+
+  @spread > start
+}
+
+// Searches depth first for a chain of units. The first fills the sink, and each of the others fills
+// the cell that the one before it would have been in. That leaves a source empty, which is
+// returned.
+fn Planner.find_lane(
+  edit self,
+  request: Request,
+  sink: Opening,
+  unused: Map<Point, Size>,
+) -> Point? {
+  failed = @tried.size
+  var chain = List<Point>(), gap = sink.cell
+
+  // Each flooded unit joins the chain at most once, and leaves it at most once.
+  for _ in 0..2 * @flooded.size {
+    if @best_unit_for(gap) is some(unit) {
+      @spots[@index(unit)].is_tried = true
+      @tried.push(unit)
+      chain.push(unit)
+    } else {
+      _ = try chain.pop()
+    }
+
+    gap = if chain.last() is some(unit) { @target(unit) } else { sink.cell }
+    if @is_source(gap) and unused.get(gap) is some(source) and request.can_join(source, sink) {
+      @reroute(chain, sink.cell)
+      @forget_tries(failed)
+      return gap
+    }
+  }
+
+  none
+}
+
+// Of the untried units that could end up in a cell, returns the likeliest to lead to a source.
+fn Planner.best_unit_for(self, gap: Point) -> Point? {
+  var best: Point? = none, least = Int.max_value()
+  for heading in headings {
+    at = gap.plus(-heading.dx, -heading.dy)
+    if not @has(at) { continue }
+    spot = @spots[@index(at)]
+
+    // Taking a unit from another lane is a detour, since that lane has to be mended.
+    length = spot.distance + if spot.heading == stay { 0 } else { 3 }
+    if spot.is_flooded and not spot.is_tried and length < least {
+      best = at
+      least = length
+    }
+  }
+
+  best
+}
+
+fn Planner.reroute(edit self, chain: [Point], sink: Point) {
+  var gap = sink
+  for unit in chain {
+    next = @target(unit)
+    @spots[@index(unit)].heading = Heading { dx: i8(gap.x - unit.x), dy: i8(gap.y - unit.y) }
+    @headed.push(unit)
+    gap = next
+  }
+}
+
+// Keeps only the first `count` of the tries.
+fn Planner.forget_tries(edit self, count: Size) {
+  for at in @tried[count..] { @spots[@index(at)].is_tried = false }
+  @tried.truncate(count)
+}
+
+fn Planner.read_lanes(self, ends: Ends) -> List<Lane> {
+  var lanes = List<Lane>()
+  for start, source in ends.sources {
+    var cells: List<Point> = [start], at = start
+    for _ in 0..@headed.size {
+      if @target(at) == at { break }
+      at = @target(at)
+      cells.push(at)
+    }
+
+    if ends.sinks.get(at) is some(sink) { lanes.push(Lane { source, sink, cells }) }
+  }
+
+  lanes.sort_by(lane => lane.sink)
+  lanes
+}
+
+// The cell that a unit is to end up in.
+fn Planner.target(self, unit: Point) -> Point {
+  heading = @spots[@index(unit)].heading
+  unit.plus(heading.dx, heading.dy)
+}
+
+// Whether the flood started from a cell.
+fn Planner.is_source(self, at: Point) -> Bool {
+  @spots[@index(at)].is_flooded and @spots[@index(at)].distance == 0
+}
+
+fn Planner.has(self, at: Point) -> Bool { 0 <= at.x < @width and 0 <= at.y < @height }
+
+fn Planner.index(self, at: Point) -> Int { at.y * @width + at.x }
