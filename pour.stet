@@ -136,16 +136,16 @@ pub fn World.step(edit self, random_number: u64) -> Report {
   var rng = random.new(random_number)
   falling.run(edit @board, @table, edit rng)
   spec pressed = @board
-  pressure.run(edit @board, @table, edit rng)
+  waiting = pressure.run(edit @board, @table, edit rng)
   spec pushed = @board
   sliding.run(edit @board, @table, edit rng)
   proof pressure.whole_step(@table, pressed, pushed, @board)
   if @table.has_thick_liquid() { @board.tick() }
-  finish_step(edit @board, @table)
+  finish_step(edit @board, @table, waiting)
 }
 
 // Works out what's at rest, and leaves all else awake for the next step.
-fn finish_step(edit stepped: Board, table: Table) -> Report {
+fn finish_step(edit stepped: Board, table: Table, waiting: [Span]) -> Report {
   proved require stepped.grid.has_materials_below(table.size())
   claim never panics
   claim terminates
@@ -161,6 +161,7 @@ fn finish_step(edit stepped: Board, table: Table) -> Report {
 
   layout = Runs.of(stepped.grid)
   var stirring = Stirring.find(stepped, table, layout)
+  for span in waiting { stirring.mark(span) }
   found = pools.find(stepped.grid, table, layout, stirring)
   pools.mark_restless(found, edit stirring)
 

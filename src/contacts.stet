@@ -98,6 +98,33 @@ pub fn Bodies.contacts(self, grid: Grid, table: Table) -> List<Contact> {
   contacts
 }
 
+// Gives each cell of a thick body's contacts a contact of its own, since each needs its own lane.
+pub fn Bodies.split_thick(self, table: Table, contacts: [Contact]) -> List<Contact> {
+  var split = List<Contact>()
+  for contact in contacts {
+    (taker, giver) = (@contents[contact.taker], @contents[contact.giver])
+    if table.viscosity(taker) is none and table.viscosity(giver) is none {
+      split.push(contact)
+      continue
+    }
+
+    for x in contact.span.start..contact.span.end {
+      split.push(Contact { ..contact, span: Span.of(Point { x, y: contact.span.y }) })
+    }
+  }
+
+  split
+}
+
+pub fn Bodies.spans_of(self, is_chosen: [Bool]) -> List<Span> {
+  var spans = List<Span>()
+  for at, run in @runs.all {
+    if @of_run[at] is some(body) and is_chosen[body] { spans.push(run.span) }
+  }
+
+  spans
+}
+
 // Where two bodies are side by side.
 fn Bodies.add_sides(self, table: Table, edit contacts: List<Contact>) {
   proved require @can_use(contacts), identical(table, @table)

@@ -52,7 +52,8 @@ data Spot {
 pub type Planner {
   width: Size,
   height: Size,
-  spots: List<Spot>,
+  // This is empty until the first plan, since most steps have none.
+  spots: List<Spot> = [],
   // The flood has spread from the first `spread` of these.
   flooded: List<Point> = [],
   spread: Size = 0,
@@ -63,16 +64,11 @@ pub type Planner {
 // The ends of one plan's lanes, by their positions in its request.
 data Ends { sources: Map<Point, Size>, sinks: Map<Point, Size> }
 
-pub fn Planner.new(grid: Grid) -> Planner {
-  Planner {
-    width: grid.width,
-    height: grid.height,
-    spots: List.filled(grid.width * grid.height, Spot {}),
-  }
-}
+pub fn Planner.new(grid: Grid) -> Planner { Planner { width: grid.width, height: grid.height } }
 
 // Returns as many lanes as there's room for, in the order of their sinks.
 pub fn Planner.plan(edit self, board: Board, request: Request) -> List<Lane> {
+  @spots.grow_to(@width * @height, Spot {})
   var ends = Ends { sources: Map(), sinks: Map() }, count = 0
 
   // The cheapest sources get the first chance, or a pool would drain from its foot and not its top.

@@ -38,3 +38,21 @@ pub fn transfer(edit board: Board, table: Table, from: Point, to: Point, cause: 
   // A cell that a thick unit has left sits out this step, or a whole column would fall as one.
   for at in [from, to] { board.hold(at, table.viscosity(board.grid.get(at)) else 1) }
 }
+
+// Whether a lane leads from one cell to another, through units of one liquid that can all move up.
+pub fn can_shift(board: Board, lane: [Point], from: Point, to: Point) -> Bool {
+  if lane.first() != from or lane.last() != to { return false }
+  for i in 1..lane.size {
+    (at, next) = (lane[i - 1], lane[i])
+    if board.grid.get(at) != board.grid.get(from) or board.is_waiting(at) { return false }
+    if (at.x - next.x).abs() + (at.y - next.y).abs() != 1 { return false }
+  }
+
+  true
+}
+
+// One transfer takes a unit from end to end of a lane, but each unit in it waits as if it had
+// moved.
+pub fn hold_lane(edit board: Board, lane: [Point], viscosity: Viscosity) {
+  for i in 1..lane.size { board.hold(lane[i], viscosity) }
+}

@@ -10,10 +10,13 @@ import ./board { Board, Transfer, is_replay }
 import ./contacts { Bodies, Contact, air, through_body }
 import ./energy
 import ./grid { Grid, Point }
-import ./materials { Table }
+import ./lanes { Opening, Planner, Request }
+import ./materials { Table, Viscosity }
+import ./pace
 import ./regions { presses_on }
+import ./runs { Span }
 
-part proofs/pressure
+part creeping, proofs/pressure
 
 // All the contacts through which one body can take from another, cheapest first. Those in
 // `next..end` aren't used up yet.
@@ -37,13 +40,19 @@ type Network {
   links: List<Link>,
   contacts: List<Contact>,
   is_leftward: Bool,
+  // For each body, its viscosity, and whether the search has closed a ring at it.
+  viscosities: List<Viscosity?>,
+  is_in_ring: List<Bool>,
+  planner: Planner,
   ranks: ProofOnly<Ranks>,
 }
+  claim @viscosities.size == @is_in_ring.size == @nodes.size
   claim @bodies.can_use(@contacts) and @nodes.size == @bodies.contents.size
   claim are_links_of(@links, @contacts, @nodes.size) and are_nodes_of(@nodes, @links)
   claim is_tree(@nodes, @links, @ranks.of)
 
-pub fn run(edit board: Board, table: Table, edit rng: Rng) {
+// Returns the cells that may have more moves to make once a thick liquid lets them.
+pub fn run(edit board: Board, table: Table, edit rng: Rng) -> List<Span> {
   proved require board.start.has_materials_below(table.size())
   claim never panics except [energy.to_lift, energy.add]
   claim terminates
@@ -52,6 +61,7 @@ pub fn run(edit board: Board, table: Table, edit rng: Rng) {
 
   var network = Network.new(board, table, edit rng)
   network.turn_rings(edit board)
+  if table.has_thick_liquid() { network.waiting_spans() } else { [] }
 }
 
 fn Network.new(board: Board, table: Table, edit rng: Rng) -> Network {
@@ -65,6 +75,7 @@ fn Network.new(board: Board, table: Table, edit rng: Rng) -> Network {
 
   // Of equal contacts the narrowest goes first, so that a surface's gaps fill and its bumps go.
   rng.shuffle(edit contacts)
+  if table.has_thick_liquid() { contacts = bodies.split_thick(table, contacts) }
   contacts.sort_by(
     contact => (contact.taker, contact.giver, contact.cost, contact.span.end - contact.span.start)
   )
@@ -73,6 +84,9 @@ fn Network.new(board: Board, table: Table, edit rng: Rng) -> Network {
   (nodes, links) = link_up(contacts, bodies.contents.size)
   spec ranks = Ranks { of: nodes.map(_ => 0) }
   Network {
+    viscosities: bodies.contents.map(cell => table.viscosity(cell)),
+    is_in_ring: List.filled(nodes.size, false),
+    planner: Planner.new(board.grid),
     bodies,
     nodes,
     links,
@@ -173,7 +187,12 @@ fn Network.follow(edit self, edit board: Board, link: Size, start: Int) -> Bool 
   if @nodes[@links[link].giver].distance is some(known) {
     if known <= distance { return false }
     if @ring_closed_by(link) is some(ring) {
-      @turn_while_lower(edit board, ring)
+      @is_in_ring[@links[link].taker] = true
+      match @thickest_in(ring) {
+        none => @turn_while_lower(edit board, ring)
+        some(viscosity) => if board.is_beat_of(viscosity) { @creep(edit board, ring) }
+      }
+
       return false
     }
   }

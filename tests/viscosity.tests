@@ -9,6 +9,27 @@ test "a grain sinks through honey at about one cell in v steps" (seed: u64) {
   expect 100 <= steps_until(edit world, seed, seen => row_of(seen, sand) == 20) <= 400
 }
 
+test "a bubble rises through honey at about one cell in v steps" (seed: u64) {
+  var world = scene("hhhhhhhhh\n".repeat(20) + "hhhhghhhh", 10)
+  expect 100 <= steps_until(edit world, seed, seen => row_of(seen, steam) == 0) <= 400
+}
+
+type Thickness = Viscosity where it <= 12
+
+test "honey and water pass each other at the honey's pace" (v: Thickness, seed: u64) {
+  var rising = scene("h\n".repeat(8) + "w", v), sinking = scene("h" + "\nw".repeat(8), v)
+  expect 7 * v < steps_until(edit rising, seed, seen => row_of(seen, water) == 0) <= 8 * v
+  expect 7 * v < steps_until(edit sinking, seed, seen => row_of(seen, honey) == 8) <= 8 * v
+}
+
+test "the thicker of two liquids sets the pace" (v: Thickness, other: Thickness, seed: u64) {
+  slow = Int(max(v, other))
+  var rising = scene("h\n".repeat(8) + "y", v, other)
+  var sinking = scene("h" + "\ny".repeat(8), v, other)
+  expect 7 * slow < steps_until(edit rising, seed, seen => row_of(seen, syrup) == 0) <= 8 * slow
+  expect 7 * slow < steps_until(edit sinking, seed, seen => row_of(seen, honey) == 8) <= 8 * slow
+}
+
 test "a drop of honey creeps along a shelf" (seed: u64) {
   var world = scene("h.....\n#####.", 10)
   expect 40 < steps_until(edit world, seed, seen => seen.get(point(5, 0)) != :empty) <= 50

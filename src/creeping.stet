@@ -1,0 +1,178 @@
+// Turns the rings that have a thick liquid in them. Such a ring waits for the beat of its thickest
+// body, and then turns once for each lane that all of its thick bodies have room for.
+part of pressure
+
+// One way for a thick body to play its part in a turn of a ring.
+data Shift { source: Pick, sink: Pick, cells: List<Point>, viscosity: Viscosity }
+
+// A contact of the link that's at some position in a ring.
+data Pick { at: Size, contact: Size }
+
+fn Network.thickest_in(self, ring: [Size]) -> Viscosity? {
+  var thickest: Viscosity? = none
+  for link in ring {
+    thickest = pace.thicker(thickest, @viscosities[@links[link].giver])
+  }
+
+  thickest
+}
+
+fn Network.creep(edit self, edit board: Board, ring: [Size]) {
+  // The lanes of two thick bodies may all fail to meet, but not if each link offers only one cell.
+  for breadth in [@contacts.size, 1] {
+    var plans = @plan_shifts(board, ring, breadth), has_turned = false
+    for _ in 0..(plans.first()?.size else 0) {
+      shifts = take_matching_shifts(edit plans, ring.size) else continue
+      if @turn_by(edit board, ring, shifts) { has_turned = true }
+    }
+
+    if has_turned { return }
+  }
+}
+
+// Plans the shifts of each thick body, best last, from the first `breadth` cells of each link.
+fn Network.plan_shifts(edit self, board: Board, ring: [Size], breadth: Size) -> List<List<Shift>> {
+  var costs = List<Int>(), total = 0
+  for link in ring {
+    cost = @cheapest(board, link) else return []
+    costs.push(cost)
+    total = energy.add(total, cost)
+  }
+
+  var choices =
+    List.filled_by(ring.size, at => @choices(board, ring[at], i128(costs[at]) - total, breadth))
+
+  // Starting at a thin body keeps thick neighbors together, so each follows on from the one before.
+  first = ring.find_where(link => @viscosities[@links[link].giver] is none) else 0
+  var plans = List<List<Shift>>()
+  for step in 0..ring.size {
+    gives = (first + step) % ring.size
+    takes = if gives == 0 { ring.size - 1 } else { gives - 1 }
+    body = @links[ring[gives]].giver
+    viscosity = @viscosities[body] else continue
+    request = Request {
+      liquid: @bodies.contents[body],
+      sources: choices[gives].map(at => source_of(@contacts[at])),
+      sinks: choices[takes].map(at => sink_of(@contacts[at])),
+      budget: i128(costs[gives]) + costs[takes] - total,
+    }
+
+    shifts = @planner.plan(board, request).map(lane => Shift {
+      source: Pick { at: gives, contact: choices[gives][lane.source] },
+      sink: Pick { at: takes, contact: choices[takes][lane.sink] },
+      cells: lane.cells,
+      viscosity,
+    })
+
+    if shifts.is_empty() { return [] }
+    choices[gives] = shifts.map(shift => shift.source.contact).sorted()
+    choices[takes] = shifts.map(shift => shift.sink.contact)
+    plans.push(shifts.reversed())
+  }
+
+  plans
+}
+
+// The first `count` of a thick link's contacts that can be taken, and that cost less than `limit`.
+fn Network.choices(self, board: Board, link: Size, limit: i128, count: Size) -> List<Size> {
+  Link { taker, giver, next, end } = @links[link]
+  var found = List<Size>()
+  if @viscosities[taker] is none and @viscosities[giver] is none { return found }
+  for at in next..end {
+    contact = @contacts[at]
+    if contact.cost >= limit or found.size == count { break }
+    cell = contact.span.first()
+    if board.grid.get(cell) == @bodies.contents[giver] and is_free(board, contact, cell) {
+      found.push(at)
+    }
+  }
+
+  found
+}
+
+fn source_of(contact: Contact) -> Opening {
+  Opening { cell: contact.span.first(), cost: contact.cost }
+}
+
+// A unit that takes a cell across a raft ends up on its own side of the grains.
+fn sink_of(contact: Contact) -> Opening {
+  Opening { cell: contact.span.first().plus(0, contact.raft), cost: contact.cost }
+}
+
+// Takes a shift from each plan, such that two bodies that share a link use the same cell of it.
+fn take_matching_shifts(edit plans: [List<Shift>], ring_size: Size) -> List<Shift>? {
+  var picked = List<Size?>.filled(ring_size, none), shifts = List<Shift>()
+  for edit plan in plans {
+    found =
+      try plan.find_last_where(shift => shift.source.suits(picked) and shift.sink.suits(picked))
+    shift = plan.remove(found)
+    for pick in [shift.source, shift.sink] { picked[pick.at] = pick.contact }
+    shifts.push(shift)
+  }
+
+  shifts
+}
+
+fn Pick.suits(self, picked: [Size?]) -> Bool { picked[@at] is none or picked[@at] == @contact }
+
+// Turns a ring once, if that lowers the energy and the lane of each shift is ready.
+fn Network.turn_by(edit self, edit board: Board, ring: [Size], shifts: [Shift]) -> Bool {
+  picks = shifts.flat_map(shift => [shift.source, shift.sink])
+  cheapest = picks.map(pick => Pick { ..pick, contact: @links[ring[pick.at]].next })
+  @point_links(ring, picks)
+  can_turn = @lowers_energy(board, ring) and shifts.all(shift => @can_make(board, ring, shift))
+  if can_turn {
+    @turn(edit board, ring)
+    for shift in shifts { pace.hold_lane(edit board, shift.cells, shift.viscosity) }
+  }
+
+  @point_links(ring, cheapest)
+  can_turn
+}
+
+// Makes each pick the next contact of its link.
+fn Network.point_links(edit self, ring: [Size], picks: [Pick]) {
+  for pick in picks { @links[ring[pick.at]].next = pick.contact }
+}
+
+fn Network.can_make(self, board: Board, ring: [Size], shift: Shift) -> Bool {
+  (source, sink) = (@contact(ring[shift.source.at]), @contact(ring[shift.sink.at]))
+  pace.can_shift(board, shift.cells, source_of(source).cell, sink_of(sink).cell)
+}
+
+// The cells that may be waiting for a thick liquid to give way. One ring can hide another from the
+// search, so these are all the bodies that are linked both to a thick one and to a ring.
+fn Network.waiting_spans(self) -> List<Span> {
+  is_unsettled = @spread(@is_in_ring)
+  is_waiting = @spread(
+    List.filled_by(@nodes.size, body => is_unsettled[body] and @viscosities[body] is not none)
+  )
+
+  var spans = @bodies.spans_of(is_waiting)
+  for contact in @contacts {
+    if not is_waiting[contact.taker] and not is_waiting[contact.giver] { continue }
+    for grain in 1..=contact.raft.abs() {
+      spans.push(Span { ..contact.span, y: contact.span.y + grain * contact.raft.sign() })
+    }
+  }
+
+  spans
+}
+
+// Adds to some bodies all that are linked to them, other than through the air.
+fn Network.spread(self, take is_chosen: List<Bool>) -> List<Bool> {
+  var unvisited = List<Size>()
+  for body in 0..@nodes.size {
+    if is_chosen[body] { unvisited.push(body) }
+  }
+
+  while unvisited.pop() is some(body) {
+    Node { first_link, link_count, .. } = @nodes[body]
+    for link in first_link..first_link + link_count {
+      giver = @links[link].giver
+      if giver != air and not replace(edit is_chosen[giver], true) { unvisited.push(giver) }
+    }
+  }
+
+  is_chosen
+}

@@ -1,0 +1,81 @@
+// How much of a thick liquid pressure moves through gaps and pipes.
+import pour { Point, Viscosity, World }
+import random
+import ./helpers { point, points }
+import ./thick { count, honey, legend, run, run_to_rest, scene, water }
+
+// Honey on the left of a wall, which has a gap at the floor.
+fn two_tanks(gap: Size, v: Viscosity) -> World {
+  (left, right) = ("h".repeat(40), ".".repeat(40))
+  scene("{left}#{right}\n".repeat(30 - gap) + "{left}.{right}\n".repeat(gap), v)
+}
+
+// How much honey is in some part of a world, at first and after each step.
+fn history(edit world: World, steps: Int, seed: u64, is_counted: fn(Point) -> Bool) -> List<Int> {
+  var rng = random.new(seed), counts: List<Int> = [count(world, honey, is_counted)]
+  for _ in 0..steps {
+    _ = world.step(rng.next())
+    counts.push(count(world, honey, is_counted))
+  }
+
+  counts
+}
+
+// The most that a count changes in any `steps` steps in a row.
+fn peak(counts: [Int], steps: Int) -> Int {
+  changes = List.filled_by(counts.size - 1, i => (counts[i + 1] - counts[i]).abs())
+  List.filled_by(changes.size, i => changes[i..].first_items(steps).sum()).max() else 0
+}
+
+test "a gap carries in proportion to its width" {
+  gap = each(1, 4)
+  var world = two_tanks(gap, 1)
+  counts = history(edit world, 100, each(0, 1, 2), at => at.x > 40)
+  expect 45 * gap <= counts[100] <= 100 * gap and peak(counts, 1) <= gap
+}
+
+test "a gap carries less of a thicker liquid, and the tanks still level" {
+  var world = two_tanks(4, 10)
+  counts = history(edit world, 200, each(0, 1), at => at.x > 40)
+  expect 36 <= counts[200] <= 80 and peak(counts, 10) <= 4
+
+  [pool] = run_to_rest(edit world, 0).pools else panic("the tanks are joined")
+  expect pool.surface is some(rows) and rows.bottom - rows.top <= 1
+}
+
+test "a tank drains through a hole in its floor at the hole's rate" {
+  floor = "#".repeat(10) + "." + "#".repeat(10) + "\n"
+  var world =
+    scene(("h".repeat(21) + "\n").repeat(10) + floor + (".".repeat(21) + "\n").repeat(20), 5)
+  counts = history(edit world, 1600, each(0, 1, 2), at => at.y > 10)
+  expect 18 <= counts[200] <= 40 and peak(counts, 5) == 1 and counts[1600] == 210
+}
+
+test "honey spreads at about one cell in v steps" {
+  var world = scene(("h".repeat(8) + ".".repeat(52) + "\n").repeat(14), 10)
+  run(edit world, 100, each(0, 1, 2))
+  expect count(world, honey, at => at.x >= 7 + 5) > 0
+  expect count(world, honey, at => at.x > 7 + 20) == 0
+}
+
+test "water behind a plug of honey moves at the honey's pace" {
+  tank = "w".repeat(10) + "#".repeat(30) + ".".repeat(10) + "\n"
+  var world = scene(tank.repeat(9) + "w".repeat(10) + "h".repeat(10) + ".".repeat(30), 10)
+  run(edit world, 50, each(0, 1, 2))
+  expect 2 <= count(world, water, at => at.x >= 10) <= 5
+}
+
+test "honey balances oil by weight, and doesn't rest while it waits to" (seed: u64) {
+  var world = scene("o#.\n".repeat(8) + "h#h\n".repeat(4) + "hhh", 50), rng = random.new(seed)
+  reports = List.filled_by(200, _ => world.step(rng.next()))
+  expect world.picture(legend)
+    == ".#.\n".repeat(2) + "o#.\n".repeat(4) + "o#h\n".repeat(4) + "h#h\n".repeat(2) + "hhh"
+
+  last = reports.find_last_where(report => not report.transfers.is_empty()) else panic("it moved")
+  for report in reports[..=last] {
+    expect not report.is_at_rest and report.resting_areas == []
+    expect report.pools.all(pool => not pool.is_at_rest)
+  }
+
+  expect reports[last + 1].is_at_rest
+}
