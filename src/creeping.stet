@@ -2,11 +2,55 @@
 // body, and then turns once for each lane that all of its thick bodies have room for.
 part of pressure
 
+// Each search costs as much as the first, so a ring that's still hidden after these waits for the
+// next beat.
+const max_extra_searches = 8
+
 // One way for a thick body to play its part in a turn of a ring.
 data Shift { source: Pick, sink: Pick, cells: List<Point>, viscosity: Viscosity }
 
 // A contact of the link that's at some position in a ring.
 data Pick { at: Size, contact: Size }
+
+// Turns the thick rings that the search has found. One that's held back is still the cheapest, and
+// hides others, so the search is made again without it, and at last without any thick body.
+fn Network.turn_thick_rings(edit self, edit board: Board) {
+  slowest = @viscosities.filter_map(body => body).filter(v => board.is_beat_of(v)).max()
+  for searches_left in reverse 0..max_extra_searches {
+    if @thick_closings.is_empty() { return }
+
+    for link in @creep_round_rings(edit board) { @links[link].next = @links[link].end }
+    @close_thicker_than(if searches_left > 0 { slowest else 0 } else { 0 })
+    for edit node in @nodes {
+      node = Node { first_link: node.first_link, link_count: node.link_count }
+    }
+
+    @turn_rings(edit board)
+  }
+}
+
+// Returns, for each ring, a link through which its thickest body gives.
+fn Network.creep_round_rings(edit self, edit board: Board) -> List<Size> {
+  // The ring with the most head gets a channel's lanes, and not an eddy at its mouth.
+  closings = replace(edit @thick_closings, Map()).entry_list().sorted_by(entry => entry.value)
+  var spent = List<Size>()
+  for closing in closings {
+    ring = @ring_closed_by(closing.key) else continue
+    viscosity = @thickest_in(ring) else continue
+    if board.is_beat_of(viscosity) { @creep(edit board, ring) }
+    if ring.first_where(link => @viscosities[@links[link].giver] == viscosity) is some(link) {
+      spent.push(link)
+    }
+  }
+
+  spent
+}
+
+fn Network.close_thicker_than(edit self, limit: Int) {
+  for edit link in @links {
+    if @viscosities[link.giver] is some(viscosity) and viscosity > limit { link.next = link.end }
+  }
+}
 
 fn Network.thickest_in(self, ring: [Size]) -> Viscosity? {
   var thickest: Viscosity? = none

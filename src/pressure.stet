@@ -43,6 +43,8 @@ type Network {
   // For each body, its viscosity, and whether the search has closed a ring at it.
   viscosities: List<Viscosity?>,
   is_in_ring: List<Bool>,
+  // The links that closed a ring with a thick body in it, and what turning that ring would cost.
+  thick_closings: Map<Size, i128> = Map(),
   planner: Planner,
   ranks: ProofOnly<Ranks>,
 }
@@ -61,7 +63,10 @@ pub fn run(edit board: Board, table: Table, edit rng: Rng) -> List<Span> {
 
   var network = Network.new(board, table, edit rng)
   network.turn_rings(edit board)
-  if table.has_thick_liquid() { network.waiting_spans() } else { [] }
+  if not table.has_thick_liquid() { return [] }
+
+  network.turn_thick_rings(edit board)
+  network.waiting_spans()
 }
 
 fn Network.new(board: Board, table: Table, edit rng: Rng) -> Network {
@@ -188,9 +193,10 @@ fn Network.follow(edit self, edit board: Board, link: Size, start: Int) -> Bool 
     if known <= distance { return false }
     if @ring_closed_by(link) is some(ring) {
       @is_in_ring[@links[link].taker] = true
-      match @thickest_in(ring) {
-        none => @turn_while_lower(edit board, ring)
-        some(viscosity) => if board.is_beat_of(viscosity) { @creep(edit board, ring) }
+      if @thickest_in(ring) is none {
+        @turn_while_lower(edit board, ring)
+      } else {
+        @thick_closings[link] = i128(distance) - known
       }
 
       return false

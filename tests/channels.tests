@@ -2,7 +2,7 @@
 import pour { Point, Viscosity, World }
 import random
 import ./helpers { point, points }
-import ./thick { count, honey, legend, run, run_to_rest, scene, water }
+import ./thick { count, honey, legend, run, run_to_rest, scene, syrup, water }
 
 // Honey on the left of a wall, which has a gap at the floor.
 fn two_tanks(gap: Size, v: Viscosity) -> World {
@@ -78,4 +78,35 @@ test "honey balances oil by weight, and doesn't rest while it waits to" (seed: u
   }
 
   expect reports[last + 1].is_at_rest
+}
+
+test "two plugs between the same tanks each move at their own pace" (seed: u64) {
+  tanks = "www################...\n".repeat(30)
+  pipes = """
+    wwwwwwwwhhhwwwwwwwwwww
+    www################www
+    wwwwwwwwyyywwwwwwwwwww
+    """
+
+  (other, moves) = each((Viscosity(10), 3), (Viscosity(7), 5))
+  var world = scene(tanks + pipes, 10, other)
+  run(edit world, 30, seed)
+  expect count(world, honey, at => at.x >= 8 + 3) == 3
+  expect count(world, syrup, at => at.x >= 8 + moves) == 3
+}
+
+test "water that's held up in one pipe runs through another as fast as ever" (seed: u64) {
+  // The plug's pipe is the cheaper way down.
+  tanks = "wwww#.#.\n".repeat(20) + "wwwwww#.\nw######.\n"
+  var world = scene(tanks + "whhhhhh.", 1000)
+  run(edit world, 8, seed)
+  expect count(world, water, at => at.x == 5) == 1 + 8
+}
+
+test "honey with a good head runs into a tank of water at the gap's rate" {
+  (honey_row, water_row) = ("h".repeat(20), "w".repeat(30))
+  above = "{honey_row}#{".".repeat(30)}\n".repeat(20) + "{honey_row}#{water_row}\n".repeat(12)
+  var world = scene(above + "{honey_row}h{water_row}\n".repeat(8), 3)
+  run(edit world, 30, each(0, 1, 2))
+  expect 40 <= count(world, honey, at => at.x > 20) <= 80
 }
