@@ -3,6 +3,7 @@
 import ./grid { Grid, Point }
 import ./materials { Cell, MaterialId, Viscosity }
 import ./paths { connects, is_short_move }
+import ./runs { Span }
 
 // Pressure carries a unit any distance through its own body of fluid. The others move it to one of
 // the eight cells around it.
@@ -21,7 +22,8 @@ pub type Board {
   pub readonly in_flight: List<Bool>,
   // For each cell, whether it's worth asking if its unit can fall or slide.
   awake: List<Bool>,
-  // For each cell, how many steps a thick liquid must wait to leave it, counting this one.
+  // For each cell, how many steps a thick liquid must wait to leave it, counting this one. A cell
+  // that one has just left has a wait too.
   waits: List<u16>,
   // How many steps have been counted off the waits.
   clock: u64,
@@ -157,6 +159,10 @@ pub fn Board.can_yield(self, at: Point) -> Bool {
 }
 
 pub fn Board.is_in_flight(self, at: Point) -> Bool { @grid.has(at) and @in_flight[@grid.index(at)] }
+
+pub fn Board.launch(edit self, span: Span) {
+  for x in span.start..span.end { @in_flight[@grid.index(Point { x, y: span.y })] = true }
+}
 
 pub fn Board.land(edit self, at: Point) { @in_flight[@grid.index(at)] = false }
 

@@ -126,6 +126,10 @@ fn Network.choices(self, board: Board, link: Size, limit: i128, count: Size) -> 
     contact = @contacts[at]
     if contact.cost >= limit or found.size == count { break }
     cell = contact.span.first()
+
+    // The air only skims a thick liquid. A hollow under it would cave in, and the lump could fall
+    // through a hole on top of what the hole already carries.
+    if taker == air and board.grid.get(cell.plus(0, -1)) == @bodies.contents[giver] { continue }
     if board.grid.get(cell) == @bodies.contents[giver] and is_free(board, contact, cell) {
       found.push(at)
     }

@@ -1,8 +1,49 @@
 // A thick liquid in free fall, which is the only time that it doesn't keep to its pace.
 import ./board { Board }
 import ./grid { Grid, Point }
-import ./materials { MaterialId, Table }
+import ./materials { Table }
+import ./runs { Run, Runs, Span }
 import ./stability { is_all_stuck }
+
+// Starts the free fall of each body of thick liquid that has nothing to cling to.
+pub fn release(edit board: Board, table: Table) {
+  runs = Runs.of(board.grid)
+  is_thick = runs.all.map(run => table.viscosity(run.cell) is not none)
+  leaders = runs.leaders(is_thick)
+  var is_loose = copy is_thick
+  for at, run in runs.all {
+    if is_loose[leaders[at]] and clings(board, table, run) { is_loose[leaders[at]] = false }
+  }
+
+  for at, run in runs.all {
+    if is_loose[leaders[at]] { board.launch(run.span) }
+  }
+}
+
+// Whether a run rests on something other than its own liquid, or has a ledge. It also clings for a
+// while if it has just crept there, or what it rested on has just crept away.
+fn clings(board: Board, table: Table, run: Run) -> Bool {
+  Span { y, start, end } = run.span
+  for x in start..end {
+    below = Point { x, y: y + 1 }
+    if board.grid.get(below) != run.cell and not is_clear(board.grid, table, below) { return true }
+    if board.is_waiting(Point { x, y }) or board.is_waiting(below) { return true }
+  }
+
+  has_ledge(board.grid, table, run.span)
+}
+
+// Whether there's something to cling to at either end of a span, or diagonally below it. Another
+// thick liquid doesn't count, or two that were side by side would hang in midair.
+fn has_ledge(grid: Grid, table: Table, span: Span) -> Bool {
+  for x in [span.start - 1, span.end] {
+    for at in [Point { x, y: span.y }, Point { x, y: span.y + 1 }] {
+      if not is_clear(grid, table, at) and table.viscosity(grid.get(at)) is none { return true }
+    }
+  }
+
+  false
+}
 
 // Drops each run of thick liquid in a row that's in free fall, and adds where it went to `flying`.
 pub fn drop_row(edit board: Board, table: Table, y: Int, edit flying: List<Point>) {
@@ -15,7 +56,7 @@ pub fn drop_row(edit board: Board, table: Table, y: Int, edit flying: List<Point
 
     if at.x >= end {
       end = run_end(swept.grid, at, 1) + 1
-      is_free = falls_freely(swept, table, y, run_end(swept.grid, at, -1), end)
+      is_free = falls_freely(swept, table, Span { y, start: run_end(swept.grid, at, -1), end })
     }
 
     if not is_free or swept.change_at(at) is not none { return }
@@ -33,23 +74,18 @@ fn run_end(grid: Grid, at: Point, side: Int) -> Int {
   last.x
 }
 
-// A run is in free fall if nothing holds up any of it. One that's hemmed in on both sides is in a
-// channel, so it has to have been falling already.
-fn falls_freely(board: Board, table: Table, y: Int, start: Int, end: Int) -> Bool {
-  var is_in_flight = true
-  for x in start..end {
-    below = Point { x, y: y + 1 }
-    if not is_clear(board.grid, table, below) or not board.can_yield(below) { return false }
+// A run falls as one, so a stream is caught as soon as its row joins a pool or lands on a ledge.
+fn falls_freely(board: Board, table: Table, span: Span) -> Bool {
+  for x in span.start..span.end {
+    (at, below) = (Point { x, y: span.y }, Point { x, y: span.y + 1 })
+    if not board.is_in_flight(at) or not is_clear(board.grid, table, below) { return false }
+    if not board.can_yield(below) { return false }
 
-    // It was resting on a unit that has just crept away.
-    if board.is_waiting(below) { return false }
-    if not board.is_in_flight(Point { x, y }) { is_in_flight = false }
+    // In a channel, a drop has to keep its distance from a unit that's creeping ahead of it.
+    if board.is_waiting(below) and has_ledge(board.grid, table, span) { return false }
   }
 
-  is_in_flight or [start - 1, end].any(x => {
-    is_clear(board.grid, table, Point { x, y })
-      and is_clear(board.grid, table, Point { x, y: y + 1 })
-  })
+  true
 }
 
 // Whether a cell is empty, or holds only a gas.

@@ -16,6 +16,8 @@ pub fn run(edit board: Board, table: Table, edit rng: Rng) {
   claim board.adds_no_pressure_to(old board)
   claim if is_all_stuck(old board.grid, table) { board.is_unmoved_since(old board) }
 
+  if table.has_thick_liquid() { dripping.release(edit board, table) }
+
   // Gases go first, so that a bubble picks its own way up before the water falls into it.
   if table.has_gas() { advance(edit board, table, :up, edit rng) }
   advance(edit board, table, :down, edit rng)
@@ -70,10 +72,13 @@ fn advance(edit board: Board, table: Table, pull: Pull, edit rng: Rng) {
 
 // Whether a unit has room to fall or rise, but has to wait for a thick liquid.
 fn is_held_back(board: Board, table: Table, at: Point, material: MaterialId) -> Bool {
-  table.has_thick_liquid()
-    and is_unsupported(board.grid, table, at, material)
-    and board.change_at(at) is none
-    and pace.holds_back(board, table, at, at.plus(0, table.pull(material).dy))
+  if not table.has_thick_liquid() or board.change_at(at) is not none { return false }
+  if not is_unsupported(board.grid, table, at, material) { return false }
+
+  // A gas leaves a drop to fall through it, or the swap would end the drop's free fall.
+  ahead = at.plus(0, table.pull(material).dy)
+  is_drop = table.viscosity(board.grid.get(ahead)) is not none and board.is_in_flight(ahead)
+  (table.phase(material) is :gas and is_drop) or pace.holds_back(board, table, at, ahead)
 }
 
 fn next_cell(board: Board, table: Table, at: Point, material: MaterialId, edit rng: Rng) -> Point? {

@@ -24,19 +24,26 @@ pub fn thicker(a: Viscosity?, b: Viscosity?) -> Viscosity? {
 // Whether a thick liquid keeps two cells from swapping in this step.
 pub fn holds_back(board: Board, table: Table, a: Point, b: Point) -> Bool {
   viscosity = between(board.grid, table, a, b) else return false
-  not board.is_beat_of(viscosity) or board.is_waiting(a) or board.is_waiting(b)
+  not board.is_beat_of(viscosity) or is_busy(board, table, a) or is_busy(board, table, b)
 }
 
-// Makes a transfer, and starts the wait of any thick unit that it moves.
+// Whether a cell has a thick unit that's waiting, or one has crept out of it in this step. If the
+// next could follow at once, a whole column would sink as one and leave pressure no lane.
+fn is_busy(board: Board, table: Table, at: Point) -> Bool {
+  board.is_waiting(at)
+    and (table.viscosity(board.grid.get(at)) is not none or board.change_at(at) is not none)
+}
+
+// Makes a transfer, and if it moves a thick unit, starts a wait in both cells.
 pub fn transfer(edit board: Board, table: Table, from: Point, to: Point, cause: Cause) {
   proved require is_short_move(board.grid, from, to)
   proved require board.grid.get(from) is :material(_), board.grid.get(to) is not :wall
 
   board.transfer(from, to, cause)
-  if between(board.grid, table, from, to) is none { return }
-
-  // A cell that a thick unit has left sits out this step, or a whole column would fall as one.
-  for at in [from, to] { board.hold(at, table.viscosity(board.grid.get(at)) else 1) }
+  viscosity = between(board.grid, table, from, to) else return
+  for at in [from, to] {
+    board.hold(at, table.viscosity(board.grid.get(at)) else viscosity)
+  }
 }
 
 // Whether a lane leads from one cell to another, through units of one liquid that can all move up.

@@ -51,6 +51,18 @@ test "a tank drains through a hole in its floor at the hole's rate" {
   expect 18 <= counts[200] <= 40 and peak(counts, 5) == 1 and counts[1600] == 210
 }
 
+test "a hole of any width keeps to its rate until the tank is nearly dry" (seed: u64) {
+  var rng = random.new(seed)
+  (width, v) = (1 + rng.below(12), Viscosity(u16(1 + rng.below(4))))
+  left = rng.below(25 - width)
+  floor = "#".repeat(left) + ".".repeat(width) + "#".repeat(24 - width - left) + "\n"
+  (full, empty) = ("h".repeat(24) + "\n", ".".repeat(24) + "\n")
+  var world = scene(full.repeat(8) + floor.repeat(1 + rng.below(3)) + empty.repeat(10), v)
+  bottom = world.height() - 10
+  counts = history(edit world, 200 * v / width, seed, at => at.y >= bottom)
+  expect peak(counts, v) <= width and counts[counts.size - 1] >= 90
+}
+
 test "honey spreads at about one cell in v steps" {
   var world = scene(("h".repeat(8) + ".".repeat(52) + "\n").repeat(14), 10)
   run(edit world, 100, each(0, 1, 2))

@@ -11,14 +11,14 @@ test "a unit in free fall drops one cell a step" (seed: u64) {
 }
 
 test "a blob that's added in midair falls whole, at once" (seed: u64) {
-  var world = scene(".....\n".repeat(9), 1000)
+  var world = scene(".....\n".repeat(10), 1000)
   run(edit world, 3, seed)
   for at in points(world) {
-    if at.x < 3 and at.y < 3 { expect world.add(at, honey) }
+    if 1 <= at.x <= 3 and at.y < 3 { expect world.add(at, honey) }
   }
 
   run(edit world, 5, seed)
-  expect world.picture(legend) == ".....\n".repeat(5) + "hhh..\n".repeat(3) + "....."
+  expect world.picture(legend) == ".....\n".repeat(5) + ".hhh.\n".repeat(3) + ".....\n....."
 }
 
 test "a drop falls as fast through a gas" (seed: u64) {
