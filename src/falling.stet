@@ -23,6 +23,23 @@ pub fn run(edit board: Board, table: Table, edit rng: Rng) {
   advance(edit board, table, :down, edit rng)
 }
 
+// Sinks the units that waited for pressure, if it has left them where they were.
+pub fn run_late(edit board: Board, table: Table) {
+  for y in reverse 0..board.grid.height {
+    board.sweep(y, false, (edit swept, at, material) => {
+      below = at.plus(0, 1)
+      if table.pull(material) is :up or not table.is_fluid(swept.grid.get(below)) { return }
+      if not is_unsupported(swept.grid, table, at, material) { return }
+      if pace.between(swept.grid, table, at, below) is none { return }
+      if swept.can_yield(at)
+          and swept.can_yield(below)
+          and not pace.holds_back(swept, table, at, below) {
+        pace.transfer(edit swept, table, at, below, :fall)
+      }
+    })
+  }
+}
+
 // Whether a unit of `material` at `at` has room to fall, or if it's a gas, to rise.
 pub fn is_unsupported(grid: Grid, table: Table, at: Point, material: MaterialId) -> Bool {
   table.can_displace(material, grid.get(at.plus(0, table.pull(material).dy)))
@@ -78,7 +95,22 @@ fn is_held_back(board: Board, table: Table, at: Point, material: MaterialId) -> 
   // A gas leaves a drop to fall through it, or the swap would end the drop's free fall.
   ahead = at.plus(0, table.pull(material).dy)
   is_drop = table.viscosity(board.grid.get(ahead)) is not none and board.is_in_flight(ahead)
-  (table.phase(material) is :gas and is_drop) or pace.holds_back(board, table, at, ahead)
+  (table.phase(material) is :gas and is_drop)
+    or pace.holds_back(board, table, at, ahead)
+    or waits_for_pressure(board.grid, table, at, ahead)
+}
+
+// Where a body of thick liquid meets a body of another fluid, pressure moves them first. Swaps at
+// the mouth of a channel would otherwise block its lanes.
+fn waits_for_pressure(grid: Grid, table: Table, a: Point, b: Point) -> Bool {
+  pace.between(grid, table, a, b) is not none
+    and [a, b].all(at => table.is_fluid(grid.get(at)) and not is_alone(grid, at))
+}
+
+fn is_alone(grid: Grid, at: Point) -> Bool {
+  not [at.plus(-1, 0), at.plus(1, 0), at.plus(0, -1), at.plus(0, 1)].any(
+    next => grid.get(next) == grid.get(at)
+  )
 }
 
 fn next_cell(board: Board, table: Table, at: Point, material: MaterialId, edit rng: Rng) -> Point? {

@@ -122,3 +122,13 @@ test "honey with a good head runs into a tank of water at the gap's rate" {
   run(edit world, 30, each(0, 1, 2))
   expect 40 <= count(world, honey, at => at.x > 20) <= 80
 }
+
+test "a spout runs at its full width into the air, a gas or a liquid" {
+  (above, ahead) = each((".", "."), ("g", "g"), (".", "w"), (".", "y"))
+  var picture =
+    above.repeat(41) + "\n" + ("h".repeat(20) + "#" + above.repeat(20) + "\n").repeat(20)
+  picture += ("h".repeat(21) + ahead.repeat(20) + "\n").repeat(4)
+  var world = scene(picture + ("#".repeat(21) + ahead.repeat(20) + "\n").repeat(15), 3, 3)
+  counts = history(edit world, 60, each(0, 1), at => at.x > 20)
+  expect 40 <= counts[60] <= 80 and peak(counts, 3) <= 4
+}

@@ -5,6 +5,7 @@ import ./helpers { points }
 
 pub const honey: MaterialId = 0
 pub const water: MaterialId = 1
+pub const oil: MaterialId = 2
 pub const sand: MaterialId = 3
 pub const steam: MaterialId = 4
 pub const syrup: MaterialId = 5

@@ -2,7 +2,7 @@
 import pour { Viscosity }
 import random
 import ./helpers { point, points, settle }
-import ./thick { honey, row_of, run, sand, scene, steam, steps_until, syrup, water }
+import ./thick { honey, oil, row_of, run, sand, scene, steam, steps_until, syrup, water }
 
 test "a grain sinks through honey at about one cell in v steps" (seed: u64) {
   var world = scene("....s....\n" + "hhhhhhhhh\n".repeat(20), 10)
@@ -20,6 +20,13 @@ test "honey and water pass each other at the honey's pace" (v: Thickness, seed: 
   var rising = scene("h\n".repeat(8) + "w", v), sinking = scene("h" + "\nw".repeat(8), v)
   expect 7 * v < steps_until(edit rising, seed, seen => row_of(seen, water) == 0) <= 8 * v
   expect 7 * v < steps_until(edit sinking, seed, seen => row_of(seen, honey) == 8) <= 8 * v
+}
+
+test "a pocket of gas or oil rises through honey at about one cell in v steps" (seed: u64) {
+  (symbol, material) = each(("g", steam), ("o", oil))
+  pocket = "hhh{symbol.repeat(3)}hhh\n".repeat(3)
+  var world = scene("hhhhhhhhh\n".repeat(12) + pocket, 4)
+  expect 24 <= steps_until(edit world, seed, seen => row_of(seen, material) == 0) <= 96
 }
 
 test "the thicker of two liquids sets the pace" (v: Thickness, other: Thickness, seed: u64) {
