@@ -1,8 +1,8 @@
 // How much of a thick liquid pressure moves through gaps and pipes.
 import pour { Point, Viscosity, World }
 import random
-import ./helpers { point, points }
-import ./thick { count, honey, legend, run, run_to_rest, scene, syrup, water }
+import ./helpers { settle }
+import ./thick { count, honey, legend, run, scene, syrup, water }
 
 // Honey on the left of a wall, which has a gap at the floor.
 fn two_tanks(gap: Size, v: Viscosity) -> World {
@@ -39,7 +39,8 @@ test "a gap carries less of a thicker liquid, and the tanks still level" {
   counts = history(edit world, 200, each(0, 1), at => at.x > 40)
   expect 36 <= counts[200] <= 80 and peak(counts, 10) <= 4
 
-  [pool] = run_to_rest(edit world, 0).pools else panic("the tanks are joined")
+  var rng = random.new(0)
+  [pool] = settle(edit world, edit rng, 10_000).pools else panic("the tanks are joined")
   expect pool.surface is some(rows) and rows.bottom - rows.top <= 1
 }
 

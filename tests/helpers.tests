@@ -1,5 +1,5 @@
 // The materials that the tests share.
-import pour { Material, MaterialId, Point, Report, Slope, World }
+import pour { Material, MaterialId, Point, Report, Slope, Viscosity, World }
 import random
 
 pub const sand: MaterialId = 0
@@ -30,8 +30,8 @@ pub fn after_steps(picture: Str, steps: Int, seed: u64 = 0) -> Text {
   world.picture(legend)
 }
 
-pub fn settle(edit world: World, edit rng: random.Rng) -> Report {
-  for _ in 0..1000 {
+pub fn settle(edit world: World, edit rng: random.Rng, limit: Int = 1000) -> Report {
+  for _ in 0..limit {
     report = world.step(rng.next())
     if report.is_at_rest { return report }
   }
@@ -49,7 +49,20 @@ pub fn random_world(edit rng: random.Rng) -> (World, List<Material>) {
   (random_grid(table, edit rng), table)
 }
 
-// The same, with densities and slopes at and near the ends of their ranges.
+// The same, with thick liquids in its table.
+pub fn thick_world(edit rng: random.Rng) -> (World, List<Material>) {
+  var table = List.filled_by(1 + rng.below(6), _ => random_material(edit rng))
+  table[0] = Material { phase: :liquid, density: u32(4 + rng.below(9)) }
+  for id in 0..table.size {
+    if table[id].phase is :liquid and (id == 0 or rng.chance(0.5)) {
+      table[id].viscosity = Viscosity(u16(1 + rng.below(5)))
+    }
+  }
+
+  (random_grid(table, edit rng), table)
+}
+
+// Like `random_world`, with densities and slopes at and near the ends of their ranges.
 pub fn extreme_world(edit rng: random.Rng) -> (World, List<Material>) {
   gas_limit = near_an_end(1, u32.max_value() - 1, edit rng)
   table = List.filled_by(1 + rng.below(6), _ => extreme_material(gas_limit, edit rng))

@@ -2,7 +2,7 @@ import pour { Area, Material, Point, Report, World }
 import random
 import ./helpers {
   extreme_world, legend, materials, point, points, random_edit, random_world, sand, scene, settle,
-  water,
+  thick_world, water,
 }
 import ./model { material_at }
 
@@ -31,7 +31,9 @@ fn expect_stable(world: World, table: [Material], at: Point, columns: Size) {
 }
 
 fn expect_comes_to_rest(edit world: World, table: [Material], edit rng: random.Rng) {
-  report = settle(edit world, edit rng)
+  // A thick liquid takes v steps over each move.
+  v = table.filter_map(material => material.viscosity).max() else 1
+  report = settle(edit world, edit rng, 1000 * Int(v))
 
   expect report.transfers == []
   expect report.resting_areas.sum(area => area.width * area.height) == points(world).size
@@ -39,7 +41,7 @@ fn expect_comes_to_rest(edit world: World, table: [Material], edit rng: random.R
   expect model.is_balanced(world, table)
   for at in points(world) { expect_stable(world, table, at, world.width()) }
 
-  for _ in 0..3 { expect world.step(rng.next()) == report }
+  for _ in 0..3 * Int(v) { expect world.step(rng.next()) == report }
 
   // It rests because of what's in its cells, and not because some of them were left asleep.
   var fresh = rebuilt(world, table)
@@ -69,6 +71,16 @@ test "a world of extreme densities and slopes comes to rest too" (seed: u64) {
   (start, table) = extreme_world(edit rng)
   var world = copy start
   expect_comes_to_rest(edit world, table, edit rng)
+}
+
+test "a world with thick liquids comes to rest by the same rules, after edits too" (seed: u64) {
+  var rng = random.new(seed)
+  (start, table) = thick_world(edit rng)
+  var world = copy start
+  for edits in [0, 1, 20] {
+    for _ in 0..edits { random_edit(edit world, table, edit rng) }
+    expect_comes_to_rest(edit world, table, edit rng)
+  }
 }
 
 test "a resting world that's edited comes to rest again" (seed: u64) {

@@ -1,19 +1,22 @@
 // The rules in NOTES.md, on random worlds with random tables.
 import pour { Cell, Material, Point, Report, Transfer, World }
 import random
-import ./helpers { point, points, random_edit, random_world }
+import ./helpers { point, points, random_edit, random_world, thick_world }
 import ./model
 
-// Runs a random world, with random edits between steps, and shows each step to `check`.
+// Runs a random world and then one with thick liquids, with random edits between steps, and shows
+// each step to `check`.
 fn each_step(seed: u64, check: fn(World, Report, World, [Material])) {
   var rng = random.new(seed)
-  (start, table) = random_world(edit rng)
-  var world = copy start
-  for _ in 0..12 {
-    if rng.chance(0.5) { random_edit(edit world, table, edit rng) }
-    before = world
-    report = world.step(rng.next())
-    check(before, report, world, table)
+  for is_thick in [false, true] {
+    (start, table) = if is_thick { thick_world(edit rng) } else { random_world(edit rng) }
+    var world = copy start
+    for _ in 0..12 {
+      if rng.chance(0.5) { random_edit(edit world, table, edit rng) }
+      before = world
+      report = world.step(rng.next())
+      check(before, report, world, table)
+    }
   }
 }
 

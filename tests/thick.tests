@@ -1,5 +1,5 @@
 // What the tests of thick liquids share.
-import pour { Material, MaterialId, Point, Report, Slope, Viscosity, World }
+import pour { Material, MaterialId, Point, Slope, Viscosity, World }
 import random
 import ./helpers { points }
 
@@ -36,16 +36,6 @@ pub fn row_of(world: World, material: MaterialId) -> Int {
 
 pub fn count(world: World, material: MaterialId, is_counted: fn(Point) -> Bool) -> Int {
   points(world).count(at => is_counted(at) and world.get(at) == :material(material))
-}
-
-pub fn run_to_rest(edit world: World, seed: u64) -> Report {
-  var rng = random.new(seed)
-  for _ in 0..10_000 {
-    report = world.step(rng.next())
-    if report.is_at_rest { return report }
-  }
-
-  panic("it never came to rest")
 }
 
 pub fn run(edit world: World, steps: Int, seed: u64) {
