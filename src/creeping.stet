@@ -2,9 +2,13 @@
 // body, and then turns once for each lane that all of its thick bodies have room for.
 part of pressure
 
-// Each search costs as much as the first, so a ring that's still hidden after these waits for the
-// next beat.
+// These keep a step's work in proportion to the grid, and what they leave over waits for the next
+// beat. A step's rings may have as many links in all as the network has, and some to spare.
 const max_extra_searches = 8
+const spare_links = 256
+
+// `viscosity` is that of its thickest body, and `cost` is the energy that its first turn would add.
+data ThickRing { links: List<Size>, viscosity: Viscosity, cost: i128 }
 
 // One way for a thick body to play its part in a turn of a ring.
 data Shift { source: Pick, sink: Pick, cells: List<Point>, viscosity: Viscosity }
@@ -12,15 +16,38 @@ data Shift { source: Pick, sink: Pick, cells: List<Point>, viscosity: Viscosity 
 // A contact of the link that's at some position in a ring.
 data Pick { at: Size, contact: Size }
 
+// Keeps a ring for when the search is over, if it has a thick body. Returns whether it has.
+fn Network.put_off(edit self, ring: [Size], cost: i128) -> Bool {
+  @is_unsettled[@links[ring[0]].taker] = true
+  viscosity = @thickest_in(ring) else return false
+
+  @thick_rings.push(ThickRing { links: ring, viscosity, cost })
+  @allowance = max(@allowance - ring.size, 0)
+  true
+}
+
+// Rings that aren't turned make the search long. So once it has found plenty, it stops looking for
+// more among thick bodies that it knows to be unsettled.
+fn Network.passes_over(edit self, link: Size) -> Bool {
+  Link { taker, giver, .. } = @links[link]
+  if @allowance > 0 or giver == air or taker == air { return false }
+  if @viscosities[taker] is none and @viscosities[giver] is none { return false }
+  if not @is_unsettled[taker] and not @is_unsettled[giver] { return false }
+
+  for body in [taker, giver] { @is_unsettled[body] = true }
+  true
+}
+
 // Turns the thick rings that the search has found. One that's held back is still the cheapest, and
 // hides others, so the search is made again without it, and at last without any thick body.
 fn Network.turn_thick_rings(edit self, edit board: Board) {
   slowest = @viscosities.filter_map(body => body).filter(v => board.is_beat_of(v)).max()
   for searches_left in reverse 0..max_extra_searches {
-    if @thick_closings.is_empty() { return }
+    if @thick_rings.is_empty() { return }
 
-    for link in @creep_round_rings(edit board) { @links[link].next = @links[link].end }
-    @close_thicker_than(if searches_left > 0 { slowest else 0 } else { 0 })
+    @creep_round_rings(edit board)
+    is_last = searches_left == 0 or @allowance == 0
+    @close_thicker_than(if is_last { 0 } else { slowest else 0 })
     for edit node in @nodes {
       node = Node { first_link: node.first_link, link_count: node.link_count }
     }
@@ -29,21 +56,21 @@ fn Network.turn_thick_rings(edit self, edit board: Board) {
   }
 }
 
-// Returns, for each ring, a link through which its thickest body gives.
-fn Network.creep_round_rings(edit self, edit board: Board) -> List<Size> {
+// Gives each ring its turn if it's on its beat. Then uses up a link of each, through which its
+// thickest body gives.
+fn Network.creep_round_rings(edit self, edit board: Board) {
   // The ring with the most head gets a channel's lanes, and not an eddy at its mouth.
-  closings = replace(edit @thick_closings, Map()).entry_list().sorted_by(entry => entry.value)
+  @thick_rings.sort_by(ring => ring.cost)
   var spent = List<Size>()
-  for closing in closings {
-    ring = @ring_closed_by(closing.key) else continue
-    viscosity = @thickest_in(ring) else continue
+  for thick in replace(edit @thick_rings, []) {
+    ThickRing { links: ring, viscosity, .. } = thick
     if board.is_beat_of(viscosity) { @creep(edit board, ring) }
     if ring.first_where(link => @viscosities[@links[link].giver] == viscosity) is some(link) {
       spent.push(link)
     }
   }
 
-  spent
+  for link in spent { @links[link].next = @links[link].end }
 }
 
 fn Network.close_thicker_than(edit self, limit: Int) {
@@ -191,7 +218,7 @@ fn Network.can_make(self, board: Board, ring: [Size], shift: Shift) -> Bool {
 // The cells that may be waiting for a thick liquid to give way. One ring can hide another from the
 // search, so these are all the bodies that are linked both to a thick one and to a ring.
 fn Network.waiting_spans(self) -> List<Span> {
-  is_unsettled = @spread(@is_in_ring)
+  is_unsettled = @spread(@is_unsettled)
   is_waiting = @spread(
     List.filled_by(@nodes.size, body => is_unsettled[body] and @viscosities[body] is not none)
   )

@@ -11,7 +11,7 @@ import ./materials { Cell }
 // How often a cell may be flooded in one step. A pool with thousands of drops in it has a plan for
 // each, and this keeps the work in proportion to the grid. What's left over waits for the next
 // beat.
-const max_floods = 32
+const max_floods = 16
 
 // A cell that a liquid could give up or fill, and the potential energy that doing so adds.
 pub data Opening { cell: Point, cost: Int }
@@ -44,7 +44,7 @@ data Spot {
   distance: Size = 0,
   is_flooded: Bool = false,
   floods: u8 = 0,
-  // Whether its unit has been tried by the search that's under way, or by one that failed.
+  // Whether its unit is in the chain that's being searched, or has been found to lead nowhere.
   is_tried: Bool = false,
 }
 
@@ -57,7 +57,9 @@ pub type Planner {
   // The flood has spread from the first `spread` of these.
   flooded: List<Point> = [],
   spread: Size = 0,
+  // The first `hopeless` of these lead to no source at all.
   tried: List<Point> = [],
+  hopeless: Size = 0,
   headed: List<Point> = [],
 }
 
@@ -100,23 +102,45 @@ fn Planner.fill_sinks(edit self, board: Board, request: Request, count: Size, ed
     if cheapest == count or not request.can_join(cheapest, opening) { break }
     if ends.sinks.has(opening.cell) { continue }
 
-    // The flood spreads only as far as it has to, so a drop in a lake costs little.
-    loop {
-      if @find_lane(request, opening, unused) is some(cell) {
-        ends.sinks[opening.cell] = sink
-        if unused.swap_remove(cell) is some(source) { ends.sources[cell] = source }
-        break
-      }
-
-      if not @double_flood(board, request.liquid) { break }
-      @forget_tries(0)
+    // This is only a short cut, since a search would flood the whole pool to find the same.
+    if not headings.any(way => is_ready(board, request.liquid, opening.cell.plus(way.dx, way.dy))) {
+      continue
     }
+
+    cell = @join(board, request, opening, unused) else continue
+    ends.sinks[opening.cell] = sink
+    if unused.swap_remove(cell) is some(source) { ends.sources[cell] = source }
   }
 
   @forget_tries(0)
   for at in @flooded { @spots[@index(at)].is_flooded = false }
   @flooded.clear()
   @spread = 0
+}
+
+// Makes a lane to a sink if that can be done, and returns the cell of its source.
+fn Planner.join(
+  edit self,
+  board: Board,
+  request: Request,
+  sink: Opening,
+  unused: Map<Point, Size>,
+) -> Point? {
+  // The blind alleys of the last search are mostly still blind, so they're left out at first.
+  if @tried.size > @hopeless {
+    if @find_lane(request, sink, unused) is some(source) { return source }
+    @forget_tries(@hopeless)
+  }
+
+  // The flood spreads only as far as it has to, so a drop in a lake costs little.
+  loop {
+    if @find_lane(request, sink, unused) is some(source) { return source }
+    if not @double_flood(board, request.liquid) { break }
+    @forget_tries(0)
+  }
+
+  @hopeless = @tried.size
+  none
 }
 
 fn Request.can_join(self, source: Size, sink: Opening) -> Bool {
@@ -128,11 +152,15 @@ fn Planner.flood(edit self, board: Board, liquid: Cell, at: Point, distance: Siz
   if not @has(at) { return false }
   edit spot = @spots[@index(at)]
   if spot.is_flooded or spot.floods >= max_floods { return false }
-  if board.grid.get(at) != liquid or board.is_waiting(at) { return false }
+  if not is_ready(board, liquid, at) { return false }
 
   spot = Spot { ..spot, distance, is_flooded: true, floods: spot.floods + 1 }
   @flooded.push(at)
   true
+}
+
+fn is_ready(board: Board, liquid: Cell, at: Point) -> Bool {
+  board.grid.get(at) == liquid and not board.is_waiting(at)
 }
 
 // Spreads the flood about twice as far. Returns false if it can't spread at all.
@@ -160,7 +188,6 @@ fn Planner.find_lane(
   sink: Opening,
   unused: Map<Point, Size>,
 ) -> Point? {
-  failed = @tried.size
   var chain = List<Point>(), gap = sink.cell
 
   // Each flooded unit joins the chain at most once, and leaves it at most once.
@@ -176,7 +203,6 @@ fn Planner.find_lane(
     gap = if chain.last() is some(unit) { @target(unit) } else { sink.cell }
     if @is_source(gap) and unused.get(gap) is some(source) and request.can_join(source, sink) {
       @reroute(chain, sink.cell)
-      @forget_tries(failed)
       return gap
     }
   }
@@ -208,6 +234,7 @@ fn Planner.reroute(edit self, chain: [Point], sink: Point) {
   for unit in chain {
     next = @target(unit)
     @spots[@index(unit)].heading = Heading { dx: i8(gap.x - unit.x), dy: i8(gap.y - unit.y) }
+    @spots[@index(unit)].is_tried = false
     @headed.push(unit)
     gap = next
   }
@@ -217,6 +244,7 @@ fn Planner.reroute(edit self, chain: [Point], sink: Point) {
 fn Planner.forget_tries(edit self, count: Size) {
   for at in @tried[count..] { @spots[@index(at)].is_tried = false }
   @tried.truncate(count)
+  @hopeless = count
 }
 
 fn Planner.read_lanes(self, ends: Ends) -> List<Lane> {

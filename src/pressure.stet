@@ -40,15 +40,16 @@ type Network {
   links: List<Link>,
   contacts: List<Contact>,
   is_leftward: Bool,
-  // For each body, its viscosity, and whether the search has closed a ring at it.
+  // For each body, its viscosity, and whether it's known to be in a ring or linked to one.
   viscosities: List<Viscosity?>,
-  is_in_ring: List<Bool>,
-  // The links that closed a ring with a thick body in it, and what turning that ring would cost.
-  thick_closings: Map<Size, i128> = Map(),
+  is_unsettled: List<Bool>,
+  // The rings that are waiting for the search to end, and how many more links such rings may have.
+  thick_rings: List<ThickRing> = [],
+  allowance: Int,
   planner: Planner,
   ranks: ProofOnly<Ranks>,
 }
-  claim @viscosities.size == @is_in_ring.size == @nodes.size
+  claim @viscosities.size == @is_unsettled.size == @nodes.size
   claim @bodies.can_use(@contacts) and @nodes.size == @bodies.contents.size
   claim are_links_of(@links, @contacts, @nodes.size) and are_nodes_of(@nodes, @links)
   claim is_tree(@nodes, @links, @ranks.of)
@@ -90,7 +91,8 @@ fn Network.new(board: Board, table: Table, edit rng: Rng) -> Network {
   spec ranks = Ranks { of: nodes.map(_ => 0) }
   Network {
     viscosities: bodies.contents.map(cell => table.viscosity(cell)),
-    is_in_ring: List.filled(nodes.size, false),
+    is_unsettled: List.filled(nodes.size, false),
+    allowance: links.size + spare_links,
     planner: Planner.new(board.grid),
     bodies,
     nodes,
@@ -190,15 +192,9 @@ fn Network.follow(edit self, edit board: Board, link: Size, start: Int) -> Bool 
 
   distance = energy.add(start, @cheapest(board, link) else return false)
   if @nodes[@links[link].giver].distance is some(known) {
-    if known <= distance { return false }
+    if known <= distance or @passes_over(link) { return false }
     if @ring_closed_by(link) is some(ring) {
-      @is_in_ring[@links[link].taker] = true
-      if @thickest_in(ring) is none {
-        @turn_while_lower(edit board, ring)
-      } else {
-        @thick_closings[link] = i128(distance) - known
-      }
-
+      if not @put_off(ring, i128(distance) - known) { @turn_while_lower(edit board, ring) }
       return false
     }
   }

@@ -49,8 +49,8 @@ fn is_baffle(across: Int, along: Int, spacing: Int) -> Bool {
 }
 
 // Fills all but the last rows, so that there's somewhere to flow.
-fn fill(vessel: Vessel, mix: Mix, edit rng: Rng) -> World {
-  var world = World.new(size, size, materials)
+fn fill(vessel: Vessel, mix: Mix, table: [Material], edit rng: Rng) -> World {
+  var world = World.new(size, size, table)
   for y in 0..size {
     for x in 0..size {
       at = Point { x, y }
@@ -69,7 +69,23 @@ test "a step's work is in proportion to the grid" (seed: u64, vessel: Vessel, mi
   // In a test, CPU time is a count of the work done, so it's the same on any machine. The limit is
   // about twice what the busiest scene needs.
   tasks.isolated(limits: tasks.Limits { cpu: :total(500ms) }, () => {
-    var rng = random.new(seed), world = fill(vessel, mix, edit rng)
+    var rng = random.new(seed), world = fill(vessel, mix, materials, edit rng)
     for _ in 0..10 { _ = world.step(rng.next()) }
+  })
+}
+
+test "a step's work with thick liquids is too" (
+  seed: u64,
+  vessel: Vessel,
+  mix: Mix,
+  has_two: Bool,
+) {
+  // Every step is a beat for a viscosity of 1, so that's the most work.
+  var table = copy materials
+  table[water].viscosity = 1
+  if has_two { table[dyed_water].viscosity = 1 }
+  tasks.isolated(limits: tasks.Limits { cpu: :total(500ms) }, () => {
+    var rng = random.new(seed), world = fill(vessel, mix, table, edit rng)
+    for _ in 0..3 { _ = world.step(rng.next()) }
   })
 }
