@@ -148,6 +148,7 @@ pub fn World.step(edit self, random_number: u64) -> Report {
 // Works out what's at rest, and leaves all else awake for the next step.
 fn finish_step(edit stepped: Board, table: Table, waiting: [Span]) -> Report {
   proved require stepped.grid.has_materials_below(table.size())
+  proved require runs.are_inside(waiting, stepped.grid)
   claim never panics
   claim terminates
   claim stepped.is_between_steps() and identical(stepped.grid, old stepped.grid)
@@ -162,7 +163,7 @@ fn finish_step(edit stepped: Board, table: Table, waiting: [Span]) -> Report {
 
   layout = Runs.of(stepped.grid)
   var stirring = Stirring.find(stepped, table, layout)
-  for span in waiting { stirring.mark(span) }
+  pools.mark_all(waiting, edit stirring)
   found = pools.find(stepped.grid, table, layout, stirring)
   pools.mark_restless(found, edit stirring)
 

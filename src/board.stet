@@ -31,6 +31,7 @@ pub type Board {
   pub readonly start: ProofOnly<Grid>,
 }
   claim @changes.size == @in_flight.size == @awake.size == @waits.size == @grid.width * @grid.height
+  claim @grid.width == @start.width and @grid.height == @start.height
   claim @grid.has_amounts_of(@start)
   claim @grid.has_walls_of(@start)
   claim if @transfers.is_empty() { identical(@grid, @start) }
@@ -161,12 +162,19 @@ pub fn Board.can_yield(self, at: Point) -> Bool {
 pub fn Board.is_in_flight(self, at: Point) -> Bool { @grid.has(at) and @in_flight[@grid.index(at)] }
 
 pub fn Board.launch(edit self, span: Span) {
+  proved require span.is_inside(@grid)
+  claim never panics
+
   for x in span.start..span.end { @in_flight[@grid.index(Point { x, y: span.y })] = true }
 }
 
 pub fn Board.land(edit self, at: Point) { @in_flight[@grid.index(at)] = false }
 
-pub fn Board.hold(edit self, at: Point, steps: u16) { @waits[@grid.index(at)] = steps }
+pub fn Board.hold(edit self, at: Point, steps: u16) {
+  require @grid.has(at)
+
+  @waits[@grid.index(at)] = steps
+}
 
 pub fn Board.is_waiting(self, at: Point) -> Bool { @waits[@grid.index(at)] > 0 }
 
@@ -210,4 +218,10 @@ pub spec fn Board.has_changed(self, at: Point) -> Bool {
 
 pub spec fn Board.is_unmoved_since(self, before: Board) -> Bool {
   identical(@grid, before.grid) and @transfers == before.transfers
+}
+
+pub spec fn Board.has_changes_of(self, before: Board) -> Bool {
+  @is_unmoved_since(before)
+    and identical(@start, before.start)
+    and every at: Point { @has_changed(at) == before.has_changed(at) }
 }

@@ -100,6 +100,10 @@ pub fn Bodies.contacts(self, grid: Grid, table: Table) -> List<Contact> {
 
 // Gives each cell of a thick body's contacts a contact of its own, since each needs its own lane.
 pub fn Bodies.split_thick(self, table: Table, contacts: [Contact]) -> List<Contact> {
+  proved require @can_use(contacts), identical(table, @table)
+  claim never panics
+  claim @can_use(result)
+
   var split = List<Contact>()
   for contact in contacts {
     (taker, giver) = (@contents[contact.taker], @contents[contact.giver])
@@ -117,6 +121,10 @@ pub fn Bodies.split_thick(self, table: Table, contacts: [Contact]) -> List<Conta
 }
 
 pub fn Bodies.spans_of(self, is_chosen: [Bool]) -> List<Span> {
+  proved require is_chosen.size == @contents.size
+  claim never panics
+  claim every span in result { span.is_inside(@runs.grid) }
+
   var spans = List<Span>()
   for at, run in @runs.all {
     if @of_run[at] is some(body) and is_chosen[body] { spans.push(run.span) }

@@ -7,7 +7,12 @@ import ./stability { is_all_stuck }
 
 // Starts the free fall of each body of thick liquid that has nothing to cling to.
 pub fn release(edit board: Board, table: Table) {
+  proved require board.grid.has_materials_below(table.size())
+  claim never panics
+  claim identical(board.start, old board.start) and board.is_unmoved_since(old board)
+
   runs = Runs.of(board.grid)
+  prove every run in runs.all { runs.grid.get(run.span.first()) == run.cell }
   is_thick = runs.all.map(run => table.viscosity(run.cell) is not none)
   leaders = runs.leaders(is_thick)
   var is_loose = copy is_thick
@@ -23,6 +28,9 @@ pub fn release(edit board: Board, table: Table) {
 // Whether a run rests on something other than its own liquid, or has a ledge. It also clings for a
 // while if it has just crept there, or what it rested on has just crept away.
 fn clings(board: Board, table: Table, run: Run) -> Bool {
+  proved require board.grid.has_materials_below(table.size()), run.is_in(board.grid)
+  claim never panics
+
   Span { y, start, end } = run.span
   for x in start..end {
     below = Point { x, y: y + 1 }
@@ -36,6 +44,9 @@ fn clings(board: Board, table: Table, run: Run) -> Bool {
 // Whether there's something to cling to at either end of a span, or diagonally below it. Another
 // thick liquid doesn't count, or two that were side by side would hang in midair.
 fn has_ledge(grid: Grid, table: Table, span: Span) -> Bool {
+  proved require grid.has_materials_below(table.size()), span.is_inside(grid)
+  claim never panics
+
   for x in [span.start - 1, span.end] {
     for at in [Point { x, y: span.y }, Point { x, y: span.y + 1 }] {
       if not is_clear(grid, table, at) and table.viscosity(grid.get(at)) is none { return true }
@@ -47,6 +58,11 @@ fn has_ledge(grid: Grid, table: Table, span: Span) -> Bool {
 
 // Drops each run of thick liquid in a row that's in free fall, and adds where it went to `flying`.
 pub fn drop_row(edit board: Board, table: Table, y: Int, edit flying: List<Point>) {
+  proved require board.start.has_materials_below(table.size()), 0 <= y < board.grid.height
+  claim never panics
+  claim identical(board.start, old board.start) and board.adds_no_pressure_to(old board)
+  claim if is_all_stuck(old board.grid, table) { board.is_unmoved_since(old board) }
+
   var end = 0, is_free = false
   board.sweep(y, false, (edit swept, at, material) => {
     below = at.plus(0, 1)
@@ -69,13 +85,26 @@ pub fn drop_row(edit board: Board, table: Table, y: Int, edit flying: List<Point
 
 // The column of the last cell, going to one side, that holds the same as `at`.
 fn run_end(grid: Grid, at: Point, side: Int) -> Int {
+  proved require grid.get(at) is :material(_), side.abs() == 1
+  claim never panics
+  claim terminates
+  claim 0 <= result < grid.width and if side > 0 { result >= at.x } else { result <= at.x }
+
   var last = at
-  while grid.get(last.plus(side, 0)) == grid.get(at) { last = last.plus(side, 0) }
+  while grid.get(last.plus(side, 0)) == grid.get(at) {
+    decreases if side > 0 { grid.width - last.x } else { last.x }
+
+    last = last.plus(side, 0)
+  }
+
   last.x
 }
 
 // A run falls as one, so a stream is caught as soon as its row joins a pool or lands on a ledge.
 fn falls_freely(board: Board, table: Table, span: Span) -> Bool {
+  proved require board.grid.has_materials_below(table.size()), span.is_inside(board.grid)
+  claim never panics
+
   for x in span.start..span.end {
     (at, below) = (Point { x, y: span.y }, Point { x, y: span.y + 1 })
     if not board.is_in_flight(at) or not is_clear(board.grid, table, below) { return false }

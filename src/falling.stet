@@ -5,7 +5,7 @@ import ./dripping
 import ./grid { Grid, Point }
 import ./materials { MaterialId, Pull, Table }
 import ./pace
-import ./paths { is_short_move }
+import ./paths { is_short_move, share_side }
 import ./stability { is_all_stuck, is_stuck }
 
 pub fn run(edit board: Board, table: Table, edit rng: Rng) {
@@ -25,6 +25,12 @@ pub fn run(edit board: Board, table: Table, edit rng: Rng) {
 
 // Sinks the units that waited for pressure, if it has left them where they were.
 pub fn run_late(edit board: Board, table: Table) {
+  proved require board.start.has_materials_below(table.size())
+  claim never panics
+  claim terminates
+  claim identical(board.start, old board.start) and board.adds_no_pressure_to(old board)
+  claim if is_all_stuck(old board.grid, table) { board.is_unmoved_since(old board) }
+
   for y in reverse 0..board.grid.height {
     board.sweep(y, false, (edit swept, at, material) => {
       below = at.plus(0, 1)
@@ -47,6 +53,8 @@ pub fn is_unsupported(grid: Grid, table: Table, at: Point, material: MaterialId)
 
 // Whether the unit at `at` can move into a cell that may only share a corner with its own.
 pub fn can_cut_to(board: Board, table: Table, at: Point, material: MaterialId, to: Point) -> Bool {
+  proved require board.grid.has_materials_below(table.size())
+
   table.can_displace(material, board.grid.get(to))
     and board.can_yield(to)
     and pace.between(board.grid, table, at, to) is none
@@ -89,6 +97,10 @@ fn advance(edit board: Board, table: Table, pull: Pull, edit rng: Rng) {
 
 // Whether a unit has room to fall or rise, but has to wait for a thick liquid.
 fn is_held_back(board: Board, table: Table, at: Point, material: MaterialId) -> Bool {
+  proved require board.grid.get(at) == :material(material)
+  proved require board.grid.has_materials_below(table.size())
+  claim never panics
+
   if not table.has_thick_liquid() or board.change_at(at) is not none { return false }
   if not is_unsupported(board.grid, table, at, material) { return false }
 
@@ -103,6 +115,8 @@ fn is_held_back(board: Board, table: Table, at: Point, material: MaterialId) -> 
 // Where a body of thick liquid meets a body of another fluid, pressure moves them first. Swaps at
 // the mouth of a channel would otherwise block its lanes.
 fn waits_for_pressure(grid: Grid, table: Table, a: Point, b: Point) -> Bool {
+  proved require grid.has_materials_below(table.size())
+
   pace.between(grid, table, a, b) is not none
     and [a, b].all(at => table.is_fluid(grid.get(at)) and not is_alone(grid, at))
 }
@@ -116,10 +130,15 @@ fn is_alone(grid: Grid, at: Point) -> Bool {
 fn next_cell(board: Board, table: Table, at: Point, material: MaterialId, edit rng: Rng) -> Point? {
   proved require board.grid.get(at) == :material(material),
     board.grid.has_materials_below(table.size())
+  proved require not is_held_back(board, table, at, material)
   claim never panics
   claim if is_stuck(board.grid, table, at) { result is none }
   claim if result is some(to) {
     is_short_move(board.grid, at, to) and board.grid.get(to) is not :wall
+  }
+
+  claim if result is some(to) and pace.between(board.grid, table, at, to) is not none {
+    share_side(at, to) and not pace.holds_back(board, table, at, to)
   }
 
   if not is_unsupported(board.grid, table, at, material) { return none }

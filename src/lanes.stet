@@ -6,7 +6,7 @@
 // (These are the augmenting paths of a maximum flow.) So lanes are read off only at the end.
 import ./board { Board }
 import ./grid { Grid, Point }
-import ./materials { Cell }
+import ./materials { MaterialId }
 
 // How often a cell may be flooded in one step. A pool with thousands of drops in it has a plan for
 // each, and this keeps the work in proportion to the grid. What's left over waits for the next
@@ -18,13 +18,15 @@ pub data Opening { cell: Point, cost: Int }
 
 // Where a liquid could move from and to, cheapest first. A source and a sink can be joined if they
 // cost less than `budget` together.
-pub data Request { liquid: Cell, sources: List<Opening>, sinks: List<Opening>, budget: i128 }
+pub data Request { liquid: MaterialId, sources: List<Opening>, sinks: List<Opening>, budget: i128 }
 
 // `source` and `sink` are positions in a request's lists. The cells go from one to the other.
 pub data Lane { source: Size, sink: Size, cells: List<Point> }
 
 // Where a unit is to move, from its own cell.
 data Heading { dx: Offset, dy: Offset }
+
+data Move { unit: Point, heading: Heading }
 
 type Offset = i8 where -1 <= it <= 1
 
@@ -40,8 +42,8 @@ const headings = [
 
 data Spot {
   heading: Heading = stay,
-  // How far the cell is from a source, if the flood has reached it.
-  distance: Size = 0,
+  // How far the cell is from a source, if the flood has reached it. This only guides the search.
+  distance: u32 = 0,
   is_flooded: Bool = false,
   floods: u8 = 0,
   // Whether its unit is in the chain that's being searched, or has been found to lead nowhere.
@@ -52,8 +54,7 @@ data Spot {
 pub type Planner {
   width: Size,
   height: Size,
-  // This is empty until the first plan, since most steps have none.
-  spots: List<Spot> = [],
+  spots: List<Spot>,
   // The flood has spread from the first `spread` of these.
   flooded: List<Point> = [],
   spread: Size = 0,
@@ -62,15 +63,27 @@ pub type Planner {
   hopeless: Size = 0,
   headed: List<Point> = [],
 }
+  claim @spots.size == @width * @height and @hopeless <= @tried.size
+  claim every at in @flooded { 0 <= at.x < @width and 0 <= at.y < @height }
+  claim every at in @tried { 0 <= at.x < @width and 0 <= at.y < @height }
+  claim every at in @headed { 0 <= at.x < @width and 0 <= at.y < @height }
 
 // The ends of one plan's lanes, by their positions in its request.
 data Ends { sources: Map<Point, Size>, sinks: Map<Point, Size> }
 
-pub fn Planner.new(grid: Grid) -> Planner { Planner { width: grid.width, height: grid.height } }
+pub fn Planner.new(grid: Grid) -> Planner {
+  claim never panics
+
+  spots = List.filled(grid.width * grid.height, Spot {})
+  Planner { width: grid.width, height: grid.height, spots }
+}
 
 // Returns as many lanes as there's room for, in the order of their sinks.
 pub fn Planner.plan(edit self, board: Board, request: Request) -> List<Lane> {
-  @spots.grow_to(@width * @height, Spot {})
+  claim never panics
+  claim terminates
+  claim every lane in result { lane.is_for(request) }
+
   var ends = Ends { sources: Map(), sinks: Map() }, count = 0
 
   // The cheapest sources get the first chance, or a pool would drain from its foot and not its top.
@@ -88,6 +101,11 @@ pub fn Planner.plan(edit self, board: Board, request: Request) -> List<Lane> {
 
 // Joins each sink that it can, in order, to one of the first `count` sources.
 fn Planner.fill_sinks(edit self, board: Board, request: Request, count: Size, edit ends: Ends) {
+  proved require count <= request.sources.size, ends.are_for(request)
+  claim never panics
+  claim terminates
+  claim ends.are_for(request)
+
   var unused = Map<Point, Size>()
   for source in 0..count {
     cell = request.sources[source].cell
@@ -100,7 +118,7 @@ fn Planner.fill_sinks(edit self, board: Board, request: Request, count: Size, ed
   for sink, opening in request.sinks {
     while cheapest < count and not unused.has(request.sources[cheapest].cell) { cheapest += 1 }
     if cheapest == count or not request.can_join(cheapest, opening) { break }
-    if ends.sinks.has(opening.cell) { continue }
+    if not @has(opening.cell) or ends.sinks.has(opening.cell) { continue }
 
     // This is only a short cut, since a search would flood the whole pool to find the same.
     if not headings.any(way => is_ready(board, request.liquid, opening.cell.plus(way.dx, way.dy))) {
@@ -126,6 +144,10 @@ fn Planner.join(
   sink: Opening,
   unused: Map<Point, Size>,
 ) -> Point? {
+  proved require @has(sink.cell), every _, source in unused { source < request.sources.size }
+  claim never panics
+  claim terminates
+
   // The blind alleys of the last search are mostly still blind, so they're left out at first.
   if @tried.size > @hopeless {
     if @find_lane(request, sink, unused) is some(source) { return source }
@@ -134,6 +156,8 @@ fn Planner.join(
 
   // The flood spreads only as far as it has to, so a drop in a lake costs little.
   loop {
+    decreases max(@spots.size - @spread, 0)
+
     if @find_lane(request, sink, unused) is some(source) { return source }
     if not @double_flood(board, request.liquid) { break }
     @forget_tries(0)
@@ -148,7 +172,9 @@ fn Request.can_join(self, source: Size, sink: Opening) -> Bool {
 }
 
 // Adds a cell to the flood if it's new to it, and has a unit of the liquid that's ready to move.
-fn Planner.flood(edit self, board: Board, liquid: Cell, at: Point, distance: Size) -> Bool {
+fn Planner.flood(edit self, board: Board, liquid: MaterialId, at: Point, distance: u32) -> Bool {
+  claim never panics
+
   if not @has(at) { return false }
   edit spot = @spots[@index(at)]
   if spot.is_flooded or spot.floods >= max_floods { return false }
@@ -159,16 +185,22 @@ fn Planner.flood(edit self, board: Board, liquid: Cell, at: Point, distance: Siz
   true
 }
 
-fn is_ready(board: Board, liquid: Cell, at: Point) -> Bool {
-  board.grid.get(at) == liquid and not board.is_waiting(at)
+fn is_ready(board: Board, liquid: MaterialId, at: Point) -> Bool {
+  board.grid.get(at) == :material(liquid) and not board.is_waiting(at)
 }
 
 // Spreads the flood about twice as far. Returns false if it can't spread at all.
-fn Planner.double_flood(edit self, board: Board, liquid: Cell) -> Bool {
+fn Planner.double_flood(edit self, board: Board, liquid: MaterialId) -> Bool {
+  claim never panics
+  claim terminates
+  claim @spots.size == old @spots.size and if result { old @spread < @spread <= @spots.size }
+
   (start, end) = (@spread, min(2 * @flooded.size, @spots.size))
   while @spread < min(end, @flooded.size) {
+    decreases end - @spread
+
     at = @flooded[@spread]
-    distance = @spots[@index(at)].distance + 1
+    distance = @spots[@index(at)].distance.saturating_add(1)
     for heading in headings[1..] {
       _ = @flood(board, liquid, at.plus(heading.dx, heading.dy), distance)
     }
@@ -188,21 +220,26 @@ fn Planner.find_lane(
   sink: Opening,
   unused: Map<Point, Size>,
 ) -> Point? {
-  var chain = List<Point>(), gap = sink.cell
+  proved require @has(sink.cell), every _, source in unused { source < request.sources.size }
+  claim never panics
+
+  var chain = List<Move>(), gap = sink.cell
 
   // Each flooded unit joins the chain at most once, and leaves it at most once.
   for _ in 0..2 * @flooded.size {
-    if @best_unit_for(gap) is some(unit) {
-      @spots[@index(unit)].is_tried = true
-      @tried.push(unit)
-      chain.push(unit)
+    invariant @is_near(gap) and every move in chain { @has(move.unit) }
+
+    if @best_move_into(gap) is some(move) {
+      @spots[@index(move.unit)].is_tried = true
+      @tried.push(move.unit)
+      chain.push(move)
     } else {
       _ = try chain.pop()
     }
 
-    gap = if chain.last() is some(unit) { @target(unit) } else { sink.cell }
+    gap = if chain.last() is some(move) { @target(move.unit) } else { sink.cell }
     if @is_source(gap) and unused.get(gap) is some(source) and request.can_join(source, sink) {
-      @reroute(chain, sink.cell)
+      @reroute(chain)
       return gap
     }
   }
@@ -210,18 +247,22 @@ fn Planner.find_lane(
   none
 }
 
-// Of the untried units that could end up in a cell, returns the likeliest to lead to a source.
-fn Planner.best_unit_for(self, gap: Point) -> Point? {
-  var best: Point? = none, least = Int.max_value()
+// Of the untried units that could end up in a cell, moves the likeliest to lead to a source.
+fn Planner.best_move_into(self, gap: Point) -> Move? {
+  proved require @is_near(gap)
+  claim never panics
+  claim if result is some(move) { @has(move.unit) }
+
+  var best: Move? = none, least = Int.max_value()
   for heading in headings {
     at = gap.plus(-heading.dx, -heading.dy)
     if not @has(at) { continue }
     spot = @spots[@index(at)]
 
     // Taking a unit from another lane is a detour, since that lane has to be mended.
-    length = spot.distance + if spot.heading == stay { 0 } else { 3 }
+    length = Int(spot.distance) + if spot.heading == stay { 0 } else { 3 }
     if spot.is_flooded and not spot.is_tried and length < least {
-      best = at
+      best = Move { unit: at, heading }
       least = length
     }
   }
@@ -229,30 +270,40 @@ fn Planner.best_unit_for(self, gap: Point) -> Point? {
   best
 }
 
-fn Planner.reroute(edit self, chain: [Point], sink: Point) {
-  var gap = sink
-  for unit in chain {
-    next = @target(unit)
-    @spots[@index(unit)].heading = Heading { dx: i8(gap.x - unit.x), dy: i8(gap.y - unit.y) }
-    @spots[@index(unit)].is_tried = false
-    @headed.push(unit)
-    gap = next
+fn Planner.reroute(edit self, chain: [Move]) {
+  proved require every move in chain { @has(move.unit) }
+  claim never panics
+
+  for move in chain {
+    edit spot = @spots[@index(move.unit)]
+    spot.heading = move.heading
+    spot.is_tried = false
+    @headed.push(move.unit)
   }
 }
 
 // Keeps only the first `count` of the tries.
 fn Planner.forget_tries(edit self, count: Size) {
+  proved require count <= @tried.size
+  claim never panics
+
   for at in @tried[count..] { @spots[@index(at)].is_tried = false }
   @tried.truncate(count)
   @hopeless = count
 }
 
 fn Planner.read_lanes(self, ends: Ends) -> List<Lane> {
+  claim never panics
+  claim every lane in result {
+    (any _, source in ends.sources { source == lane.source })
+      and any _, sink in ends.sinks { sink == lane.sink }
+  }
+
   var lanes = List<Lane>()
   for start, source in ends.sources {
     var cells: List<Point> = [start], at = start
     for _ in 0..@headed.size {
-      if @target(at) == at { break }
+      if not @has(at) or @target(at) == at { break }
       at = @target(at)
       cells.push(at)
     }
@@ -272,9 +323,20 @@ fn Planner.target(self, unit: Point) -> Point {
 
 // Whether the flood started from a cell.
 fn Planner.is_source(self, at: Point) -> Bool {
-  @spots[@index(at)].is_flooded and @spots[@index(at)].distance == 0
+  @has(at) and @spots[@index(at)].is_flooded and @spots[@index(at)].distance == 0
 }
 
 fn Planner.has(self, at: Point) -> Bool { 0 <= at.x < @width and 0 <= at.y < @height }
 
 fn Planner.index(self, at: Point) -> Int { at.y * @width + at.x }
+
+spec fn Planner.is_near(self, at: Point) -> Bool { -1 <= at.x <= @width and -1 <= at.y <= @height }
+
+pub spec fn Lane.is_for(self, request: Request) -> Bool {
+  @source < request.sources.size and @sink < request.sinks.size
+}
+
+spec fn Ends.are_for(self, request: Request) -> Bool {
+  (every _, source in @sources { source < request.sources.size })
+    and every _, sink in @sinks { sink < request.sinks.size }
+}

@@ -1,4 +1,5 @@
 import random
+import ./materials { Cell }
 import ./pictures { Legend }
 
 const honey = Cell.material(0)
@@ -11,7 +12,7 @@ fn neighbors(at: Point) -> List<Point> {
 fn top_to_bottom(grid: Grid, budget: i128) -> Request {
   row = List.filled_by(grid.width, x => Opening { cell: Point { x, y: 0 }, cost: x })
   sinks = row.map(above => Opening { cell: above.cell.plus(0, grid.height - 1), cost: 0 })
-  Request { liquid: honey, sources: row, sinks, budget }
+  Request { liquid: 0, sources: row, sinks, budget }
 }
 
 fn plan_down(picture: Str, budget: i128) -> List<Lane> {

@@ -45,6 +45,7 @@ TableError is Shown {
 pub type Table { materials: List<Material>, densest_gas: u32, is_any_thick: Bool }
   claim @materials.size <= max_materials
   claim every material in @materials { material.viscosity is none or material.phase is :liquid }
+  claim @is_any_thick == @materials.any(material => material.viscosity is not none)
   claim every gas in @materials {
     every other in @materials {
       if gas.phase is :gas and other.phase is not :gas { gas.density < other.density }

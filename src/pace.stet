@@ -7,10 +7,13 @@
 import ./board { Board, Cause }
 import ./grid { Grid, Point }
 import ./materials { Table, Viscosity }
-import ./paths { is_short_move }
+import ./paths { is_short_move, share_side }
 
 // The viscosity that sets the pace if two cells swap, or none if neither holds a thick liquid.
 pub fn between(grid: Grid, table: Table, a: Point, b: Point) -> Viscosity? {
+  proved require grid.has_materials_below(table.size())
+  claim never panics
+
   if not table.has_thick_liquid() { return none }
   thicker(table.viscosity(grid.get(a)), table.viscosity(grid.get(b)))
 }
@@ -23,6 +26,10 @@ pub fn thicker(a: Viscosity?, b: Viscosity?) -> Viscosity? {
 
 // Whether a thick liquid keeps two cells from swapping in this step.
 pub fn holds_back(board: Board, table: Table, a: Point, b: Point) -> Bool {
+  proved require board.grid.has_materials_below(table.size())
+  proved require board.grid.has(a), board.grid.has(b)
+  claim never panics
+
   viscosity = between(board.grid, table, a, b) else return false
   not board.is_beat_of(viscosity) or is_busy(board, table, a) or is_busy(board, table, b)
 }
@@ -38,6 +45,12 @@ fn is_busy(board: Board, table: Table, at: Point) -> Bool {
 pub fn transfer(edit board: Board, table: Table, from: Point, to: Point, cause: Cause) {
   proved require is_short_move(board.grid, from, to)
   proved require board.grid.get(from) is :material(_), board.grid.get(to) is not :wall
+  proved require board.grid.has_materials_below(table.size())
+
+  // No caller moves a thick unit out of turn, or round a corner.
+  proved require not holds_back(board, table, from, to)
+  proved require between(board.grid, table, from, to) is none or share_side(from, to)
+  claim never panics
 
   board.transfer(from, to, cause)
   viscosity = between(board.grid, table, from, to) else return
@@ -48,6 +61,20 @@ pub fn transfer(edit board: Board, table: Table, from: Point, to: Point, cause: 
 
 // Whether a lane leads from one cell to another, through units of one liquid that can all move up.
 pub fn can_shift(board: Board, lane: [Point], from: Point, to: Point) -> Bool {
+  claim never panics
+  claim if result {
+    every at in lane { board.grid.has(at) }
+  }
+
+  claim if result {
+    lane.first() == from and lane.last() == to and every i in 1..lane.size {
+      share_side(lane[i - 1], lane[i])
+        and board.grid.get(lane[i - 1]) == board.grid.get(from)
+        and not board.is_waiting(lane[i - 1])
+    }
+  }
+
+  if not lane.all(at => board.grid.has(at)) { return false }
   if lane.first() != from or lane.last() != to { return false }
   for i in 1..lane.size {
     (at, next) = (lane[i - 1], lane[i])
@@ -61,5 +88,9 @@ pub fn can_shift(board: Board, lane: [Point], from: Point, to: Point) -> Bool {
 // One transfer takes a unit from end to end of a lane, but each unit in it waits as if it had
 // moved.
 pub fn hold_lane(edit board: Board, lane: [Point], viscosity: Viscosity) {
+  proved require every at in lane { board.grid.has(at) }
+  claim never panics
+  claim board.has_changes_of(old board)
+
   for i in 1..lane.size { board.hold(lane[i], viscosity) }
 }

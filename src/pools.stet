@@ -56,7 +56,7 @@ pub fn mark_restless(pools: [Pool], edit stirring: Stirring) {
   }
 }
 
-fn mark_all(spans: [Span], edit stirring: Stirring) {
+pub fn mark_all(spans: [Span], edit stirring: Stirring) {
   proved require every span in spans { stirring.has_room_for(span) }
   claim stirring.includes(old stirring) and are_marked(spans, stirring)
 

@@ -7,20 +7,20 @@
 // They're the negative cycles of a graph, which are found while searching it for shortest paths.
 import random { Rng }
 import ./board { Board, Transfer, is_replay }
-import ./contacts { Bodies, Contact, air, through_body }
+import ./contacts { Bodies, Contact, air, in_grid, through_body }
 import ./energy
 import ./grid { Grid, Point }
 import ./lanes { Opening, Planner, Request }
 import ./materials { Table, Viscosity }
 import ./pace
 import ./regions { presses_on }
-import ./runs { Span }
+import ./runs { Span, are_inside }
 
 part creeping, proofs/pressure
 
-// All the contacts through which one body can take from another, cheapest first. Those in
-// `next..end` aren't used up yet.
-data Link { taker: Size, giver: Size, next: Size, end: Size }
+// All the contacts through which one body can take from another, cheapest first, are
+// `start..end`. Those from `next` on aren't used up yet.
+data Link { taker: Size, giver: Size, start: Size, next: Size, end: Size }
 
 data Node {
   // The links through which this body takes.
@@ -45,13 +45,13 @@ type Network {
   is_unsettled: List<Bool>,
   // The rings that are waiting for the search to end, and how many more links such rings may have.
   thick_rings: List<ThickRing> = [],
-  allowance: Int,
-  planner: Planner,
+  allowance: u64,
   ranks: ProofOnly<Ranks>,
 }
   claim @viscosities.size == @is_unsettled.size == @nodes.size
   claim @bodies.can_use(@contacts) and @nodes.size == @bodies.contents.size
   claim are_links_of(@links, @contacts, @nodes.size) and are_nodes_of(@nodes, @links)
+  claim every ring in @thick_rings { is_ring(@links, ring.links) }
   claim is_tree(@nodes, @links, @ranks.of)
 
 // Returns the cells that may have more moves to make once a thick liquid lets them.
@@ -61,6 +61,7 @@ pub fn run(edit board: Board, table: Table, edit rng: Rng) -> List<Span> {
   claim terminates
   claim identical(board.start, old board.start)
   claim only_pushes(old board.grid, table, old board.transfers, board.transfers)
+  claim are_inside(result, board.grid)
 
   var network = Network.new(board, table, edit rng)
   network.turn_rings(edit board)
@@ -92,8 +93,7 @@ fn Network.new(board: Board, table: Table, edit rng: Rng) -> Network {
   Network {
     viscosities: bodies.contents.map(cell => table.viscosity(cell)),
     is_unsettled: List.filled(nodes.size, false),
-    allowance: links.size + spare_links,
-    planner: Planner.new(board.grid),
+    allowance: u64(links.size + spare_links),
     bodies,
     nodes,
     links,
@@ -132,7 +132,7 @@ fn link_up(contacts: [Contact], body_count: Size) -> (List<Node>, List<Link>) {
     } else {
       if nodes[taker].link_count == 0 { nodes[taker].first_link = links.size }
       nodes[taker].link_count += 1
-      links.push(Link { taker, giver, next: at, end: at + 1 })
+      links.push(Link { taker, giver, start: at, next: at, end: at + 1 })
     }
   }
 
@@ -146,7 +146,7 @@ fn Network.turn_rings(edit self, edit board: Board) {
   proved require is_pressed_by(board, @bodies)
   claim never panics except [energy.add]
   claim terminates
-  claim is_pushed_on(board, old board, @bodies)
+  claim identical(@bodies, old @bodies) and is_pushed_on(board, old board, @bodies)
 
   var queue = Deque<Size>()
   @nodes[air].distance = 0

@@ -170,6 +170,10 @@ internal spec fn Span.is_inside(self, grid: Grid) -> Bool {
   0 <= @y < grid.height and 0 <= @start < @end <= grid.width
 }
 
+pub spec fn are_inside(spans: [Span], grid: Grid) -> Bool {
+  every span in spans { span.is_inside(grid) }
+}
+
 internal spec fn Span.ends_by(self, y: Int, x: Int) -> Bool { @y < y or (@y == y and @end <= x) }
 
 spec fn Span.lies_on(self, below: Span) -> Bool {

@@ -6,7 +6,7 @@ import ./falling
 import ./grid { Grid, Point }
 import ./materials { MaterialId, Phase, Table }
 import ./pace
-import ./paths { is_short_move }
+import ./paths { is_short_move, share_side }
 import ./stability { View, is_all_stuck, is_held, is_stuck }
 
 pub fn run(edit board: Board, table: Table, edit rng: Rng) {
@@ -41,6 +41,9 @@ fn next_cell(board: Board, table: Table, at: Point, material: MaterialId, edit r
   claim if is_stuck(board.grid, table, at) { result is none }
   claim if result is some(to) { board.grid.get(to) is not :wall }
   claim if result is some(to) { is_short_move(board.grid, at, to) }
+  claim if result is some(to) and pace.between(board.grid, table, at, to) is not none {
+    share_side(at, to) and not pace.holds_back(board, table, at, to)
+  }
 
   if board.is_in_flight(at) or board.change_at(at) == :slide { return none }
   if falling.is_unsupported(board.grid, table, at, material) { return none }

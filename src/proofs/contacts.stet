@@ -90,3 +90,19 @@ pub proof fn through_body(bodies: Bodies, body: Size, from: Point, to: Point, gr
   regions.from_anywhere(bodies.runs.grid, bodies.table, bodies.origins[body], from, to)
   regions.pressure_avoids_walls(bodies.runs.grid, bodies.table, from, to)
 }
+
+// A contact's cells are in the grid, and so is its raft.
+pub proof fn in_grid(bodies: Bodies, contacts: [Contact]) {
+  require bodies.can_use(contacts)
+  claim every contact in contacts { contact.is_inside(bodies.runs.grid) }
+
+  prove every contact in contacts { contact.is_inside(bodies.runs.grid) } by {
+    Span { y, start: x, .. } = contact.span
+    prove bodies.has_raft(Point { x, y }, contact.raft)
+    if contact.raft != 0 { prove bodies.is_grain(x, y + contact.raft) }
+  }
+}
+
+pub spec fn Contact.is_inside(self, grid: Grid) -> Bool {
+  @span.is_inside(grid) and 0 <= @span.y + @raft < grid.height
+}

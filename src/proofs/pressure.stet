@@ -5,8 +5,8 @@ spec fn are_links_of(links: [Link], contacts: [Contact], body_count: Int) -> Boo
   every link in links {
     link.taker != link.giver
       and max(link.taker, link.giver) < body_count
-      and link.next <= link.end <= contacts.size
-      and every at in link.next..link.end {
+      and link.start <= link.next <= link.end <= contacts.size
+      and every at in link.start..link.end {
         contacts[at].taker == link.taker and contacts[at].giver == link.giver
       }
   }
@@ -124,9 +124,7 @@ spec fn Network.has_shape_of(self, other: Network) -> Bool {
     and @is_leftward == other.is_leftward
     and identical(@nodes, other.nodes)
     and @links.size == other.links.size
-    and every at, link in @links {
-      link.taker == other.links[at].taker and link.giver == other.links[at].giver
-    }
+    and every at, link in @links { link == Link { ..other.links[at], next: link.next } }
 }
 
 // Whether each body has the links that it had, and still has a distance if it had one.
@@ -202,11 +200,14 @@ spec fn is_between(at: Point, start: Point, y: Int) -> Bool {
 // Whether a board is near enough to the one that the bodies were found in. It has the same walls,
 // and a column of grains has a gap in it only if the whole column has changed.
 spec fn is_pressed_by(board: Board, bodies: Bodies) -> Bool {
-  bodies.runs.grid.has_walls_of(board.start) and every gap: Point {
-    every at: Point {
-      if board.grid.get(gap) is :empty and share_column(bodies, gap, at) { board.has_changed(at) }
+  bodies.runs.grid.has_walls_of(board.start)
+    and bodies.runs.grid.width == board.start.width
+    and bodies.runs.grid.height == board.start.height
+    and every gap: Point {
+      every at: Point {
+        if board.grid.get(gap) is :empty and share_column(bodies, gap, at) { board.has_changed(at) }
+      }
     }
-  }
 }
 
 spec fn share_column(bodies: Bodies, a: Point, b: Point) -> Bool {
@@ -311,4 +312,25 @@ proof fn shifted_whole(board: Board, before: Board, bodies: Bodies, start: Point
   require is_pressed_by(before, bodies), is_shifted(board, before, start, end)
   require start.x == end.x, bodies.has_raft(start, end.y - start.y)
   claim is_pressed_by(board, bodies)
+}
+
+// Whether a link can be made to go on from a contact.
+spec fn Link.can_resume_at(self, contact: Size) -> Bool { @start <= contact <= @end }
+
+spec fn Pick.is_in(self, links: [Link], ring: [Size]) -> Bool {
+  @at < ring.size and ring[@at] < links.size and links[ring[@at]].can_resume_at(@contact)
+}
+
+spec fn are_in(shifts: [Shift], links: [Link], ring: [Size]) -> Bool {
+  every shift in shifts {
+    shift.source.is_in(links, ring) and shift.sink.is_in(links, ring)
+  }
+}
+
+// Whether each of a ring's links has a list of its own contacts.
+spec fn are_choices(choices: [List<Size>], links: [Link], ring: [Size]) -> Bool {
+  choices.size == ring.size and every at, contacts in choices {
+    ring[at] < links.size
+      and every contact in contacts { links[ring[at]].start <= contact < links[ring[at]].end }
+  }
 }
