@@ -133,3 +133,20 @@ test "a spout runs at its full width into the air, a gas or a liquid" {
   counts = history(edit world, 60, each(0, 1), at => at.x > 20)
   expect 40 <= counts[60] <= 80 and peak(counts, 3) <= 4
 }
+
+test "a pool rests while honey elsewhere waits" {
+  var world = scene("h#.#.#.\nh#.#.#.\nh#.#.#.\nh#.#.#.\nh#h#.#.\nhhh#h#w", 1000)
+  run(edit world, 2, 0)
+  report = world.step(0)
+  expect report.transfers == []
+  expect report.pools.map(pool => pool.is_at_rest) == [false, true, true]
+}
+
+test "an area isn't at rest while its oil or its grains wait for honey to give way" {
+  // The top area has only the load, which is too heavy for the honey in the other arm.
+  load = each("o", "d")
+  var world = scene("{load}#.\n".repeat(20) + "h#h\n".repeat(6) + "hhh", 1000)
+  run(edit world, 2, 0)
+  report = world.step(0)
+  expect report.transfers == [] and report.resting_areas == []
+}

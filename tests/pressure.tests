@@ -1,4 +1,4 @@
-import pour { Material, World }
+import pour { Material, Slope, World }
 import random
 import tasks
 import ./helpers { after_steps, point, scene, settle, water }
@@ -111,4 +111,16 @@ test "a long coil of oil and water steps without a stall" {
   })
 
   expect pushes > 0
+}
+
+test "the example in README.md ends as it's shown" {
+  table = [
+    Material { phase: :liquid, density: 1000 },
+    Material { phase: :powder(Slope { rise: 2, run: 3 }), density: 300 },
+  ]
+
+  var world = World.from_picture("~##.\n".repeat(4) + "~~~~", table, "~="), rng = random.new(1)
+  expect world.add(point(3, 0), 1)
+  _ = settle(edit world, edit rng)
+  expect world.picture("~=") == ".##.\n.##=\n~##~\n~##~\n~~~~"
 }
