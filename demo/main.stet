@@ -1,10 +1,10 @@
-// An animation for the terminal: an hourglass, a tap over a bent pipe, and a tank in which oil, gas
-// and sawdust start under the water.
+// An animation for the terminal: an hourglass, a tap over a bent pipe, a tank in which oil, gas and
+// sawdust start under the water, and a clock that drips honey.
 import pour { Material, MaterialId, Point, Report, Slope, World }
 import random
 
 const water: MaterialId = 1
-const legend = ":~o=*"
+const legend = ":~o=*%"
 
 const materials: List<Material> = [
   Material { phase: :powder(Slope { rise: 2, run: 3 }), density: 1600 },  // sand
@@ -12,24 +12,25 @@ const materials: List<Material> = [
   Material { phase: :liquid, density: 800 },                              // oil
   Material { phase: :powder(Slope { rise: 1, run: 1 }), density: 300 },   // sawdust
   Material { phase: :gas, density: 1 },                                   // steam
+  Material { phase: :liquid, density: 1400, viscosity: 4 },               // honey
 ]
 
 const scene = """
-  #:::::::::::::#.........................#################
-  ##:::::::::::##.........................#...............#
-  ###:::::::::###.#.....#.................#...............#
-  ####:::::::####.#.....#...........#...#.#...............#
-  #####:::::#####.#.....#...........#...#.#...............#
-  ######:::######.#.....#...........#...#.#...............#
-  #######:#######.#.....#...........#...#.#~~~~~~~~~~~~~~~#
-  ######...######.#.....#...........#...#.#~~~~~~~~~~~~~~~#
-  ####.......####.#.....#...#####...#...#.#~~~~~~~~~~~~~~~#
-  ##...........##.#.....#...#...#...#...#.#~~~~~~~~~~~~~~~#
-  #.............#.#.....#...#.#.#...#...#.#~~~~~~~~~~~~~~~#
-  #.............#.#.....#####.#.#####...#.#oooooo*****~~~~#
-  #.............#.#...........#.........#.#oooooo*****~===#
-  #.............#.#######################.#oooooo*****~===#
-  ###############.........................#################
+  #:::::::::::::#.........................#################.#############
+  ##:::::::::::##.........................#...............#.#%%%%%%%%%%%#
+  ###:::::::::###.#.....#.................#...............#.#%%%%%%%%%%%#
+  ####:::::::####.#.....#...........#...#.#...............#.#%%%%%%%%%%%#
+  #####:::::#####.#.....#...........#...#.#...............#.#%%%%%%%%%%%#
+  ######:::######.#.....#...........#...#.#...............#.######.######
+  #######:#######.#.....#...........#...#.#~~~~~~~~~~~~~~~#.#...........#
+  ######...######.#.....#...........#...#.#~~~~~~~~~~~~~~~#.#...........#
+  ####.......####.#.....#...#####...#...#.#~~~~~~~~~~~~~~~#.#...........#
+  ##...........##.#.....#...#...#...#...#.#~~~~~~~~~~~~~~~#.#...........#
+  #.............#.#.....#...#.#.#...#...#.#~~~~~~~~~~~~~~~#.#...........#
+  #.............#.#.....#####.#.#####...#.#oooooo*****~~~~#.#...........#
+  #.............#.#...........#.........#.#oooooo*****~===#.#...........#
+  #.............#.#######################.#oooooo*****~===#.#...........#
+  ###############.........................#################.#############
   """
 
 const tap = Point { x: 19, y: 0 }
