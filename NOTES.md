@@ -2,6 +2,7 @@
 
 ## Open questions about the spec
 - **Does "existing programs build unchanged" cover one that lists every part of a type?** I took it not to. `Material` has a new field and `TableError` a new case, so a pattern that names all of a `Material`'s fields needs a `..`, and a `match` on every `TableError` needs another arm. Programs that build tables, and catch or print their errors, are unaffected.
+- **Which wins where two thick liquids meet: a channel's limit, or moving within v steps?** The limit, since it must always hold. See the rule on a liquid that a thicker one has just moved.
 
 ## Rules that must always hold
 1. The amount of each material changes only when I add or remove some.
@@ -41,3 +42,9 @@ A liquid is thick if it has a viscosity, called v here. The rules above on how s
 - Grains, bubbles and other liquids pass through it at about that speed too. Of two thick liquids, the thicker sets the pace.
 - It holds back whatever pushes it. Whatever it doesn't hold up moves as fast as ever.
 - After an edit, what's free to move starts within v steps, though a slide may still start one step later.
+- All of a thick liquid moves in the same step, one in every v, and nothing moves diagonally into or out of it. A flow keeps a steep front for as long as it has the depth.
+- A body is in free fall once nothing but air or gas is under or beside it, or once a unit has dropped clear of its pool. One that touches a wall clings, and drips away a row at a time.
+- A falling stream is caught where its row joins its own pool or lands on something. Beside a wall, it also waits behind a unit that has crept ahead of it in the last v steps.
+- A liquid that a thicker one has just moved may take up to 2v steps over its next move, since it has to keep to its own channels' limit.
+- While pressure waits on a thick liquid, no pool, gas or floating grain that's joined to it through fluids is at rest, even one that won't move in the end.
+- Where thousands of drops are mixed into a thick liquid, some pushes are put off to a later move, so a channel there may carry less than half of its limit.

@@ -1,5 +1,5 @@
 # pour
-A Stet package that pours powders, liquids and gases through a grid, for sandbox games and animated diagrams. Powders pile at their own slopes, heavy things sink, gases rise, and pressure pushes water up the far side of a bent pipe. No unit is ever made or lost.
+A Stet package that pours powders, liquids and gases through a grid, for sandbox games and animated diagrams. Powders pile at their own slopes, heavy things sink, gases rise, honey creeps, and pressure pushes water up the far side of a bent pipe. No unit is ever made or lost.
 
 Add it to your program with `stet add PATH/TO/THIS/FOLDER local/pour`.
 
@@ -49,29 +49,53 @@ A cell is empty, a wall, or one unit of a material. A material is known by its p
 | `get(at)`, `amount(material)`, `width()`, `height()` | Reads the world. |
 | `step(random_number)` | Moves everything, and returns a `Report`. Give it a new u64 each time. The same numbers give the same run. |
 
-A material has a `density` and a `phase`, which is `:liquid`, `:gas` or `:powder(Slope { rise, run })`. A table can hold 65,536 of them, and each gas has to be less dense than every liquid and powder.
+A material has a `density` and a `phase`, which is `:liquid`, `:gas` or `:powder(Slope { rise, run })`. A table can hold 65,536 of them, and each gas has to be less dense than every liquid and powder. Use real densities, such as 1 for steam, 800 for oil and 1000 for water. Small ranks such as 1, 2 and 4 sort in the right order, but balance poorly under a gas, since empty space counts as one unit denser than the densest gas.
 
 | In a `Report` | What it holds |
 |-|-|
 | `transfers` | Each move, in order: `from`, `to`, the `material`, what it `displaced`, and its `cause` (`:fall`, `:rise`, `:slide` or `:pressure`). A transfer swaps two cells, so do the same to carry your own colors or temperatures along. |
 | `pools` | Each connected body of one liquid: its `material`, `amount`, cells (as `spans` of rows), the `top` and `bottom` rows of its open `surface`, and `is_at_rest`. A surface is open if the cell above it is empty. |
-| `resting_areas` | The squares of 16 by 16 cells in which nothing moved in this step, nothing can fall, rise or slide, and every pool is at rest. Something that arrives from elsewhere can wake one. |
-| `is_at_rest` | Whether every area is at rest. If so, you can stop stepping until your next edit. |
+| `resting_areas` | The squares of 16 by 16 cells in which nothing moved in this step, nothing can fall, rise or slide, nothing is waiting for a thick liquid, and every pool is at rest. Something that arrives from elsewhere can wake one. |
+| `is_at_rest` | Whether every area is at rest. If so, you can stop stepping until your next edit. A step with no transfers isn't enough, since a thick liquid pauses between moves. |
 
 NOTES.md has the finer rules of movement.
+
+## Thick liquids
+A liquid can have a `viscosity`, from 1 to 1,000. It's the number of steps, v, that the liquid takes to move by one cell. A table that gives one to a powder or a gas fails with `not_a_liquid`.
+
+```stet
+honey = Material { phase: :liquid, density: 1400, viscosity: 10 }
+```
+
+- A gap or pipe that's w cells wide passes at most w units in any v steps, however long it is. So a tank with a hole in its floor is a clock.
+- It spreads by about one cell in v steps, and grains, bubbles and other liquids pass through it at that speed. Water behind a plug of it has to wait too.
+- A drop in free fall still falls one cell a step, though it may cling for up to v steps first.
+- It settles by the same rules as any liquid, only later.
+
+| Viscosity to try | For |
+|-|-|
+| None | Water that levels as fast through a crack as through a gate |
+| 1 | Water that respects its pipes, for valves and water clocks |
+| 3 | Oil or paint |
+| 10 | Honey |
+| 30 | Mud |
+| 100 | Lava |
+| 1,000 | Pitch |
 
 ## Speed
 The mean time of a step, on one core, from bench/main.stet:
 
-| Grid | A still lake | A broken dam | Every cell drawn at random |
-|-|-|-|-|
-| 256 by 256 | 0.1 ms | 0.7 ms | 11 ms |
-| 1024 by 1024 | 1.6 ms | 10 ms | 280 ms |
+| Grid | A still lake | A broken dam | A broken dam of thick liquid | Every cell drawn at random |
+|-|-|-|-|-|
+| 256 by 256 | 0.1 ms | 0.7 ms | 2.5 ms | 11 ms |
+| 1024 by 1024 | 1.6 ms | 10 ms | 40 ms | 280 ms |
 
-A grid that's packed with mixed fluids can take several times as long as the last column. Two kinds of scene cost more for each cell as they grow, even at rest, because each unit looks a long way for somewhere to slide: hundreds of tall towers of a very steep powder, and rows of hundreds of liquids in order of density. At 1024 by 1024, a step of either takes a second or two.
+The thick dam has a viscosity of 1, which is the most work. A thicker liquid does most of its work in one step of every v.
+
+A grid that's packed with mixed fluids can take several times as long as the last column, and up to 15 times in a step where thick ones move. Two kinds of scene cost more for each cell as they grow, even at rest, because each unit looks a long way for somewhere to slide: hundreds of tall towers of a very steep powder, and rows of hundreds of liquids in order of density. At 1024 by 1024, a step of either takes a second or two.
 
 ## What's proved
-These hold for any grid, table, edits and random numbers. They're claims on `World`'s methods in pour.stet, with one in src/pictures.stet, and they assume that Stet's own libraries work and that memory doesn't run out.
+These hold for any grid, table, edits and random numbers, with or without thick liquids. They're claims on `World`'s methods in pour.stet, with one in src/pictures.stet, and they assume that Stet's own libraries work and that memory doesn't run out.
 - **Amounts.** A step changes the amount of no material, and moves no wall. An edit changes only its own cell, and an amount only by the unit that it adds or removes.
 - **Walls.** Nothing passes through a wall, even diagonally: the two ends of each transfer are joined by a path through the sides of cells that aren't walls. Only pressure moves a unit further than a neighboring cell in one transfer.
 - **Pressure.** It carries the unit that a transfer names as its `material` only through connected cells of its own material, as they lay before the step's first push. The unit lands beside one of those, or at the far end of a column of grains that's right above or below one, and swaps with what's there. Within such a column, things shift by one cell at a time. Where a `displaced` unit ends up is only tested, and with it that water can't jump between beakers that share a gas.
@@ -87,11 +111,16 @@ The proofs would allow a world that never moves or never rests. These are tested
 - A world comes to rest and stays so: from a fresh start, after edits to a resting world, and with densities and slopes at their limits.
 - The liquids of a resting world balance by weight.
 - A liquid or a gas that pressure displaces ends up beside its own body.
-- After an edit, units fall, rise and are pushed in the next step, though a slide may start a step later.
+- After an edit, units that no thick liquid holds up fall, rise and are pushed in the next step, though a slide may start a step later.
 - The same random numbers give the same run, and a picture reads back as the same cells.
 - Each transfer's `cause`, and each pool's `amount`, `surface` and place in the list.
 - A pool isn't at rest while something moves in it or against it, and a world is at rest just when all of its areas are.
 
-That a step doesn't stall is tested on random mixes of fluids in tanks, coils and sponges.
+So are these, for thick liquids:
+- No more passes a wall than its gaps and the viscosity allow. Parts of that are proved in src/pace.stet: outside free fall and pressure, a thick unit moves only through the side of a cell and when its wait is over. Each push is checked, as it's made, to have a file of units that are ready. That those add up to the limit is only tested.
+- A world comes to rest, level, layered and balanced, and stays so. Nothing is said to be at rest while it waits for pressure. (For a fall, a rise or a slide, that's proved above.)
+- A unit clings for at most v steps, and what an edit frees starts within v steps. Both are tested only on tables with one viscosity.
 
-These are tested on examples alone: how fast things move, that a pile isn't flatter than its slope, that a pool levels under a gas, and the balance of gases and floating grains.
+That a step doesn't stall is tested on random mixes of fluids, thin and thick, in tanks, coils and sponges.
+
+These are tested on examples alone: how fast things move, that a channel carries at least half of its limit, that a pile isn't flatter than its slope, that a pool levels under a gas, and the balance of gases and floating grains.
