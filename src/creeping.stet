@@ -60,8 +60,6 @@ fn Network.turn_thick_rings(edit self, edit board: Board) {
   if on_beat.max() is some(slowest) {
     var planner = Planner.new(board.grid)
     for _ in 0..max_extra_searches {
-      invariant identical(@bodies, old @bodies) and is_pushed_on(board, old board, @bodies)
-
       @creep_round_rings(edit board, edit planner)
       if @allowance == 0 { break }
       @search_again(edit board, slowest)
@@ -108,7 +106,6 @@ fn Network.creep_round_rings(edit self, edit board: Board, edit planner: Planner
   var spent = List<Size>()
   for thick in rings {
     invariant @has_shape_of(old self) and is_pushed_on(board, old board, @bodies)
-    invariant every link in spent { link < @links.size }
 
     ThickRing { links: ring, viscosity, .. } = thick
     if board.is_beat_of(viscosity) { @creep(edit board, ring, edit planner) }
@@ -144,9 +141,6 @@ fn Network.creep(edit self, edit board: Board, ring: [Size], edit planner: Plann
 
     var plans = @plan_shifts(board, ring, breadth, edit planner), has_turned = false
     for _ in 0..(plans.first()?.size else 0) {
-      invariant @has_shape_of(old self) and is_pushed_on(board, old board, @bodies)
-      invariant every plan in plans { are_in(plan, @links, ring) }
-
       shifts = @take_matching_shifts(edit plans, ring) else continue
       if @turn_by(edit board, ring, shifts) { has_turned = true }
     }

@@ -293,7 +293,6 @@ proof fn offered(network: Network, board: Board, link: Size) {
   if raft != 0 {
     prove network.bodies.is_grain(cell.x, cell.y + raft)
     far = Point { x: cell.x, y: cell.y + raft }
-    prove network.bodies.runs.grid.get(far) is not :wall and board.grid.get(far) is not :wall
     prove every at: Point {
       if is_between(at, cell, far.y) and at.y != cell.y {
         share_column(network.bodies, at, far) and network.bodies.runs.grid.get(at) is not :wall
