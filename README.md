@@ -117,7 +117,7 @@ The proofs would allow a world that never moves or never rests. These are tested
 - A pool isn't at rest while something moves in it or against it, and a world is at rest just when all of its areas are.
 
 So are these, for thick liquids:
-- No more passes a wall than its gaps and the viscosity allow. Parts of that are proved in src/pace.stet: outside free fall and pressure, a thick unit moves only through the side of a cell and when its wait is over. Each push is checked, as it's made, to have a file of units that are ready. That those add up to the limit is only tested.
+- No more passes a wall than its gaps and the viscosity allow. Falls, rises and slides other than free fall are proved to pass the test of pace in src/pace.stet, and each push is checked against it as it's made. That this test adds up to the limit is only tested.
 - A world comes to rest, level, layered and balanced, and stays so. Nothing is said to be at rest while it waits for pressure. (For a fall, a rise or a slide, that's proved above.)
 - A unit clings for at most v steps, and what an edit frees starts within v steps. Both are tested only on tables with one viscosity.
 
