@@ -51,6 +51,7 @@ pub fn transfer(edit board: Board, table: Table, from: Point, to: Point, cause: 
   proved require not holds_back(board, table, from, to)
   proved require between(board.grid, table, from, to) is none or share_side(from, to)
   claim never panics
+  claim cause is :pressure or board.adds_no_pressure_to(old board)
 
   board.transfer(from, to, cause)
   viscosity = between(board.grid, table, from, to) else return
