@@ -1,19 +1,19 @@
 # Notes
 
 ## Open questions about the spec
-- **Does "existing programs build unchanged" cover one that lists every part of a type?** I took it not to. `Material` has a new field and `TableError` a new case, so a pattern that names all of a `Material`'s fields needs a `..`, and a `match` on every `TableError` needs another arm. Programs that build tables, and catch or print their errors, are unaffected.
-- **Which wins where two thick liquids meet: a channel's limit, or moving within v steps?** The limit, since it must always hold. See the rule on a liquid that a thicker one has just moved.
+- **May `force_wall` send a unit to a nearest empty cell that's behind a wall?** I took it not to, since nothing passes through a wall, and a valve would leak through the side of its pipe. So cells are counted along the shortest way round any walls, and a full, sealed vessel has no room, even with empty cells just outside. Wherever the ticket's count can be made without crossing a wall, the unit goes just where the ticket says.
 
 ## Rules that must always hold
 1. The amount of each material changes only when I add or remove some.
-2. Nothing passes through a wall, even diagonally, and a step never moves a wall.
+2. Nothing passes through a wall, even diagonally, whether a step or an edit moves it. A step never moves a wall.
 3. A pool is a whole connected body of one liquid, and is declared at rest only when its open surfaces are within one cell of level.
-4. The transfers tell me all that happened: replaying them on the old grid gives the new one.
+4. The transfers tell me all that happened in a step: replaying them on the old grid gives the new one.
 5. Left alone, everything comes to rest, and then stays so until I change something. No pool, area or world is at rest while something in it is only waiting to move.
 6. At rest, no pile is steeper than its slope, nothing lies on a lighter liquid or gas, and liquids balance by weight, whatever their viscosity.
 7. The same grid, edits and random numbers give the same run.
 8. Pressure carries a unit only through its own body of fluid, and past any grains that float against it. Nothing jumps through the air.
-9. Through a gap or pipe w cells wide, at most w units of a liquid with viscosity v pass in any v steps in a row, however they're moved. Only a stream that's already in free fall is exempt.
+9. Through a gap or pipe w cells wide, at most w units of a liquid with viscosity v pass in any v steps in a row, however they're moved. Only a stream that's already in free fall, and the move that `force_wall` makes, are exempt.
+10. A wall that's said to be built is there, and a unit that it moved aside is where it's said to be. No other cell changes.
 
 ## Other rules
 - A pool is one liquid, so oil lying on water is two pools.
@@ -25,6 +25,7 @@
 - A unit in free fall neither slides nor presses on what's below it, unless its row joins it to some of the same fluid that has landed. A stream lands one unit a step.
 - A unit may make several transfers in one step, such as a fall and then a slide.
 - After an edit, units fall, rise and are pushed in the very next step. A slide may start one step later, and the world isn't at rest meanwhile.
+- A unit that `force_wall` moves aside passes any other units, however far it has to go, and may land on either side of the new wall. It then moves like a unit that was just added there, so it joins a stream that's right above or below it.
 - A slope is kept to the nearest whole cell above it: over d columns, a pile drops by at most d × rise / run, rounded up. That's the same under a lighter liquid or gas.
 - No powder sinks through another, and nothing sinks or rises through a material of its own density.
 - A powder that's at least as dense as a liquid holds it back like a wall, from the side or from below. A lighter one floats, and sinks in by its weight. Any grains that lie on a liquid are lifted by enough pressure, even dense ones.
@@ -33,6 +34,7 @@
 - A trapped gas can't be squeezed, and keeps liquid out. Empty space is never trapped and has no suction, so a bell fills, a closed tank drains, and a siphon doesn't run.
 - A legend can't use a line ending or a byte order mark. A picture of a world with no cells may not keep its width and height.
 - Adding a material that isn't in the table is the caller's bug, and panics.
+- A new version may add a field or a case to a type, so a program that lists every part of one may need a line changed.
 
 ### Thick liquids
 A liquid is thick if it has a viscosity, called v here. The rules above on how soon things move give way to these.
@@ -45,6 +47,6 @@ A liquid is thick if it has a viscosity, called v here. The rules above on how s
 - All of a thick liquid moves in the same step, one in every v, and nothing moves diagonally into or out of it. A flow keeps a steep front for as long as it has the depth.
 - A body is in free fall once nothing but air or gas is under or beside it, or once a unit has dropped clear of its pool. One that touches a wall clings, and drips away a row at a time.
 - A falling stream is caught where its row joins its own pool or lands on something. Beside a wall, it also waits behind a unit that has crept ahead of it in the last v steps.
-- A liquid that a thicker one has just moved may take up to 2v steps over its next move, since it has to keep to its own channels' limit.
+- A liquid that a thicker one has just moved may take up to 2v steps over its next move, since a channel's limit outranks moving within v steps.
 - While pressure waits on a thick liquid, no pool, gas or floating grain that's joined to it through fluids is at rest, even one that won't move in the end.
 - Where thousands of drops are mixed into a thick liquid, some pushes are put off to a later move, so a channel there may carry less than half of its limit.
