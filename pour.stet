@@ -13,6 +13,7 @@ import ./src/pictures { Legend }
 import ./src/pools
 import ./src/pressure
 import ./src/rest { Stirring }
+import ./src/room
 import ./src/runs { Runs }
 import ./src/sliding
 import ./src/stability
@@ -58,6 +59,9 @@ pub data Report {
   // Whether every area is at rest. If so, nothing will move again until the world is edited.
   is_at_rest: Bool,
 }
+
+// What `force_wall` did. `built` has the cell that the unit went to, or none if there was no unit.
+pub type WallOutcome = built(Point?) | refused
 
 // Makes an empty world. From here on, a material is known by its position in `table`.
 pub fn World.new(width: Size, height: Size, table: [Material]) -> World fails TableError {
@@ -214,6 +218,19 @@ pub fn World.add_wall(edit self, at: Point) -> Bool {
   claim every id: MaterialId { @amount(id) == (old self).amount(id) }
 
   @change(at, :empty, :wall)
+}
+
+// Builds a wall even if the cell holds a unit, which goes to the nearest empty cell that it can
+// reach without crossing a wall. It's refused, and changes nothing, if the unit can reach none, or
+// the cell is already a wall or is outside the grid.
+pub fn World.force_wall(edit self, at: Point) -> WallOutcome {
+  :material(material) = @get(at) else return if @add_wall(at) { :built(none) } else { :refused }
+  to = room.nearest(@board.grid, at) else return :refused
+
+  // The wall goes first, or a falling unit that's put on top of it would still count as falling.
+  @board.set(at, :wall)
+  @board.set(to, :material(material))
+  :built(to)
 }
 
 // Knocks a wall down. Returns false if there's none there, or the point is outside the grid.
