@@ -86,13 +86,14 @@ fn random_grid(table: [Material], edit rng: random.Rng) -> World {
   world
 }
 
-// Tries one of the four edits, on a cell or just outside the grid.
+// Tries one of the five edits, on a cell or just outside the grid.
 pub fn random_edit(edit world: World, table: [Material], edit rng: random.Rng) {
   at = point(rng.below(world.width() + 1), rng.below(world.height() + 1))
-  match rng.below(4) {
+  match rng.below(5) {
     0 => _ = world.add(at, u16(rng.below(table.size)))
     1 => _ = world.remove(at)
     2 => _ = world.add_wall(at)
+    3 => _ = world.force_wall(at)
     else => _ = world.remove_wall(at)
   }
 }

@@ -27,6 +27,27 @@ pub fn regions(world: World, joins: fn(Cell, Cell) -> Bool) -> Map<Point, Int> {
   found
 }
 
+// How many cells away each cell is, along rows and columns, without crossing a wall.
+fn distances(world: World, from: Point) -> Map<Point, Int> {
+  var found = Map.of_pairs([(from, 0)])
+  loop {
+    before = copy found
+    for at, distance in before {
+      for next in neighbors(at) {
+        if world.get(next) is not :wall and not found.has(next) { found[next] = distance + 1 }
+      }
+    }
+
+    if found.size == before.size { return found }
+  }
+}
+
+// Where a unit goes if a wall is built on it.
+pub fn room_for(world: World, unit: Point) -> Point? {
+  empty = distances(world, unit).entry_list().filter(entry => world.get(entry.key) is :empty)
+  empty.min_by(entry => (entry.value, entry.key.y, entry.key.x))?.key
+}
+
 pub fn cells_of(pool: Pool) -> List<Point> {
   pool.spans.flat_map(
     span => List.filled_by(span.end - span.start, i => point(span.start + i, span.y))
