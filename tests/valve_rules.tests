@@ -71,6 +71,26 @@ test "no unit leaves its chamber, and none is refused while its chamber has room
   })
 }
 
+test "it finds room that's a long way off, through a maze" (seed: u64) {
+  var rng = random.new(seed), world = World.new(1 + rng.below(80), 1 + rng.below(80), materials)
+  wall_share = rng.float() * 0.4
+  for at in points(world) {
+    if rng.chance(wall_share) {
+      expect world.add_wall(at)
+    } else if rng.chance(0.999) {
+      expect world.add(at, water)
+    }
+  }
+
+  at = point(rng.below(world.width()), rng.below(world.height()))
+  _ = world.remove_wall(at)
+  _ = world.add(at, water)
+  match model.room_for(world, at) {
+    some(to) => expect world.force_wall(at) == :built(to)
+    none => expect world.force_wall(at) == :refused
+  }
+}
+
 test "with room nearby, a brush does no more work in a large grid than in a small one" {
   size = each(32, 1024)
   var lake = World.new(size, size, materials)
