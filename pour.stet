@@ -9,6 +9,7 @@ import ./src/energy
 import ./src/falling
 import ./src/grid
 import ./src/materials
+import ./src/paths
 import ./src/pictures { Legend }
 import ./src/pools
 import ./src/pressure
@@ -224,6 +225,25 @@ pub fn World.add_wall(edit self, at: Point) -> Bool {
 // reach without crossing a wall. It's refused, and changes nothing, if the unit can reach none, or
 // the cell is already a wall or is outside the grid.
 pub fn World.force_wall(edit self, at: Point) -> WallOutcome {
+  claim never panics
+  claim every id: MaterialId { @amount(id) == (old self).amount(id) }
+
+  // It does just what it says.
+  claim match result {
+    :refused => identical(self, old self)
+    :built(none) => (old self).get(at) is :empty and @is_edit_of(old self, at, :wall)
+    :built(some(to)) => @has_moved_aside(old self, at, to)
+  }
+
+  // The unit crosses no wall, and goes no further than it has to.
+  claim if result is :built(some(to)) {
+    paths.connects(old @board.grid, at, to) and room.is_nearest(old @board.grid, at, to)
+  }
+
+  claim if result is :refused {
+    (old self).get(at) is not :empty and room.is_shut_in(old @board.grid, at)
+  }
+
   :material(material) = @get(at) else return if @add_wall(at) { :built(none) } else { :refused }
   to = room.nearest(@board.grid, at) else return :refused
 
@@ -253,6 +273,17 @@ fn World.change(edit self, at: Point, expected: Cell, cell: Cell) -> Bool {
 // Whether this world has `cell` at one point, and otherwise the cells of `before`.
 pub spec fn World.is_edit_of(self, before: World, at: Point, cell: Cell) -> Bool {
   @get(at) == cell and @board.grid.differs_only_at(before.board.grid, at)
+}
+
+// Whether this world is `before`, with a wall in place of one unit, and that unit in an empty cell.
+pub spec fn World.has_moved_aside(self, before: World, from: Point, to: Point) -> Bool {
+  before.get(from) is :material(_)
+    and before.get(to) is :empty
+    and @get(from) is :wall
+    and @get(to) == before.get(from)
+    and @width() == before.width()
+    and @height() == before.height()
+    and every at: Point { at == from or at == to or @get(at) == before.get(at) }
 }
 
 // Whether every cell is at rest that the report says is: those of its resting areas, or all of
