@@ -1,7 +1,7 @@
 // How much of a thick liquid pressure moves through gaps and pipes.
 import pour { Point, Viscosity, World }
 import random
-import ./helpers { settle }
+import ./helpers { point, settle }
 import ./thick { count, honey, legend, run, scene, syrup, water }
 
 // Honey on the left of a wall, which has a gap at the floor.
@@ -62,6 +62,25 @@ test "a hole of any width keeps to its rate until the tank is nearly dry" (seed:
   bottom = world.height() - 10
   counts = history(edit world, 200 * v / width, seed, at => at.y >= bottom)
   expect peak(counts, v) <= width and counts[counts.size - 1] >= 90
+}
+
+test "the steps keep to a hole's rate while walls are built in the honey" (seed: u64) {
+  var rng = random.new(seed)
+  (width, v) = (1 + rng.below(3), Viscosity(u16(1 + rng.below(6))))
+  floor = "#####" + ".".repeat(width) + "#".repeat(7 - width) + "\n"
+  (full, empty) = ("h".repeat(12) + "\n", ".".repeat(12) + "\n")
+  var world = scene(full.repeat(8) + floor.repeat(1 + rng.below(3)) + empty.repeat(10), v)
+
+  // What an edit moves out of the tank isn't counted.
+  var drained: List<Int> = [0]
+  for step in 0..60 {
+    at = point(rng.below(12), 5 + rng.below(3))
+    if world.force_wall(at) is :built(_) { expect world.remove_wall(at) }
+    counts = history(edit world, 1, rng.next(), cell => cell.y >= 8)
+    drained.push(drained[step] + counts[1] - counts[0])
+  }
+
+  expect 1 <= peak(drained, v) <= width
 }
 
 test "honey spreads at about one cell in v steps" {
