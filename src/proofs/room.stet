@@ -39,10 +39,6 @@ proof fn by_route(grid: Grid, route: Route, from: Point, to: Point, steps: Int) 
   claim is_within(grid, from, to, steps)
 }
 
-proof fn by_fewer(grid: Grid, from: Point, to: Point, fewer: Int, steps: Int) {
-  claim if fewer <= steps and is_within(grid, from, to, fewer) { is_within(grid, from, to, steps) }
-}
-
 proof fn step_on(grid: Grid, from: Point, at: Point, next: Point, steps: Int) {
   require share_side(at, next), grid.get(next) is not :wall
   claim if is_within(grid, from, at, steps) { is_within(grid, from, next, steps + 1) }
@@ -117,7 +113,6 @@ proof fn rings_follow(
     if is_at(grid, from, next, distance + 1) { outer.has(next) }
   } by {
     step_back(grid, from, next, distance)
-    by_fewer(grid, from, next, distance - 1, distance)
   }
 
   prove every next: Point {
@@ -126,6 +121,7 @@ proof fn rings_follow(
     prove every at: Point {
       if ring.has(at) and share_side(at, next) { is_at(grid, from, next, distance + 1) }
     } by {
+      // A neighbor is at most one step further away, and at most one nearer.
       step_on(grid, from, at, next, distance)
       step_on(grid, from, next, at, distance - 2)
       colors_alternate(grid, from, at, distance)
@@ -143,20 +139,6 @@ proof fn first_is_nearest(grid: Grid, from: Point, ring: Set<Point>, distance: I
   }
 
   claim connects(grid, from, to) and is_nearest(grid, from, to)
-
-  prove every at: Point {
-    every steps: Int {
-      (if steps < distance and is_within(grid, from, at, steps) {
-        is_within(grid, from, at, distance - 1)
-      })
-    }
-  }
-
-  prove every steps: Int {
-    if steps >= distance { is_within(grid, from, to, steps) }
-  } by {
-    by_fewer(grid, from, to, distance, steps)
-  }
 }
 
 proof fn none_beyond(grid: Grid, from: Point, to: Point, distance: Int, steps: Int) {
@@ -164,13 +146,11 @@ proof fn none_beyond(grid: Grid, from: Point, to: Point, distance: Int, steps: I
   claim if is_within(grid, from, to, steps) { is_within(grid, from, to, distance - 1) }
   decreases max(steps, 0)
 
-  if steps <= distance {
-    by_fewer(grid, from, to, steps, distance)
-  } else if is_at(grid, from, to, steps) {
+  if steps <= distance { return }
+  if is_at(grid, from, to, steps) {
     step_back(grid, from, to, steps - 1)
     prove every at: Point { not is_at(grid, from, at, steps - 1) } by {
       none_beyond(grid, from, at, distance, steps - 1)
-      by_fewer(grid, from, at, distance - 1, steps - 2)
     }
   } else {
     none_beyond(grid, from, to, distance, steps - 1)
@@ -188,7 +168,6 @@ proof fn last_ring_shuts_in(grid: Grid, from: Point, ring: Set<Point>, distance:
     prove every route: Route {
       if is_path(grid, route.cells, from, at) { is_within(grid, from, at, distance - 1) }
     } by {
-      by_route(grid, route, from, at, route.cells.size)
       none_beyond(grid, from, at, distance, route.cells.size)
     }
   }
@@ -201,7 +180,6 @@ proof fn fewer_beyond(grid: Grid, from: Point, at: Point, distance: Int, x: Size
   decreases (max(grid.height - y, 0), max(grid.width - x, 0))
 
   if y < grid.height and x < grid.width {
-    by_fewer(grid, from, Point { x, y }, distance - 1, distance)
     fewer_beyond(grid, from, at, distance, x + 1, y)
   } else if y < grid.height {
     fewer_beyond(grid, from, at, distance, 0, y + 1)
