@@ -2,6 +2,7 @@
 
 ## Open questions about the spec
 - **May `force_wall` send a unit to a nearest empty cell that's behind a wall?** I took it not to, since nothing passes through a wall, and a valve would leak through the side of its pipe. So cells are counted along the shortest way round any walls, and a full, sealed vessel has no room, even with empty cells just outside. Wherever the ticket's count can be made without crossing a wall, the unit goes just where the ticket says.
+- **If `force_wall` moves a thick unit into a channel, does it count toward the limit as it leaves?** I took it not to, since the edit's move brought it part of the way. It starts within v steps, like a unit that's added there, so it may follow the one ahead by less than v steps.
 
 ## Rules that must always hold
 1. The amount of each material changes only when I add or remove some.
@@ -12,7 +13,7 @@
 6. At rest, no pile is steeper than its slope, nothing lies on a lighter liquid or gas, and liquids balance by weight, whatever their viscosity.
 7. The same grid, edits and random numbers give the same run.
 8. Pressure carries a unit only through its own body of fluid, and past any grains that float against it. Nothing jumps through the air.
-9. Through a gap or pipe w cells wide, at most w units of a liquid with viscosity v pass in any v steps in a row, however they're moved. Only a stream that's already in free fall, and the move that `force_wall` makes, are exempt.
+9. Through a gap or pipe w cells wide, at most w units of a liquid with viscosity v pass in any v steps in a row, however they're moved. Only a stream that's already in free fall, and a unit that `force_wall` moves into or through the channel, are exempt.
 10. A wall that's said to be built is there, and a unit that it moved aside is where it's said to be. No other cell changes.
 
 ## Other rules

@@ -45,6 +45,7 @@ A cell is empty, a wall, or one unit of a material. A material is known by its p
 | `World.new(width, height, materials)` | Makes an empty world. |
 | `World.from_picture(text, materials, legend)`, `picture(legend)` | Reads or draws a world as text: `#` is a wall, `.` is empty, and the legend has a character for each material. |
 | `add(at, material)`, `add_wall(at)` | Fills an empty cell. Returns false if the cell isn't empty, as when a stream backs up to your tap. |
+| `force_wall(at)` | Builds a wall even if the cell holds a unit, and moves that unit aside. See "Valves and dams". |
 | `remove(at)`, `remove_wall(at)` | Empties a cell of its unit, or of its wall. |
 | `get(at)`, `amount(material)`, `width()`, `height()` | Reads the world. |
 | `step(random_number)` | Moves everything, and returns a `Report`. Give it a new u64 each time. The same numbers give the same run. |
@@ -59,6 +60,20 @@ A material has a `density` and a `phase`, which is `:liquid`, `:gas` or `:powder
 | `is_at_rest` | Whether every area is at rest. If so, you can stop stepping until your next edit. A step with no transfers isn't enough, since a thick liquid pauses between moves. |
 
 NOTES.md has the finer rules of movement.
+
+## Valves and dams
+`force_wall(at)` shuts a valve on a full pipe, or draws a dam across a lake, without losing a unit. It returns a `WallOutcome`:
+
+| Outcome | What happened |
+|-|-|
+| `:built(some(to))` | The wall is built, and the unit that was there is at `to`. Carry its color along now, since the next step's transfers don't repeat this move. |
+| `:built(none)` | The cell was empty, and now has a wall. |
+| `:refused` | Nothing changed. The cell is already a wall or is outside the grid, or there's no room for its unit. |
+
+- The unit goes to the nearest empty cell, counting along rows and columns, so a diagonal neighbor is two away. Of cells equally near, it takes the highest, and then the leftmost. No other unit moves.
+- It never passes through a wall, so the count goes round any that are in the way. A valve doesn't leak through the side of its pipe, and can't be shut in a vessel that's sealed and full.
+- Powders, liquids and gases are treated alike. A thick liquid moves at once too, and this doesn't count toward a channel's limit.
+- Things then start to move as after any other edit.
 
 ## Thick liquids
 A liquid can have a `viscosity`, from 1 to 1,000. It's the number of steps, v, that the liquid takes to move by one cell. A table that gives one to a powder or a gas fails with `not_a_liquid`.
@@ -94,10 +109,13 @@ The thick dam has a viscosity of 1, which is the most work. A thicker liquid doe
 
 A grid that's packed with mixed fluids can take several times as long as the last column, and up to 15 times in a step where thick ones move. Two kinds of scene cost more for each cell as they grow, even at rest, because each unit looks a long way for somewhere to slide: hundreds of tall towers of a very steep powder, and rows of hundreds of liquids in order of density. At 1024 by 1024, a step of either takes a second or two.
 
+The time of `force_wall` depends on how many cells are nearer than the room that it finds, and not on the grid's size. With room five cells away, it takes 0.005 ms. To find that there's none, it searches the whole vessel, which takes 7 ms for a full grid of 256 by 256, and 115 ms at 1024 by 1024. These are from bench/walls.stet, on a machine whose steps take two to three times as long as the table's.
+
 ## What's proved
 These hold for any grid, table, edits and random numbers, with or without thick liquids. They're claims on `World`'s methods in pour.stet, with one in src/pictures.stet, and they assume that Stet's own libraries work and that memory doesn't run out.
-- **Amounts.** A step changes the amount of no material, and moves no wall. An edit changes only its own cell, and an amount only by the unit that it adds or removes.
+- **Amounts.** A step changes the amount of no material, and moves no wall. An edit other than `force_wall` changes only its own cell, and an amount only by the unit that it adds or removes.
 - **Walls.** Nothing passes through a wall, even diagonally: the two ends of each transfer are joined by a path through the sides of cells that aren't walls. Only pressure moves a unit further than a neighboring cell in one transfer.
+- **Valves.** If `force_wall` says that it built a wall, the wall is there, any unit that was there is in the empty cell that it names, and no other cell or amount changes. The unit has a path to that cell through the sides of cells that aren't walls. No empty cell has a shorter one, and a tie goes to the highest and then the leftmost. It's refused only for a wall, a point outside the grid, or a unit that walls cut off from every empty cell, and then nothing changes. It always ends, and never panics.
 - **Pressure.** It carries the unit that a transfer names as its `material` only through connected cells of its own material, as they lay before the step's first push. The unit lands beside one of those, or at the far end of a column of grains that's right above or below one, and swaps with what's there. Within such a column, things shift by one cell at a time. Where a `displaced` unit ends up is only tested, and with it that water can't jump between beakers that share a gas.
 - **Transfers.** Swapping the cells of each transfer, in order, turns the old grid into the new one, and each names what its two cells held.
 - **Pools.** Each pool is a whole connected body of one liquid, and each unit of liquid is in exactly one. If a pool is declared at rest, all of that body's open surfaces are within one cell of level.
@@ -112,6 +130,7 @@ The proofs would allow a world that never moves or never rests. These are tested
 - The liquids of a resting world balance by weight.
 - A liquid or a gas that pressure displaces ends up beside its own body.
 - After an edit, units that no thick liquid holds up fall, rise and are pushed in the next step, though a slide may start a step later.
+- After `force_wall`, a run goes on just as if the other edits had moved the unit and built the wall.
 - The same random numbers give the same run, and a picture reads back as the same cells.
 - Each transfer's `cause`, and each pool's `amount`, `surface` and place in the list.
 - A pool isn't at rest while something moves in it or against it, and a world is at rest just when all of its areas are.
@@ -123,4 +142,4 @@ So are these, for thick liquids:
 
 That a step doesn't stall is tested on random mixes of fluids, thin and thick, in tanks, coils and sponges.
 
-These are tested on examples alone: how fast things move, that a channel carries at least half of its limit, that a pile isn't flatter than its slope, that a pool levels under a gas, and the balance of gases and floating grains.
+These are tested on examples alone: how fast things move, that `force_wall` is as quick in a large grid as in a small one, that a channel carries at least half of its limit, that a pile isn't flatter than its slope, that a pool levels under a gas, and the balance of gases and floating grains.
