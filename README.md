@@ -112,14 +112,15 @@ A grid that's packed with mixed fluids can take several times as long as the las
 The time of `force_wall` depends on how many cells are nearer than the room that it finds, and not on the grid's size. With room five cells away, it takes 0.005 ms. To find that there's none, it searches the whole vessel, which takes 7 ms for a full grid of 256 by 256, and 115 ms at 1024 by 1024. These are from bench/walls.stet, on a machine whose steps take two to three times as long as the table's.
 
 ## What's proved
-These hold for any grid, table, edits and random numbers, with or without thick liquids. They're claims on `World`'s methods in pour.stet, with one in src/pictures.stet, and they assume that Stet's own libraries work and that memory doesn't run out.
+These hold for any grid, table, edits and random numbers, with or without thick liquids. They're claims in pour.stet, src/room.stet and src/pictures.stet, and they assume that Stet's own libraries work and that memory doesn't run out.
 - **Amounts.** A step changes the amount of no material, and moves no wall. An edit other than `force_wall` changes only its own cell, and an amount only by the unit that it adds or removes.
 - **Walls.** Nothing passes through a wall, even diagonally: the two ends of each transfer are joined by a path through the sides of cells that aren't walls. Only pressure moves a unit further than a neighboring cell in one transfer.
-- **Valves.** If `force_wall` says that it built a wall, the wall is there, any unit that was there is in the empty cell that it names, and no other cell or amount changes. The unit has a path to that cell through the sides of cells that aren't walls. No empty cell has a shorter one, and a tie goes to the highest and then the leftmost. It's refused only for a wall, a point outside the grid, or a unit that walls cut off from every empty cell, and then nothing changes. It always ends, and never panics.
-- **Pressure.** It carries the unit that a transfer names as its `material` only through connected cells of its own material, as they lay before the step's first push. The unit lands beside one of those, or at the far end of a column of grains that's right above or below one, and swaps with what's there. Within such a column, things shift by one cell at a time. Where a `displaced` unit ends up is only tested, and with it that water can't jump between beakers that share a gas.
+- **Valves.** If `force_wall` says that it built a wall, the wall is there, any unit that was there is in the empty cell that it names, and no other cell or amount changes. It's refused only for a wall, a point outside the grid, or a unit that walls cut off from every empty cell, and then nothing changes. It never panics, and its search for room always ends.
+- **Nearest room.** `force_wall` moves a unit to the nearest empty cell, counting round walls but through any material. A tie goes to the highest, and then the leftmost.
+- **Pressure.** A unit that's pushed travels only through its own body of liquid or gas, as that lay before the step's first push. It comes out beside that body, or at the far end of a column of grains right above or below it. The grains shift by one cell at a time. That covers a transfer's `material`. Where its `displaced` unit ends up is only tested.
 - **Transfers.** Swapping the cells of each transfer, in order, turns the old grid into the new one, and each names what its two cells held.
-- **Pools.** Each pool is a whole connected body of one liquid, and each unit of liquid is in exactly one. If a pool is declared at rest, all of that body's open surfaces are within one cell of level.
-- **Rest.** A resting area had no transfer, and has no restless pool and no unit that can fall, rise or slide. If the report's `is_at_rest` is true, the same goes for the whole grid. Until an edit, nothing then moves unless pressure moves something first, and that it doesn't is only tested.
+- **Pools.** Each pool is a whole connected body of one liquid, and each unit of liquid is in exactly one. If a pool is declared at rest, all of that body's open surfaces are within one cell of level. Only a surface under an empty cell is open, so this says nothing of one under a gas or another liquid.
+- **Rest.** In a resting area, no cell changed in this step, every pool is at rest, and no unit has room to fall, rise or slide. If the report's `is_at_rest` is true, the same goes for the whole grid, and only an edit or pressure could start it moving again. That pressure doesn't is only tested.
 - **Layers and slopes.** If `is_at_rest` is true, nothing hangs in empty space or lies on a lighter liquid or gas. Over any d columns, a pile drops by at most d × rise / run, rounded up, in air or under lighter fluids. That covers a side that's all of one powder, never climbs, and has room above it for a grain to pass.
 - **Ending.** A step always ends, though the proof doesn't say how soon. It can panic only if a potential energy overflows 64 bits, which is checked at run time. By estimate, that takes densities near their limit and hundreds of millions of cells.
 - **Pictures.** `from_picture` makes room only for cells that the picture has, and can panic only if their number overflows 64 bits.
@@ -128,7 +129,7 @@ These hold for any grid, table, edits and random numbers, with or without thick 
 The proofs would allow a world that never moves or never rests. These are tested on examples and on random worlds with random tables:
 - A world comes to rest and stays so: from a fresh start, after edits to a resting world, and with densities and slopes at their limits.
 - The liquids of a resting world balance by weight.
-- A liquid or a gas that pressure displaces ends up beside its own body.
+- A liquid or a gas that pressure displaces ends up beside its own body, so a step can't make water jump between beakers that share a gas.
 - After an edit, units that no thick liquid holds up fall, rise and are pushed in the next step, though a slide may start a step later.
 - After `force_wall`, a run goes on just as if the other edits had moved the unit and built the wall.
 - The same random numbers give the same run, and a picture reads back as the same cells.
@@ -136,8 +137,9 @@ The proofs would allow a world that never moves or never rests. These are tested
 - A pool isn't at rest while something moves in it or against it, and a world is at rest just when all of its areas are.
 
 So are these, for thick liquids:
-- No more passes a wall than its gaps and the viscosity allow. Falls, rises and slides other than free fall are proved to pass the test of pace in src/pace.stet, and each push is checked against it as it's made. That this test adds up to the limit is only tested.
-- A world comes to rest, level, layered and balanced, and stays so. Nothing is said to be at rest while it waits for pressure. (For a fall, a rise or a slide, that's proved above.)
+- No more passes a wall than its gaps and the viscosity allow.
+- A world comes to rest, balanced by weight, and stays so.
+- No pool is said to be at rest while it waits to move, and no area or world while it waits for pressure.
 - A unit clings for at most v steps, and what an edit frees starts within v steps. Both are tested only on tables with one viscosity.
 
 That a step doesn't stall is tested on random mixes of fluids, thin and thick, in tanks, coils and sponges.
