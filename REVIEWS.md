@@ -45,3 +45,57 @@ I called the library from programs that aren't committed, and found nothing wron
 - Each pool's `amount` and `surface`, at each step of 35,000 random runs.
 - A gap's rate with up to 160 drops or grains in the honey, or a layer on it, and water's rate with a drop of pitch in it.
 - A diving bell, levels under a gas, brushes of honey, an empty picture, CR LF, and `force_wall` at the ends of Int.
+
+## 2027-01-08, a second review, at aa520ee
+I found two more bugs, both with thick liquids. Neither loses a unit or crosses a wall. The code hasn't changed since the review above, so its three still stand, and its letters are used here too.
+
+### Bugs
+**4. One drop of water at the foot of some honey cuts a gap of any height to the flow of one cell.**
+- Input: case 2 of the ticket on thick liquids, plus one drop. The grid is 81 wide and 30 high. Column 40 is wall, but for a gap four cells high at the floor, and all to its left is honey with v = 10. Put one `w` at (40, 29), and take 200 steps.
+- Right answer: 36 to 80 units lie to the right of the wall, as in that case. NOTES.md says that "with a good head behind it and room ahead, a straight channel carries at least half of its limit". The drop is loose, and the gap's other three cells are empty.
+- What it did: 19 passed. A film one cell deep pushed the drop along the floor, and the honey stood as a sheer face beside the three empty cells. The flow picked up only after 400 steps, when the drop had been pushed 40 cells. These are the bottom six rows after 200, from column 36:
+
+```text
+hhhh#.......................
+hhhh#.......................
+hhhh........................
+hhhh........................
+hhhh........................
+hhhhhhhhhhhhhhhhhhhhhhhhw...
+```
+
+| Height of the gap | Units passed with no drop | With the drop |
+|-|-|-|
+| 4 | 76 | 19 |
+| 8 | 152 | 19 |
+| 16 | 304 | 19 |
+
+The counts were the same for each of 20 seeds, and with a drop of oil (800) or mercury (13,500). With v = 1 or 100, it's also 19 in 20v steps, so one stray drop spoils a water clock.
+
+It happens with no gap too. In a grid 60 wide and 14 high, fill the first 8 columns with honey with v = 10. After 200 steps it has slumped to 4 rows, but with one `w` at (8, 13) it's still a tower of 12.
+
+**5. A step takes many seconds with a round lump of honey, and nothing else in the grid.** This is like bug 1, but needs no second fluid, so check a fix against both.
+- Input: an n by n grid, with v = 1, that's empty but for one of these:
+  - A ball: honey wherever (x - n/2)² + (y - n/2)² ≤ n²/4.
+  - A load: honey wherever y ≥ n/2, and on it sawdust (300, slope 2 in 3) wherever x < n/2 and y ≥ n/4.
+  - A wide U-tube: wall in column n/2 wherever y < 3n/4, and honey in the other cells where x < n/2 or y ≥ 5n/8.
+- Right answer: work in proportion to the grid. None of these is one of the two slow scenes that README.md names, or is packed with mixed fluids. The ball is one body, and made under 2,000 transfers in the steps that I counted.
+- What it did: each doubling of n multiplies the time by 7 to 20. The ball's first 4 steps at 1024 took 74 s. These are mean times of a step over the first 30, or as many as began in 70 s, from `stet build`, all on one machine:
+
+| Scene | 256 | 512 | 1024 | 1024 with no viscosity |
+|-|-|-|-|-|
+| The ball | 180 ms | 1,300 ms | 18,000 ms | 67 ms |
+| The load | 28 ms | 470 ms | 10,000 ms | 56 ms |
+| The U-tube | 43 ms | 310 ms | 2,000 ms | 47 ms |
+| bench's thick dam, to compare | 5 ms | 20 ms | 81 ms | 27 ms |
+
+A ball half as wide, lying on the floor, takes 1,500 ms at 1024. With v = 10, the ball's slowest step at 512 is about as slow as with v = 1.
+
+### What else I tried
+I called the library from a program that isn't committed, and found nothing wrong in these:
+- 1,920 straight pipes of honey: level, rising and falling, 1 to 9 wide and 1 to 25 long, empty or full at first, into air, steam or water. Each carried from half to all of its limit.
+- 3,000 tanks of honey that drain while taps add honey, water, sand or steam, a valve opens and shuts, or a drain removes what comes out. None beat its hole's limit.
+- 492 lumps and layers of grains, gas or liquid that rise or sink through another liquid, with pairs of viscosities such as 9 and 10. Each kept the thicker one's pace, within half and twice.
+- 6,000 random worlds of eight sealed chambers each, half of them with no viscosity. All came to rest, and no chamber moved again once its area was said to rest.
+- Piles poured at nine slopes into air, water and honey, floating heaps, a siphon, a bubble in a pipe, a gas in an upturned U-tube, and water's rate of leveling under oil, grains or gas.
+- The time of a step in 22 scenes with no viscosity, up to 512 by 512, and in grids of 20,000 by 1 or 3, either way up.
