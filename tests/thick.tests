@@ -52,3 +52,36 @@ pub fn steps_until(edit world: World, seed: u64, is_done: fn(World) -> Bool) -> 
 
   panic("it never happened")
 }
+
+// The same materials and mercury (`m`), with real densities and slopes.
+pub fn real_table(v: Viscosity?, other: Viscosity?) -> List<Material> {
+  slope = Slope { rise: 2, run: 3 }
+  [
+    Material { phase: :liquid, density: 1400, viscosity: v },
+    Material { phase: :liquid, density: 1000 },
+    Material { phase: :liquid, density: 800 },
+    Material { phase: :powder(slope), density: 1600 },
+    Material { phase: :gas, density: 1 },
+    Material { phase: :liquid, density: 1100, viscosity: other },
+    Material { phase: :powder(slope), density: 300 },
+    Material { phase: :liquid, density: 13_500 },
+  ]
+}
+
+// A world of real materials, from the symbol of each cell. Its syrup is as thick as its honey,
+// unless `other` is given.
+pub fn sketch(
+  width: Size,
+  height: Size,
+  v: Viscosity,
+  symbol_at: fn(Int, Int) -> Char,
+  other: Viscosity? = none,
+) -> World {
+  var picture = Text()
+  for y in 0..height {
+    for x in 0..width { picture.push_char(symbol_at(x, y)) }
+    picture.push('\n')
+  }
+
+  World.from_picture(picture, real_table(v, other else v), legend + "m")
+}

@@ -1,0 +1,65 @@
+// A large body of thick liquid doesn't stall a step, and still flows at its full rate.
+// slow/times.sh times such scenes by the clock, and at a larger size.
+import pour { World }
+import random { Rng }
+import tasks
+import ./thick { count, honey, run, sketch }
+
+const size = 256
+const half = size / 2
+
+// In a test, CPU time is a count of the work done, so it's the same on any machine. The limit is
+// about twice what the busiest scene needs.
+const work_per_step = 150ms
+
+fn run_within_limit(start: World, steps: Int, seed: u64) -> World {
+  tasks.isolated(limits: tasks.Limits { cpu: :total(work_per_step * steps) }, () => {
+    var world = copy start
+    run(edit world, steps, seed)
+    world
+  })
+}
+
+test "honey beside water is quick, and runs in under it" {
+  start = sketch(size, size, 1, (x, _) => if x < half { 'h' } else { 'w' })
+  world = run_within_limit(start, 30, 0)
+  expect 15 <= count(world, honey, at => at.y == size - 1 and at.x >= half) <= 60
+}
+
+test "honey beside steam or syrup is quick" {
+  other: Char = each('g', 'y')
+  start = sketch(size, size, 1, (x, _) => if x < half { 'h' } else { other })
+  expect run_within_limit(start, 30, 0) succeeds
+}
+
+test "a ball of honey is quick" {
+  start = sketch(size, size, 1, (x, y) => {
+    if (x - half).pow(2) + (y - half).pow(2) <= half * half { 'h' } else { '.' }
+  })
+
+  expect run_within_limit(start, 30, 0) succeeds
+}
+
+test "honey under a load of sawdust is quick" {
+  start = sketch(size, size, 1, (x, y) => {
+    if y >= half { 'h' } else if x < half and y >= size / 4 { 'd' } else { '.' }
+  })
+
+  expect run_within_limit(start, 30, 0) succeeds
+}
+
+test "a wide U-tube is quick, and carries at least half of its limit" {
+  start = sketch(size, size, 1, (x, y) => {
+    if x == half and y < size * 3 / 4 {
+      '#'
+    } else if x < half or y >= size * 5 / 8 {
+      'h'
+    } else {
+      '.'
+    }
+  })
+
+  world = run_within_limit(start, 30, 0)
+  gain = count(world, honey, at => at.x > half) - count(start, honey, at => at.x > half)
+  expect 960 <= gain <= 1920
+}
