@@ -63,3 +63,42 @@ test "a wide U-tube is quick, and carries at least half of its limit" {
   gain = count(world, honey, at => at.x > half) - count(start, honey, at => at.x > half)
   expect 960 <= gain <= 1920
 }
+
+type Outline = box | disc | diamond | wedge
+
+data Shape { outline: Outline, x: Int, y: Int, radius: Int, symbol: Char }
+
+fn random_shape(symbols: Str, edit rng: Rng) -> Shape {
+  radius = size / 8 + rng.below(half)
+
+  // It reaches the floor, so it doesn't just fall.
+  Shape {
+    outline: rng.choice(Outline.all) else :box,
+    x: rng.below(size),
+    y: size - 1 - rng.below(radius + 1),
+    radius,
+    symbol: rng.choice(symbols.char_list()) else '.',
+  }
+}
+
+fn Shape.covers(self, x: Int, y: Int) -> Bool {
+  (dx, dy) = (x - @x, y - @y)
+  match @outline {
+    :box => max(dx.abs(), dy.abs()) <= @radius
+    :disc => dx * dx + dy * dy <= @radius * @radius
+    :diamond => dx.abs() + dy.abs() <= @radius
+    :wedge => -@radius <= dx <= dy <= @radius
+  }
+}
+
+test "large shapes of any kind are quick, whatever is round them" (seed: u64) {
+  var rng = random.new(seed)
+  around = rng.choice("...wgy".char_list()) else '.'
+  shapes = List.filled_by(rng.below(4), _ => random_shape("hywdg#.", edit rng))
+    + [random_shape("h", edit rng)]
+  start = sketch(size, size, 1, (x, y) => {
+    shapes.last_where(shape => shape.covers(x, y))?.symbol else around
+  })
+
+  expect run_within_limit(start, 4, seed) succeeds
+}
