@@ -58,7 +58,7 @@ fn Network.turn_thick_rings(edit self, edit board: Board) {
 
   on_beat = @viscosities.filter_map(body => body).filter(v => board.is_beat_of(v))
   if on_beat.max() is some(slowest) {
-    var planner = Planner.new(board.grid)
+    var planner = Planner.new(board)
     for _ in 0..max_extra_searches {
       @creep_round_rings(edit board, edit planner)
       if @allowance == 0 { break }
@@ -142,7 +142,10 @@ fn Network.creep(edit self, edit board: Board, ring: [Size], edit planner: Plann
     var plans = @plan_shifts(board, ring, breadth, edit planner), has_turned = false
     for _ in 0..(plans.first()?.size else 0) {
       shifts = @take_matching_shifts(edit plans, ring) else continue
-      if @turn_by(edit board, ring, shifts) { has_turned = true }
+      if @turn_by(edit board, ring, shifts) {
+        has_turned = true
+        for shift in shifts { planner.close(shift.cells) }
+      }
     }
 
     if has_turned { return }
@@ -189,14 +192,14 @@ fn Network.plan_shifts(
     :material(liquid) = @bodies.contents[body] else continue
     request = Request {
       liquid,
-      sources: choices[gives].map(at => source_of(@contacts[at])),
-      sinks: choices[takes].map(at => sink_of(@contacts[at])),
-      budget: i128(costs[gives]) + costs[takes] - total,
+      sources: choices[gives].map(at => source_of(@contacts[at], at)),
+      sinks: choices[takes].map(at => sink_of(@contacts[at], at)),
+      budget: Int.of(i128(costs[gives]) + costs[takes] - total) else Int.max_value(),
     }
 
-    shifts = planner.plan(board, request).map(lane => Shift {
-      source: Pick { at: gives, contact: choices[gives][lane.source] },
-      sink: Pick { at: takes, contact: choices[takes][lane.sink] },
+    shifts = planner.plan(request).map(lane => Shift {
+      source: Pick { at: gives, contact: lane.source.id },
+      sink: Pick { at: takes, contact: lane.sink.id },
       cells: lane.cells,
       viscosity,
     })
@@ -237,13 +240,13 @@ fn Network.choices(self, board: Board, link: Size, limit: i128, count: Size) -> 
   found
 }
 
-fn source_of(contact: Contact) -> Opening {
-  Opening { cell: contact.span.first(), cost: contact.cost }
+fn source_of(contact: Contact, id: Size = 0) -> Opening {
+  Opening { id, cell: contact.span.first(), cost: contact.cost }
 }
 
 // A unit that takes a cell across a raft ends up on its own side of the grains.
-fn sink_of(contact: Contact) -> Opening {
-  Opening { cell: contact.span.first().plus(0, contact.raft), cost: contact.cost }
+fn sink_of(contact: Contact, id: Size = 0) -> Opening {
+  Opening { id, cell: contact.span.first().plus(0, contact.raft), cost: contact.cost }
 }
 
 // Takes a shift from each plan, such that two bodies that share a link use the same cell of it.

@@ -4,339 +4,423 @@
 //
 // To find that many, a new lane may take over part of an earlier one, which then finds another way.
 // (These are the augmenting paths of a maximum flow.) So lanes are read off only at the end.
+//
+// A search of the whole liquid for each lane would cost too much, so lanes are added in rounds. A
+// round floods the liquid from some sources, and then joins many sinks to them, but tries each unit
+// only once.
 import ./board { Board }
-import ./grid { Grid, Point }
+import ./grid { Point }
 import ./materials { MaterialId }
 
-// How often a cell may be flooded in one step. A pool with thousands of drops in it has a plan for
+part banks
+
+// How many sources and sinks each round of a plan takes on. The cheapest get the first chance, or a
+// pool would drain from its foot and not its top.
+const batches: List<Size> = [1, 8, 64, 512, 4096] + List.filled(7, 1 << 56)
+
+// A plan with no more lanes than this goes on for as long as each round adds any.
+const few_lanes = 32
+
+// How often a unit may be flooded in one step. A pool with thousands of drops in it has a plan for
 // each, and this keeps the work in proportion to the grid. What's left over waits for the next
 // beat.
-const max_floods = 16
+const max_floods = 32
 
-// A cell that a liquid could give up or fill, and the potential energy that doing so adds.
-pub data Opening { cell: Point, cost: Int }
+// A cell that a liquid could give up or fill, and the potential energy that doing so adds. The
+// caller knows it by its `id`.
+pub data Opening { id: Size, cell: Point, cost: Int }
 
 // Where a liquid could move from and to, cheapest first. A source and a sink can be joined if they
 // cost less than `budget` together.
-pub data Request { liquid: MaterialId, sources: List<Opening>, sinks: List<Opening>, budget: i128 }
+pub data Request { liquid: MaterialId, sources: List<Opening>, sinks: List<Opening>, budget: Int }
 
-// `source` and `sink` are positions in a request's lists. The cells go from one to the other.
-pub data Lane { source: Size, sink: Size, cells: List<Point> }
+// The cells go from the source to the sink.
+pub data Lane { source: Opening, sink: Opening, cells: List<Point> }
 
 // Where a unit is to move, from its own cell.
-data Heading { dx: Offset, dy: Offset }
+table Heading | dx: Offset | dy: Offset {
+  stay        | 0          | 0
+  down        | 0          | 1
+  left        | -1         | 0
+  right       | 1          | 0
+  up          | 0          | -1
+}
 
-data Move { unit: Point, heading: Heading }
+type Offset = Int where -1 <= it <= 1
 
-type Offset = i8 where -1 <= it <= 1
+// A cell's position among a planner's spots. It may be just outside them.
+type Place = Int where -(1 << 58) <= it <= 1 << 58
 
-const stay = Heading { dx: 0, dy: 0 }
+data Move { unit: Size, heading: Heading }
 
-const headings = [
-  stay,
-  Heading { dx: 0, dy: 1 },
-  Heading { dx: -1, dy: 0 },
-  Heading { dx: 1, dy: 0 },
-  Heading { dx: 0, dy: -1 },
-]
+type Mark = dry | flooded | tried | source | sink
 
 data Spot {
-  heading: Heading = stay,
-  // How far the cell is from a source, if the flood has reached it. This only guides the search.
-  distance: u32 = 0,
-  is_flooded: Bool = false,
-  floods: u8 = 0,
-  // Whether its unit is in the chain that's being searched, or has been found to lead nowhere.
-  is_tried: Bool = false,
+  material: MaterialId = 0,
+  // This is 0 unless the cell has a unit that's ready to move.
+  floods_left: u8 = 0,
+  mark: Mark = :dry,
+  // The headings of this cell's unit, and of the last one that was sent into it.
+  heading: Heading = :stay,
+  arrival: Heading = :stay,
+  // How far the unit is from a source, if the flood has reached it. This only guides the search.
+  distance: u16 = 0,
 }
 
 // This lasts for a step. Its lists say which spots have to be cleared.
 pub type Planner {
   width: Size,
   height: Size,
+  // Each row ends in a spare spot, which parts it from the next.
   spots: List<Spot>,
+  // These are from the request that's being planned.
+  liquid: MaterialId = 0,
+  budget: Int = 0,
   // The flood has spread from the first `spread` of these.
-  flooded: List<Point> = [],
+  marked: List<Size> = [],
   spread: Size = 0,
-  // The first `hopeless` of these lead to no source at all.
-  tried: List<Point> = [],
-  hopeless: Size = 0,
-  headed: List<Point> = [],
+  headed: List<Size> = [],
 }
-  claim @spots.size == @width * @height and @hopeless <= @tried.size
-  claim every at in @flooded { 0 <= at.x < @width and 0 <= at.y < @height }
-  claim every at in @tried { 0 <= at.x < @width and 0 <= at.y < @height }
-  claim every at in @headed { 0 <= at.x < @width and 0 <= at.y < @height }
+  claim @spots.size == (@width + 1) * @height
+  claim every at in @marked { at < @spots.size }
+  claim every at in @headed { at < @spots.size }
 
-// The ends of one plan's lanes, by their positions in its request.
-data Ends { sources: Map<Point, Size>, sinks: Map<Point, Size> }
+data End { at: Size, opening: Opening }
 
-pub fn Planner.new(grid: Grid) -> Planner {
+// Some sources and sinks, by their places.
+data Ends { sources: Map<Int, End> = Map(), sinks: Map<Int, End> = Map() }
+
+pub fn Planner.new(board: Board) -> Planner {
   claim never panics
 
-  spots = List.filled(grid.width * grid.height, Spot {})
-  Planner { width: grid.width, height: grid.height, spots }
-}
+  var spots = List<Spot>()
+  for y in 0..board.grid.height {
+    invariant spots.size == (board.grid.width + 1) * y
 
-// Returns as many lanes as there's room for, in the order of their sinks.
-pub fn Planner.plan(edit self, board: Board, request: Request) -> List<Lane> {
-  claim never panics
-  claim terminates
-  claim every lane in result { lane.is_for(request) }
+    for x, cell in board.grid.row(y) {
+      invariant spots.size == (board.grid.width + 1) * y + x
 
-  var ends = Ends { sources: Map(), sinks: Map() }, count = 0
+      spots.push(match cell {
+        :material(material) if not board.is_waiting(Point { x, y }) => Spot {
+          material,
+          floods_left: max_floods,
+        }
+        else => Spot {}
+      })
+    }
 
-  // The cheapest sources get the first chance, or a pool would drain from its foot and not its top.
-  while count < request.sources.size {
-    last = request.sources[min(3 * count, request.sources.size - 1)]
-    count += 1
-    while count < request.sources.size and request.sources[count].cost <= last.cost { count += 1 }
-    @fill_sinks(board, request, count, edit ends)
+    spots.push(Spot {})
   }
 
-  lanes = @read_lanes(ends)
-  for at in replace(edit @headed, []) { @spots[@index(at)].heading = stay }
+  Planner { width: board.grid.width, height: board.grid.height, spots }
+}
+
+// Keeps later plans off a lane that has been used.
+pub fn Planner.close(edit self, lane: [Point]) {
+  claim never panics
+
+  for cell in lane {
+    if @place(cell) is some(at) { @spots[at].floods_left = 0 }
+  }
+}
+
+// Returns as many lanes as it finds room for, those with the cheapest sinks first.
+pub fn Planner.plan(edit self, request: Request) -> List<Lane> {
+  claim never panics
+  claim terminates
+
+  @liquid = request.liquid
+  @budget = request.budget
+
+  var sources = @ends_of(request.sources).filter(source => @is_ready(source.at)), joined = Ends {}
+  sinks = @ends_of(request.sinks)
+    .filter(sink => Heading.all.any(heading => @is_ready(@behind(sink.at, heading))))
+
+  for batch in batches {
+    unused = sources.filter(source => not joined.sources.has(source.at))
+    unfilled = sinks.filter(sink => not joined.sinks.has(sink.at))
+    offered = @best_of(unused, unfilled, batch)
+    if offered.is_empty() { break }
+
+    @flood_toward(offered, @best_of(unfilled, offered, batch))
+    wanted = @best_of(unfilled.filter(sink => @distance_to(sink) is not none), offered, batch)
+    elsewhere = unused[offered.size..].filter(source => @spot(source.at).mark is :dry)
+    before = joined.sinks.size
+    @join(offered, wanted, edit joined)
+
+    // If it was room that ran out, or nearly, other sources in the same flood would do no better.
+    gain = joined.sinks.size - before
+    is_slow = before > few_lanes and gain < before / 4
+    if gain == 0 or (wanted.size < batch and is_slow) { sources = elsewhere }
+  }
+
+  lanes = @read_lanes(joined)
+  @clear_lanes()
   lanes
 }
 
-// Joins each sink that it can, in order, to one of the first `count` sources.
-fn Planner.fill_sinks(edit self, board: Board, request: Request, count: Size, edit ends: Ends) {
-  proved require count <= request.sources.size, ends.are_for(request)
+// Takes the cheapest opening of each cell.
+fn Planner.ends_of(self, openings: [Opening]) -> List<End> {
   claim never panics
-  claim terminates
-  claim ends.are_for(request)
 
-  var unused = Map<Point, Size>()
-  for source in 0..count {
-    cell = request.sources[source].cell
-    if not ends.sources.has(cell) and @flood(board, request.liquid, cell, 0) {
-      unused[cell] = source
-    }
+  var seen = Set<Size>(), ends = List<End>()
+  for opening in openings {
+    if @place(opening.cell) is some(at) and seen.add(at) { ends.push(End { at, opening }) }
   }
 
-  var cheapest = 0
-  for sink, opening in request.sinks {
-    while cheapest < count and not unused.has(request.sources[cheapest].cell) { cheapest += 1 }
-    if cheapest == count or not request.can_join(cheapest, opening) { break }
-    if not @has(opening.cell) or ends.sinks.has(opening.cell) { continue }
-
-    // This is only a short cut, since a search would flood the whole pool to find the same.
-    if not headings.any(way => is_ready(board, request.liquid, opening.cell.plus(way.dx, way.dy))) {
-      continue
-    }
-
-    cell = @join(board, request, opening, unused) else continue
-    ends.sinks[opening.cell] = sink
-    if unused.swap_remove(cell) is some(source) { ends.sources[cell] = source }
-  }
-
-  @forget_tries(0)
-  for at in @flooded { @spots[@index(at)].is_flooded = false }
-  @flooded.clear()
-  @spread = 0
+  ends
 }
 
-// Makes a lane to a sink if that can be done, and returns the cell of its source.
-fn Planner.join(
-  edit self,
-  board: Board,
-  request: Request,
-  sink: Opening,
-  unused: Map<Point, Size>,
-) -> Point? {
-  proved require @has(sink.cell), every _, source in unused { source < request.sources.size }
+// The first `count` of some ends, as far as each can be joined to the other end of the same rank.
+// Ends of equal cost stay together.
+fn Planner.best_of(self, ends: [End], others: [End], count: Size) -> List<End> {
+  claim never panics
+  claim result.size <= ends.size
+
+  if others.is_empty() { return [] }
+  for rank, end in ends {
+    if rank > 0 and end.opening.cost == ends[rank - 1].opening.cost { continue }
+    if rank >= count or not @can_join(end, others[min(rank, others.size - 1)]) {
+      return ends[..rank]
+    }
+  }
+
+  ends
+}
+
+fn Planner.can_join(self, a: End, b: End) -> Bool {
+  i128(a.opening.cost) + b.opening.cost < @budget
+}
+
+// The flood spreads only as far as it has to, so a drop in a lake costs little.
+fn Planner.flood_toward(edit self, sources: [End], sinks: [End]) {
   claim never panics
   claim terminates
 
-  // The blind alleys of the last search are mostly still blind, so they're left out at first.
-  if @tried.size > @hopeless {
-    if @find_lane(request, sink, unused) is some(source) { return source }
-    @forget_tries(@hopeless)
-  }
-
-  // The flood spreads only as far as it has to, so a drop in a lake costs little.
-  loop {
+  for source in sources { @flood(source.at, 0) }
+  while sinks.any(sink => @distance_to(sink) is none) {
     decreases max(@spots.size - @spread, 0)
 
-    if @find_lane(request, sink, unused) is some(source) { return source }
-    if not @double_flood(board, request.liquid) { break }
-    @forget_tries(0)
+    if not @double_flood() { return }
   }
-
-  @hopeless = @tried.size
-  none
-}
-
-fn Request.can_join(self, source: Size, sink: Opening) -> Bool {
-  i128(@sources[source].cost) + sink.cost < @budget
-}
-
-// Adds a cell to the flood if it's new to it, and has a unit of the liquid that's ready to move.
-fn Planner.flood(edit self, board: Board, liquid: MaterialId, at: Point, distance: u32) -> Bool {
-  claim never panics
-
-  if not @has(at) { return false }
-  edit spot = @spots[@index(at)]
-  if spot.is_flooded or spot.floods >= max_floods { return false }
-  if not is_ready(board, liquid, at) { return false }
-
-  spot = Spot { ..spot, distance, is_flooded: true, floods: spot.floods + 1 }
-  @flooded.push(at)
-  true
-}
-
-fn is_ready(board: Board, liquid: MaterialId, at: Point) -> Bool {
-  board.grid.get(at) == :material(liquid) and not board.is_waiting(at)
 }
 
 // Spreads the flood about twice as far. Returns false if it can't spread at all.
-fn Planner.double_flood(edit self, board: Board, liquid: MaterialId) -> Bool {
+fn Planner.double_flood(edit self) -> Bool {
   claim never panics
   claim terminates
   claim @spots.size == old @spots.size and if result { old @spread < @spread <= @spots.size }
 
-  (start, end) = (@spread, min(2 * @flooded.size, @spots.size))
-  while @spread < min(end, @flooded.size) {
+  (start, end) = (@spread, min(2 * @marked.size, @spots.size))
+  while @spread < min(end, @marked.size) {
     decreases end - @spread
 
-    at = @flooded[@spread]
-    distance = @spots[@index(at)].distance.saturating_add(1)
-    for heading in headings[1..] {
-      _ = @flood(board, liquid, at.plus(heading.dx, heading.dy), distance)
-    }
-
+    unit = @marked[@spread]
+    distance = @spots[unit].distance.saturating_add(1)
+    @flood(unit, distance)
+    @flood(@ahead(unit, :down), distance)
+    @flood(@ahead(unit, :left), distance)
+    @flood(@ahead(unit, :right), distance)
+    @flood(@ahead(unit, :up), distance)
     @spread += 1
   }
 
   @spread > start
 }
 
+// If a cell could be filled some other way, the unit that's to end up there is freed to move on. So
+// this adds that unit to the flood.
+inline fn Planner.flood(edit self, cell: Place, distance: u16) {
+  claim never panics
+
+  arrival = @spot(cell).arrival
+  unit = if arrival is :stay { cell } else { @behind(cell, arrival) }
+  spot = @spot(unit)
+  if spot.mark is :dry and spot.heading == arrival and @is_ready(unit) { @reach(unit, distance) }
+}
+
+inline fn Planner.reach(edit self, unit: Size, distance: u16) {
+  proved require @is_ready(unit)
+  claim never panics
+
+  edit spot = @spots[unit]
+  spot.mark = :flooded
+  spot.distance = distance
+  spot.floods_left -= 1
+  @marked.push(unit)
+}
+
+fn Planner.ebb(edit self) {
+  claim never panics
+
+  // A flood's cells are scattered, so a large one is quicker to clear along with all the others.
+  if @marked.size > @spots.size / 4 {
+    for edit spot in @spots { spot.mark = :dry }
+  } else {
+    for at in @marked { @spots[at].mark = :dry }
+  }
+
+  @marked.clear()
+  @spread = 0
+}
+
+// Joins what sinks it can to the sources of the flood, and then lets that ebb.
+fn Planner.join(edit self, sources: [End], sinks: [End], edit joined: Ends) {
+  claim never panics
+  claim terminates
+
+  // A lane to a sink that's further off can go round the others.
+  var unused = by_place(sources)
+  for sink in sinks.sorted_by(sink => @distance_to(sink) else 0) {
+    if unused.is_empty() { break }
+    source = @find_lane(sink, unused) else continue
+    unused.swap_remove(source.at)
+    joined.add(source, sink)
+  }
+
+  @ebb()
+
+  // If many are left over, the new lanes may have cut across their way.
+  made = sources.size - unused.size
+  if made > 0 and min(sources.size, sinks.size) - made > 8 + joined.sinks.size / 8 {
+    @lay_along_banks(sources, sinks, edit joined)
+  }
+}
+
+fn by_place(ends: [End]) -> Map<Int, End> { Map.of(ends, end => (Int(end.at), end)) }
+
+fn Ends.add(edit self, source: End, sink: End) {
+  @sources[source.at] = source
+  @sinks[sink.at] = sink
+}
+
 // Searches depth first for a chain of units. The first fills the sink, and each of the others fills
 // the cell that the one before it would have been in. That leaves a source empty, which is
 // returned.
-fn Planner.find_lane(
-  edit self,
-  request: Request,
-  sink: Opening,
-  unused: Map<Point, Size>,
-) -> Point? {
-  proved require @has(sink.cell), every _, source in unused { source < request.sources.size }
+fn Planner.find_lane(edit self, sink: End, unused: Map<Int, End>) -> End? {
   claim never panics
 
-  var chain = List<Move>(), gap = sink.cell
+  var chain = List<Move>(), gap: Place = sink.at
 
   // Each flooded unit joins the chain at most once, and leaves it at most once.
-  for _ in 0..2 * @flooded.size {
-    invariant @is_near(gap) and every move in chain { @has(move.unit) }
+  for _ in 0..2 * @marked.size {
+    invariant @has_units(chain)
 
     if @best_move_into(gap) is some(move) {
-      @spots[@index(move.unit)].is_tried = true
-      @tried.push(move.unit)
+      @spots[move.unit].mark = :tried
       chain.push(move)
     } else {
       _ = try chain.pop()
     }
 
-    gap = if chain.last() is some(move) { @target(move.unit) } else { sink.cell }
-    if @is_source(gap) and unused.get(gap) is some(source) and request.can_join(source, sink) {
+    last = chain.last() else {
+      gap = sink.at
+      continue
+    }
+
+    gap = @target(last.unit)
+    if @spots[last.unit].distance == 0
+        and unused.get(gap) is some(source)
+        and @can_join(source, sink) {
       @reroute(chain)
-      return gap
+      return source
     }
   }
 
   none
 }
 
-// Of the untried units that could end up in a cell, moves the likeliest to lead to a source.
-fn Planner.best_move_into(self, gap: Point) -> Move? {
-  proved require @is_near(gap)
+// Of the untried units that could end up in a cell, moves the nearest to a source.
+inline fn Planner.best_move_into(self, gap: Place) -> Move? {
   claim never panics
-  claim if result is some(move) { @has(move.unit) }
+  claim if result is some(move) { move.unit < @spots.size }
 
   var best: Move? = none, least = Int.max_value()
-  for heading in headings {
-    at = gap.plus(-heading.dx, -heading.dy)
-    if not @has(at) { continue }
-    spot = @spots[@index(at)]
-
-    // Taking a unit from another lane is a detour, since that lane has to be mended.
-    length = Int(spot.distance) + if spot.heading == stay { 0 } else { 3 }
-    if spot.is_flooded and not spot.is_tried and length < least {
-      best = Move { unit: at, heading }
-      least = length
+  for heading in Heading.all {
+    unit = @behind(gap, heading)
+    spot = @spot(unit)
+    if spot.mark is :flooded and spot.distance < least {
+      best = Move { unit, heading }
+      least = spot.distance
     }
   }
 
   best
 }
 
+// This is none if the flood hasn't reached the sink.
+fn Planner.distance_to(self, sink: End) -> u16? {
+  @best_move_into(sink.at).map(move => @spots[move.unit].distance)
+}
+
 fn Planner.reroute(edit self, chain: [Move]) {
-  proved require every move in chain { @has(move.unit) }
+  proved require @has_units(chain)
   claim never panics
+  claim @spots.size == old @spots.size
 
   for move in chain {
-    edit spot = @spots[@index(move.unit)]
-    spot.heading = move.heading
-    spot.is_tried = false
+    @spots[move.unit].heading = move.heading
+    if edit @spots.get(@target(move.unit)) is some(spot) { spot.arrival = move.heading }
     @headed.push(move.unit)
   }
 }
 
-// Keeps only the first `count` of the tries.
-fn Planner.forget_tries(edit self, count: Size) {
-  proved require count <= @tried.size
+fn Planner.clear_lanes(edit self) {
   claim never panics
 
-  for at in @tried[count..] { @spots[@index(at)].is_tried = false }
-  @tried.truncate(count)
-  @hopeless = count
+  for unit in replace(edit @headed, []) {
+    if edit @spots.get(@target(unit)) is some(spot) { spot.arrival = :stay }
+    @spots[unit].heading = :stay
+    @spots[unit].arrival = :stay
+  }
 }
 
-fn Planner.read_lanes(self, ends: Ends) -> List<Lane> {
+fn Planner.read_lanes(self, joined: Ends) -> List<Lane> {
   claim never panics
-  claim every lane in result {
-    (any _, source in ends.sources { source == lane.source })
-      and any _, sink in ends.sinks { sink == lane.sink }
-  }
 
   var lanes = List<Lane>()
-  for start, source in ends.sources {
-    var cells: List<Point> = [start], at = start
+  for _, source in joined.sources {
+    var cell = source.opening.cell, cells: List<Point> = [cell]
     for _ in 0..@headed.size {
-      if not @has(at) or @target(at) == at { break }
-      at = @target(at)
-      cells.push(at)
+      heading = @spots[@place(cell) else break].heading
+      if heading is :stay { break }
+      cell = cell.plus(heading.dx, heading.dy)
+      cells.push(cell)
     }
 
-    if ends.sinks.get(at) is some(sink) { lanes.push(Lane { source, sink, cells }) }
+    if @place(cell) is some(at) and joined.sinks.get(at) is some(sink) {
+      lanes.push(Lane { source: source.opening, sink: sink.opening, cells })
+    }
   }
 
-  lanes.sort_by(lane => lane.sink)
+  lanes.sort_by(lane => lane.sink.cost)
   lanes
 }
 
+inline fn Planner.is_ready(self, at: Int) -> Bool {
+  @spot(at).floods_left > 0 and @spot(at).material == @liquid
+}
+
+// There's nothing to move outside the grid.
+inline fn Planner.spot(self, at: Int) -> Spot { @spots.get(at) else Spot {} }
+
+fn Planner.place(self, at: Point) -> Size? {
+  claim if result is some(place) { place < @spots.size }
+
+  if 0 <= at.x < @width and 0 <= at.y < @height { at.y * (@width + 1) + at.x } else { none }
+}
+
 // The cell that a unit is to end up in.
-fn Planner.target(self, unit: Point) -> Point {
-  heading = @spots[@index(unit)].heading
-  unit.plus(heading.dx, heading.dy)
+inline fn Planner.target(self, unit: Size) -> Place { @ahead(unit, @spot(unit).heading) }
+
+inline fn Planner.ahead(self, at: Size, heading: Heading) -> Place {
+  at + heading.dy * (@width + 1) + heading.dx
 }
 
-// Whether the flood started from a cell.
-fn Planner.is_source(self, at: Point) -> Bool {
-  @has(at) and @spots[@index(at)].is_flooded and @spots[@index(at)].distance == 0
+inline fn Planner.behind(self, at: Place, heading: Heading) -> Int {
+  at - heading.dy * (@width + 1) - heading.dx
 }
 
-fn Planner.has(self, at: Point) -> Bool { 0 <= at.x < @width and 0 <= at.y < @height }
-
-fn Planner.index(self, at: Point) -> Int { at.y * @width + at.x }
-
-spec fn Planner.is_near(self, at: Point) -> Bool { -1 <= at.x <= @width and -1 <= at.y <= @height }
-
-pub spec fn Lane.is_for(self, request: Request) -> Bool {
-  @source < request.sources.size and @sink < request.sinks.size
-}
-
-spec fn Ends.are_for(self, request: Request) -> Bool {
-  (every _, source in @sources { source < request.sources.size })
-    and every _, sink in @sinks { sink < request.sinks.size }
+spec fn Planner.has_units(self, chain: [Move]) -> Bool {
+  every move in chain { move.unit < @spots.size }
 }

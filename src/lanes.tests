@@ -1,4 +1,5 @@
 import random
+import ./grid { Grid }
 import ./materials { Cell }
 import ./pictures { Legend }
 
@@ -9,16 +10,16 @@ fn neighbors(at: Point) -> List<Point> {
 }
 
 // Asks for lanes from the top row of a grid to the bottom one. Sources cost more toward the right.
-fn top_to_bottom(grid: Grid, budget: i128) -> Request {
-  row = List.filled_by(grid.width, x => Opening { cell: Point { x, y: 0 }, cost: x })
-  sinks = row.map(above => Opening { cell: above.cell.plus(0, grid.height - 1), cost: 0 })
+fn top_to_bottom(grid: Grid, budget: Int) -> Request {
+  row = List.filled_by(grid.width, x => Opening { id: x, cell: Point { x, y: 0 }, cost: x })
+  sinks = row.map(above => Opening { ..above, cell: above.cell.plus(0, grid.height - 1), cost: 0 })
   Request { liquid: 0, sources: row, sinks, budget }
 }
 
-fn plan_down(picture: Str, budget: i128) -> List<Lane> {
+fn plan_down(picture: Str, budget: Int) -> List<Lane> {
   grid = pictures.parse(picture, Legend.new("h", 1))
-  var planner = Planner.new(grid)
-  planner.plan(Board.new(grid), top_to_bottom(grid, budget))
+  var planner = Planner.new(Board.new(grid))
+  planner.plan(top_to_bottom(grid, budget))
 }
 
 // Whether honey joins the top row to the one above the bottom, once some cells are blocked.
@@ -56,8 +57,8 @@ test "a long way round counts as much as a short cut" {
 }
 
 test "the cheapest sources go first, and none that's over the budget" {
-  expect plan_down("hhhhh\nhhhhh\n####h\n.....", 9).map(lane => lane.source) == [0]
-  expect plan_down("hhhhh\n.....", 2).map(lane => lane.source).sorted() == [0, 1]
+  expect plan_down("hhhhh\nhhhhh\n####h\n.....", 9).map(lane => lane.source.id) == [0]
+  expect plan_down("hhhhh\n.....", 2).map(lane => lane.source.id).sorted() == [0, 1]
 }
 
 test "the lanes through a maze are whole and apart, and no more would fit" (seed: u64) {
@@ -69,11 +70,11 @@ test "the lanes through a maze are whole and apart, and no more would fit" (seed
   }
 
   request = top_to_bottom(grid, 9)
-  var planner = Planner.new(grid), used = Set<Point>()
-  lanes = planner.plan(Board.new(grid), request)
+  var planner = Planner.new(Board.new(grid)), used = Set<Point>()
+  lanes = planner.plan(request)
   for lane in lanes {
-    expect lane.cells.first() == request.sources[lane.source].cell
-    expect lane.cells.last() == request.sinks[lane.sink].cell
+    expect lane.cells.first() == request.sources[lane.source.id].cell
+    expect lane.cells.last() == request.sinks[lane.sink.id].cell
     expect lane.cells.all(at => used.add(at))
     for i in 1..lane.cells.size {
       expect grid.get(lane.cells[i - 1]) == honey
@@ -82,5 +83,5 @@ test "the lanes through a maze are whole and apart, and no more would fit" (seed
   }
 
   expect can_be_cut(grid, lanes, [])
-  expect planner.plan(Board.new(grid), request) == lanes
+  expect planner.plan(request) == lanes
 }

@@ -1,0 +1,190 @@
+// The shortest lane through a winding channel crosses from side to side, and each later one has to
+// push it aside. Lanes that all keep to the same bank never get in each other's way, so one search
+// fills a channel of any width. But they're longer, so they're only the second choice.
+part of lanes
+
+// A lane, as a chain of units from its sink back to its source.
+data Walk { source: End, sink: End, chain: List<Move> }
+
+type Outcome = arrives(Walk) | gives_way_to(End) | circles(Size) | is_stuck
+
+// The headings that the next unit of a walk can have, starting with the nearest to the bank.
+table turns(heading: Heading) -> [Heading; 4] {
+  :stay  => [:down, :left, :up, :right]
+  :down  => [:left, :down, :right, :up]
+  :left  => [:up, :left, :down, :right]
+  :up    => [:right, :up, :left, :down]
+  :right => [:down, :right, :up, :left]
+}
+
+// Lays all of a plan's lanes again, with some more ends to choose from, if more fit that way.
+fn Planner.lay_along_banks(edit self, more_sources: [End], more_sinks: [End], edit joined: Ends) {
+  claim never panics
+  claim terminates
+
+  (sources, sinks) = (by_cost(joined.sources, more_sources), by_cost(joined.sinks, more_sinks))
+  var walks = @walk_banks(sources, sinks)
+  if walks.size <= joined.sinks.size { return }
+
+  // The ends nearest the bank get the room, but a flow's front mustn't be left behind.
+  if not walks.any(walk => walk.source == sources.first())
+      or not walks.any(walk => walk.sink == sinks.first()) {
+    count = walks.size - 1 - walks.size / 16
+    cheapest = @walk_banks(sources.first_items(count), sinks.first_items(count))
+    if cheapest.size >= walks.size - walks.size / 4 { walks = cheapest }
+    if walks.size <= joined.sinks.size { return }
+  }
+
+  @clear_lanes()
+  joined = Ends {}
+  for walk in walks {
+    @reroute(walk.chain)
+    joined.add(walk.source, walk.sink)
+  }
+}
+
+fn by_cost(joined: Map<Int, End>, more: [End]) -> List<End> {
+  (joined.values() + more.filter(end => not joined.has(end.at))).sorted_by(end => end.opening.cost)
+}
+
+// Walks from each sink, as if no lanes had been laid. A unit that one walk has passed through or
+// backed out of isn't tried by another.
+fn Planner.walk_banks(edit self, sources: [End], sinks: [End]) -> List<Walk> {
+  claim never panics
+  claim terminates
+  claim @spots.size == old @spots.size and every walk in result { @has_units(walk.chain) }
+
+  ends = Ends { sources: by_place(sources), sinks: by_place(sinks) }
+  for source in sources { @mark(source.at, :source) }
+  for sink in sinks { @mark(sink.at, :sink) }
+
+  // A sink is given way to at most once, which adds two to the list, and has at most one island.
+  var walks = List<Walk>(), waiting = sinks.reversed()
+  for _ in 0..4 * sinks.size {
+    invariant @spots.size == old @spots.size and every walk in walks { @has_units(walk.chain) }
+
+    if walks.size == sources.size { break }
+    sink = waiting.pop() else break
+    if @spot(sink.at).mark is :tried { continue }
+    @mark(sink.at, :tried)
+    match @walk_bank(sink, ends) {
+      :arrives(walk) => walks.push(walk)
+      :gives_way_to(other) => {
+        @mark(sink.at, :dry)
+        waiting.extend([sink, other])
+      }
+      :circles(top) => {
+        @build_causeway(top)
+        @mark(sink.at, :dry)
+        waiting.push(sink)
+      }
+      :is_stuck => {}
+    }
+  }
+
+  @ebb()
+  walks
+}
+
+// Follows the bank from a sink to a source, unless that would shut off a sink that's still to come.
+fn Planner.walk_bank(edit self, sink: End, ends: Ends) -> Outcome {
+  claim never panics
+  claim @spots.size == old @spots.size and if result is :arrives(walk) { @has_units(walk.chain) }
+
+  var chain = List<Move>()
+
+  // Each unit joins the chain at most once, and leaves it at most once.
+  for _ in 0..2 * @spots.size {
+    invariant @spots.size == old @spots.size and @has_units(chain)
+
+    move = @move_along_bank(chain.last() else Move { unit: sink.at, heading: :stay }) else {
+      _ = chain.pop() else break
+      continue
+    }
+
+    if @sink_beside(move.unit) is some(at) and ends.sinks.get(at) is some(other) {
+      @take_back(chain, ends)
+      return :gives_way_to(other)
+    }
+
+    if @island_inside(chain, move.unit) is some(top) {
+      @take_back(chain, ends)
+      return :circles(top)
+    }
+
+    is_source = @spots[move.unit].mark is :source
+    @reach(move.unit, 0)
+    chain.push(move)
+    if is_source and ends.sources.get(move.unit) is some(source) and @can_join(source, sink) {
+      return :arrives(Walk { source, sink, chain })
+    }
+  }
+
+  :is_stuck
+}
+
+fn Planner.take_back(edit self, chain: [Move], ends: Ends) {
+  claim never panics
+  claim @spots.size == old @spots.size
+
+  for move in chain {
+    @mark(move.unit, if ends.sources.has(move.unit) { :source } else { :dry })
+  }
+}
+
+// If going on to `next` would close a chain round an island, returns its unit that's on top of
+// that.
+inline fn Planner.island_inside(self, chain: [Move], next: Size) -> Size? {
+  claim never panics
+
+  if chain.size < 3 { return none }
+  gap = (next - chain[0].unit).abs()
+  if gap != 1 and gap != @width + 1 { return none }
+  top = try chain.map(move => move.unit).min()
+  if @is_untouched(@ahead(top, :up)) { top } else { none }
+}
+
+// A walk would spiral round an island, and shut in all of its other sinks. So this bars the cells
+// straight above it, which joins its bank to another.
+fn Planner.build_causeway(edit self, start: Size) {
+  claim never panics
+  claim @spots.size == old @spots.size
+
+  var at: Place = start
+  for _ in 0..@height {
+    if not @is_untouched(at) { return }
+    @mark(at, :tried)
+    at = @ahead(at, :up)
+  }
+}
+
+inline fn Planner.is_untouched(self, at: Int) -> Bool { @is_ready(at) and @spot(at).mark is :dry }
+
+inline fn Planner.move_along_bank(self, last: Move) -> Move? {
+  claim never panics
+  claim if result is some(move) { @is_ready(move.unit) }
+
+  for heading in turns(last.heading) {
+    unit = @behind(last.unit, heading)
+    if @spot(unit).mark is :dry | :source and @is_ready(unit) { return Move { unit, heading } }
+  }
+
+  none
+}
+
+inline fn Planner.sink_beside(self, unit: Size) -> Place? {
+  for heading in Heading.all {
+    if @spot(@ahead(unit, heading)).mark is :sink { return @ahead(unit, heading) }
+  }
+
+  none
+}
+
+fn Planner.mark(edit self, at: Size, mark: Mark) {
+  claim never panics
+  claim @spots.size == old @spots.size
+
+  edit spot = @spots.get(at) else return
+  spot.mark = mark
+  @marked.push(at)
+}
