@@ -2,29 +2,12 @@
 import pour { Point, Viscosity, World }
 import random
 import ./helpers { point, settle }
-import ./thick { count, honey, legend, run, scene, syrup, water }
+import ./thick { count, history, honey, legend, peak, run, scene, syrup, water }
 
 // Honey on the left of a wall, which has a gap at the floor.
 fn two_tanks(gap: Size, v: Viscosity) -> World {
   (left, right) = ("h".repeat(40), ".".repeat(40))
   scene("{left}#{right}\n".repeat(30 - gap) + "{left}.{right}\n".repeat(gap), v)
-}
-
-// How much honey is in some part of a world, at first and after each step.
-fn history(edit world: World, steps: Int, seed: u64, is_counted: fn(Point) -> Bool) -> List<Int> {
-  var rng = random.new(seed), counts: List<Int> = [count(world, honey, is_counted)]
-  for _ in 0..steps {
-    _ = world.step(rng.next())
-    counts.push(count(world, honey, is_counted))
-  }
-
-  counts
-}
-
-// The most that a count changes in any `steps` steps in a row.
-fn peak(counts: [Int], steps: Int) -> Int {
-  changes = List.filled_by(counts.size - 1, i => (counts[i + 1] - counts[i]).abs())
-  List.filled_by(changes.size, i => changes[i..].first_items(steps).sum()).max() else 0
 }
 
 test "a gap carries in proportion to its width" {

@@ -85,3 +85,25 @@ pub fn sketch(
 
   World.from_picture(picture, real_table(v, other else v), legend + "m")
 }
+
+// How much honey is in some part of a world, at first and after each step.
+pub fn history(
+  edit world: World,
+  steps: Int,
+  seed: u64,
+  is_counted: fn(Point) -> Bool,
+) -> List<Int> {
+  var rng = random.new(seed), counts: List<Int> = [count(world, honey, is_counted)]
+  for _ in 0..steps {
+    _ = world.step(rng.next())
+    counts.push(count(world, honey, is_counted))
+  }
+
+  counts
+}
+
+// The most that a count changes in any `steps` steps in a row.
+pub fn peak(counts: [Int], steps: Int) -> Int {
+  changes = List.filled_by(counts.size - 1, i => (counts[i + 1] - counts[i]).abs())
+  List.filled_by(changes.size, i => changes[i..].first_items(steps).sum()).max() else 0
+}
