@@ -32,3 +32,98 @@ test "a block of honey slumps past a drop on the floor" (seed: u64) {
   run(edit world, 200, seed)
   expect 14 - row_of(world, honey) <= 8
 }
+
+// How a straight channel leads out of a deep tank of honey.
+type Outlet = along_floor | spout | down | up
+
+// The channel's cells are `left..right` and `top..bottom`.
+data Channel { outlet: Outlet, width: Int, left: Int, right: Int, top: Int, bottom: Int }
+
+const side = 64
+
+fn Channel.new(outlet: Outlet, width: Int, length: Int) -> Channel {
+  (left, top) = match outlet {
+    :along_floor => (24, side - width)
+    :spout => (24, 48 - width)
+    :down => (24, 24)
+    :up => (44, 52 - length)
+  }
+
+  (across, deep) = if outlet is :down | :up { (width, length) } else { (length, width) }
+  Channel { outlet, width, left, right: left + across, top, bottom: top + deep }
+}
+
+fn Channel.has(self, at: Point) -> Bool { @left <= at.x < @right and @top <= at.y < @bottom }
+
+// Whether a cell is in the channel or beyond it.
+fn Channel.is_past_tank(self, at: Point) -> Bool {
+  match @outlet {
+    :along_floor | :spout => at.x >= @left
+    :down => at.y >= @top
+    :up => at.x >= 32 and at.y < @bottom
+  }
+}
+
+// A channel that doesn't lead down comes out under a shallow pool of `beyond`.
+fn Channel.symbol_at(self, at: Point, inside: Char, beyond: Char) -> Char {
+  if @has(at) { return inside }
+  if not @is_past_tank(at) { return 'h' }
+  is_wall = match @outlet {
+    :along_floor | :spout => at.x < @right
+    :down => at.y < @bottom
+    :up => at.x == 32 or at.y >= @top
+  }
+
+  if is_wall { '#' } else if @outlet is not :down and at.y >= @top - 2 { beyond } else { '.' }
+}
+
+// Some drops, in a channel or at its mouths.
+fn Channel.random_drops(self, most: Int, edit rng: Rng) -> Map<Point, Char> {
+  var drops = Map<Point, Char>()
+  for _ in 0..=rng.below(most) {
+    at = point(@left - 2 + rng.below(@right - @left + 4), @top - 2 + rng.below(@bottom - @top + 4))
+    drops[at] = rng.choice("womy".char_list()) else 'w'
+  }
+
+  drops
+}
+
+// Checks that from half of a channel's limit to all of it gets in, over 20 beats. The first two may
+// be spent on getting under way.
+fn expect_flow(channel: Channel, v: Viscosity, seed: u64, symbol_at: fn(Point) -> Char) {
+  var world = sketch(side, side, v, (x, y) => symbol_at(point(x, y)))
+  counts = history(edit world, 20 * v, seed, at => channel.is_past_tank(at))
+  expect counts[20 * v] - counts[0] >= 9 * channel.width and peak(counts, v) <= channel.width
+}
+
+test "a channel carries half of its limit, whatever drops lie in its way" (
+  outlet: Outlet,
+  seed: u64,
+) {
+  var rng = random.new(seed)
+  channel = Channel(outlet, 1 + rng.below(8), 1 + rng.below(8))
+  (drops, beyond) = (channel.random_drops(4, edit rng), if rng.chance(0.25) { 'w' } else { '.' })
+  expect_flow(channel, Viscosity(u16(1 + rng.below(3))), seed, at => {
+    symbol = channel.symbol_at(at, if outlet is :down { '.' } else { beyond }, beyond)
+    if symbol is '#' | 'h' { symbol } else { drops.get(at) else symbol }
+  })
+}
+
+test "honey spreads at about one cell in v steps, whatever drops lie on the floor" (seed: u64) {
+  var rng = random.new(seed)
+  (width, v) = (10 + rng.below(12), Viscosity(u16(1 + rng.below(3))))
+  drops = Map.of_pairs(List.filled_by(1 + rng.below(4), _ => {
+    (point(width + rng.below(6), 19 - rng.below(2)), rng.choice("womy".char_list()) else 'w')
+  }))
+
+  var world = sketch(width + 30, 20, v, (x, y) => {
+    if x < width { 'h' } else { drops.get(point(x, y)) else '.' }
+  })
+
+  run(edit world, 12 * v, seed)
+  expect count(world, honey, at => at.x >= width + 5) > 0
+  expect count(world, honey, at => at.x >= width + 24) == 0
+
+  // A single lane along the floor would carry a quarter of this.
+  expect count(world, honey, at => at.x >= width) >= 48
+}
