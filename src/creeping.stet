@@ -7,14 +7,23 @@ part of pressure
 const max_extra_searches = 8
 const spare_links = 256
 
+// So do these. The work on a thick body's fans is in proportion to its contacts, and after that its
+// rings go one at a time, with a few cells of each link.
+const max_fans = 3
+const effort_per_contact = 32
+const spare_breadth = 8
+
 // `viscosity` is that of its thickest body, and `cost` is the energy that its first turn would add.
 data ThickRing { links: List<Size>, viscosity: Viscosity, cost: i128 }
 
-// One way for a thick body to play its part in a turn of a ring.
-data Shift { source: Pick, sink: Pick, cells: List<Point>, viscosity: Viscosity }
-
-// A contact of the link that's at some position in a ring.
-data Pick { at: Size, contact: Size }
+// What the thick rings of one step share.
+type Beat {
+  planner: Planner,
+  // The ways of each fan that has made all of its turns, and so has nothing left for a later ring.
+  served: Set<Way> = Set(),
+  // For each thick body, how many more links and cells may be looked at for its fans.
+  efforts: Map<Size, u64> = Map(),
+}
 
 // Keeps a ring for when the search is over, if it has a thick body. Returns whether it has.
 fn Network.put_off(edit self, ring: [Size], cost: i128) -> Bool {
@@ -58,9 +67,9 @@ fn Network.turn_thick_rings(edit self, edit board: Board) {
 
   on_beat = @viscosities.filter_map(body => body).filter(v => board.is_beat_of(v))
   if on_beat.max() is some(slowest) {
-    var planner = Planner.new(board)
+    var beat = Beat { planner: Planner.new(board) }
     for _ in 0..max_extra_searches {
-      @creep_round_rings(edit board, edit planner)
+      @creep_round_rings(edit board, edit beat)
       if @allowance == 0 { break }
       @search_again(edit board, slowest)
       if @thick_rings.is_empty() { return }
@@ -95,7 +104,7 @@ fn Network.use_up(edit self, link: Size) {
 
 // Gives each ring its turn if it's on its beat. Then uses up a link of each, through which its
 // thickest body gives.
-fn Network.creep_round_rings(edit self, edit board: Board, edit planner: Planner) {
+fn Network.creep_round_rings(edit self, edit board: Board, edit beat: Beat) {
   proved require is_pressed_by(board, @bodies)
   claim never panics except [energy.add]
   claim terminates
@@ -108,7 +117,7 @@ fn Network.creep_round_rings(edit self, edit board: Board, edit planner: Planner
     invariant @has_shape_of(old self) and is_pushed_on(board, old board, @bodies)
 
     ThickRing { links: ring, viscosity, .. } = thick
-    if board.is_beat_of(viscosity) { @creep(edit board, ring, edit planner) }
+    if board.is_beat_of(viscosity) { @creep(edit board, ring, edit beat) }
     if ring.first_where(link => @viscosities[@links[link].giver] == viscosity) is some(link) {
       spent.push(link)
     }
@@ -129,187 +138,143 @@ fn Network.thickest_in(self, ring: [Size]) -> Viscosity? {
   thickest
 }
 
-fn Network.creep(edit self, edit board: Board, ring: [Size], edit planner: Planner) {
+// Turns a ring, along with the others in its fan.
+fn Network.creep(edit self, edit board: Board, ring: [Size], edit beat: Beat) {
   proved require is_ring(@links, ring), is_pressed_by(board, @bodies)
   claim never panics except [energy.add]
   claim terminates
   claim @has_shape_of(old self) and is_pushed_on(board, old board, @bodies)
 
-  // The lanes of two thick bodies may all fail to meet, but not if each link offers only one cell.
-  for breadth in [@contacts.size, 1] {
-    invariant @has_shape_of(old self) and is_pushed_on(board, old board, @bodies)
+  fans = @fans_of(ring)
+  alone = fans.first() else return
+  if fans.any(fan => fan.ways().all(way => beat.served.has(way))) { return }
 
-    var plans = @plan_shifts(board, ring, breadth, edit planner), has_turned = false
-    for _ in 0..(plans.first()?.size else 0) {
-      shifts = @take_matching_shifts(edit plans, ring) else continue
-      if @turn_by(edit board, ring, shifts) {
-        has_turned = true
-        for shift in shifts { planner.close(shift.cells) }
-      }
-    }
+  // A drop in the ring would make a narrow fan, so each thick body is tried.
+  allowed = u64(effort_per_contact * @contact_count(alone.body))
+  edit effort = beat.efforts.get_or_insert(alone.body, allowed)
+  breadth = if effort > 0 { @contacts.size } else { spare_breadth }
+  var options = List<(Fan, Request)>()
+  for fan in fans {
+    var wide = copy fan
+    @widen(edit wide, edit effort)
+    request = @request(board, wide, breadth)
+    effort = effort.saturating_sub(u64(request.sources.size + request.sinks.size))
+    options.push((wide, request))
+  }
 
-    if has_turned { return }
+  (best, request) = options.min_by(option => option.1.least_energy()) else return
+  (planned, turned) = @turn_fan(edit board, best, request, breadth, edit beat.planner)
+  if turned <= planned / 2 {
+    // The lanes of two thick bodies may fail to meet, but not if each link offers only one cell.
+    _ = @turn_fan(edit board, alone, @request(board, alone, 1), 1, edit beat.planner)
+  } else if turned == planned {
+    beat.served.extend(best.ways())
   }
 }
 
-// Plans the shifts of each thick body, best last, from the first `breadth` cells of each link.
-fn Network.plan_shifts(
+// Turns a ring for each lane of a fan's body. Returns how many turns were planned, and how many
+// made.
+fn Network.turn_fan(
   edit self,
-  board: Board,
-  ring: [Size],
+  edit board: Board,
+  fan: Fan,
+  request: Request,
   breadth: Size,
   edit planner: Planner,
-) -> List<List<Shift>> {
-  proved require is_ring(@links, ring), is_pressed_by(board, @bodies)
+) -> (Int, Int) {
+  proved require is_pressed_by(board, @bodies)
   claim never panics except [energy.add]
   claim terminates
-  claim @has_shape_of(old self) and every plan in result { are_in(plan, @links, ring) }
+  claim @has_shape_of(old self) and is_pushed_on(board, old board, @bodies)
 
-  var costs = List<Int>(), total = 0
-  for at, link in ring {
-    invariant @has_shape_of(old self) and costs.size == at
+  turns = @plan_turns(board, fan, request, edit planner)
+  var spares = @plan_spares(board, turns, breadth, edit planner)
+  (planned, turned) = (turns.size, @make_turns(edit board, turns, edit spares, edit planner))
 
-    cost = @cheapest(board, link) else return []
-    costs.push(cost)
-    total = energy.add(total, cost)
+  // If a thick hub had no room for one lane, its others may each end a cell away from where they
+  // should. They're matched by a plan that has only their ends, if it joins them all.
+  var ends = Set<Size>()
+  for _, lanes in spares {
+    for lane in lanes { ends.extend([lane.source.id, lane.sink.id]) }
   }
 
-  var choices =
-    List.filled_by(ring.size, at => @choices(board, ring[at], i128(costs[at]) - total, breadth))
+  if ends.is_empty() { return (planned, turned) }
+  sources = request.sources.filter(source => ends.has(source.id))
+  sinks = request.sinks.filter(sink => ends.has(sink.id))
+  more = @plan_turns(board, fan, Request { ..request, sources, sinks }, edit planner)
+  if more.size < ends.size / 2 { return (planned, turned) }
+  (planned, turned + @make_turns(edit board, more, edit spares, edit planner))
+}
 
-  // Starting at a thin body keeps thick neighbors together, so each follows on from the one before.
-  first = ring.find_where(link => @viscosities[@links[link].giver] is none) else 0
-  var plans = List<List<Shift>>()
-  proof in_grid(@bodies, @contacts)
-  for step in 0..ring.size {
-    invariant are_choices(choices, @links, ring)
-    invariant every plan in plans { are_in(plan, @links, ring) }
+// Returns how many of them could be made.
+fn Network.make_turns(
+  edit self,
+  edit board: Board,
+  take turns: List<Turn>,
+  edit spares: Spares,
+  edit planner: Planner,
+) -> Size {
+  proved require is_pressed_by(board, @bodies), every turn in turns { turn.is_in(@links) }
+  claim never panics except [energy.add]
+  claim terminates
+  claim @has_shape_of(old self) and is_pushed_on(board, old board, @bodies)
 
-    gives = (first + step) % ring.size
-    takes = if gives == 0 { ring.size - 1 } else { gives - 1 }
-    body = @links[ring[gives]].giver
-    viscosity = @viscosities[body] else continue
-    :material(liquid) = @bodies.contents[body] else continue
-    request = Request {
-      liquid,
-      sources: choices[gives].map(at => source_of(@contacts[at], at)),
-      sinks: choices[takes].map(at => sink_of(@contacts[at], at)),
-      budget: Int.of(i128(costs[gives]) + costs[takes] - total) else Int.max_value(),
-    }
+  var made: Size = 0
+  for i, turn in take turns {
+    invariant @has_shape_of(old self) and is_pushed_on(board, old board, @bodies) and made <= i
 
-    shifts = planner.plan(request).map(lane => Shift {
-      source: Pick { at: gives, contact: lane.source.id },
-      sink: Pick { at: takes, contact: lane.sink.id },
-      cells: lane.cells,
-      viscosity,
-    })
-
-    if shifts.is_empty() { return [] }
-    choices[gives] = shifts.map(shift => shift.source.contact).sorted()
-    choices[takes] = shifts.map(shift => shift.sink.contact)
-    plans.push(shifts.reversed())
+    ring = copy turn.ring
+    shifts = @take_shifts(turn, edit spares) else continue
+    if not @turn_by(edit board, ring, shifts) { continue }
+    for shift in shifts { planner.close(shift.lane.cells) }
+    made += 1
   }
 
-  plans
+  made
 }
-
-// The first `count` of a thick link's contacts that can be taken, and that cost less than `limit`.
-fn Network.choices(self, board: Board, link: Size, limit: i128, count: Size) -> List<Size> {
-  proved require link < @links.size, is_pressed_by(board, @bodies)
-  claim never panics
-  claim every at in result { @links[link].start <= at < @links[link].end }
-
-  Link { taker, giver, next, end, .. } = @links[link]
-  var found = List<Size>()
-  if @viscosities[taker] is none and @viscosities[giver] is none { return found }
-
-  proof in_grid(@bodies, @contacts)
-  for at in next..end {
-    contact = @contacts[at]
-    if contact.cost >= limit or found.size == count { break }
-    cell = contact.span.first()
-
-    // The air only skims a thick liquid. A hollow under it would cave in, and the lump could fall
-    // through a hole on top of what the hole already carries.
-    if taker == air and board.grid.get(cell.plus(0, -1)) == @bodies.contents[giver] { continue }
-    if board.grid.get(cell) == @bodies.contents[giver] and is_free(board, contact, cell) {
-      found.push(at)
-    }
-  }
-
-  found
-}
-
-fn source_of(contact: Contact, id: Size = 0) -> Opening {
-  Opening { id, cell: contact.span.first(), cost: contact.cost }
-}
-
-// A unit that takes a cell across a raft ends up on its own side of the grains.
-fn sink_of(contact: Contact, id: Size = 0) -> Opening {
-  Opening { id, cell: contact.span.first().plus(0, contact.raft), cost: contact.cost }
-}
-
-// Takes a shift from each plan, such that two bodies that share a link use the same cell of it.
-fn Network.take_matching_shifts(self, edit plans: [List<Shift>], ring: [Size]) -> List<Shift>? {
-  proved require every plan in plans { are_in(plan, @links, ring) }
-  claim never panics
-  claim every plan in plans { are_in(plan, @links, ring) }
-  claim if result is some(shifts) { are_in(shifts, @links, ring) }
-
-  var picked = List<Size?>.filled(ring.size, none), shifts = List<Shift>()
-  for edit plan in plans {
-    found =
-      try plan.find_last_where(shift => shift.source.suits(picked) and shift.sink.suits(picked))
-    shift = plan.remove(found)
-    for pick in [shift.source, shift.sink] { picked[pick.at] = pick.contact }
-    shifts.push(shift)
-  }
-
-  shifts
-}
-
-fn Pick.suits(self, picked: [Size?]) -> Bool { picked[@at] is none or picked[@at] == @contact }
 
 // Turns a ring once, if that lowers the energy and the lane of each shift is ready.
 fn Network.turn_by(edit self, edit board: Board, ring: [Size], shifts: [Shift]) -> Bool {
-  proved require is_ring(@links, ring), is_pressed_by(board, @bodies), are_in(shifts, @links, ring)
+  proved require is_ring(@links, ring), is_pressed_by(board, @bodies), are_in(shifts, @links)
   claim never panics except [energy.add]
   claim terminates
   claim @has_shape_of(old self) and is_pushed_on(board, old board, @bodies)
 
   picks = shifts.flat_map(shift => [shift.source, shift.sink])
-  cheapest = picks.map(pick => Pick { ..pick, contact: @links[ring[pick.at]].next })
-  @point_links(ring, picks)
-  can_turn = @lowers_energy(board, ring) and shifts.all(shift => @can_make(board, ring, shift))
+  cheapest = picks.map(pick => Pick { ..pick, contact: @links[pick.link].next })
+  @point_links(picks)
+  can_turn = @lowers_energy(board, ring) and shifts.all(shift => @can_make(board, shift))
   if can_turn {
     @turn(edit board, ring)
-    for shift in shifts { pace.hold_lane(edit board, shift.cells, shift.viscosity) }
+    for shift in shifts {
+      pace.hold_lane(edit board, shift.lane.cells, shift.viscosity)
+    }
   }
 
-  @point_links(ring, cheapest)
+  @point_links(cheapest)
   can_turn
 }
 
 // Makes each pick the next contact of its link.
-fn Network.point_links(edit self, ring: [Size], picks: [Pick]) {
-  proved require every pick in picks { pick.is_in(@links, ring) }
+fn Network.point_links(edit self, picks: [Pick]) {
+  proved require every pick in picks { pick.is_in(@links) }
   claim never panics
   claim @has_shape_of(old self)
 
-  for pick in picks { @links[ring[pick.at]].next = pick.contact }
+  for pick in picks { @links[pick.link].next = pick.contact }
 }
 
-fn Network.can_make(self, board: Board, ring: [Size], shift: Shift) -> Bool {
-  proved require shift.source.at < ring.size, shift.sink.at < ring.size
-  proved require every link in ring { @contact_of(link) is not none }
+fn Network.can_make(self, board: Board, shift: Shift) -> Bool {
+  proved require shift.source.is_in(@links), shift.sink.is_in(@links)
   claim never panics
   claim if result {
-    every at in shift.cells { board.grid.has(at) }
+    every at in shift.lane.cells { board.grid.has(at) }
   }
 
-  proof in_grid(@bodies, @contacts)
-  (source, sink) = (@contact(ring[shift.source.at]), @contact(ring[shift.sink.at]))
-  pace.can_shift(board, shift.cells, source_of(source).cell, sink_of(sink).cell)
+  (gives, takes) = (@links[shift.source.link], @links[shift.sink.link])
+  if gives.next == gives.end or takes.next == takes.end { return false }
+  (source, sink) = (@opening(gives.next, :source), @opening(takes.next, :sink))
+  pace.can_shift(board, shift.lane.cells, source.cell, sink.cell)
 }
 
 // The cells that may be waiting for a thick liquid to give way. One ring can hide another from the

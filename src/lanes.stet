@@ -124,6 +124,20 @@ pub fn Planner.close(edit self, lane: [Point]) {
   }
 }
 
+// The energy that would be added if there were room for every lane. It's below 0 if there's any.
+pub fn Request.least_energy(self) -> i128 {
+  claim never panics
+
+  var total: i128 = 0
+  for rank in 0..min(@sources.size, @sinks.size) {
+    invariant -(rank * (1 << 64)) <= total <= 0
+
+    total += min(i128(@sources[rank].cost) + @sinks[rank].cost, 0)
+  }
+
+  total
+}
+
 // Returns as many lanes as it finds room for, those with the cheapest sinks first.
 pub fn Planner.plan(edit self, request: Request) -> List<Lane> {
   claim never panics

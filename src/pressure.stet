@@ -10,13 +10,13 @@ import ./board { Board, Transfer, is_replay }
 import ./contacts { Bodies, Contact, air, in_grid, through_body }
 import ./energy
 import ./grid { Grid, Point }
-import ./lanes { Opening, Planner, Request }
-import ./materials { Table, Viscosity }
+import ./lanes { Lane, Opening, Planner, Request }
+import ./materials { MaterialId, Table, Viscosity }
 import ./pace
 import ./regions { presses_on }
 import ./runs { Span, are_inside }
 
-part creeping, proofs/pressure
+part creeping, detours, shifts, proofs/pressure
 
 // All the contacts through which one body can take from another, cheapest first, are
 // `start..end`. Those from `next` on aren't used up yet.

@@ -316,20 +316,20 @@ proof fn shifted_whole(board: Board, before: Board, bodies: Bodies, start: Point
 // Whether a link can be made to go on from a contact.
 spec fn Link.can_resume_at(self, contact: Size) -> Bool { @start <= contact <= @end }
 
-spec fn Pick.is_in(self, links: [Link], ring: [Size]) -> Bool {
-  @at < ring.size and ring[@at] < links.size and links[ring[@at]].can_resume_at(@contact)
+spec fn Pick.is_in(self, links: [Link]) -> Bool {
+  @link < links.size and links[@link].can_resume_at(@contact)
 }
 
-spec fn are_in(shifts: [Shift], links: [Link], ring: [Size]) -> Bool {
-  every shift in shifts {
-    shift.source.is_in(links, ring) and shift.sink.is_in(links, ring)
-  }
+spec fn are_in(shifts: [Shift], links: [Link]) -> Bool {
+  every shift in shifts { shift.source.is_in(links) and shift.sink.is_in(links) }
 }
 
-// Whether each of a ring's links has a list of its own contacts.
-spec fn are_choices(choices: [List<Size>], links: [Link], ring: [Size]) -> Bool {
-  choices.size == ring.size and every at, contacts in choices {
-    ring[at] < links.size
-      and every contact in contacts { links[ring[at]].start <= contact < links[ring[at]].end }
-  }
+spec fn Stage.is_in(self, links: [Link]) -> Bool { @gives < links.size and @takes < links.size }
+
+spec fn Turn.is_in(self, links: [Link]) -> Bool {
+  is_ring(links, @ring) and every stage in @stages { stage.is_in(links) }
+}
+
+spec fn Part.is_in(self, links: [Link]) -> Bool {
+  (every link in @gives { link < links.size }) and every link in @takes { link < links.size }
 }

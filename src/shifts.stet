@@ -1,0 +1,240 @@
+// Each thick body in a ring needs a lane, and two that touch have to use the same cell between
+// them. One body's lanes are planned first, and the others' are made to fit those.
+part of pressure
+
+// One way for a thick body to play its part in a turn of a ring.
+data Shift { source: Pick, sink: Pick, lane: Lane, viscosity: Viscosity }
+
+data Pick { link: Size, contact: Size }
+
+// A thick body in a ring, and the links by which it gives and takes.
+data Stage { liquid: MaterialId, viscosity: Viscosity, gives: Size, takes: Size }
+
+// A turn that's to be made of a ring. `lane` is that of the first stage.
+data Turn { ring: List<Size>, stages: List<Stage>, lane: Lane }
+
+// The links by which a thick body gives and takes, in any of its stages.
+data Part { liquid: MaterialId, gives: Set<Size> = Set(), takes: Set<Size> = Set() }
+
+// Where one end of a lane has to be.
+type Joint = at_contact(Size) | on_link(Size)
+
+// The lanes of the later stages, by the joints of their sources and sinks, best last.
+type Spares = Map<(Joint, Joint), List<Lane>>
+
+// Plans the lanes of a fan's body, and returns the turns that they're for.
+fn Network.plan_turns(
+  self,
+  board: Board,
+  fan: Fan,
+  request: Request,
+  edit planner: Planner,
+) -> List<Turn> {
+  claim never panics
+  claim terminates
+  claim every turn in result { turn.is_in(@links) }
+
+  var turns = List<Turn>()
+  for lane in planner.plan(request) {
+    invariant every turn in turns { turn.is_in(@links) }
+
+    if @turn_for(board, fan, lane) is some(turn) { turns.push(turn) }
+  }
+
+  turns
+}
+
+// The turn that one of a fan's lanes is for, if its ring is on its beat.
+fn Network.turn_for(self, board: Board, fan: Fan, take lane: Lane) -> Turn? {
+  claim never panics
+  claim if result is some(turn) { turn.is_in(@links) }
+
+  (source, sink) = (try @contacts.get(lane.source.id), try @contacts.get(lane.sink.id))
+  ring = try @ring_between(fan, sink.giver, source.taker)
+  if not @is_due(board, fan, ring.map(link => @links[link].giver)) { return none }
+
+  // The stages go outward from the fan's body, so that each follows on from one that's been
+  // planned.
+  first = try ring.find_where(link => @links[link].giver == fan.body)
+  var stages = List<Stage>()
+  for step in 0..ring.size {
+    invariant every stage in stages { stage.is_in(@links) }
+
+    at = if step < first { first - step } else if step + 1 < ring.size { step + 1 } else { 0 }
+    (gives, takes) = (ring[at], ring[if at == 0 { ring.size - 1 } else { at - 1 }])
+    viscosity = @viscosities[@links[gives].giver] else continue
+    :material(liquid) = @bodies.contents[@links[gives].giver] else continue
+    stages.push(Stage { liquid, viscosity, gives, takes })
+  }
+
+  Turn { ring, stages, lane }
+}
+
+// Plans the later stages of some turns. Each body is planned once, for all that it's in.
+fn Network.plan_spares(
+  self,
+  board: Board,
+  turns: [Turn],
+  breadth: Size,
+  edit planner: Planner,
+) -> Spares {
+  proved require is_pressed_by(board, @bodies), every turn in turns { turn.is_in(@links) }
+  claim never panics
+  claim terminates
+
+  // For each link of a body that has been planned, the contacts that its lanes use.
+  var picked = Map<Size, List<Size>>(), parts = Map<Size, Part>(), gain: i128 = 0
+  for turn in turns {
+    invariant every _, part in parts { part.is_in(@links) }
+
+    gain = max(gain, -(i128(turn.lane.source.cost) + turn.lane.sink.cost))
+    for i, stage in turn.stages {
+      invariant every _, part in parts { part.is_in(@links) }
+
+      if i > 0 {
+        edit part = parts.get_or_insert(@links[stage.gives].giver, Part { liquid: stage.liquid })
+        part.gives.add(stage.gives)
+        part.takes.add(stage.takes)
+      } else {
+        picked.get_or_insert(stage.gives, []).push(turn.lane.source.id)
+        picked.get_or_insert(stage.takes, []).push(turn.lane.sink.id)
+      }
+    }
+  }
+
+  var spares = Spares()
+  for _, part in parts {
+    Part { liquid, gives, takes } = part
+    lanes = planner.plan(Request {
+      liquid,
+      sources: @offers(board, gives, picked, :source, breadth, gain),
+      sinks: @offers(board, takes, picked, :sink, breadth, gain),
+      budget: Int.max_value(),
+    })
+
+    var used = Map.of(gives.union(takes).keys(), link => (link, List<Size>()))
+    for lane in reverse lanes {
+      source = @pick(lane.source) else continue
+      sink = @pick(lane.sink) else continue
+      for pick in [source, sink] { used.get_or_insert(pick.link, []).push(pick.contact) }
+      spares.get_or_insert((source.joint(picked), sink.joint(picked)), []).push(lane)
+    }
+
+    for link, contacts in used { picked[link] = contacts }
+  }
+
+  spares
+}
+
+// The openings of some links: those that have been picked, or else those that cost less than `gain`
+// more than the link's cheapest.
+fn Network.offers(
+  self,
+  board: Board,
+  links: Set<Size>,
+  picked: Map<Size, List<Size>>,
+  side: Side,
+  breadth: Size,
+  gain: i128,
+) -> List<Opening> {
+  proved require is_pressed_by(board, @bodies), every link in links { link < @links.size }
+  claim never panics
+
+  var found = List<Opening>()
+  for link in links {
+    if picked.get(link) is some(contacts) {
+      for contact in contacts {
+        if contact < @contacts.size { found.push(@opening(contact, side)) }
+      }
+    } else {
+      all = @choices(board, link, breadth).map(contact => @opening(contact, side))
+      cheapest = all.first() else continue
+      found.append(all.filter(opening => i128(opening.cost) - cheapest.cost < gain))
+    }
+  }
+
+  found.sorted_by(opening => opening.cost)
+}
+
+fn Pick.joint(self, picked: Map<Size, List<Size>>) -> Joint {
+  if picked.has(@link) { :at_contact(@contact) } else { :on_link(@link) }
+}
+
+// Takes a lane for each stage of a turn, such that two that share a link use the same cell of it.
+fn Network.take_shifts(self, take turn: Turn, edit spares: Spares) -> List<Shift>? {
+  claim never panics
+  claim if result is some(shifts) { are_in(shifts, @links) }
+
+  var joints = Map<Size, Joint>(), shifts = List<Shift>(), first: Lane? = take turn.lane
+  for stage in turn.stages {
+    invariant are_in(shifts, @links)
+
+    lane = if first.take() is some(own) {
+      own
+    } else {
+      key = (
+        joints.get(stage.gives) else :on_link(stage.gives),
+        joints.get(stage.takes) else :on_link(stage.takes),
+      )
+      edit lanes = try spares.get(key)
+      try lanes.pop()
+    }
+
+    (source, sink) = (try @pick(lane.source), try @pick(lane.sink))
+    for pick in [source, sink] { joints[pick.link] = :at_contact(pick.contact) }
+    shifts.push(Shift { source, sink, lane, viscosity: stage.viscosity })
+  }
+
+  shifts
+}
+
+// The contacts of the first `count` cells that can be taken by a link.
+fn Network.choices(self, board: Board, link: Size, count: Size) -> List<Size> {
+  proved require link < @links.size, is_pressed_by(board, @bodies)
+  claim never panics
+  claim result.size <= count and every at in result { at < @contacts.size }
+
+  Link { taker, giver, next, end, .. } = @links[link]
+  content = @bodies.contents[giver]
+  is_thick = @viscosities[giver] is not none
+  var found = List<Size>()
+  proof in_grid(@bodies, @contacts)
+  for at in next..end {
+    contact = @contacts[at]
+    for x in contact.span.start..contact.span.end {
+      if found.size == count { return found }
+      cell = Point { x, y: contact.span.y }
+
+      // The air only skims a thick liquid. A hollow under it would cave in, and the lump could fall
+      // through a hole on top of what the hole already carries.
+      if is_thick and taker == air and board.grid.get(cell.plus(0, -1)) == content { continue }
+      if is_thick and board.is_waiting(cell) { continue }
+      if board.grid.get(cell) == content and is_free(board, contact, cell) { found.push(at) }
+    }
+  }
+
+  found
+}
+
+// A unit that takes a cell across a raft ends up on its own side of the grains.
+fn Network.opening(self, contact: Size, side: Side) -> Opening {
+  proved require contact < @contacts.size
+  claim never panics
+
+  proof in_grid(@bodies, @contacts)
+  Contact { span, cost, raft, .. } = @contacts[contact]
+  Opening { id: contact, cell: span.first().plus(0, if side is :sink { raft } else { 0 }), cost }
+}
+
+fn Network.pick(self, opening: Opening) -> Pick? {
+  claim never panics
+  claim if result is some(pick) { pick.is_in(@links) }
+
+  Contact { giver, taker, .. } = try @contacts.get(opening.id)
+  link = try @link_between(giver, taker)
+  if @links[link].start <= opening.id < @links[link].end {
+    Pick { link, contact: opening.id }
+  } else {
+    none
+  }
+}
