@@ -127,3 +127,9 @@ test "honey spreads at about one cell in v steps, whatever drops lie on the floo
   // A single lane along the floor would carry a quarter of this.
   expect count(world, honey, at => at.x >= width) >= 48
 }
+
+test "three drops that are shut in a narrow pipe don't choke it" {
+  channel = Channel(:along_floor, 3, 15)
+  drops = Map.of_pairs([(point(25, 62), 'w'), (point(27, 62), 'm'), (point(34, 63), 'm')])
+  expect_flow(channel, 2, 0, at => drops.get(at) else channel.symbol_at(at, 'h', '.'))
+}
