@@ -133,3 +133,16 @@ test "three drops that are shut in a narrow pipe don't choke it" {
   drops = Map.of_pairs([(point(25, 62), 'w'), (point(27, 62), 'm'), (point(34, 63), 'm')])
   expect_flow(channel, 2, 0, at => drops.get(at) else channel.symbol_at(at, 'h', '.'))
 }
+
+test "a full pipe carries half of its limit, whatever drops are shut in it" (
+  outlet: Outlet,
+  seed: u64,
+) {
+  var rng = random.new(seed)
+  channel = Channel(outlet, 1 + rng.below(4), 12 + rng.below(12))
+  drops = channel.random_drops(8, edit rng)
+  expect_flow(channel, Viscosity(u16(1 + rng.below(3))), seed, at => {
+    symbol = channel.symbol_at(at, 'h', '.')
+    if symbol == '#' { symbol } else { drops.get(at) else symbol }
+  })
+}
