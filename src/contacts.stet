@@ -120,6 +120,14 @@ pub fn Bodies.split_thick(self, table: Table, contacts: [Contact]) -> List<Conta
   split
 }
 
+// The body that a cell was in when the bodies were found.
+pub fn Bodies.body_of(self, at: Point) -> Size? {
+  claim never panics
+  claim if result is some(body) { @body_at(at) == body and body < @contents.size }
+
+  @of_run[try @runs.find(at)]
+}
+
 pub fn Bodies.spans_of(self, is_chosen: [Bool]) -> List<Span> {
   proved require is_chosen.size == @contents.size
   claim never panics

@@ -156,9 +156,10 @@ fn Network.creep(edit self, edit board: Board, ring: [Size], edit beat: Beat) {
   var options = List<(Fan, Request)>()
   for fan in fans {
     var wide = copy fan
-    @widen(edit wide, edit effort)
+    @widen(board, edit wide, edit effort)
     request = @request(board, wide, breadth)
-    effort = effort.saturating_sub(u64(request.sources.size + request.sinks.size))
+    effort =
+      effort.saturating_sub(u64(request.sources.size + request.sinks.size + request.drops.size))
     options.push((wide, request))
   }
 
@@ -243,10 +244,13 @@ fn Network.turn_by(edit self, edit board: Board, ring: [Size], shifts: [Shift]) 
   picks = shifts.flat_map(shift => [shift.source, shift.sink])
   cheapest = picks.map(pick => Pick { ..pick, contact: @links[pick.link].next })
   @point_links(picks)
-  can_turn = @lowers_energy(board, ring) and shifts.all(shift => @can_make(board, shift))
+  var load = 0
+  for shift in shifts { load = energy.add(load, @cost_to_carry(shift.lane)) }
+  can_turn = @lowers_energy(board, ring, load) and shifts.all(shift => @can_make(board, shift))
   if can_turn {
     @turn(edit board, ring)
     for shift in shifts {
+      @carry_drops(edit board, shift.lane)
       pace.hold_lane(edit board, shift.lane.cells, shift.viscosity)
     }
   }
@@ -274,7 +278,7 @@ fn Network.can_make(self, board: Board, shift: Shift) -> Bool {
   (gives, takes) = (@links[shift.source.link], @links[shift.sink.link])
   if gives.next == gives.end or takes.next == takes.end { return false }
   (source, sink) = (@opening(gives.next, :source), @opening(takes.next, :sink))
-  pace.can_shift(board, shift.lane.cells, source.cell, sink.cell)
+  pace.can_shift(board, shift.lane.cells, shift.lane.drops, source.cell, sink.cell)
 }
 
 // The cells that may be waiting for a thick liquid to give way. One ring can hide another from the

@@ -3,9 +3,6 @@
 // So a ring is widened into a fan, which has every way round that starts and ends at that body.
 part of pressure
 
-// Anything larger is a layer or a pocket.
-const max_drop_contacts = 16
-
 // The rings that go from a thick body to one of its `takers`, then on toward the hub, and back by
 // one of its `givers`.
 data Fan {
@@ -18,6 +15,8 @@ data Fan {
   givers: List<Size>,
   // For each other body in the fan, the next on its way to the hub.
   onward: Map<Size, Size>,
+  // The cells of the drops that its lanes may carry along.
+  drops: List<Point> = [],
 }
 
 // A giver, a taker and the hub that the one's cells go round by.
@@ -54,8 +53,8 @@ fn Network.fans_of(self, ring: [Size]) -> List<Fan> {
 }
 
 // Adds to a fan each neighbor of its body that has a way to the hub, as far as `effort` lasts.
-fn Network.widen(self, edit fan: Fan, edit effort: u64) {
-  proved require fan.body < @nodes.size, fan.hub < @nodes.size
+fn Network.widen(self, board: Board, edit fan: Fan, edit effort: u64) {
+  proved require fan.body < @nodes.size, fan.hub < @nodes.size, is_pressed_by(board, @bodies)
   claim never panics
   claim terminates
   claim fan.body == old fan.body and fan.hub == old fan.hub
@@ -64,6 +63,7 @@ fn Network.widen(self, edit fan: Fan, edit effort: u64) {
   if fan.hub != air and @nodes[fan.hub].link_count == 1 { return }
 
   @find_ways(edit fan, @surroundings(fan, edit effort))
+  if effort > 0 { fan.drops = @drops_in(board, fan) }
   for neighbor in [fan.hub] + @neighbors(fan.body).filter(body => fan.onward.has(body)) {
     if effort == 0 { return }
     effort = effort.saturating_sub(u64(fan.path_from(neighbor).size))
@@ -148,7 +148,7 @@ fn Network.request(self, board: Board, fan: Fan, breadth: Size) -> Request {
     budget = min(energy.add(source.cost, sink.cost) / 2, 0)
   }
 
-  Request { liquid: fan.liquid, sources, sinks, budget }
+  Request { liquid: fan.liquid, sources, sinks, budget, drops: fan.drops }
 }
 
 // The cells that a fan's body could give to a neighbor, or take from it. There are only as many as

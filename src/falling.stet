@@ -113,12 +113,19 @@ fn is_held_back(board: Board, table: Table, at: Point, material: MaterialId) -> 
 }
 
 // Where a body of thick liquid meets a body of another fluid, pressure moves them first. Swaps at
-// the mouth of a channel would otherwise block its lanes.
+// the mouth of a channel would otherwise block its lanes. So would one drop's, in a narrow pipe.
 fn waits_for_pressure(grid: Grid, table: Table, a: Point, b: Point) -> Bool {
   proved require grid.has_materials_below(table.size())
 
   pace.between(grid, table, a, b) is not none
-    and [a, b].all(at => table.is_fluid(grid.get(at)) and not is_alone(grid, at))
+    and [a, b].all(
+      at => table.is_fluid(grid.get(at)) and (not is_alone(grid, at) or is_in_pipe(grid, at))
+    )
+}
+
+// Whether a cell's row has walls close by on both sides.
+fn is_in_pipe(grid: Grid, at: Point) -> Bool {
+  [-1, 1].all(side => [1, 2, 3, 4].any(distance => grid.get(at.plus(side * distance, 0)) is :wall))
 }
 
 fn is_alone(grid: Grid, at: Point) -> Bool {

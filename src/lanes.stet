@@ -31,11 +31,17 @@ const max_floods = 32
 pub data Opening { id: Size, cell: Point, cost: Int }
 
 // Where a liquid could move from and to, cheapest first. A source and a sink can be joined if they
-// cost less than `budget` together.
-pub data Request { liquid: MaterialId, sources: List<Opening>, sinks: List<Opening>, budget: Int }
+// cost less than `budget` together. A lane may also run through `drops`, which are other fluids.
+pub data Request {
+  liquid: MaterialId,
+  sources: List<Opening>,
+  sinks: List<Opening>,
+  budget: Int,
+  drops: List<Point> = [],
+}
 
-// The cells go from the source to the sink.
-pub data Lane { source: Opening, sink: Opening, cells: List<Point> }
+// The cells go from the source to the sink, and `drops` has the positions of the drops among them.
+pub data Lane { source: Opening, sink: Opening, cells: List<Point>, drops: List<Size> }
 
 // Where a unit is to move, from its own cell.
 table Heading | dx: Offset | dy: Offset {
@@ -124,6 +130,13 @@ pub fn Planner.close(edit self, lane: [Point]) {
   }
 }
 
+// Where each of a lane's drops is, and the next cell along, starting with the nearest to its sink.
+pub fn Lane.drop_moves(self) -> List<(Point, Point)> {
+  claim never panics
+
+  @drops.reversed().filter_map(at => (try @cells.get(at), try @cells.get(at + 1)))
+}
+
 // The energy that would be added if there were room for every lane. It's below 0 if there's any.
 pub fn Request.least_energy(self) -> i128 {
   claim never panics
@@ -145,6 +158,9 @@ pub fn Planner.plan(edit self, request: Request) -> List<Lane> {
 
   @liquid = request.liquid
   @budget = request.budget
+
+  // While the lanes are being found, the drops pass for the liquid.
+  drops = @relabel(request.drops.map(cell => (cell, request.liquid)))
 
   var sources = @ends_of(request.sources).filter(source => @is_ready(source.at)), joined = Ends {}
   sinks = @ends_of(request.sinks)
@@ -168,9 +184,24 @@ pub fn Planner.plan(edit self, request: Request) -> List<Lane> {
     if gain == 0 or (wanted.size < batch and is_slow) { sources = elsewhere }
   }
 
+  _ = @relabel(drops.reversed())
   lanes = @read_lanes(joined)
   @clear_lanes()
   lanes
+}
+
+// Gives some cells other materials, and returns those that they had.
+fn Planner.relabel(edit self, labels: [(Point, MaterialId)]) -> List<(Point, MaterialId)> {
+  claim never panics
+
+  var before = List<(Point, MaterialId)>()
+  for (cell, material) in labels {
+    if @place(cell) is some(at) {
+      before.push((cell, replace(edit @spots[at].material, material)))
+    }
+  }
+
+  before
 }
 
 // Takes the cheapest opening of each cell.
@@ -394,16 +425,17 @@ fn Planner.read_lanes(self, joined: Ends) -> List<Lane> {
 
   var lanes = List<Lane>()
   for _, source in joined.sources {
-    var cell = source.opening.cell, cells: List<Point> = [cell]
+    var cell = source.opening.cell, cells: List<Point> = [cell], drops = List<Size>()
     for _ in 0..@headed.size {
-      heading = @spots[@place(cell) else break].heading
+      Spot { material, heading, .. } = @spots[@place(cell) else break]
       if heading is :stay { break }
+      if material != @liquid { drops.push(cells.size - 1) }
       cell = cell.plus(heading.dx, heading.dy)
       cells.push(cell)
     }
 
     if @place(cell) is some(at) and joined.sinks.get(at) is some(sink) {
-      lanes.push(Lane { source: source.opening, sink: sink.opening, cells })
+      lanes.push(Lane { source: source.opening, sink: sink.opening, cells, drops })
     }
   }
 

@@ -60,8 +60,9 @@ pub fn transfer(edit board: Board, table: Table, from: Point, to: Point, cause: 
   }
 }
 
-// Whether a lane leads from one cell to another, through units of one liquid that can all move up.
-pub fn can_shift(board: Board, lane: [Point], from: Point, to: Point) -> Bool {
+// Whether a lane leads from one cell to another, through units that can all move up. They're of one
+// liquid, but for those whose positions are in `drops`.
+pub fn can_shift(board: Board, lane: [Point], drops: [Size], from: Point, to: Point) -> Bool {
   claim never panics
   claim if result {
     every at in lane { board.grid.has(at) }
@@ -70,7 +71,7 @@ pub fn can_shift(board: Board, lane: [Point], from: Point, to: Point) -> Bool {
   claim if result {
     lane.first() == from and lane.last() == to and every i in 1..lane.size {
       share_side(lane[i - 1], lane[i])
-        and board.grid.get(lane[i - 1]) == board.grid.get(from)
+        and (board.grid.get(lane[i - 1]) == board.grid.get(from) or drops.has(i - 1))
         and not board.is_waiting(lane[i - 1])
     }
   }
@@ -79,7 +80,8 @@ pub fn can_shift(board: Board, lane: [Point], from: Point, to: Point) -> Bool {
   if lane.first() != from or lane.last() != to { return false }
   for i in 1..lane.size {
     (at, next) = (lane[i - 1], lane[i])
-    if board.grid.get(at) != board.grid.get(from) or board.is_waiting(at) { return false }
+    if board.grid.get(at) != board.grid.get(from) and not drops.has(i - 1) { return false }
+    if board.is_waiting(at) { return false }
     if (at.x - next.x).abs() + (at.y - next.y).abs() != 1 { return false }
   }
 

@@ -16,7 +16,7 @@ import ./pace
 import ./regions { presses_on }
 import ./runs { Span, are_inside }
 
-part creeping, detours, shifts, proofs/pressure
+part creeping, detours, shifts, drops, proofs/pressure
 
 // All the contacts through which one body can take from another, cheapest first, are
 // `start..end`. Those from `next` on aren't used up yet.
@@ -40,7 +40,9 @@ type Network {
   links: List<Link>,
   contacts: List<Contact>,
   is_leftward: Bool,
-  // For each body, its viscosity, and whether it's known to be in a ring or linked to one.
+  // For each body, its weight, its viscosity, and whether it's known to be in a ring or linked to
+  // one.
+  weights: List<Weight>,
   viscosities: List<Viscosity?>,
   is_unsettled: List<Bool>,
   // The rings that are waiting for the search to end, and how many more links such rings may have.
@@ -48,7 +50,7 @@ type Network {
   allowance: u64,
   ranks: ProofOnly<Ranks>,
 }
-  claim @viscosities.size == @is_unsettled.size == @nodes.size
+  claim @weights.size == @viscosities.size == @is_unsettled.size == @nodes.size
   claim @bodies.can_use(@contacts) and @nodes.size == @bodies.contents.size
   claim are_links_of(@links, @contacts, @nodes.size) and are_nodes_of(@nodes, @links)
   claim every ring in @thick_rings { is_ring(@links, ring.links) }
@@ -91,6 +93,7 @@ fn Network.new(board: Board, table: Table, edit rng: Rng) -> Network {
   (nodes, links) = link_up(contacts, bodies.contents.size)
   spec ranks = Ranks { of: nodes.map(_ => 0) }
   Network {
+    weights: bodies.contents.map(cell => table.weight(cell)),
     viscosities: bodies.contents.map(cell => table.viscosity(cell)),
     is_unsettled: List.filled(nodes.size, false),
     allowance: u64(links.size + spare_links),
@@ -304,7 +307,8 @@ fn Network.turn_while_lower(edit self, edit board: Board, ring: [Size]) {
   }
 }
 
-fn Network.lowers_energy(edit self, board: Board, ring: [Size]) -> Bool {
+// `load` is any energy that a turn would add besides that of its links.
+fn Network.lowers_energy(edit self, board: Board, ring: [Size], load: Int = 0) -> Bool {
   proved require is_ring(@links, ring), is_pressed_by(board, @bodies)
   claim never panics except [energy.add]
   claim @has_shape_of(old self) and @has_no_more_than(old self, ring[0])
@@ -312,7 +316,7 @@ fn Network.lowers_energy(edit self, board: Board, ring: [Size]) -> Bool {
     every link in ring { @can_take(board, link) }
   }
 
-  var total = 0
+  var total = load
   for at, link in ring {
     invariant @has_shape_of(old self) and every done in 0..at { @can_take(board, ring[done]) }
     invariant @has_no_more_than(old self, ring[0])
