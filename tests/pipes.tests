@@ -73,3 +73,14 @@ test "pipes fill at the pace of a thicker liquid on their honey, whatever its be
     expect beats / 2 <= honey_in(world, 41 + 2 * pipe, 40) <= beats
   }
 }
+
+test "many closed pipes drain at once, though each is full to its lid" {
+  var world = sketch(120, 64, 2, (x, y) => {
+    if y >= 32 { 'h' } else if x < 60 { '.' } else if x % 2 == 0 { '#' } else { 'h' }
+  })
+
+  run(edit world, beats * 2, 0)
+  for pipe in 0..30 {
+    expect beats / 2 <= 32 - honey_in(world, 61 + 2 * pipe, 32) <= beats
+  }
+}
