@@ -84,3 +84,21 @@ test "many closed pipes drain at once, though each is full to its lid" {
     expect beats / 2 <= 32 - honey_in(world, 61 + 2 * pipe, 32) <= beats
   }
 }
+
+test "closed pipes of any height drain at half of their limit, whatever fills them" (seed: u64) {
+  var rng = random.new(seed)
+  (loads, v) = (random_loads(edit rng), Viscosity(u16(1 + rng.below(3))))
+  (tops, tank, bottom) = (loads.map(_ => 4 + rng.below(4)), 2 * loads.size, 36)
+  var world = sketch(tank + 2 * loads.size, bottom + loads.size + 2, v, (x, y) => {
+    if y >= bottom { return 'h' }
+    if x < tank { return '.' }
+    if x % 2 == 0 { return '#' }
+    pipe = (x - tank) / 2
+    if y >= tops[pipe] { 'h' } else { loads[pipe].get(tops[pipe] - 1 - y) else '#' }
+  })
+
+  run(edit world, beats * v, seed)
+  for pipe, top in tops {
+    expect beats / 2 <= bottom - top - honey_in(world, tank + 2 * pipe + 1, bottom) <= beats
+  }
+}
