@@ -95,6 +95,7 @@ pub fn Bodies.contacts(self, grid: Grid, table: Table) -> List<Contact> {
   @add_layers(table, edit contacts)
   @add_rafts(grid, table, edit contacts)
   @add_vents(table, edit contacts)
+  if table.has_thick_liquid() { @add_lids(table, edit contacts) }
   contacts
 }
 
@@ -267,6 +268,29 @@ fn Bodies.add_vents(self, table: Table, edit contacts: List<Contact>) {
 
   for body, vent in vents {
     if body != air and vent is some(span) { contacts.push(@contact(table, air, body, span)) }
+  }
+}
+
+// A thick liquid has a vent under each of its lids, or closed pipes would start to drain one a
+// beat.
+fn Bodies.add_lids(self, table: Table, edit contacts: List<Contact>) {
+  proved require @can_use(contacts), identical(table, @table)
+  claim never panics except [energy.to_lift]
+  claim @can_use(contacts)
+
+  prove every run in @runs.all { @runs.grid.get(run.span.first()) == run.cell }
+  var has_lid = @runs.all.map(run => table.viscosity(run.cell) is not none)
+  for overlap in @runs.overlaps {
+    if @runs.all[overlap.upper].cell is not :wall { has_lid[overlap.lower] = false }
+  }
+
+  // The first run of each body has its vent already.
+  var is_vented = List.filled(@contents.size, false)
+  for at, run in @runs.all {
+    body = @of_run[at] else continue
+    if replace(edit is_vented[body], true) and has_lid[at] and body != air {
+      contacts.push(@contact(table, air, body, run.span))
+    }
   }
 }
 

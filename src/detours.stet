@@ -62,8 +62,19 @@ fn Network.widen(self, board: Board, edit fan: Fan, edit effort: u64) {
   // This is only a short cut, for a pocket that has no other way in or out.
   if fan.hub != air and @nodes[fan.hub].link_count == 1 { return }
 
-  @find_ways(edit fan, @surroundings(fan, edit effort))
+  around = @surroundings(fan, edit effort)
+  @find_ways(edit fan, around)
   if effort > 0 { fan.drops = @drops_in(board, fan) }
+
+  // What fills a pipe up to its lid doesn't touch the air, but can drain all the same.
+  if fan.hub == air {
+    for body in around {
+      if not fan.onward.has(body) and @is_under_lid(board, body) { fan.onward[body] = air }
+    }
+
+    @find_ways(edit fan, around.filter(body => not fan.onward.has(body)))
+  }
+
   for neighbor in [fan.hub] + @neighbors(fan.body).filter(body => fan.onward.has(body)) {
     if effort == 0 { return }
     effort = effort.saturating_sub(u64(fan.path_from(neighbor).size))
@@ -127,6 +138,15 @@ fn Network.find_ways(self, edit fan: Fan, bodies: [Size]) {
       queue.push_back(next)
     }
   }
+}
+
+// Whether the air could open at the top of a body, and no fluid lies on it there.
+fn Network.is_under_lid(self, board: Board, body: Size) -> Bool {
+  claim never panics
+
+  vent = @link_between(body, air) else return false
+  contact = @contacts.get(@links[vent].start) else return false
+  contact.raft != 0 or board.grid.get(contact.span.first().plus(0, -1)) is :wall
 }
 
 // What a fan's body could give and take, from the first `breadth` cells of each link.
