@@ -78,3 +78,39 @@ test "a bubble delays a lump by two steps at most" (seed: u64) {
   run(edit world, 12, seed)
   expect row_of(world, honey) >= 10
 }
+
+test "a lump falls one cell a step, whatever is loose in the air or gas round it" (seed: u64) {
+  var rng = random.new(seed)
+  (width, height, v) = (1 + rng.below(6), 1 + rng.below(6), Viscosity(u16(1 + rng.below(100))))
+  around = if rng.chance(0.5) { '.' } else { 'g' }
+
+  // These may be in the lump, against it or in its way.
+  loose = Map.of_pairs(List.filled_by(rng.below(12), _ => {
+    at = point(15 + rng.below(width + 2), 2 + rng.below(height + 8))
+    (at, rng.choice("swgomdy".char_list()) else 's')
+  }))
+
+  var world = sketch(width + 32, height + 40, v, (x, y) => {
+    loose.get(point(x, y))
+      else if 16 <= x < 16 + width and 4 <= y < 4 + height { 'h' } else { around }
+  })
+
+  lump = points(world).filter(at => world.get(at) == :material(honey))
+  for fallen in 1..=12 {
+    run(edit world, 1, rng.next())
+    expect lump.all(at => world.get(point(at.x, at.y + fallen)) == :material(honey))
+  }
+}
+
+test "a lump still clings to a wall, a ledge, a pool or what has landed" (seed: u64) {
+  (around, hold) = (each('.', 'g'), each('#', 's', 'w', 'd'))
+
+  // Its bottom corner is against the top of a pillar, which walls keep from spreading.
+  var world = sketch(9, 12, 100, (x, y) => {
+    if 2 <= x < 5 and y < 4 { return 'h' }
+    if x == 4 and y >= 4 { hold } else if (x == 3 or x == 5) and y > 5 { '#' } else { around }
+  })
+
+  run(edit world, 5, seed)
+  expect row_of(world, honey) <= 1
+}
