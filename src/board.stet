@@ -165,7 +165,11 @@ pub fn Board.launch(edit self, span: Span) {
   proved require span.is_inside(@grid)
   claim never panics
 
-  for x in span.start..span.end { @in_flight[@grid.index(Point { x, y: span.y })] = true }
+  for x in span.start..span.end {
+    at = @grid.index(Point { x, y: span.y })
+    @in_flight[at] = true
+    @awake[at] = true
+  }
 }
 
 pub fn Board.land(edit self, at: Point) { @in_flight[@grid.index(at)] = false }

@@ -5,82 +5,200 @@ import ./materials { Table }
 import ./runs { Run, Runs, Span }
 import ./stability { is_all_stuck }
 
+// Drops all that's in free fall by one cell. This comes first in a step, so that nothing can move
+// into a lump's way and stop a part of it.
+pub fn run(edit board: Board, table: Table) {
+  proved require board.start.has_materials_below(table.size())
+  claim never panics
+  claim terminates
+  claim identical(board.start, old board.start) and board.adds_no_pressure_to(old board)
+  claim if is_all_stuck(old board.grid, table) { board.is_unmoved_since(old board) }
+
+  release(edit board, table)
+  for y in reverse 0..board.grid.height { drop_row(edit board, table, y) }
+}
+
 // Starts the free fall of each body of thick liquid that has nothing to cling to.
-pub fn release(edit board: Board, table: Table) {
+fn release(edit board: Board, table: Table) {
   proved require board.grid.has_materials_below(table.size())
   claim never panics
+  claim terminates
   claim identical(board.start, old board.start) and board.is_unmoved_since(old board)
 
   runs = Runs.of(board.grid)
   prove every run in runs.all { runs.grid.get(run.span.first()) == run.cell }
   is_thick = runs.all.map(run => table.viscosity(run.cell) is not none)
   leaders = runs.leaders(is_thick)
-  var is_loose = copy is_thick
+
+  // A body is known by its leader. One that rests on another is loose only if that one is too.
+  var is_loose = copy is_thick, loads = Map<Size, List<Size>>(), stacks = Map<Int, Stack>()
   for at, run in runs.all {
-    if is_loose[leaders[at]] and clings(board, table, run) { is_loose[leaders[at]] = false }
+    body = leaders[at]
+    if is_loose[body] and has_just_crept(board, run.span) { is_loose[body] = false }
+    if not is_loose[body] { continue }
+    for hold in holds(board.grid, table, run) {
+      foot = foot_of(board, table, hold, edit stacks)
+      if is_clear(board.grid, table, foot) or board.is_in_flight(foot) { continue }
+      match runs.find(foot) {
+        some(under) => loads.get_or_insert(leaders[under], []).push(body)
+        none => is_loose[body] = false
+      }
+    }
   }
 
+  hold_loads(loads, edit is_loose)
   for at, run in runs.all {
     if is_loose[leaders[at]] { board.launch(run.span) }
   }
 }
 
-// Whether a run rests on something other than its own liquid, or has a ledge. It also clings for a
-// while if it has just crept there, or what it rested on has just crept away.
-fn clings(board: Board, table: Table, run: Run) -> Bool {
-  proved require board.grid.has_materials_below(table.size()), run.is_in(board.grid)
+// A body clings for a while if it has just crept there, or what it rested on has just crept away.
+// Otherwise the lumps in a draining tank would fall through its hole on top of what that carries.
+fn has_just_crept(board: Board, span: Span) -> Bool {
+  proved require span.is_inside(board.grid)
   claim never panics
 
-  Span { y, start, end } = run.span
-  for x in start..end {
-    below = Point { x, y: y + 1 }
-    if board.grid.get(below) != run.cell and not is_clear(board.grid, table, below) { return true }
-    if board.is_waiting(Point { x, y }) or board.is_waiting(below) { return true }
-  }
-
-  has_ledge(board.grid, table, run.span)
-}
-
-// Whether there's something to cling to at either end of a span, or diagonally below it. Another
-// thick liquid doesn't count, or two that were side by side would hang in midair.
-fn has_ledge(grid: Grid, table: Table, span: Span) -> Bool {
-  proved require grid.has_materials_below(table.size()), span.is_inside(grid)
-  claim never panics
-
-  for x in [span.start - 1, span.end] {
-    for at in [Point { x, y: span.y }, Point { x, y: span.y + 1 }] {
-      if not is_clear(grid, table, at) and table.viscosity(grid.get(at)) is none { return true }
+  for y in span.y..min(span.y + 2, board.grid.height) {
+    for x in span.start..span.end {
+      if board.is_waiting(Point { x, y }) { return true }
     }
   }
 
   false
 }
 
-// Drops each run of thick liquid in a row that's in free fall, and adds where it went to `flying`.
-pub fn drop_row(edit board: Board, table: Table, y: Int, edit flying: List<Point>) {
+// The cells that a run could cling to: its ledges, and all that's under it but its own liquid.
+fn holds(grid: Grid, table: Table, run: Run) -> List<Point> {
+  proved require grid.has_materials_below(table.size()), run.span.is_inside(grid)
+  claim never panics
+
+  var found = ledges(grid, table, run.span)
+  for x in run.span.start..run.span.end {
+    below = Point { x, y: run.span.y + 1 }
+    if grid.get(below) != run.cell { found.push(below) }
+  }
+
+  found
+}
+
+// What there is to cling to at either end of a span, or diagonally below it. Another thick liquid
+// doesn't count.
+fn ledges(grid: Grid, table: Table, span: Span) -> List<Point> {
+  proved require grid.has_materials_below(table.size()), span.is_inside(grid)
+  claim never panics
+
+  var found = List<Point>()
+  for x in [span.start - 1, span.end] {
+    for at in [Point { x, y: span.y }, Point { x, y: span.y + 1 }] {
+      if grid.get(at) is :wall or is_runny(grid, table, at) { found.push(at) }
+    }
+  }
+
+  found
+}
+
+// Some units that lie one on another, from the row `top` down to what's in the row `foot`.
+data Stack { top: Int, foot: Int }
+
+// What a cell's content stands on in the end: a wall, a clear cell, a thick unit or one in flight.
+// `stacks` has the last that was found in each column, so that none is followed twice.
+fn foot_of(board: Board, table: Table, start: Point, edit stacks: Map<Int, Stack>) -> Point {
+  proved require board.grid.has_materials_below(table.size())
+  claim never panics
+  claim terminates
+
+  var at = start
+  while is_runny(board.grid, table, at) and not board.is_in_flight(at) {
+    decreases max(board.grid.height - at.y, 0)
+
+    at.y = match stacks.get(at.x) {
+      some(stack) if stack.top <= at.y < stack.foot => stack.foot
+      else => at.y + 1
+    }
+  }
+
+  if at != start { stacks[at.x] = Stack { top: start.y, foot: at.y } }
+  at
+}
+
+// Holds each body that rests on one that's held, however many lie between.
+fn hold_loads(take loads: Map<Size, List<Size>>, edit is_loose: [Bool]) {
+  proved require are_below(loads, is_loose.size)
+  claim never panics
+  claim terminates
+
+  var held = List<Size>()
+  for body, _ in loads {
+    if not is_loose[body] { held.push(body) }
+  }
+
+  while held.pop() is some(body) {
+    invariant are_below(loads, is_loose.size)
+    decreases (loads.size, held.size)
+
+    above = loads.swap_remove(body) else continue
+    for load in above { is_loose[load] = false }
+    held.append(above)
+  }
+}
+
+spec fn are_below(loads: Map<Size, List<Size>>, count: Int) -> Bool {
+  every body, above in loads {
+    body < count and every load in above { load < count }
+  }
+}
+
+// Drops each run of thick liquid in a row that's in free fall.
+fn drop_row(edit board: Board, table: Table, y: Int) {
   proved require board.start.has_materials_below(table.size()), 0 <= y < board.grid.height
   claim never panics
+  claim terminates
   claim identical(board.start, old board.start) and board.adds_no_pressure_to(old board)
   claim if is_all_stuck(old board.grid, table) { board.is_unmoved_since(old board) }
 
   var end = 0, is_free = false
   board.sweep(y, false, (edit swept, at, material) => {
+    if table.viscosity(:material(material)) is none or not swept.is_in_flight(at) { return }
+    if at.x >= end {
+      end = run_end(swept.grid, at, 1) + 1
+      span = Span { y, start: run_end(swept.grid, at, -1), end }
+      for x in span.start..span.end { drop_stack(edit swept, table, Point { x, y: y + 1 }) }
+      is_free = falls_freely(swept, table, span)
+    }
+
     below = at.plus(0, 1)
-    if table.viscosity(:material(material)) is none or not is_clear(swept.grid, table, below) {
+    if not is_free
+        or swept.grid.get(at) != :material(material)
+        or not is_clear(swept.grid, table, below) {
       return
     }
 
-    if at.x >= end {
-      end = run_end(swept.grid, at, 1) + 1
-      is_free = falls_freely(swept, table, Span { y, start: run_end(swept.grid, at, -1), end })
-    }
-
-    if not is_free or swept.change_at(at) is not none { return }
     swept.transfer(at, below, :fall)
     swept.hold(at, 0)
     swept.hold(below, 1)
-    flying.push(below)
   })
+}
+
+// Drops the units that are stacked under a lump, if there's room below them.
+fn drop_stack(edit board: Board, table: Table, top: Point) {
+  proved require board.start.has_materials_below(table.size())
+  claim never panics
+  claim terminates
+  claim identical(board.start, old board.start) and board.adds_no_pressure_to(old board)
+  claim if is_all_stuck(old board.grid, table) { board.is_unmoved_since(old board) }
+
+  var foot = top
+  while is_runny(board.grid, table, foot) {
+    decreases max(board.grid.height - foot.y, 0)
+
+    foot.y += 1
+  }
+
+  for y in reverse top.y..foot.y {
+    (at, below) = (Point { x: top.x, y }, Point { x: top.x, y: y + 1 })
+    if not is_runny(board.grid, table, at) or not is_clear(board.grid, table, below) { return }
+    board.transfer(at, below, :fall)
+  }
 }
 
 // The column of the last cell, going to one side, that holds the same as `at`.
@@ -108,10 +226,12 @@ fn falls_freely(board: Board, table: Table, span: Span) -> Bool {
   for x in span.start..span.end {
     (at, below) = (Point { x, y: span.y }, Point { x, y: span.y + 1 })
     if not board.is_in_flight(at) or not is_clear(board.grid, table, below) { return false }
-    if not board.can_yield(below) { return false }
 
     // In a channel, a drop has to keep its distance from a unit that's creeping ahead of it.
-    if board.is_waiting(below) and has_ledge(board.grid, table, span) { return false }
+    if board.is_waiting(below)
+        and ledges(board.grid, table, span).any(ledge => not board.is_in_flight(ledge)) {
+      return false
+    }
   }
 
   true
@@ -121,4 +241,10 @@ fn falls_freely(board: Board, table: Table, span: Span) -> Bool {
 fn is_clear(grid: Grid, table: Table, at: Point) -> Bool {
   :material(material) = grid.get(at) else return grid.get(at) is :empty
   table.phase(material) is :gas
+}
+
+// Whether a cell holds a grain or a liquid that isn't thick. Those cling to nothing.
+fn is_runny(grid: Grid, table: Table, at: Point) -> Bool {
+  :material(material) = grid.get(at) else return false
+  table.phase(material) is not :gas and table.viscosity(grid.get(at)) is none
 }

@@ -16,7 +16,7 @@ pub fn run(edit board: Board, table: Table, edit rng: Rng) {
   claim board.adds_no_pressure_to(old board)
   claim if is_all_stuck(old board.grid, table) { board.is_unmoved_since(old board) }
 
-  if table.has_thick_liquid() { dripping.release(edit board, table) }
+  if table.has_thick_liquid() { dripping.run(edit board, table) }
 
   // Gases go first, so that a bubble picks its own way up before the water falls into it.
   if table.has_gas() { advance(edit board, table, :up, edit rng) }
@@ -70,10 +70,6 @@ fn advance(edit board: Board, table: Table, pull: Pull, edit rng: Rng) {
   var flying = List<Point>()
   for row in 0..board.grid.height {
     y = if pull is :up { row } else { board.grid.height - 1 - row }
-    if pull is :down and table.has_thick_liquid() {
-      dripping.drop_row(edit board, table, y, edit flying)
-    }
-
     board.sweep(y, rng.below(2) == 0, (edit swept, at, material) => {
       if table.pull(material) != pull { return }
       if is_held_back(swept, table, at, material) {
@@ -104,12 +100,8 @@ fn is_held_back(board: Board, table: Table, at: Point, material: MaterialId) -> 
   if not table.has_thick_liquid() or board.change_at(at) is not none { return false }
   if not is_unsupported(board.grid, table, at, material) { return false }
 
-  // A gas leaves a drop to fall through it, or the swap would end the drop's free fall.
   ahead = at.plus(0, table.pull(material).dy)
-  is_drop = table.viscosity(board.grid.get(ahead)) is not none and board.is_in_flight(ahead)
-  (table.phase(material) is :gas and is_drop)
-    or pace.holds_back(board, table, at, ahead)
-    or waits_for_pressure(board.grid, table, at, ahead)
+  pace.holds_back(board, table, at, ahead) or waits_for_pressure(board.grid, table, at, ahead)
 }
 
 // Where a body of thick liquid meets a body of another fluid, pressure moves them first. Swaps at
