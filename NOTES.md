@@ -1,8 +1,7 @@
 # Notes
 
 ## Open questions about the spec
-- **May `force_wall` send a unit to a nearest empty cell that's behind a wall?** I took it not to, since nothing passes through a wall, and a valve would leak through the side of its pipe. So cells are counted along the shortest way round any walls, and a full, sealed vessel has no room, even with empty cells just outside. Wherever the ticket's count can be made without crossing a wall, the unit goes just where the ticket says.
-- **If `force_wall` moves a thick unit into a channel, does it count toward the limit as it leaves?** I took it not to, since the edit's move brought it part of the way. It starts within v steps, like a unit that's added there, so it may follow the one ahead by less than v steps.
+- **Does a lump that has just crept clear of everything fall at once?** I took it to cling for up to v steps first, as it would to a ledge, and so does one whose support has just crept away. Otherwise the lumps in a draining tank would drop through its hole on top of what the hole carries, and break rule 9.
 
 ## Rules that must always hold
 1. The amount of each material changes only when I add or remove some.
@@ -14,7 +13,10 @@
 7. The same grid, edits and random numbers give the same run.
 8. Pressure carries a unit only through its own body of fluid, and past any grains that float against it. Nothing jumps through the air.
 9. Through a gap or pipe w cells wide, at most w units of a liquid with viscosity v pass in any v steps in a row, however they're moved. Only a stream that's already in free fall, and a unit that `force_wall` moves into or through the channel, are exempt.
-10. A wall that's said to be built is there, and a unit that it moved aside is where it's said to be. No other cell changes.
+10. Loose drops of other liquids don't cut a well-fed straight channel below half of that limit.
+11. A thick liquid that has nothing to rest on or cling to keeps falling, one cell a step. Gas, and units that are in free fall themselves, are nothing to cling to.
+12. A step's time grows in proportion to the grid, whatever the shape of a thick liquid.
+13. A wall that's said to be built is there, and a unit that it moved aside is where it's said to be. No other cell changes.
 
 ## Other rules
 - A pool is one liquid, so oil lying on water is two pools.
@@ -26,6 +28,7 @@
 - A unit in free fall neither slides nor presses on what's below it, unless its row joins it to some of the same fluid that has landed. A stream lands one unit a step.
 - A unit may make several transfers in one step, such as a fall and then a slide.
 - After an edit, units fall, rise and are pushed in the very next step. A slide may start one step later, and the world isn't at rest meanwhile.
+- `force_wall` counts cells along the shortest way round any walls. So a full, sealed vessel has no room, even with empty cells just outside.
 - A unit that `force_wall` moves aside passes any other units, however far it has to go, and may land on either side of the new wall. It then moves like a unit that was just added there, so it joins a stream that's right above or below it.
 - A slope is kept to the nearest whole cell above it: over d columns, a pile drops by at most d × rise / run, rounded up. That's the same under a lighter liquid or gas.
 - No powder sinks through another, and nothing sinks or rises through a material of its own density.
@@ -39,15 +42,19 @@
 
 ### Thick liquids
 A liquid is thick if it has a viscosity, called v here. The rules above on how soon things move give way to these.
-- With a good head behind it and room ahead, a straight channel carries at least half of its limit, however long it is. Two gaps carry the sum.
+- With a good head behind it and room ahead, a straight channel carries at least half of its limit, however long it is. Two gaps carry the sum, and so do any number of pipes, open or closed, whatever lies on the liquid in them.
+- A drop of another liquid is pushed ahead of a flow or carried along in it. It takes a unit's place as it passes, so a pipe that's one cell wide carries no thick liquid meanwhile. In a pipe up to about four cells wide, a drop goes with the flow before it rises or sinks.
+- A unit that `force_wall` moves into a channel doesn't count toward the limit as it leaves. It starts within v steps, like a unit that's added there, so it may follow the one ahead by less than v steps.
 - A unit in free fall drops one cell a step. It may cling to its pool or a ledge for up to v steps first, and a tank drains through a hole in its floor at the channel's rate.
 - While it has the depth to, it spreads over a floor at about one cell in v steps: between half and twice that.
 - Grains, bubbles and other liquids pass through it at about that speed too. Of two thick liquids, the thicker sets the pace.
 - It holds back whatever pushes it. Whatever it doesn't hold up moves as fast as ever.
 - After an edit, what's free to move starts within v steps, though a slide may still start one step later.
 - All of a thick liquid moves in the same step, one in every v, and nothing moves diagonally into or out of it. A flow keeps a steep front for as long as it has the depth.
-- A body is in free fall once nothing but air or gas is under or beside it, or once a unit has dropped clear of its pool. One that touches a wall clings, and drips away a row at a time.
+- A body is in free fall once it touches no wall and nothing that has landed, or once a unit has dropped clear of its pool. One that touches a wall clings, and drips away a row at a time.
+- A lump in free fall pushes down the loose grains and drops that it lies on, and a gas in its way comes out on top of it.
 - A falling stream is caught where its row joins its own pool or lands on something. Beside a wall, it also waits behind a unit that has crept ahead of it in the last v steps.
+- A small drop of a thicker liquid that's in a flow may move in the same step as the flow, but still at most once in its own v steps.
 - A liquid that a thicker one has just moved may take up to 2v steps over its next move, since a channel's limit outranks moving within v steps.
 - While pressure waits on a thick liquid, no pool, gas or floating grain that's joined to it through fluids is at rest, even one that won't move in the end.
 - Where thousands of drops are mixed into a thick liquid, some pushes are put off to a later move, so a channel there may carry less than half of its limit.

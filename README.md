@@ -75,6 +75,10 @@ NOTES.md has the finer rules of movement.
 - Powders, liquids and gases are treated alike. A thick liquid moves at once too, and this doesn't count toward a channel's limit.
 - Things then start to move as after any other edit.
 
+Beware of two things:
+- **A unit can end up in another vessel.** Only walls bar its way, so it can pass through a gas or a powder. It may cross the steam from one beaker to the next, or come out on the dry side of a bank of sand.
+- **Damming a deep lake in a large grid takes seconds**, since each cell of the dam has a long search for room. With the grid half full, one column takes about 0.14 s at 256 by 256, and 9 s at 1024 by 1024.
+
 ## Thick liquids
 A liquid can have a `viscosity`, from 1 to 1,000. It's the number of steps, v, that the liquid takes to move by one cell. A table that gives one to a powder or a gas fails with `not_a_liquid`.
 
@@ -82,9 +86,9 @@ A liquid can have a `viscosity`, from 1 to 1,000. It's the number of steps, v, t
 honey = Material { phase: :liquid, density: 1400, viscosity: 10 }
 ```
 
-- A gap or pipe that's w cells wide passes at most w units in any v steps, however long it is. So a tank with a hole in its floor is a clock.
+- A gap or pipe that's w cells wide passes at most w units in any v steps, however long it is. With a good head, it passes at least half of that, even with stray drops in its way. So a tank with a hole in its floor is a clock.
 - It spreads by about one cell in v steps, and grains, bubbles and other liquids pass through it at that speed. Water behind a plug of it has to wait too.
-- A drop in free fall still falls one cell a step, though it may cling for up to v steps first.
+- A drop or a lump in free fall still falls one cell a step, through the air or a gas. It may first cling for up to v steps to a wall, a pool or something that has landed.
 - It settles by the same rules as any liquid, only later.
 
 | Viscosity to try | For |
@@ -100,16 +104,25 @@ honey = Material { phase: :liquid, density: 1400, viscosity: 10 }
 ## Speed
 The mean time of a step, on one core, from bench/main.stet:
 
-| Grid | A still lake | A broken dam | A broken dam of thick liquid | Every cell drawn at random |
-|-|-|-|-|-|
-| 256 by 256 | 0.1 ms | 0.7 ms | 2.5 ms | 11 ms |
-| 1024 by 1024 | 1.6 ms | 10 ms | 40 ms | 280 ms |
+| Scene | 256 by 256 | 1024 by 1024 |
+|-|-|-|
+| A still lake | 0.2 ms | 5 ms |
+| A broken dam | 1.6 ms | 27 ms |
+| Every cell drawn at random | 22 ms | 660 ms |
+| A broken dam of honey | 4.5 ms | 100 ms |
+| Half honey, and half water | 14 ms | 180 ms |
+| Half honey, and half steam or syrup | 10 ms | 190 ms |
+| A ball of honey | 16 ms | 410 ms |
+| A load of sawdust on honey | 4.6 ms | 230 ms |
+| A wide U-tube of honey | 10 ms | 290 ms |
 
-The thick dam has a viscosity of 1, which is the most work. A thicker liquid does most of its work in one step of every v.
+The first four are over 200 steps, and the others over their first 30. The honey and syrup have a viscosity of 1, which is the most work. A thicker liquid does most of its work in one step of every v.
 
-A grid that's packed with mixed fluids can take several times as long as the last column, and up to 15 times in a step where thick ones move. Two kinds of scene cost more for each cell as they grow, even at rest, because each unit looks a long way for somewhere to slide: hundreds of tall towers of a very steep powder, and rows of hundreds of liquids in order of density. At 1024 by 1024, a step of either takes a second or two.
+A grid that's packed with mixed fluids can take several times as long as the random one, and up to 15 times in a step where thick ones move. Two thick liquids that share a long edge, such as a ball of one in the other, can take a few times as long too.
 
-The time of `force_wall` depends on how many cells are nearer than the room that it finds, and not on the grid's size. With room five cells away, it takes 0.005 ms. To find that there's none, it searches the whole vessel, which takes 7 ms for a full grid of 256 by 256, and 115 ms at 1024 by 1024. These are from bench/walls.stet, on a machine whose steps take two to three times as long as the table's.
+Two kinds of scene cost more for each cell as they grow, even at rest, because each unit looks a long way for somewhere to slide: hundreds of tall towers of a very steep powder, and rows of hundreds of liquids in order of density. At 1024 by 1024, a step of either takes seconds.
+
+The time of `force_wall` depends on how many cells are nearer than the room that it finds, and not on the grid's size. With room five cells away, it takes 0.003 ms. To find that there's none, it searches the whole vessel, which takes 5 ms for a full grid of 256 by 256, and 85 ms at 1024 by 1024. These are from bench/walls.stet.
 
 ## What's proved
 These hold for any grid, table, edits and random numbers, with or without thick liquids. They're claims in pour.stet, src/room.stet and src/pictures.stet, and they assume that Stet's own libraries work and that memory doesn't run out.
@@ -138,10 +151,13 @@ The proofs would allow a world that never moves or never rests. These are tested
 
 So are these, for thick liquids:
 - No more passes a wall than its gaps and the viscosity allow.
+- A well-fed straight channel carries at least half of its limit, with loose drops in its way or shut inside it. So does each of many pipes, whatever lies on the liquid in them.
+- A block spreads at about one cell in v steps, with drops on the floor.
+- A lump falls one cell a step through air or gas, whatever is loose round it.
 - A world comes to rest, balanced by weight, and stays so.
 - No pool is said to be at rest while it waits to move, and no area or world while it waits for pressure.
 - A unit clings for at most v steps, and what an edit frees starts within v steps. Both are tested only on tables with one viscosity.
 
-That a step doesn't stall is tested on random mixes of fluids, thin and thick, in tanks, coils and sponges.
+That a step doesn't stall is tested on random mixes of fluids, thin and thick, in tanks, coils and sponges, and on large random shapes of thick liquid. slow/times.sh checks by the clock that no scene of honey in the table above is slower than the random one.
 
-These are tested on examples alone: how fast things move, that `force_wall` is as quick in a large grid as in a small one, that a channel carries at least half of its limit, that a pile isn't flatter than its slope, that a pool levels under a gas, and the balance of gases and floating grains.
+These are tested on examples alone: how fast other things move, that `force_wall` is as quick in a large grid as in a small one, that a pile isn't flatter than its slope, that a pool levels under a gas, and the balance of gases and floating grains.
