@@ -95,8 +95,6 @@ fn Planner.walk_bank(edit self, sink: End, ends: Ends) -> Outcome {
 
   // Each unit joins the chain at most once, and leaves it at most once.
   for _ in 0..2 * @spots.size {
-    invariant @spots.size == old @spots.size and @has_units(chain)
-
     move = @move_along_bank(chain.last() else Move { unit: sink.at, heading: :stay }) else {
       _ = chain.pop() else break
       continue

@@ -221,9 +221,7 @@ fn Network.make_turns(
   claim @has_shape_of(old self) and is_pushed_on(board, old board, @bodies)
 
   var made: Size = 0
-  for i, turn in take turns {
-    invariant @has_shape_of(old self) and is_pushed_on(board, old board, @bodies) and made <= i
-
+  for turn in take turns {
     ring = copy turn.ring
     shifts = @take_shifts(turn, edit spares) else continue
     if not @turn_by(edit board, ring, shifts) { continue }

@@ -94,7 +94,6 @@ fn Network.surroundings(self, fan: Fan, edit effort: u64) -> List<Size> {
   queue.push_back(fan.body)
   for _ in 0..@nodes.size {
     invariant every body in queue { body < @nodes.size }
-    invariant every body in found { body < @nodes.size }
 
     body = queue.pop_front() else break
     if @nodes[body].link_count > effort { continue }

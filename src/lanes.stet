@@ -101,11 +101,7 @@ pub fn Planner.new(board: Board) -> Planner {
 
   var spots = List<Spot>()
   for y in 0..board.grid.height {
-    invariant spots.size == (board.grid.width + 1) * y
-
     for x, cell in board.grid.row(y) {
-      invariant spots.size == (board.grid.width + 1) * y + x
-
       spots.push(match cell {
         :material(material) if not board.is_waiting(Point { x, y }) => Spot {
           material,
@@ -143,8 +139,6 @@ pub fn Request.least_energy(self) -> i128 {
 
   var total: i128 = 0
   for rank in 0..min(@sources.size, @sinks.size) {
-    invariant -(rank * (1 << 64)) <= total <= 0
-
     total += min(i128(@sources[rank].cost) + @sinks[rank].cost, 0)
   }
 

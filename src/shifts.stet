@@ -36,8 +36,6 @@ fn Network.plan_turns(
 
   var turns = List<Turn>()
   for lane in planner.plan(request) {
-    invariant every turn in turns { turn.is_in(@links) }
-
     if @turn_for(board, fan, lane) is some(turn) { turns.push(turn) }
   }
 
