@@ -13,10 +13,10 @@
 7. The same grid, edits and random numbers give the same run.
 8. Pressure carries a unit only through its own body of fluid, and past any grains that float against it. Nothing jumps through the air.
 9. Through a gap or pipe w cells wide, at most w units of a liquid with viscosity v pass in any v steps in a row, however they're moved. Only a stream that's already in free fall, and a unit that `force_wall` moves into or through the channel, are exempt.
-10. Loose drops of other liquids don't cut a well-fed straight channel below half of that limit.
-11. A thick liquid that has nothing to rest on or cling to keeps falling, one cell a step. Gas, and units that are in free fall themselves, are nothing to cling to.
-12. A step's time grows in proportion to the grid, whatever the shape of a thick liquid.
-13. A wall that's said to be built is there, and a unit that it moved aside is where it's said to be. No other cell changes.
+10. A wall that's said to be built is there, and a unit that it moved aside is where it's said to be. No other cell changes.
+11. Loose drops of other liquids don't cut a well-fed straight channel below half of the limit in rule 9.
+12. A thick liquid that has nothing to rest on or cling to keeps falling, one cell a step. Gas, and units that are in free fall themselves, are nothing to cling to.
+13. A step's time grows in proportion to the grid, whatever the shape of a thick liquid.
 
 ## Other rules
 - A pool is one liquid, so oil lying on water is two pools.
