@@ -3,7 +3,8 @@
 import pour { World }
 import random { Rng }
 import tasks
-import ./thick { count, honey, run, sketch }
+import ./helpers { honey, run, sketch, thick }
+import ./measures { count }
 
 const size = 256
 const half = size / 2
@@ -21,19 +22,19 @@ fn run_within_limit(start: World, steps: Int, seed: u64) -> World {
 }
 
 test "honey beside water is quick, and runs in under it" {
-  start = sketch(size, size, 1, (x, _) => if x < half { 'h' } else { 'w' })
+  start = sketch(size, size, thick(1), (x, _) => if x < half { 'h' } else { 'w' })
   world = run_within_limit(start, 30, 0)
   expect 15 <= count(world, honey, at => at.y == size - 1 and at.x >= half) <= 60
 }
 
 test "honey beside steam or syrup is quick" {
   other: Char = each('g', 'y')
-  start = sketch(size, size, 1, (x, _) => if x < half { 'h' } else { other })
+  start = sketch(size, size, thick(1), (x, _) => if x < half { 'h' } else { other })
   expect run_within_limit(start, 30, 0) succeeds
 }
 
 test "a ball of honey is quick" {
-  start = sketch(size, size, 1, (x, y) => {
+  start = sketch(size, size, thick(1), (x, y) => {
     if (x - half).pow(2) + (y - half).pow(2) <= half * half { 'h' } else { '.' }
   })
 
@@ -41,7 +42,7 @@ test "a ball of honey is quick" {
 }
 
 test "honey under a load of sawdust is quick" {
-  start = sketch(size, size, 1, (x, y) => {
+  start = sketch(size, size, thick(1), (x, y) => {
     if y >= half { 'h' } else if x < half and y >= size / 4 { 'd' } else { '.' }
   })
 
@@ -49,7 +50,7 @@ test "honey under a load of sawdust is quick" {
 }
 
 test "a wide U-tube is quick, and carries at least half of its limit" {
-  start = sketch(size, size, 1, (x, y) => {
+  start = sketch(size, size, thick(1), (x, y) => {
     if x == half and y < size * 3 / 4 {
       '#'
     } else if x < half or y >= size * 5 / 8 {
@@ -96,7 +97,7 @@ test "large shapes of any kind are quick, whatever is round them" (seed: u64) {
   around = rng.choice("...wgy".char_list()) else '.'
   shapes = List.filled_by(rng.below(4), _ => random_shape("hywdg#.", edit rng))
     + [random_shape("h", edit rng)]
-  start = sketch(size, size, 1, (x, y) => {
+  start = sketch(size, size, thick(1), (x, y) => {
     shapes.last_where(shape => shape.covers(x, y))?.symbol else around
   })
 

@@ -1,17 +1,17 @@
 // How a thick liquid falls.
 import pour { Viscosity, World }
 import random
-import ./helpers { point, points }
-import ./thick { count, honey, legend, row_of, run, scene, sketch }
+import ./helpers { honey, legend, point, points, run, scene, sketch, thick }
+import ./measures { count, row_of }
 
 test "a unit in free fall drops one cell a step" (seed: u64) {
-  var world = scene("....h....\n" + ".........\n".repeat(20), 10)
+  var world = scene("....h....\n" + ".........\n".repeat(20), thick(10))
   run(edit world, 15, seed)
   expect world.get(point(4, 15)) == :material(honey)
 }
 
 test "a blob that's added in midair falls whole, at once" (seed: u64) {
-  var world = scene(".....\n".repeat(10), 1000)
+  var world = scene(".....\n".repeat(10), thick(1000))
   run(edit world, 3, seed)
   for at in points(world) {
     if 1 <= at.x <= 3 and at.y < 3 { expect world.add(at, honey) }
@@ -22,13 +22,13 @@ test "a blob that's added in midair falls whole, at once" (seed: u64) {
 }
 
 test "a drop falls as fast through a gas" (seed: u64) {
-  var world = scene("ghg\n" + "ggg\n".repeat(9), 10)
+  var world = scene("ghg\n" + "ggg\n".repeat(9), thick(10))
   run(edit world, 8, seed)
   expect row_of(world, honey) == 8
 }
 
 test "a stream that's already falling keeps its speed through a gap" (seed: u64) {
-  var world = scene("...\n".repeat(4) + "#.#\n".repeat(3) + "...\n".repeat(9), 10)
+  var world = scene("...\n".repeat(4) + "#.#\n".repeat(3) + "...\n".repeat(9), thick(10))
   for _ in 0..12 {
     expect world.add(point(1, 0), honey)
     run(edit world, 1, seed)
@@ -38,7 +38,7 @@ test "a stream that's already falling keeps its speed through a gap" (seed: u64)
 }
 
 test "a drop clings in a shaft for at most v steps, and then falls freely" (seed: u64) {
-  var world = scene(".\n".repeat(30), 10)
+  var world = scene(".\n".repeat(30), thick(10))
   run(edit world, each(0..10), seed)
   expect world.add(point(0, 0), honey)
   run(edit world, 10, seed)
@@ -50,7 +50,7 @@ test "a drop clings in a shaft for at most v steps, and then falls freely" (seed
 
 // A lump of 3 by 4 at the top of the grid, with one unit of something else in its column.
 fn lump_above(y: Int, symbol: Char, around: Char, v: Viscosity) -> World {
-  sketch(9, 22, v, (column, row) => {
+  sketch(9, 22, thick(v), (column, row) => {
     if 3 <= column < 6 and row < 4 {
       'h'
     } else if column == 4 and row == y {
@@ -90,7 +90,7 @@ test "a lump falls one cell a step, whatever is loose in the air or gas round it
     (at, rng.choice("swgomdy".char_list()) else 's')
   }))
 
-  var world = sketch(width + 32, height + 40, v, (x, y) => {
+  var world = sketch(width + 32, height + 40, thick(v), (x, y) => {
     loose.get(point(x, y))
       else if 16 <= x < 16 + width and 4 <= y < 4 + height { 'h' } else { around }
   })
@@ -106,7 +106,7 @@ test "a lump still clings to a wall, a ledge, a pool or what has landed" (seed: 
   (around, hold) = (each('.', 'g'), each('#', 's', 'w', 'd'))
 
   // Its bottom corner is against the top of a pillar, which walls keep from spreading.
-  var world = sketch(9, 12, 100, (x, y) => {
+  var world = sketch(9, 12, thick(100), (x, y) => {
     if 2 <= x < 5 and y < 4 { return 'h' }
     if x == 4 and y >= 4 { hold } else if (x == 3 or x == 5) and y > 5 { '#' } else { around }
   })

@@ -1,12 +1,12 @@
 // Loose drops of other liquids don't hold back a thick one.
 import pour { Point, Viscosity, World }
 import random { Rng }
-import ./helpers { point }
-import ./thick { count, history, honey, peak, row_of, run, sketch }
+import ./helpers { honey, point, run, sketch, thick }
+import ./measures { count, history, peak, row_of }
 
 test "one drop in a gap doesn't choke it" {
   (gap, drop) = (each(4, 8, 16), each("womy".char_list()))
-  var world = sketch(81, 30, 10, (x, y) => {
+  var world = sketch(81, 30, thick(10), (x, y) => {
     if x < 40 {
       'h'
     } else if x > 40 {
@@ -25,7 +25,7 @@ test "one drop in a gap doesn't choke it" {
 }
 
 test "a block of honey slumps past a drop on the floor" (seed: u64) {
-  var world = sketch(60, 14, 10, (x, y) => {
+  var world = sketch(60, 14, thick(10), (x, y) => {
     if x < 8 { 'h' } else if x == 8 and y == 13 { 'w' } else { '.' }
   })
 
@@ -91,7 +91,7 @@ fn Channel.random_drops(self, most: Int, edit rng: Rng) -> Map<Point, Char> {
 // Checks that from half of a channel's limit to all of it gets in, over 20 beats. The first two may
 // be spent on getting under way.
 fn expect_flow(channel: Channel, v: Viscosity, seed: u64, symbol_at: fn(Point) -> Char) {
-  var world = sketch(side, side, v, (x, y) => symbol_at(point(x, y)))
+  var world = sketch(side, side, thick(v), (x, y) => symbol_at(point(x, y)))
   counts = history(edit world, 20 * v, seed, at => channel.is_past_tank(at))
   expect counts[20 * v] - counts[0] >= 9 * channel.width and peak(counts, v) <= channel.width
 }
@@ -116,7 +116,7 @@ test "honey spreads at about one cell in v steps, whatever drops lie on the floo
     (point(width + rng.below(6), 19 - rng.below(2)), rng.choice("womy".char_list()) else 'w')
   }))
 
-  var world = sketch(width + 30, 20, v, (x, y) => {
+  var world = sketch(width + 30, 20, thick(v), (x, y) => {
     if x < width { 'h' } else { drops.get(point(x, y)) else '.' }
   })
 

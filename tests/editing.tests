@@ -1,5 +1,5 @@
 import pour { Material, Point, Viscosity, World }
-import ./helpers { legend, materials, oil, point, sand, scene, water }
+import ./helpers { legend, materials, oil, point, sand, sawdust, scene, steam, water }
 
 test "a unit goes only into an empty cell" {
   var world = scene("#.s")
@@ -25,8 +25,9 @@ test "a wall never buries a unit, and the edge can't be knocked down" {
 }
 
 test "a gas has to be lighter than what falls" {
-  fog = Material { phase: :gas, density: 500 }
-  expect World.new(1, 1, materials + [fog]) fails :gas_too_dense(7)
+  // It ties with the lightest.
+  fog = Material { phase: :gas, density: materials[sawdust].density }
+  expect World.new(1, 1, materials + [fog]) fails :gas_too_dense(8)
 }
 
 test "a viscosity is from 1 to 1,000" {
@@ -36,9 +37,8 @@ test "a viscosity is from 1 to 1,000" {
 }
 
 test "only a liquid can have a viscosity" {
-  steam = Material { phase: :gas, density: 1 }
-  sticky = Material { ..each(materials[sand], steam), viscosity: 10 }
-  expect World.new(1, 1, materials + [sticky]) fails :not_a_liquid(7)
+  sticky = Material { ..materials[each(sand, steam)], viscosity: 10 }
+  expect World.new(1, 1, materials + [sticky]) fails :not_a_liquid(8)
 }
 
 test "a table is as long as ids allow" {
@@ -50,5 +50,5 @@ test "a table is as long as ids allow" {
 test "a bad picture is refused" {
   expect scene("..\n.") fails pour.PictureError.uneven_row(1)
   expect scene("..\n.?") fails pour.PictureError.unknown_symbol(Point { x: 1, y: 1 })
-  expect scene(".").picture(each("sw", "swodghs", "swodgh#", "swodghmx")) fails :bad_legend
+  expect scene(".").picture(each("sw", "swodgmhs", "swodgmh#", "swodgmhyx")) fails :bad_legend
 }

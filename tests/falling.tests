@@ -1,5 +1,7 @@
-import pour { Transfer }
-import ./helpers { after_steps, point, sand, scene, water }
+import pour { Material, Transfer, World }
+import ./helpers {
+  after_steps, legend, materials, point, run, sand, sawdust, scene, water, with_density,
+}
 
 test "a column falls together, one cell a step" {
   expect after_steps("s\ns\n.\n.", 1) == ".\ns\ns\n."
@@ -33,8 +35,16 @@ test "a stream of sand lifts a drop by only one cell a step" {
 }
 
 test "a tube sorts itself by density" {
-  expect after_steps("m\ns\nw\no\n.\ng\nh", 30) == "h\ng\n.\no\nw\ns\nm"
-  expect after_steps("m\nw\nd\no\n.\ng\nh", 30) == "h\ng\n.\no\nd\nw\nm"
+  // Fog (f) is the denser of two gases, and the sawdust sinks in the oil but floats on the water.
+  fog = Material { phase: :gas, density: 5 }
+  table = with_density(materials, sawdust, 900) + [fog]
+  (start, end) = each(
+    ("m\ns\nw\no\n.\nf\ng", "g\nf\n.\no\nw\ns\nm"),
+    ("m\nw\nd\no\n.\nf\ng", "g\nf\n.\no\nd\nw\nm"),
+  )
+  var world = World.from_picture(start, table, legend + "f")
+  run(edit world, 30, 0)
+  expect world.picture(legend + "f") == end
 }
 
 test "a heavy powder stays on top of a light one" { expect after_steps("s\nd", 5) == "s\nd" }

@@ -1,8 +1,7 @@
 // One body of thick liquid keeps many pipes going at once.
 import pour { Viscosity, World }
 import random { Rng }
-import ./helpers { point }
-import ./thick { honey, run, sketch }
+import ./helpers { honey, point, run, sketch, thick }
 
 // How much honey is in the first `rows` cells of a column.
 fn honey_in(world: World, x: Int, rows: Size) -> Int {
@@ -11,7 +10,7 @@ fn honey_in(world: World, x: Int, rows: Size) -> Int {
 
 test "many pipes fill, though each has some water on its honey" {
   pipes = each(20, 40, 64)
-  var world = sketch(100 + 2 * pipes, 132, 5, (x, y) => {
+  var world = sketch(100 + 2 * pipes, 132, thick(5), (x, y) => {
     if x < 100 or y >= 62 { 'h' } else if x % 2 == 0 { '#' } else if y >= 60 { 'w' } else { '.' }
   })
 
@@ -33,7 +32,7 @@ test "each of many pipes fills at half of its limit, whatever lies on its honey"
   var rng = random.new(seed)
   (loads, v) = (random_loads(edit rng), Viscosity(u16(1 + rng.below(3))))
   (tank, top) = (2 * loads.size, 32)
-  var world = sketch(tank + 2 * loads.size, top + loads.size + 2, v, (x, y) => {
+  var world = sketch(tank + 2 * loads.size, top + loads.size + 2, thick(v), (x, y) => {
     if x < tank or y >= top { return 'h' }
     if x % 2 == 0 { '#' } else { loads[(x - tank) / 2].get(top - 1 - y) else '.' }
   })
@@ -48,7 +47,7 @@ test "each of many pipes drains at half of its limit, whatever lies on its honey
   var rng = random.new(seed)
   (loads, v) = (random_loads(edit rng), Viscosity(u16(1 + rng.below(3))))
   (tank, top, bottom) = (2 * loads.size, 5, 32)
-  var world = sketch(tank + 2 * loads.size, bottom + loads.size + 2, v, (x, y) => {
+  var world = sketch(tank + 2 * loads.size, bottom + loads.size + 2, thick(v), (x, y) => {
     if y >= bottom { return 'h' }
     if x < tank { return '.' }
     if x % 2 == 0 { return '#' }
@@ -64,9 +63,9 @@ test "each of many pipes drains at half of its limit, whatever lies on its honey
 test "pipes fill at the pace of a thicker liquid on their honey, whatever its beat" {
   (v, other) =
     each((Viscosity(3), Viscosity(7)), (Viscosity(7), Viscosity(3)), (Viscosity(5), Viscosity(6)))
-  var world = sketch(60, 60, v, (x, y) => {
+  var world = sketch(60, 60, thick(v, other), (x, y) => {
     if x < 40 or y >= 40 { 'h' } else if x % 2 == 0 { '#' } else if y >= 38 { 'y' } else { '.' }
-  }, other)
+  })
 
   run(edit world, beats * max(v, other), 0)
   for pipe in 0..10 {
@@ -75,7 +74,7 @@ test "pipes fill at the pace of a thicker liquid on their honey, whatever its be
 }
 
 test "many closed pipes drain at once, though each is full to its lid" {
-  var world = sketch(120, 64, 2, (x, y) => {
+  var world = sketch(120, 64, thick(2), (x, y) => {
     if y >= 32 { 'h' } else if x < 60 { '.' } else if x % 2 == 0 { '#' } else { 'h' }
   })
 
@@ -89,7 +88,7 @@ test "closed pipes of any height drain at half of their limit, whatever fills th
   var rng = random.new(seed)
   (loads, v) = (random_loads(edit rng), Viscosity(u16(1 + rng.below(3))))
   (tops, tank, bottom) = (loads.map(_ => 4 + rng.below(4)), 2 * loads.size, 36)
-  var world = sketch(tank + 2 * loads.size, bottom + loads.size + 2, v, (x, y) => {
+  var world = sketch(tank + 2 * loads.size, bottom + loads.size + 2, thick(v), (x, y) => {
     if y >= bottom { return 'h' }
     if x < tank { return '.' }
     if x % 2 == 0 { return '#' }

@@ -1,7 +1,15 @@
 import pour { Material, Slope, World }
 import random
 import tasks
-import ./helpers { after_steps, point, scene, settle, water }
+import ./helpers {
+  after_steps, legend, materials, oil, point, sawdust, scene, settle, water, with_density,
+}
+
+// This oil is half as dense as water.
+const light_oil = with_density(materials, oil, 500)
+
+// Five grains of this sawdust weigh as much as three units of water.
+const heavy_sawdust = with_density(materials, sawdust, 600)
 
 test "water climbs the far side of a bent pipe" (seed: u64) {
   pipe = """
@@ -37,12 +45,12 @@ test "water doesn't jump through the air from one open beaker to another" (seed:
 
 test "oil of half the density stands twice as tall, and stays in its own arm" (seed: u64) {
   tube = ".#o\n.#o\n.#o\n.#o\nw#w\nw#w\nwww"
-  expect after_steps(tube, 9, seed) == ".#.\n.#o\n.#o\nw#o\nw#o\nw#w\nwww"
+  expect after_steps(tube, 9, seed, light_oil) == ".#.\n.#o\n.#o\nw#o\nw#o\nw#w\nwww"
 }
 
 test "water pushes a plug of oil around a bend" (seed: u64) {
   pipe = "w##.\nw##.\nw##.\nwoo."
-  expect after_steps(pipe, 9, seed) == ".##.\n.##.\nw##o\nwwwo"
+  expect after_steps(pipe, 9, seed, light_oil) == ".##.\n.##.\nw##o\nwwwo"
 }
 
 test "a trapped gas keeps water out of a bell, and empty space doesn't" (seed: u64) {
@@ -66,18 +74,17 @@ test "a stream stays whole from its tap to the pool" (seed: u64) {
     _ = world.step(rng.next())
   }
 
-  expect world.picture(helpers.legend).lines()[1..12].all(row => row == ".........www.........")
+  expect world.picture(legend).lines()[1..12].all(row => row == ".........www.........")
 }
 
 test "a floating grain doesn't cork a pipe" (seed: u64) {
   pipe = "w#.\nw#.\nw#.\nw#d\nwww"
-  expect after_steps(pipe, 9, seed) == ".#.\n.#d\nw#w\nw#w\nwww"
+  expect after_steps(pipe, 9, seed, heavy_sawdust) == ".#.\n.#d\nw#w\nw#w\nwww"
 }
 
 test "floating grains sink in until they displace their weight" (seed: u64) {
-  // Five grains weigh as much as three units of water.
   tube = ".#d\n.#d\n.#d\n.#d\nw#d\nw#w\nwww"
-  expect after_steps(tube, 9, seed) == ".#.\n.#d\n.#d\nw#d\nw#d\nw#d\nwww"
+  expect after_steps(tube, 9, seed, heavy_sawdust) == ".#.\n.#d\n.#d\nw#d\nw#d\nw#d\nwww"
 }
 
 test "the densest liquid levels under the lightest gas, far down a deep grid" {
@@ -88,9 +95,9 @@ test "the densest liquid levels under the lightest gas, far down a deep grid" {
   ]
 
   rock = "###\n".repeat(70_000)
-  var world = World.from_picture(rock + "ggg\nw#g\nw#g\nwww", table, "wgh"), rng = random.new(0)
+  var world = World.from_picture(rock + "ggg\nw#g\nw#g\nwww", table, "wgf"), rng = random.new(0)
   _ = settle(edit world, edit rng)
-  expect world.picture("wgh").strip_prefix(rock) == "ggg\ng#g\nw#w\nwww"
+  expect world.picture("wgf").strip_prefix(rock) == "ggg\ng#g\nw#w\nwww"
 }
 
 test "a long coil of oil and water steps without a stall" {
@@ -102,7 +109,7 @@ test "a long coil of oil and water steps without a stall" {
   }
 
   pushes = tasks.isolated(limits: tasks.Limits { cpu: :total(10s) }, () => {
-    var world = scene(picture + ".".repeat(252)), rng = random.new(1), count = 0
+    var world = scene(picture + ".".repeat(252), light_oil), rng = random.new(1), count = 0
     for _ in 0..6 {
       count += world.step(rng.next()).transfers.count(move => move.cause == :pressure)
     }

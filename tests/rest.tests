@@ -1,8 +1,8 @@
 import pour { Area, Material, Point, Report, World }
 import random
 import ./helpers {
-  extreme_world, legend, materials, point, points, random_edit, random_world, sand, scene, settle,
-  thick_world, water,
+  extreme_world, legend, materials, oil, point, points, random_edit, random_world, sand, scene,
+  settle, thick_world, water, with_density,
 }
 import ./model { material_at }
 
@@ -55,8 +55,9 @@ fn rebuilt(world: World, table: [Material]) -> World {
 }
 
 test "the model tells a balanced tube from one that's only layered and level" {
-  expect model.is_balanced(scene(".#o\nw#o\nwww"), materials)
-  expect not model.is_balanced(scene(".#o\n.#o\n.#o\n.#o\nwww"), materials)
+  table = with_density(materials, oil, 500)
+  expect model.is_balanced(scene(".#o\nw#o\nwww", table), table)
+  expect not model.is_balanced(scene(".#o\n.#o\n.#o\n.#o\nwww", table), table)
 }
 
 test "any world comes to rest, layered and level, and stays so" (seed: u64) {

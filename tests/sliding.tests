@@ -56,8 +56,8 @@ fn collapsed_tower(slope: Slope, medium: Medium, seed: u64) -> List<Int> {
     Material { phase: if medium is :gas { :gas } else { :liquid }, density: 1 },
   ]
 
-  beside = (if medium is :air { "." } else { "~" }).repeat(15)
-  var world = World.from_picture("{beside}ss{beside}\n".repeat(20), table, "s~")
+  beside = (if medium is :air { "." } else { "w" }).repeat(15)
+  var world = World.from_picture("{beside}ss{beside}\n".repeat(20), table, "sw")
   var rng = random.new(seed)
   _ = settle(edit world, edit rng)
   column_heights(world)

@@ -3,29 +3,22 @@
 import pour { Material, MaterialId, Point, World }
 import random { Rng }
 import tasks
+import ./helpers { materials, oil, steam, water }
 
 const size = 96
 
-const gas: MaterialId = 0
-const water: MaterialId = 1
-const dyed_water: MaterialId = 2
-const oil: MaterialId = 3
-
-const materials: List<Material> = [
-  Material { phase: :gas, density: 1 },
-  Material { phase: :liquid, density: 1000 },
-  Material { phase: :liquid, density: 1000 },
-  Material { phase: :liquid, density: 800 },
-]
+// A second liquid of just the same density.
+const dyed_water = u16(materials.size)
+const fluids = materials + [materials[water]]
 
 type Mix = bubbles | emulsion | dyes | froth
 
 fn Mix.draw(self, edit rng: Rng) -> MaterialId {
   choices = match self {
-    :bubbles => [water, water, water, gas]
+    :bubbles => [water, water, water, steam]
     :emulsion => [water, water, oil, oil]
     :dyes => [water, water, dyed_water, dyed_water]
-    :froth => [water, dyed_water, oil, gas]
+    :froth => [water, dyed_water, oil, steam]
   }
 
   choices[rng.below(choices.size)]
@@ -69,7 +62,7 @@ test "a step's work is in proportion to the grid" (seed: u64, vessel: Vessel, mi
   // In a test, CPU time is a count of the work done, so it's the same on any machine. The limit is
   // about twice what the busiest scene needs.
   tasks.isolated(limits: tasks.Limits { cpu: :total(500ms) }, () => {
-    var rng = random.new(seed), world = fill(vessel, mix, materials, edit rng)
+    var rng = random.new(seed), world = fill(vessel, mix, fluids, edit rng)
     for _ in 0..10 { _ = world.step(rng.next()) }
   })
 }
@@ -81,7 +74,7 @@ test "a step's work with thick liquids is too" (
   has_two: Bool,
 ) {
   // Every step is a beat for a viscosity of 1, so that's the most work.
-  var table = copy materials
+  var table = copy fluids
   table[water].viscosity = 1
   if has_two { table[dyed_water].viscosity = 1 }
   tasks.isolated(limits: tasks.Limits { cpu: :total(500ms) }, () => {

@@ -1,104 +1,89 @@
 // Building a wall in a cell that holds a unit.
-import pour { Material, Slope, World }
 import random
-import ./helpers { point, settle }
+import ./helpers { point, rows, scene, settle, thick }
 
-// Water, sand, steam and honey.
-const legend = "~:*h"
-
-const materials: List<Material> = [
-  Material { phase: :liquid, density: 1000 },
-  Material { phase: :powder(Slope { rise: 2, run: 3 }), density: 1600 },
-  Material { phase: :gas, density: 1 },
-  Material { phase: :liquid, density: 1400, viscosity: 1000 },
-]
-
-// The pictures here have a / between their rows.
-fn scene(picture: Str) -> World {
-  World.from_picture(picture.replace("/", "\n"), materials, legend)
-}
-
-fn rows(world: World) -> Text { world.picture(legend).replace("\n", "/") }
+// The honey is as thick as a liquid can be.
+const table = thick(1000)
 
 test "a dam across a lake loses no water" {
-  var world = scene("...../~~~~~/~~~~~/~~~~~")
+  var world = scene("...../wwwww/wwwww/wwwww", table)
   expect world.force_wall(point(2, 3)) == :built(point(2, 0))
   expect world.force_wall(point(2, 2)) == :built(point(1, 0))
   expect world.force_wall(point(2, 1)) == :built(point(3, 0))
-  expect rows(world) == ".~~~./~~#~~/~~#~~/~~#~~"
+  expect rows(world) == ".www./ww#ww/ww#ww/ww#ww"
 }
 
 test "a valve shuts on a full pipe, and opens again" (seed: u64) {
-  var world = scene("~~###../~~###../~~###../~~~~~.."), rng = random.new(seed)
+  var world = scene("ww###../ww###../ww###../wwwww..", table), rng = random.new(seed)
   expect world.force_wall(point(3, 3)) == :built(point(5, 3))
-  expect rows(world) == "~~###../~~###../~~###../~~~#~~."
+  expect rows(world) == "ww###../ww###../ww###../www#ww."
   expect world.step(rng.next()).transfers == []
 
   expect world.remove_wall(point(3, 3))
   _ = settle(edit world, edit rng)
-  expect rows(world) == "..###../..###../~~###~~/~~~~~~~"
+  expect rows(world) == "..###../..###../ww###ww/wwwwwww"
 }
 
 test "a resting grain that's moved onto the wall slides off it" (seed: u64) {
-  var world = scene(".../.../.:."), rng = random.new(seed)
+  var world = scene(".../.../.s.", table), rng = random.new(seed)
   _ = settle(edit world, edit rng)
   expect world.force_wall(point(1, 2)) == :built(point(1, 1))
   _ = settle(edit world, edit rng)
-  expect rows(world) is ".../.../:#." | ".../.../.#:"
+  expect rows(world) is ".../.../s#." | ".../.../.#s"
 }
 
 test "a diagonal neighbor is two away, and a tie goes to the highest and then the leftmost" {
-  var beside = scene(":::/.:./:.:"), far = scene(":::./::::/::.:")
+  var beside = scene("sss/.s./s.s", table), far = scene("sss./ssss/ss.s", table)
   expect beside.force_wall(point(1, 1)) == :built(point(0, 1))
   expect far.force_wall(point(0, 0)) == :built(point(3, 0))
 }
 
 test "honey and steam make way at once" {
-  var honey = scene(".../hhh/hhh"), steam = scene("***/***/...")
+  var honey = scene(".../hhh/hhh", table), steam = scene("ggg/ggg/...", table)
 
   // Honey's beat is on the first step, so this tries it both on and off the beat.
   for _ in 0..each(0, 3) { _ = honey.step(0) }
   expect honey.force_wall(point(1, 2)) == :built(point(1, 0)) and rows(honey) == ".h./hhh/h#h"
-  expect steam.force_wall(point(1, 0)) == :built(point(1, 2)) and rows(steam) == "*#*/***/.*."
+  expect steam.force_wall(point(1, 0)) == :built(point(1, 2)) and rows(steam) == "g#g/ggg/.g."
 }
 
 test "an empty cell just gets its wall, and a wall or the outside is refused" {
-  var world = scene(".~")
-  expect world.force_wall(point(0, 0)) == :built(none) and rows(world) == "#~"
+  var world = scene(".w", table)
+  expect world.force_wall(point(0, 0)) == :built(none) and rows(world) == "#w"
 
   (low, high) = (Int.min_value(), Int.max_value())
   expect world.force_wall(point(each(0, -1, 2, low, high), each(0, -1, 1, low, high))) == :refused
-  expect rows(world) == "#~"
+  expect rows(world) == "#w"
 }
 
 test "a full grid has no room" {
-  var world = scene("~~~/~~~/~~~")
-  expect world.force_wall(point(1, 1)) == :refused and rows(world) == "~~~/~~~/~~~"
+  var world = scene("www/www/www", table)
+  expect world.force_wall(point(1, 1)) == :refused and rows(world) == "www/www/www"
 }
 
 test "add_wall still moves nothing aside" {
-  var world = scene(".../~~~")
-  expect not world.add_wall(point(1, 1)) and rows(world) == ".../~~~"
+  var world = scene(".../www", table)
+  expect not world.add_wall(point(1, 1)) and rows(world) == ".../www"
 }
 
 test "a sealed vessel has no room, even if its walls only meet at their corners" {
-  picture = each("..#../.#~#./..#..", ".###./.#~#./.#~#./.###.")
-  var world = scene(picture)
+  picture = each("..#../.#w#./..#..", ".###./.#w#./.#w#./.###.")
+  var world = scene(picture, table)
   expect world.force_wall(point(2, 1)) == :refused and rows(world) == picture
 }
 
 test "a valve doesn't leak through the side of its pipe, even if the pipe is open to that air" {
-  var world = scene("......./######./~~~~~~./######./.......")
+  var world = scene("......./######./wwwwww./######./.......", table)
   expect world.force_wall(point(1, 2)) == :built(point(6, 2))
 }
 
 test "the way round a wall counts toward the distance" {
-  var only_round = scene(".#~~~~/~~~###"), straight_too = scene(".#~~~./~~~###")
+  var only_round = scene(".#wwww/www###", table), straight_too = scene(".#www./www###", table)
   expect only_round.force_wall(point(2, 0)) == :built(point(0, 0))
   expect straight_too.force_wall(point(2, 0)) == :built(point(5, 0))
 }
 
 test "a unit passes other materials, and leaves them where they are" {
-  var world = scene("./*/:/h/~")
-  expect world.force_wall(point(0, 4)) == :built(point(0, 0)) and rows(world) == "~/*/:/h/#"
+  var world = scene("./g/s/h/w", table)
+  expect world.force_wall(point(0, 4)) == :built(point(0, 0)) and rows(world) == "w/g/s/h/#"
 }
