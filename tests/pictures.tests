@@ -1,6 +1,6 @@
 import pour { PictureError, TableError, World }
-import random
-import ./helpers { legend, materials, point, points, random_world, scene, water }
+import ./helpers { legend, materials, point, points, scene, water }
+import ./trials { Trial }
 
 test "a long first row over many short ones is refused, without making room for them all" {
   expect scene(".".repeat(1_000_000) + "\n".repeat(1_000_000)) fails PictureError.uneven_row(1)
@@ -46,8 +46,7 @@ test "a symbol is either refused, or read back as it was drawn in every corner" 
 }
 
 test "a world's picture reads back as the same cells" (seed: u64) {
-  var rng = random.new(seed)
-  (world, table) = random_world(edit rng)
+  Trial { world, table, .. } = Trial.new(:thin, seed)
   symbols = legend[..table.size]
   read_back = World.from_picture(world.picture(symbols), table, symbols)
   expect points(read_back) == points(world)

@@ -1,7 +1,7 @@
 import pour { Point, Surface }
-import random
-import ./helpers { oil, point, points, random_world, scene, water }
+import ./helpers { oil, point, points, scene, water }
 import ./model
+import ./trials { Trial }
 
 test "each liquid has its own pools, and corners don't connect them" {
   var world = scene(".#.\no#.\nw#w\n#w#")
@@ -14,10 +14,9 @@ test "each liquid has its own pools, and corners don't connect them" {
 }
 
 test "the pools are those that a flood fill finds" (seed: u64) {
-  var rng = random.new(seed)
-  (start, table) = random_world(edit rng)
-  var world = copy start
-  pools = world.step(rng.next()).pools
+  var trial = Trial.new(:thin, seed)
+  pools = trial.step().pools
+  Trial { world, table, .. } = trial
 
   regions = model.regions(world, (a, b) => a == b)
   var expected = Map<Int, List<Point>>()

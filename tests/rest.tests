@@ -1,10 +1,8 @@
 import pour { Area, Material, Point, Report, World }
 import random
-import ./helpers {
-  extreme_world, legend, materials, oil, point, points, random_edit, random_world, sand, scene,
-  settle, thick_world, water, with_density,
-}
+import ./helpers { legend, materials, oil, point, points, sand, scene, settle, water, with_density }
 import ./model { material_at }
+import ./trials { Trial }
 
 // Checks that a unit neither hangs over empty space nor lies on a lighter fluid.
 fn expect_layered(world: World, table: [Material], at: Point) {
@@ -30,10 +28,11 @@ fn expect_stable(world: World, table: [Material], at: Point, columns: Size) {
   expect_no_cliff(world, table, at, columns)
 }
 
-fn expect_comes_to_rest(edit world: World, table: [Material], edit rng: random.Rng) {
+fn expect_comes_to_rest(edit trial: Trial) {
   // A thick liquid takes v steps over each move.
-  v = table.filter_map(material => material.viscosity).max() else 1
-  report = settle(edit world, edit rng, 1000 * Int(v))
+  v = trial.table.filter_map(material => material.viscosity).max() else 1
+  report = trial.settle(1000 * Int(v))
+  Trial { world, table, .. } = trial
 
   expect report.transfers == []
   expect report.resting_areas.sum(area => area.width * area.height) == points(world).size
@@ -41,15 +40,16 @@ fn expect_comes_to_rest(edit world: World, table: [Material], edit rng: random.R
   expect model.is_balanced(world, table)
   for at in points(world) { expect_stable(world, table, at, world.width()) }
 
-  for _ in 0..3 * Int(v) { expect world.step(rng.next()) == report }
+  for _ in 0..3 * Int(v) { expect trial.step() == report }
 
   // It rests because of what's in its cells, and not because some of them were left asleep.
-  var fresh = rebuilt(world, table)
-  expect fresh.step(rng.next()) == report
+  var fresh = rebuilt(trial)
+  expect fresh.step(trial.rng.next()) == report
 }
 
 // A world with the same cells, and no memory of how they got there.
-fn rebuilt(world: World, table: [Material]) -> World {
+fn rebuilt(trial: Trial) -> World {
+  Trial { world, table, .. } = trial
   symbols = legend[..table.size]
   World.from_picture(world.picture(symbols), table, symbols)
 }
@@ -61,50 +61,40 @@ test "the model tells a balanced tube from one that's only layered and level" {
 }
 
 test "any world comes to rest, layered and level, and stays so" (seed: u64) {
-  var rng = random.new(seed)
-  (start, table) = random_world(edit rng)
-  var world = copy start
-  expect_comes_to_rest(edit world, table, edit rng)
+  var trial = Trial.new(:thin, seed)
+  expect_comes_to_rest(edit trial)
 }
 
 test "a world of extreme densities and slopes comes to rest too" (seed: u64) {
-  var rng = random.new(seed)
-  (start, table) = extreme_world(edit rng)
-  var world = copy start
-  expect_comes_to_rest(edit world, table, edit rng)
+  var trial = Trial.new(:extreme, seed)
+  expect_comes_to_rest(edit trial)
 }
 
 test "a world with thick liquids comes to rest by the same rules, after edits too" (seed: u64) {
-  var rng = random.new(seed)
-  (start, table) = thick_world(edit rng)
-  var world = copy start
+  var trial = Trial.new(:thick, seed)
   for edits in [0, 1, 20] {
-    for _ in 0..edits { random_edit(edit world, table, edit rng) }
-    expect_comes_to_rest(edit world, table, edit rng)
+    trial.make_edits(edits)
+    expect_comes_to_rest(edit trial)
   }
 }
 
 test "a resting world that's edited comes to rest again" (seed: u64) {
-  var rng = random.new(seed)
-  (start, table) = random_world(edit rng)
-  var world = copy start
-  _ = settle(edit world, edit rng)
+  var trial = Trial.new(:thin, seed)
+  _ = trial.settle()
   for edits in [1, 1, 1, 5, 20] {
-    for _ in 0..edits { random_edit(edit world, table, edit rng) }
-    expect_comes_to_rest(edit world, table, edit rng)
+    trial.make_edits(edits)
+    expect_comes_to_rest(edit trial)
   }
 }
 
 test "a resting world that's edited falls and flows at once, as a new one would" (seed: u64) {
-  var rng = random.new(seed)
-  (start, table) = random_world(edit rng)
-  var world = copy start
-  _ = settle(edit world, edit rng)
-  for _ in 0..10 { random_edit(edit world, table, edit rng) }
+  var trial = Trial.new(:thin, seed)
+  _ = trial.settle()
+  trial.make_edits(10)
 
   // Slides are left out, since one that an edit allows may start a step late.
-  var fresh = rebuilt(world, table)
-  expect world.step(seed).transfers.filter(transfer => transfer.cause != :slide)
+  var fresh = rebuilt(trial)
+  expect trial.world.step(seed).transfers.filter(transfer => transfer.cause != :slide)
     == fresh.step(seed).transfers.filter(transfer => transfer.cause != :slide)
 }
 
@@ -117,15 +107,15 @@ test "an edit ends the rest of a drop that's far from it" (seed: u64) {
 }
 
 test "nothing in a resting area is about to fall or slide" (seed: u64) {
-  var rng = random.new(seed)
-  (start, table) = random_world(edit rng)
-  var world = copy start
+  var trial = Trial.new(:thin, seed)
   for _ in 0..20 {
-    for area in world.step(rng.next()).resting_areas {
+    for area in trial.step().resting_areas {
       // The last row is left out, since what rises into it belongs to the area below.
       for y in area.y..area.y + area.height - 1 {
         // Past the next column, a pile's slope depends on grains that may be in another area.
-        for x in area.x..area.x + area.width { expect_stable(world, table, point(x, y), 1) }
+        for x in area.x..area.x + area.width {
+          expect_stable(trial.world, trial.table, point(x, y), 1)
+        }
       }
     }
   }

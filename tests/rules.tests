@@ -1,23 +1,17 @@
 // The rules in NOTES.md, on random worlds with random tables.
 import pour { Cell, Material, Point, Report, Transfer, World }
-import random
-import ./helpers { point, points, random_edit, random_world, thick_world }
+import ./helpers { point, points }
 import ./model
+import ./trials { each_round }
 
-// Runs a random world and then one with thick liquids, with random edits between steps, and shows
-// each step to `check`.
+// Shows `check` each step of some random worlds, which are edited between their steps.
 fn each_step(seed: u64, check: fn(World, Report, World, [Material])) {
-  var rng = random.new(seed)
-  for is_thick in [false, true] {
-    (start, table) = if is_thick { thick_world(edit rng) } else { random_world(edit rng) }
-    var world = copy start
-    for _ in 0..12 {
-      if rng.chance(0.5) { random_edit(edit world, table, edit rng) }
-      before = world
-      report = world.step(rng.next())
-      check(before, report, world, table)
-    }
-  }
+  each_round(seed, 12, (edit trial) => {
+    if trial.rng.chance(0.5) { trial.make_edits(1) }
+    before = trial.world
+    report = trial.step()
+    check(before, report, trial.world, trial.table)
+  })
 }
 
 fn cells(world: World) -> List<Cell> { points(world).map(at => world.get(at)) }

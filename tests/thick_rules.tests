@@ -1,8 +1,9 @@
 // The rules of thick liquids, on random worlds with random tables.
-import pour { Material, Point, Report, Transfer, World }
+import pour { Material, Point, Report, Transfer, Viscosity, World }
 import random { Rng }
-import ./helpers { point, points, random_edit, settle, thick_world }
+import ./helpers { point, points }
 import ./model { material_at }
+import ./trials { Trial }
 
 // A wall from one edge of the grid to another.
 type Divide = column | row | diagonal
@@ -48,19 +49,17 @@ fn origins(report: Report, table: [Material]) -> Map<Point, Point> {
 }
 
 test "no more passes a wall than its gaps and the viscosity allow" (seed: u64, divide: Divide) {
-  var rng = random.new(seed)
-  (start, table) = thick_world(edit rng)
-  var world = copy start
-  position = divide.position(point(world.width() / 2, world.height() / 2))
-  gaps = build_wall(edit world, divide, position, edit rng)
+  var trial = Trial.new(:thick, seed)
+  position = divide.position(point(trial.world.width() / 2, trial.world.height() / 2))
+  gaps = build_wall(edit trial.world, divide, position, edit trial.rng)
 
   // For each material, face of the wall and direction, the steps at which a unit crossed.
   var crossings = Map<(Int, Int, Bool), List<Int>>()
   for step in 0..40 {
-    report = world.step(rng.next())
-    for to, from in origins(report, table) {
-      :material(id) = world.get(to) else continue
-      v = table[id].viscosity else continue
+    report = trial.step()
+    for to, from in origins(report, trial.table) {
+      :material(id) = trial.world.get(to) else continue
+      v = trial.table[id].viscosity else continue
       for face in [position, position + 1] {
         is_onward = divide.position(to) >= face
         if is_onward == (divide.position(from) >= face) { continue }
@@ -73,11 +72,9 @@ test "no more passes a wall than its gaps and the viscosity allow" (seed: u64, d
 }
 
 test "what moves after a pause wasn't said to be at rest in it" (seed: u64) {
-  var rng = random.new(seed)
-  (start, _) = thick_world(edit rng)
-  var world = copy start, pause = List<Report>()
+  var trial = Trial.new(:thick, seed), pause = List<Report>()
   for _ in 0..60 {
-    report = world.step(rng.next())
+    report = trial.step()
     first = report.transfers.first() else {
       pause.push(report)
       continue
@@ -104,28 +101,31 @@ test "what moves after a pause wasn't said to be at rest in it" (seed: u64) {
   }
 }
 
-// A world that has only one viscosity, and what that is.
-fn evenly_thick_world(edit rng: Rng) -> (World, List<Material>, Int) {
+fn viscosities(trial: Trial) -> List<Viscosity> {
+  Set.of(trial.table.filter_map(material => material.viscosity)).keys()
+}
+
+// A world that has only one viscosity.
+fn evenly_thick_trial(seed: u64) -> Trial {
+  var rng = random.new(seed)
   loop {
-    (world, table) = thick_world(edit rng)
-    if Set.of(table.filter_map(material => material.viscosity)).keys() is [v] {
-      return (world, table, v)
-    }
+    trial = Trial.new(:thick, rng.next())
+    if viscosities(trial).size == 1 { return trial }
   }
 }
 
 test "a unit hangs over empty space for at most v steps" (seed: u64) {
-  var rng = random.new(seed)
-  (start, table, v) = evenly_thick_world(edit rng)
-  var world = copy start, hung = Map<Point, Int>()
+  var trial = evenly_thick_trial(seed), hung = Map<Point, Int>()
+  v = viscosities(trial)[0]
   for _ in 0..40 {
-    if rng.chance(0.3) { random_edit(edit world, table, edit rng) }
+    if trial.rng.chance(0.3) { trial.make_edits(1) }
+    Trial { world, table, .. } = trial
     hanging = points(world).filter(at => {
       material_at(world, table, at)?.viscosity is not none
         and world.get(point(at.x, at.y + 1)) is :empty
     })
 
-    changed = Set.of(world.step(rng.next()).transfers.flat_map(move => [move.from, move.to]))
+    changed = Set.of(trial.step().transfers.flat_map(move => [move.from, move.to]))
     still = hanging.filter(at => not changed.has(at) and not changed.has(point(at.x, at.y + 1)))
     hung = Map.of(still, at => (at, (hung.get(at) else 0) + 1))
     expect hung.all((_, steps) => steps < v)
@@ -133,13 +133,12 @@ test "a unit hangs over empty space for at most v steps" (seed: u64) {
 }
 
 test "after an edit, what's free to move starts within v steps" (seed: u64) {
-  var rng = random.new(seed)
-  (start, table, v) = evenly_thick_world(edit rng)
-  var world = copy start
-  _ = settle(edit world, edit rng, 5000)
-  for _ in 0..3 { random_edit(edit world, table, edit rng) }
+  var trial = evenly_thick_trial(seed)
+  v = Int(viscosities(trial)[0])
+  _ = trial.settle(5000)
+  trial.make_edits(3)
 
-  reports = List.filled_by(v + 1, _ => world.step(rng.next()))
+  reports = List.filled_by(v + 1, _ => trial.step())
   match reports.find_where(report => not report.transfers.is_empty()) {
     none => expect reports[v].is_at_rest
     // A slide may start a step late.

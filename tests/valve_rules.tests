@@ -2,23 +2,18 @@
 import pour { Point, World }
 import random
 import tasks
-import ./helpers { materials, point, points, random_world, thick_world, water }
+import ./helpers { materials, point, points, water }
 import ./model
+import ./trials { each_round }
 
-// Scatters walls over a running world and then one with thick liquids, and shows each to `check`
-// before it's built.
+// Scatters walls over some random worlds as they run, and shows each to `check` before it's built.
 fn each_wall(seed: u64, check: fn(World, Point)) {
-  var rng = random.new(seed)
-  for is_thick in [false, true] {
-    (start, _) = if is_thick { thick_world(edit rng) } else { random_world(edit rng) }
-    var world = copy start
-    for _ in 0..30 {
-      if rng.chance(0.3) { _ = world.step(rng.next()) }
-      at = point(rng.below(world.width() + 1), rng.below(world.height() + 1))
-      check(world, at)
-      _ = world.force_wall(at)
-    }
-  }
+  each_round(seed, 30, (edit trial) => {
+    if trial.rng.chance(0.3) { _ = trial.step() }
+    at = trial.random_point()
+    check(trial.world, at)
+    _ = trial.world.force_wall(at)
+  })
 }
 
 test "it moves a unit where the model says, and the run goes on as after the other edits" (
