@@ -2,19 +2,17 @@
 // slow/times.sh times such scenes by the clock, and at a larger size.
 import pour { World }
 import random { Rng }
-import tasks
 import ./helpers { honey, run, sketch, thick }
-import ./measures { count }
+import ./measures { count, within_work }
 
 const size = 256
 const half = size / 2
 
-// In a test, CPU time is a count of the work done, so it's the same on any machine. The limit is
-// about twice what the busiest scene needs.
+// This is about twice what the busiest scene needs.
 const work_per_step = 150ms
 
 fn run_within_limit(start: World, steps: Int, seed: u64) -> World {
-  tasks.isolated(limits: tasks.Limits { cpu: :total(work_per_step * steps) }, () => {
+  within_work(work_per_step * steps, () => {
     var world = copy start
     run(edit world, steps, seed)
     world

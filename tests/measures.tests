@@ -1,6 +1,7 @@
-// Measures where a material is, and how fast it gets there.
+// Measures where a material is, how fast it gets there, and how much work that takes.
 import pour { MaterialId, Point, World }
 import random
+import tasks
 import ./helpers { honey, points }
 
 // The highest row that has some of a material.
@@ -43,4 +44,10 @@ pub fn history(
 pub fn peak(counts: [Int], steps: Int) -> Int {
   changes = List.filled_by(counts.size - 1, i => (counts[i + 1] - counts[i]).abs())
   List.filled_by(changes.size, i => changes[i..].first_items(steps).sum()).max() else 0
+}
+
+// Fails the test if a job takes more CPU time than `limit`. In a test that's a count of the work
+// done, so it's the same on any machine.
+pub fn within_work<R: Copy + Owned>(limit: Duration, job: concurrent fn() -> R) -> R {
+  tasks.isolated(limits: tasks.Limits { cpu: :total(limit) }, job)
 }

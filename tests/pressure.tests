@@ -1,9 +1,9 @@
 import pour { Material, Slope, World }
 import random
-import tasks
 import ./helpers {
   after_steps, legend, materials, oil, point, sawdust, scene, settle, water, with_density,
 }
+import ./measures { within_work }
 
 // This oil is half as dense as water.
 const light_oil = with_density(materials, oil, 500)
@@ -108,7 +108,7 @@ test "a long coil of oil and water steps without a stall" {
     picture += "\n"
   }
 
-  pushes = tasks.isolated(limits: tasks.Limits { cpu: :total(10s) }, () => {
+  pushes = within_work(10s, () => {
     var world = scene(picture + ".".repeat(252), light_oil), rng = random.new(1), count = 0
     for _ in 0..6 {
       count += world.step(rng.next()).transfers.count(move => move.cause == :pressure)

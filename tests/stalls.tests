@@ -2,8 +2,8 @@
 // bodies that press on one another, which is the hardest work that pressure gets.
 import pour { Material, MaterialId, Point, World }
 import random { Rng }
-import tasks
 import ./helpers { materials, oil, steam, water }
+import ./measures { within_work }
 
 const size = 96
 
@@ -58,13 +58,16 @@ fn fill(vessel: Vessel, mix: Mix, table: [Material], edit rng: Rng) -> World {
   world
 }
 
-test "a step's work is in proportion to the grid" (seed: u64, vessel: Vessel, mix: Mix) {
-  // In a test, CPU time is a count of the work done, so it's the same on any machine. The limit is
-  // about twice what the busiest scene needs.
-  tasks.isolated(limits: tasks.Limits { cpu: :total(500ms) }, () => {
-    var rng = random.new(seed), world = fill(vessel, mix, fluids, edit rng)
-    for _ in 0..10 { _ = world.step(rng.next()) }
+// The limit is about twice what the busiest scene needs.
+fn expect_no_stall(vessel: Vessel, mix: Mix, table: [Material], steps: Int, seed: u64) {
+  within_work(500ms, () => {
+    var rng = random.new(seed), world = fill(vessel, mix, table, edit rng)
+    for _ in 0..steps { _ = world.step(rng.next()) }
   })
+}
+
+test "a step's work is in proportion to the grid" (seed: u64, vessel: Vessel, mix: Mix) {
+  expect_no_stall(vessel, mix, fluids, 10, seed)
 }
 
 test "a step's work with thick liquids is too" (
@@ -77,8 +80,5 @@ test "a step's work with thick liquids is too" (
   var table = copy fluids
   table[water].viscosity = 1
   if has_two { table[dyed_water].viscosity = 1 }
-  tasks.isolated(limits: tasks.Limits { cpu: :total(500ms) }, () => {
-    var rng = random.new(seed), world = fill(vessel, mix, table, edit rng)
-    for _ in 0..3 { _ = world.step(rng.next()) }
-  })
+  expect_no_stall(vessel, mix, table, 3, seed)
 }

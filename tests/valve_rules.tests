@@ -1,8 +1,8 @@
 // The rules of `force_wall`, on random worlds, and what it costs.
 import pour { Point, World }
 import random
-import tasks
 import ./helpers { materials, point, points, water }
+import ./measures { within_work }
 import ./model
 import ./trials { each_round }
 
@@ -93,9 +93,9 @@ test "with room nearby, a brush does no more work in a large grid than in a smal
     if at.y >= 8 { expect lake.add(at, water) }
   }
 
-  // In a test, CPU time is a count of the work done. The limit is about twice what the small grid
-  // needs, and there are enough edits to outweigh the copy.
-  tasks.isolated(limits: tasks.Limits { cpu: :total(50ms) }, () => {
+  // The limit is about twice what the small grid needs, and there are enough edits to outweigh the
+  // copy.
+  within_work(50ms, () => {
     var world = copy lake
     (at, to) = (point(16, 12), point(16, 7))
     for _ in 0..2000 {
