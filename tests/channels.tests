@@ -2,7 +2,7 @@
 import pour { Point, Viscosity, World }
 import random
 import ./helpers {
-  honey, legend, oil, point, run, scene, settle, syrup, thick, water, with_density,
+  honey, legend, oil, point, run, sand, scene, settle, syrup, thick, water, with_density,
 }
 import ./measures { count, history, peak }
 
@@ -27,6 +27,14 @@ test "a gap carries less of a thicker liquid, and the tanks still level" {
   var rng = random.new(0)
   [pool] = settle(edit world, edit rng, 10_000).pools else panic("the tanks are joined")
   expect pool.surface is some(rows) and rows.bottom - rows.top <= 1
+}
+
+test "a grain of sand narrows a gap by one cell" (seed: u64) {
+  var world = two_tanks(4, 10)
+  expect world.add(point(40, 29), sand)
+  run(edit world, 200, seed)
+  expect world.get(point(40, 29)) == :material(sand)
+  expect count(world, honey, at => at.x > 40) == 57
 }
 
 test "a tank drains through a hole in its floor at the hole's rate" {

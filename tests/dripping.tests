@@ -1,7 +1,7 @@
 // How a thick liquid falls.
 import pour { Viscosity, World }
 import random
-import ./helpers { honey, legend, point, points, run, scene, sketch, thick }
+import ./helpers { honey, legend, point, points, rows, run, scene, sketch, thick }
 import ./measures { count, row_of }
 
 test "a unit in free fall drops one cell a step" (seed: u64) {
@@ -113,4 +113,26 @@ test "a lump still clings to a wall, a ledge, a pool or what has landed" (seed: 
 
   run(edit world, 5, seed)
   expect row_of(world, honey) <= 1
+}
+
+test "a post hangs once its support has dripped away, and then falls" (seed: u64) {
+  start = "......../....h.../....h.../....h.../....hhhh/......../......../........"
+  hanging = "......../......../....h.../....h.../....h.../......../......../....hhhh"
+  landed = "......../......../......../......../....h.../....h.../....h.../....hhhh"
+  (steps, end) = each((10, hanging), (20, hanging), (22, landed))
+  var world = scene(start, thick(20))
+  run(edit world, steps, seed)
+  expect rows(world) == end
+}
+
+test "a gas in a falling lump's way comes out on top" (seed: u64) {
+  var world = scene(".hhh./.hhh./..g../...../...../.....", thick(100))
+  run(edit world, 1, seed)
+  expect rows(world) == "..g../.hhh./.hhh./...../...../....."
+}
+
+test "a falling lump keeps loose units ahead of it, in their order" (seed: u64) {
+  var world = scene(".hhh./.hhh./..s../..w../...../...../...../.....", thick(100))
+  run(edit world, 3, seed)
+  expect rows(world) == "...../...../...../.hhh./.hhh./..s../..w../....."
 }

@@ -1,7 +1,8 @@
 import pour { Material, Slope, World }
 import random
 import ./helpers {
-  after_steps, legend, materials, oil, point, sawdust, scene, settle, water, with_density,
+  after_steps, legend, materials, oil, point, rows, sawdust, scene, settle, thick, water,
+  with_density,
 }
 import ./measures { within_work }
 
@@ -59,6 +60,12 @@ test "a trapped gas keeps water out of a bell, and empty space doesn't" (seed: u
   expect after_steps("w##\nw##\nw#.\nw#.\nwww", 9, seed) == ".##\n.##\nw#w\nw#w\nwww"
 }
 
+test "a full, closed tank of water drains" (seed: u64) {
+  var world = scene("www/www/#.#/.../...", each(materials, thick(10))), rng = random.new(seed)
+  _ = settle(edit world, edit rng)
+  expect rows(world) == ".../.../#.#/www/www"
+}
+
 test "a pool levels in a room that's full of gas" (seed: u64) {
   expect after_steps("ggg\nw#g\nw#g\nwww", 9, seed) == "ggg\ng#g\nw#w\nwww"
 }
@@ -80,6 +87,12 @@ test "a stream stays whole from its tap to the pool" (seed: u64) {
 test "a floating grain doesn't cork a pipe" (seed: u64) {
   pipe = "w#.\nw#.\nw#.\nw#d\nwww"
   expect after_steps(pipe, 9, seed, heavy_sawdust) == ".#.\n.#d\nw#w\nw#w\nwww"
+}
+
+test "a floating grain blocks a level pipe" (seed: u64) {
+  var world = scene("w###./w###./w###./w###./wwdww", each(materials, thick(10)))
+  report = world.step(seed)
+  expect report.transfers == [] and report.is_at_rest
 }
 
 test "floating grains sink in until they displace their weight" (seed: u64) {

@@ -87,3 +87,11 @@ test "a unit passes other materials, and leaves them where they are" {
   var world = scene("./g/s/h/w", table)
   expect world.force_wall(point(0, 4)) == :built(point(0, 0)) and rows(world) == "w/g/s/h/#"
 }
+
+test "a new wall can send a unit into another vessel, through steam or sand" {
+  var beakers = scene("ggggggg/#w#g#.#/#######", table), bank = scene("ww#../ww#../wws..", table)
+  expect beakers.force_wall(point(1, 1)) == :built(point(5, 1))
+  expect rows(beakers) == "ggggggg/###g#w#/#######"
+  expect bank.force_wall(point(1, 2)) == :built(point(3, 2))
+  expect rows(bank) == "ww#../ww#../w#sw."
+}
