@@ -86,7 +86,7 @@ pub fn Board.set(edit self, at: Point, cell: Cell) {
   @grid.set(at, cell)
   @start = proof_only(@grid)
   wake_around(@grid, at, edit @awake)
-  @hold(at, 0)
+  @set_wait(at, 0)
 
   // A unit from a tap joins the stream that's leaving it.
   is_at_stream = @is_in_flight(at.plus(0, 1)) or @is_in_flight(at.plus(0, -1))
@@ -174,7 +174,8 @@ pub fn Board.launch(edit self, span: Span) {
 
 pub fn Board.land(edit self, at: Point) { @in_flight[@grid.index(at)] = false }
 
-pub fn Board.hold(edit self, at: Point, steps: u16) {
+// Keeps a thick liquid from leaving a cell for some steps, counting this one.
+pub fn Board.set_wait(edit self, at: Point, steps: u16) {
   require @grid.has(at)
 
   @waits[@grid.index(at)] = steps

@@ -55,7 +55,7 @@ fn Network.passes_over(edit self, link: Size) -> Bool {
   true
 }
 
-// Turns the thick rings that the search has found. One that's held back is still the cheapest, and
+// Turns the thick rings that the search has found. One that has to wait is still the cheapest, and
 // hides others, so the search is made again without it, and at last without any thick body.
 fn Network.turn_thick_rings(edit self, edit board: Board) {
   proved require is_pressed_by(board, @bodies)
@@ -249,7 +249,7 @@ fn Network.turn_by(edit self, edit board: Board, ring: [Size], shifts: [Shift]) 
     @turn(edit board, ring)
     for shift in shifts {
       @carry_drops(edit board, shift.lane)
-      pace.hold_lane(edit board, shift.lane.cells, shift.viscosity)
+      pace.start_lane_wait(edit board, shift.lane.cells, shift.viscosity)
     }
   }
 

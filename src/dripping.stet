@@ -5,7 +5,7 @@ import ./materials { Table }
 import ./runs { Run, Runs, Span }
 import ./stability { is_all_stuck }
 
-// Drops all that's in free fall by one cell. This comes first in a step, so that nothing can move
+// Lowers all that's in free fall by one cell. This comes first in a step, so that nothing can move
 // into a lump's way and stop a part of it.
 pub fn run(edit board: Board, table: Table) {
   proved require board.start.has_materials_below(table.size())
@@ -15,7 +15,7 @@ pub fn run(edit board: Board, table: Table) {
   claim if is_all_stuck(old board.grid, table) { board.is_unmoved_since(old board) }
 
   release(edit board, table)
-  for y in reverse 0..board.grid.height { drop_row(edit board, table, y) }
+  for y in reverse 0..board.grid.height { lower_row(edit board, table, y) }
 }
 
 // Starts the free fall of each body of thick liquid that has nothing to cling to.
@@ -36,8 +36,8 @@ fn release(edit board: Board, table: Table) {
     body = leaders[at]
     if is_loose[body] and has_just_crept(board, run.span) { is_loose[body] = false }
     if not is_loose[body] { continue }
-    for hold in holds(board.grid, table, run) {
-      foot = foot_of(board, table, hold, edit stacks)
+    for place in places_to_cling(board.grid, table, run) {
+      foot = foot_of(board, table, place, edit stacks)
       if is_clear(board.grid, table, foot) or board.is_in_flight(foot) { continue }
       match runs.find(foot) {
         some(under) => loads.get_or_insert(leaders[under], []).push(body)
@@ -46,7 +46,7 @@ fn release(edit board: Board, table: Table) {
     }
   }
 
-  hold_loads(loads, edit is_loose)
+  anchor_loads(loads, edit is_loose)
   for at, run in runs.all {
     if is_loose[leaders[at]] { board.launch(run.span) }
   }
@@ -68,7 +68,7 @@ fn has_just_crept(board: Board, span: Span) -> Bool {
 }
 
 // The cells that a run could cling to: its ledges, and all that's under it but its own liquid.
-fn holds(grid: Grid, table: Table, run: Run) -> List<Point> {
+fn places_to_cling(grid: Grid, table: Table, run: Run) -> List<Point> {
   proved require grid.has_materials_below(table.size()), run.span.is_inside(grid)
   claim never panics
 
@@ -121,24 +121,24 @@ fn foot_of(board: Board, table: Table, start: Point, edit stacks: Map<Int, Stack
   at
 }
 
-// Holds each body that rests on one that's held, however many lie between.
-fn hold_loads(take loads: Map<Size, List<Size>>, edit is_loose: [Bool]) {
+// Anchors each body that rests on one that isn't loose, however many lie between.
+fn anchor_loads(take loads: Map<Size, List<Size>>, edit is_loose: [Bool]) {
   proved require are_below(loads, is_loose.size)
   claim never panics
   claim terminates
 
-  var held = List<Size>()
+  var anchored = List<Size>()
   for body, _ in loads {
-    if not is_loose[body] { held.push(body) }
+    if not is_loose[body] { anchored.push(body) }
   }
 
-  while held.pop() is some(body) {
+  while anchored.pop() is some(body) {
     invariant are_below(loads, is_loose.size)
-    decreases (loads.size, held.size)
+    decreases (loads.size, anchored.size)
 
     above = loads.swap_remove(body) else continue
     for load in above { is_loose[load] = false }
-    held.append(above)
+    anchored.append(above)
   }
 }
 
@@ -148,8 +148,8 @@ spec fn are_below(loads: Map<Size, List<Size>>, count: Int) -> Bool {
   }
 }
 
-// Drops each run of thick liquid in a row that's in free fall.
-fn drop_row(edit board: Board, table: Table, y: Int) {
+// Lowers each run of thick liquid in a row that's in free fall.
+fn lower_row(edit board: Board, table: Table, y: Int) {
   proved require board.start.has_materials_below(table.size()), 0 <= y < board.grid.height
   claim never panics
   claim terminates
@@ -162,7 +162,7 @@ fn drop_row(edit board: Board, table: Table, y: Int) {
     if at.x >= end {
       end = run_end(swept.grid, at, 1) + 1
       span = Span { y, start: run_end(swept.grid, at, -1), end }
-      for x in span.start..span.end { drop_stack(edit swept, table, Point { x, y: y + 1 }) }
+      for x in span.start..span.end { lower_stack(edit swept, table, Point { x, y: y + 1 }) }
       is_free = falls_freely(swept, table, span)
     }
 
@@ -174,13 +174,13 @@ fn drop_row(edit board: Board, table: Table, y: Int) {
     }
 
     swept.transfer(at, below, :fall)
-    swept.hold(at, 0)
-    swept.hold(below, 1)
+    swept.set_wait(at, 0)
+    swept.set_wait(below, 1)
   })
 }
 
-// Drops the units that are stacked under a lump, if there's room below them.
-fn drop_stack(edit board: Board, table: Table, top: Point) {
+// Lowers the units that are stacked under a lump, if there's room below them.
+fn lower_stack(edit board: Board, table: Table, top: Point) {
   proved require board.start.has_materials_below(table.size())
   claim never panics
   claim terminates
@@ -227,7 +227,7 @@ fn falls_freely(board: Board, table: Table, span: Span) -> Bool {
     (at, below) = (Point { x, y: span.y }, Point { x, y: span.y + 1 })
     if not board.is_in_flight(at) or not is_clear(board.grid, table, below) { return false }
 
-    // In a channel, a drop has to keep its distance from a unit that's creeping ahead of it.
+    // In a channel, a falling unit has to keep its distance from one that's creeping ahead of it.
     if board.is_waiting(below)
         and ledges(board.grid, table, span).any(ledge => not board.is_in_flight(ledge)) {
       return false

@@ -39,7 +39,7 @@ pub fn run_late(edit board: Board, table: Table) {
       if pace.between(swept.grid, table, at, below) is none { return }
       if swept.can_yield(at)
           and swept.can_yield(below)
-          and not pace.holds_back(swept, table, at, below) {
+          and not pace.must_wait(swept, table, at, below) {
         pace.transfer(edit swept, table, at, below, :fall)
       }
     })
@@ -72,7 +72,7 @@ fn advance(edit board: Board, table: Table, pull: Pull, edit rng: Rng) {
     y = if pull is :up { row } else { board.grid.height - 1 - row }
     board.sweep(y, rng.below(2) == 0, (edit swept, at, material) => {
       if table.pull(material) != pull { return }
-      if is_held_back(swept, table, at, material) {
+      if is_kept_waiting(swept, table, at, material) {
         // It's as good as on the ground, so what comes after it piles up and spreads.
         swept.land(at)
       } else if next_cell(swept, table, at, material, edit rng) is some(to) {
@@ -92,7 +92,7 @@ fn advance(edit board: Board, table: Table, pull: Pull, edit rng: Rng) {
 }
 
 // Whether a unit has room to fall or rise, but has to wait for a thick liquid.
-fn is_held_back(board: Board, table: Table, at: Point, material: MaterialId) -> Bool {
+fn is_kept_waiting(board: Board, table: Table, at: Point, material: MaterialId) -> Bool {
   proved require board.grid.get(at) == :material(material)
   proved require board.grid.has_materials_below(table.size())
   claim never panics
@@ -101,7 +101,7 @@ fn is_held_back(board: Board, table: Table, at: Point, material: MaterialId) -> 
   if not is_unsupported(board.grid, table, at, material) { return false }
 
   ahead = at.plus(0, table.pull(material).dy)
-  pace.holds_back(board, table, at, ahead) or waits_for_pressure(board.grid, table, at, ahead)
+  pace.must_wait(board, table, at, ahead) or waits_for_pressure(board.grid, table, at, ahead)
 }
 
 // Where a body of thick liquid meets a body of another fluid, pressure moves them first. Swaps at
@@ -129,7 +129,7 @@ fn is_alone(grid: Grid, at: Point) -> Bool {
 fn next_cell(board: Board, table: Table, at: Point, material: MaterialId, edit rng: Rng) -> Point? {
   proved require board.grid.get(at) == :material(material),
     board.grid.has_materials_below(table.size())
-  proved require not is_held_back(board, table, at, material)
+  proved require not is_kept_waiting(board, table, at, material)
   claim never panics
   claim if is_stuck(board.grid, table, at) { result is none }
   claim if result is some(to) {
@@ -137,7 +137,7 @@ fn next_cell(board: Board, table: Table, at: Point, material: MaterialId, edit r
   }
 
   claim if result is some(to) and pace.between(board.grid, table, at, to) is not none {
-    share_side(at, to) and not pace.holds_back(board, table, at, to)
+    share_side(at, to) and not pace.must_wait(board, table, at, to)
   }
 
   if not is_unsupported(board.grid, table, at, material) { return none }

@@ -25,7 +25,7 @@ pub fn thicker(a: Viscosity?, b: Viscosity?) -> Viscosity? {
 }
 
 // Whether a thick liquid keeps two cells from swapping in this step.
-pub fn holds_back(board: Board, table: Table, a: Point, b: Point) -> Bool {
+pub fn must_wait(board: Board, table: Table, a: Point, b: Point) -> Bool {
   proved require board.grid.has_materials_below(table.size())
   proved require board.grid.has(a), board.grid.has(b)
   claim never panics
@@ -48,7 +48,7 @@ pub fn transfer(edit board: Board, table: Table, from: Point, to: Point, cause: 
   proved require board.grid.has_materials_below(table.size())
 
   // No caller moves a thick unit out of turn, or round a corner.
-  proved require not holds_back(board, table, from, to)
+  proved require not must_wait(board, table, from, to)
   proved require between(board.grid, table, from, to) is none or share_side(from, to)
   claim never panics
   claim cause is :pressure or board.adds_no_pressure_to(old board)
@@ -56,7 +56,7 @@ pub fn transfer(edit board: Board, table: Table, from: Point, to: Point, cause: 
   board.transfer(from, to, cause)
   viscosity = between(board.grid, table, from, to) else return
   for at in [from, to] {
-    board.hold(at, table.viscosity(board.grid.get(at)) else viscosity)
+    board.set_wait(at, table.viscosity(board.grid.get(at)) else viscosity)
   }
 }
 
@@ -90,10 +90,10 @@ pub fn can_shift(board: Board, lane: [Point], drops: [Size], from: Point, to: Po
 
 // One transfer takes a unit from end to end of a lane, but each unit in it waits as if it had
 // moved.
-pub fn hold_lane(edit board: Board, lane: [Point], viscosity: Viscosity) {
+pub fn start_lane_wait(edit board: Board, lane: [Point], viscosity: Viscosity) {
   proved require every at in lane { board.grid.has(at) }
   claim never panics
   claim board.has_changes_of(old board)
 
-  for i in 1..lane.size { board.hold(lane[i], viscosity) }
+  for i in 1..lane.size { board.set_wait(lane[i], viscosity) }
 }

@@ -26,7 +26,7 @@ data Node {
   // The links through which this body takes.
   first_link: Size = 0,
   link_count: Size = 0,
-  // The cost of the cheapest known path to this body, and its last link unless it has been dropped.
+  // The cost of the cheapest known path to this body, and its last link unless that's forgotten.
   distance: Int? = none,
   reached_by: Size? = none,
   // Whether another body's path may pass through this one.
@@ -202,7 +202,7 @@ fn Network.follow(edit self, edit board: Board, link: Size, start: Int) -> Bool 
     }
   }
 
-  @drop_paths_through(@links[link].giver)
+  @forget_paths_through(@links[link].giver)
   @reach_by(link, distance)
   true
 }
@@ -210,7 +210,7 @@ fn Network.follow(edit self, edit board: Board, link: Size, start: Int) -> Bool 
 // A body that's about to get a shorter path will pass it on to those beyond it. Until then they're
 // left out of the search, or a long pipe would be searched again for each body in it. (This is
 // Tarjan's subtree disassembly.)
-fn Network.drop_paths_through(edit self, root: Size) {
+fn Network.forget_paths_through(edit self, root: Size) {
   proved require root < @nodes.size
   claim never panics
   claim terminates
@@ -221,23 +221,23 @@ fn Network.drop_paths_through(edit self, root: Size) {
 
   if not @nodes[root].leads_on { return }
 
-  var dropped: List<Size> = [root]
-  while dropped.pop() is some(body) {
-    invariant (old self).is_dropping(root, @nodes, dropped)
-    decreases paths_left(@nodes) + dropped.size
+  var cut_off: List<Size> = [root]
+  while cut_off.pop() is some(body) {
+    invariant (old self).is_forgetting(root, @nodes, cut_off)
+    decreases paths_left(@nodes) + cut_off.size
 
     Node { first_link, link_count, leads_on, .. } = @nodes[body]
     if not leads_on { continue }
-    spec before = paths_left(@nodes) + dropped.size
+    spec before = paths_left(@nodes) + cut_off.size
     for link in first_link..first_link + link_count {
-      invariant (old self).is_dropping(root, @nodes, dropped + [body])
+      invariant (old self).is_forgetting(root, @nodes, cut_off + [body])
       invariant every done in first_link..link { @nodes[@links[done].giver].reached_by != done }
-      invariant paths_left(@nodes) + dropped.size == before
+      invariant paths_left(@nodes) + cut_off.size == before
 
       giver = @links[link].giver
       if @nodes[giver].reached_by == link {
         @nodes[giver].reached_by = none
-        dropped.push(giver)
+        cut_off.push(giver)
       }
     }
 

@@ -4,7 +4,7 @@ import ./grid { Grid, Point }
 import ./materials { Cell, Pull, Table }
 import ./runs { Overlap, Runs, Span, stacked }
 import ./sliding
-import ./stability { is_held, is_stuck, is_supported }
+import ./stability { cannot_slide, is_stuck, is_supported }
 
 part proofs/rest
 
@@ -72,7 +72,7 @@ fn Stirring.mark_sliders(edit self, grid: Grid, table: Table, runs: Runs) {
   claim never panics
   claim @includes(old self)
   claim every at: Point {
-    @has(at) or (is_held(grid, table, at, -1) and is_held(grid, table, at, 1))
+    @has(at) or (cannot_slide(grid, table, at, -1) and cannot_slide(grid, table, at, 1))
   }
 
   for run in runs.all {

@@ -7,7 +7,7 @@ import ./grid { Grid, Point }
 import ./materials { MaterialId, Phase, Table }
 import ./pace
 import ./paths { is_short_move, share_side }
-import ./stability { View, is_all_stuck, is_held, is_stuck }
+import ./stability { View, is_all_stuck, cannot_slide, is_stuck }
 
 pub fn run(edit board: Board, table: Table, edit rng: Rng) {
   proved require board.start.has_materials_below(table.size())
@@ -29,9 +29,9 @@ pub fn can_slide(grid: Grid, table: Table, at: Point, material: MaterialId, side
   proved require grid.get(at) == :material(material), side.abs() == 1
   proved require grid.has_materials_below(table.size())
   claim never panics
-  claim result == not is_held(grid, table, at, side)
+  claim result == not cannot_slide(grid, table, at, side)
 
-  distance_to_drop(grid, table, at, material, side) is not none
+  distance_to_way_down(grid, table, at, material, side) is not none
 }
 
 fn next_cell(board: Board, table: Table, at: Point, material: MaterialId, edit rng: Rng) -> Point? {
@@ -42,16 +42,16 @@ fn next_cell(board: Board, table: Table, at: Point, material: MaterialId, edit r
   claim if result is some(to) { board.grid.get(to) is not :wall }
   claim if result is some(to) { is_short_move(board.grid, at, to) }
   claim if result is some(to) and pace.between(board.grid, table, at, to) is not none {
-    share_side(at, to) and not pace.holds_back(board, table, at, to)
+    share_side(at, to) and not pace.must_wait(board, table, at, to)
   }
 
   if board.is_in_flight(at) or board.change_at(at) == :slide { return none }
   if falling.is_unsupported(board.grid, table, at, material) { return none }
 
-  left = distance_to_drop(board.grid, table, at, material, -1)
-  right = distance_to_drop(board.grid, table, at, material, 1)
+  left = distance_to_way_down(board.grid, table, at, material, -1)
+  right = distance_to_way_down(board.grid, table, at, material, 1)
   aside = at.plus(try nearer_side(left, right, edit rng), 0)
-  if not board.can_yield(aside) or pace.holds_back(board, table, at, aside) { return none }
+  if not board.can_yield(aside) or pace.must_wait(board, table, at, aside) { return none }
   if pace.between(board.grid, table, at, aside) is not none { return aside }
 
   lower = aside.plus(0, table.pull(material).dy)
@@ -72,33 +72,39 @@ fn nearer_side(left: Int?, right: Int?, edit rng: Rng) -> Int? {
 
 // Follows the ground to one side of a unit, and returns how many cells away it first lies low
 // enough for the unit to slide.
-fn distance_to_drop(grid: Grid, table: Table, at: Point, material: MaterialId, side: Int) -> Int? {
+fn distance_to_way_down(
+  grid: Grid,
+  table: Table,
+  at: Point,
+  material: MaterialId,
+  side: Int,
+) -> Int? {
   proved require grid.get(at) == :material(material), side.abs() == 1
   proved require grid.has_materials_below(table.size())
   claim never panics
-  claim (result is none) == is_held(grid, table, at, side)
+  claim (result is none) == cannot_slide(grid, table, at, side)
   claim if result is not none { grid.get(at.plus(side, 0)) is not :wall }
 
   phase = table.phase(material)
   spec view = View { grid, table, at, material, side }
-  spec slides = not is_held(grid, table, at, side)
+  spec slides = not cannot_slide(grid, table, at, side)
   var ground = at, depth = 0
   for distance in 1..grid.width {
     invariant grid.has(ground) and depth >= 0 and view.is_at(ground, distance - 1, depth)
-    invariant slides == (view.is_open(distance, depth) and view.finds_drop(distance, depth))
+    invariant slides == (view.is_open(distance, depth) and view.finds_way_down(distance, depth))
 
     ground = ground.plus(side, 0)
     if not table.can_displace(material, grid.get(ground)) { return none }
     while falling.is_unsupported(grid, table, ground, material) {
       invariant grid.has(ground) and depth >= 0 and view.is_at(ground, distance, depth)
-      invariant slides == view.finds_drop(distance, depth)
+      invariant slides == view.finds_way_down(distance, depth)
 
       ground = ground.plus(0, table.pull(material).dy)
       depth += 1
       if is_steep_enough(phase, depth, distance) { return distance }
     }
 
-    // Ground that's a whole cell above the slope holds the grain, even if there's a cliff beyond.
+    // Ground that's a whole cell above the slope stops the grain, even if there's a cliff beyond.
     if is_gentle(phase, depth + 1, distance) { return none }
   }
 

@@ -6,7 +6,9 @@ part proofs/stability
 
 // Whether a cell has no unit that could fall, rise or slide.
 pub spec fn is_stuck(grid: Grid, table: Table, at: Point) -> Bool {
-  is_supported(grid, table, at) and is_held(grid, table, at, -1) and is_held(grid, table, at, 1)
+  is_supported(grid, table, at)
+    and cannot_slide(grid, table, at, -1)
+    and cannot_slide(grid, table, at, 1)
 }
 
 pub spec fn is_all_stuck(grid: Grid, table: Table) -> Bool {
@@ -19,10 +21,10 @@ pub spec fn is_supported(grid: Grid, table: Table, at: Point) -> Bool {
 }
 
 // Whether a unit has no way down to one side that's steep enough to slide toward.
-pub spec fn is_held(grid: Grid, table: Table, at: Point, side: Int) -> Bool {
+pub spec fn cannot_slide(grid: Grid, table: Table, at: Point, side: Int) -> Bool {
   :material(material) = grid.get(at) else return true
   view = View { grid, table, at, material, side }
-  not (view.is_open(1, 0) and view.finds_drop(1, 0))
+  not (view.is_open(1, 0) and view.finds_way_down(1, 0))
 }
 
 // Whether nothing hangs in empty space, or lies on a lighter liquid or gas.
@@ -37,7 +39,7 @@ pub spec fn is_layered(grid: Grid, table: Table) -> Bool {
   }
 }
 
-// Whether each side of each pile drops, over d columns, by at most d * rise / run, rounded up.
+// Whether each side of each pile descends, over d columns, by at most d * rise / run, rounded up.
 pub spec fn keeps_slopes(grid: Grid, table: Table) -> Bool {
   every at: Point {
     if grid.get(at) is :material(material)
@@ -52,26 +54,26 @@ pub spec fn keeps_slopes(grid: Grid, table: Table) -> Bool {
 pub spec data View { grid: Grid, table: Table, at: Point, material: MaterialId, side: Int }
 
 // For each column of a pile's side, how far below its first grain the surface lies.
-spec data Profile { drops: List<Int> }
+spec data Profile { descents: List<Int> }
 
 spec fn View.keeps(self, slope: Slope) -> Bool {
   every profile: Profile {
-    if @has_side(profile.drops) { is_within(profile.drops, slope) }
+    if @has_side(profile.descents) { is_within(profile.descents, slope) }
   }
 }
 
-// Whether the last drop is less than one cell more than the slope's.
-spec fn is_within(drops: [Int], slope: Slope) -> Bool {
-  drops.last() is some(drop) and (drop - 1) * slope.run < (drops.size - 1) * slope.rise
+// Whether the last descent is less than one cell more than the slope's.
+spec fn is_within(descents: [Int], slope: Slope) -> Bool {
+  descents.last() is some(descent) and (descent - 1) * slope.run < (descents.size - 1) * slope.rise
 }
 
-// Whether a staircase of this powder goes down by `drops`, with room for a grain to pass along it.
-// It may end on anything.
-spec fn View.has_side(self, drops: [Int]) -> Bool {
-  drops.first() == 0 and every distance in 1..drops.size {
-    0 <= drops[distance - 1] <= drops[distance]
-      and @cell(distance - 1, drops[distance - 1]) == :material(@material)
-      and every depth in max(drops[distance - 1] - 1, 0)..drops[distance] {
+// Whether a staircase of this powder goes down by `descents`, with room for a grain to pass along
+// it. It may end on anything.
+spec fn View.has_side(self, descents: [Int]) -> Bool {
+  descents.first() == 0 and every distance in 1..descents.size {
+    0 <= descents[distance - 1] <= descents[distance]
+      and @cell(distance - 1, descents[distance - 1]) == :material(@material)
+      and every depth in max(descents[distance - 1] - 1, 0)..descents[distance] {
         @is_open(distance, depth)
       }
   }
@@ -86,16 +88,16 @@ pub spec fn View.is_open(self, distance: Int, depth: Int) -> Bool {
 }
 
 // Follows the ground on from an open cell, until it gets as steep as the slope, or clearly gentler.
-pub spec fn View.finds_drop(self, distance: Int, depth: Int) -> Bool {
+pub spec fn View.finds_way_down(self, distance: Int, depth: Int) -> Bool {
   decreases max(@grid.width - distance, 0) + max(@grid.height - depth, 0)
 
   if distance >= @grid.width or depth >= @grid.height { return false }
   if @is_open(distance, depth + 1) {
-    @steepness(distance, depth + 1) >= 0 or @finds_drop(distance, depth + 1)
+    @steepness(distance, depth + 1) >= 0 or @finds_way_down(distance, depth + 1)
   } else {
     @steepness(distance, depth + 1) > 0
       and @is_open(distance + 1, depth)
-      and @finds_drop(distance + 1, depth)
+      and @finds_way_down(distance + 1, depth)
   }
 }
 

@@ -103,12 +103,12 @@ test "a lump falls one cell a step, whatever is loose in the air or gas round it
 }
 
 test "a lump still clings to a wall, a ledge, a pool or what has landed" (seed: u64) {
-  (around, hold) = (each('.', 'g'), each('#', 's', 'w', 'd'))
+  (around, pillar) = (each('.', 'g'), each('#', 's', 'w', 'd'))
 
   // Its bottom corner is against the top of a pillar, which walls keep from spreading.
   var world = sketch(9, 12, thick(100), (x, y) => {
     if 2 <= x < 5 and y < 4 { return 'h' }
-    if x == 4 and y >= 4 { hold } else if (x == 3 or x == 5) and y > 5 { '#' } else { around }
+    if x == 4 and y >= 4 { pillar } else if (x == 3 or x == 5) and y > 5 { '#' } else { around }
   })
 
   run(edit world, 5, seed)

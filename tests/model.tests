@@ -104,19 +104,19 @@ fn find_fluids(world: World, table: [Material]) -> Map<Point, Fluid> {
   fluids
 }
 
-// How far a pile has dropped at each column to one side of a grain. The list ends at the pile's
+// How far a pile has descended at each column to one side of a grain. The list ends at the pile's
 // foot, or where the ground rises.
-pub fn drops_beside(world: World, table: [Material], grain: Point, side: Int) -> List<Int> {
+pub fn descents_beside(world: World, table: [Material], grain: Point, side: Int) -> List<Int> {
   powder = material_at(world, table, grain) else panic("there's no grain there")
-  var drops = List<Int>(), x = grain.x + side, y = grain.y
+  var descents = List<Int>(), x = grain.x + side, y = grain.y
   while gives_way(world, table, point(x, y), powder) {
     while gives_way(world, table, point(x, y + 1), powder) { y += 1 }
-    drops.push(y + 1 - grain.y)
+    descents.push(y + 1 - grain.y)
     if world.get(point(x, y + 1)) != world.get(grain) { break }
     x += side
   }
 
-  drops
+  descents
 }
 
 // Whether a cell is empty, or holds a fluid that's lighter than a powder.

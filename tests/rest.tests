@@ -17,8 +17,8 @@ fn expect_layered(world: World, table: [Material], at: Point) {
 fn expect_no_cliff(world: World, table: [Material], at: Point, columns: Size) {
   some(:powder(slope)) = material_at(world, table, at)?.phase else return
   for side in [-1, 1] {
-    for column, drop in model.drops_beside(world, table, at, side).first_items(columns) {
-      expect drop <= ((column + 1) * slope.rise).ceil_div(slope.run)
+    for column, descent in model.descents_beside(world, table, at, side).first_items(columns) {
+      expect descent <= ((column + 1) * slope.rise).ceil_div(slope.run)
     }
   }
 }

@@ -33,7 +33,7 @@ fn build_wall(edit world: World, divide: Divide, position: Int, edit rng: Rng) -
   gaps
 }
 
-// Where each unit that a step moved has come from. Those that dropped through the air or a gas are
+// Where each unit that a step moved has come from. Those that fell through the air or a gas are
 // left out, since they may have been in free fall. tests/channels.tests counts those too.
 fn origins(report: Report, table: [Material]) -> Map<Point, Point> {
   var found = Map<Point, Point>()

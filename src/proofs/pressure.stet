@@ -63,7 +63,7 @@ spec fn has_distances_of(nodes: [Node], before: [Node]) -> Bool {
 
 // Whether `nodes` has lost only paths through `root`, and the rest of those pass through a body
 // that's waiting.
-spec fn Network.is_dropping(self, root: Size, nodes: [Node], waiting: [Size]) -> Bool {
+spec fn Network.is_forgetting(self, root: Size, nodes: [Node], waiting: [Size]) -> Bool {
   has_distances_of(nodes, @nodes)
     and (every body in waiting { body < nodes.size and @descends(body, root) })
     and every body, node in nodes {

@@ -39,8 +39,8 @@ proof fn has_all_unsupported(stirring: Stirring, table: Table, runs: Runs) {
 spec fn has_sliders_of(stirring: Stirring, grid: Grid, table: Table, span: Span) -> Bool {
   every at: Point {
     if span.holds(at) and not stirring.has(at) {
-      (at.x > span.start or is_held(grid, table, at, -1))
-        and (at.x < span.end - 1 or is_held(grid, table, at, 1))
+      (at.x > span.start or cannot_slide(grid, table, at, -1))
+        and (at.x < span.end - 1 or cannot_slide(grid, table, at, 1))
     }
   }
 }
@@ -51,12 +51,12 @@ proof fn has_all_sliders(stirring: Stirring, table: Table, runs: Runs) {
   require every run in runs.all { has_sliders_of(stirring, grid, table, run.span) }
 
   claim every at: Point {
-    stirring.has(at) or (is_held(grid, table, at, -1) and is_held(grid, table, at, 1))
+    stirring.has(at) or (cannot_slide(grid, table, at, -1) and cannot_slide(grid, table, at, 1))
   }
 
   prove every at: Point {
     if grid.get(at) is not :wall and not stirring.has(at) {
-      is_held(grid, table, at, -1) and is_held(grid, table, at, 1)
+      cannot_slide(grid, table, at, -1) and cannot_slide(grid, table, at, 1)
     }
   } by {
     run = runs.all[runs.position_of(at)]
