@@ -2,19 +2,15 @@
 // body, and then turns once for each lane that all of its thick bodies have room for.
 part of pressure
 
-// These keep a step's work in proportion to the grid, and what they leave over waits for the next
-// beat. A step's rings may have as many links in all as the network has, and some to spare.
+// This keeps a step's work in proportion to the grid, and what it leaves over waits for the next
+// beat.
 const max_extra_searches = 8
-const spare_links = 256
 
 // So do these. The work on a thick body's fans is in proportion to its contacts, and after that its
 // rings go one at a time, with a few cells of each link.
 const max_fans = 3
 const effort_per_contact = 32
 const spare_breadth = 8
-
-// `viscosity` is that of its thickest body, and `cost` is the energy that its first turn would add.
-data ThickRing { links: List<Size>, viscosity: Viscosity, cost: i128 }
 
 // What the thick rings of one step share.
 type Beat {
@@ -23,36 +19,6 @@ type Beat {
   served: Set<Way> = Set(),
   // For each thick body, how many more links and cells may be looked at for its fans.
   efforts: Map<Size, u64> = Map(),
-}
-
-// Keeps a ring for when the search is over, if it has a thick body. Returns whether it has.
-fn Network.put_off(edit self, ring: [Size], cost: i128) -> Bool {
-  proved require is_ring(@links, ring)
-  claim never panics
-  claim @has_shape_of(old self)
-
-  @is_unsettled[@links[ring[0]].taker] = true
-  viscosity = @thickest_in(ring) else return false
-
-  @thick_rings.push(ThickRing { links: ring, viscosity, cost })
-  @allowance = @allowance.saturating_sub(u64(ring.size))
-  true
-}
-
-// Rings that aren't turned make the search long. So once it has found plenty, it stops looking for
-// more among thick bodies that it knows to be unsettled.
-fn Network.passes_over(edit self, link: Size) -> Bool {
-  proved require link < @links.size
-  claim never panics
-  claim @has_shape_of(old self)
-
-  Link { taker, giver, .. } = @links[link]
-  if @allowance > 0 or giver == air or taker == air { return false }
-  if @viscosities[taker] is none and @viscosities[giver] is none { return false }
-  if not @is_unsettled[taker] and not @is_unsettled[giver] { return false }
-
-  for body in [taker, giver] { @is_unsettled[body] = true }
-  true
 }
 
 // Turns the thick rings that the search has found. One that has to wait is still the cheapest, and
@@ -79,29 +45,6 @@ fn Network.turn_thick_rings(edit self, edit board: Board) {
   @search_again(edit board, 0)
 }
 
-// Leaves out the bodies whose viscosity is over `limit`.
-fn Network.search_again(edit self, edit board: Board, limit: Int) {
-  proved require is_pressed_by(board, @bodies)
-  claim never panics except [energy.add]
-  claim terminates
-  claim identical(@bodies, old @bodies) and is_pushed_on(board, old board, @bodies)
-
-  for link in 0..@links.size {
-    if @viscosities[@links[link].giver] is some(viscosity) and viscosity > limit { @use_up(link) }
-  }
-
-  @nodes = @nodes.map(node => Node { first_link: node.first_link, link_count: node.link_count })
-  @turn_rings(edit board)
-}
-
-fn Network.use_up(edit self, link: Size) {
-  proved require link < @links.size
-  claim never panics
-  claim @has_shape_of(old self)
-
-  @links[link].next = @links[link].end
-}
-
 // Gives each ring its turn if it's on its beat. Then uses up a link of each, through which its
 // thickest body gives.
 fn Network.creep_round_rings(edit self, edit board: Board, edit beat: Beat) {
@@ -124,18 +67,6 @@ fn Network.creep_round_rings(edit self, edit board: Board, edit beat: Beat) {
   }
 
   for link in spent { @use_up(link) }
-}
-
-fn Network.thickest_in(self, ring: [Size]) -> Viscosity? {
-  proved require is_ring(@links, ring)
-  claim never panics
-
-  var thickest: Viscosity? = none
-  for link in ring {
-    thickest = pace.thicker(thickest, @viscosities[@links[link].giver])
-  }
-
-  thickest
 }
 
 // Turns a ring, along with the others in its fan.
@@ -277,58 +208,4 @@ fn Network.can_make(self, board: Board, shift: Shift) -> Bool {
   if gives.next == gives.end or takes.next == takes.end { return false }
   (source, sink) = (@opening(gives.next, :source), @opening(takes.next, :sink))
   pace.can_shift(board, shift.lane.cells, shift.lane.drops, source.cell, sink.cell)
-}
-
-// The cells that may be waiting for a thick liquid to give way. One ring can hide another from the
-// search, so these are all the bodies that are linked both to a thick one and to a ring.
-fn Network.waiting_spans(self) -> List<Span> {
-  claim never panics
-  claim terminates
-  claim every span in result { span.is_inside(@bodies.runs.grid) }
-
-  is_unsettled = @spread(@is_unsettled)
-  is_waiting = @spread(
-    List.filled_by(@nodes.size, body => is_unsettled[body] and @viscosities[body] is not none)
-  )
-
-  var spans = @bodies.spans_of(is_waiting)
-  proof in_grid(@bodies, @contacts)
-  for contact in @contacts {
-    if not is_waiting[contact.taker] and not is_waiting[contact.giver] { continue }
-    for grain in 1..=contact.raft.abs() {
-      spans.push(Span { ..contact.span, y: contact.span.y + grain * contact.raft.sign() })
-    }
-  }
-
-  spans
-}
-
-// Adds to some bodies all that are linked to them, other than through the air.
-fn Network.spread(self, take is_chosen: List<Bool>) -> List<Bool> {
-  proved require is_chosen.size == @nodes.size
-  claim never panics
-  claim terminates
-  claim result.size == @nodes.size
-
-  var unvisited = List<Size>()
-  for body in 0..@nodes.size {
-    if is_chosen[body] { unvisited.push(body) }
-  }
-
-  while unvisited.pop() is some(body) {
-    invariant is_chosen.size == @nodes.size and every next in unvisited { next < @nodes.size }
-    decreases is_chosen.count(chosen => not chosen) + unvisited.size
-
-    Node { first_link, link_count, .. } = @nodes[body]
-    spec before = is_chosen.count(chosen => not chosen) + unvisited.size
-    for link in first_link..first_link + link_count {
-      invariant is_chosen.size == @nodes.size and every next in unvisited { next < @nodes.size }
-      invariant is_chosen.count(chosen => not chosen) + unvisited.size == before
-
-      giver = @links[link].giver
-      if giver != air and not replace(edit is_chosen[giver], true) { unvisited.push(giver) }
-    }
-  }
-
-  is_chosen
 }

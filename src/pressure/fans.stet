@@ -236,25 +236,6 @@ fn Network.ring_between(self, fan: Fan, giver: Size, taker: Size) -> List<Size>?
   @ring_through(inward[..=meeting].reversed() + [fan.body] + outward[..=turn])
 }
 
-// The links by which each of some bodies gives to the next, if they make a ring.
-fn Network.ring_through(self, path: [Size]) -> List<Size>? {
-  claim never panics
-  claim if result is some(ring) { is_ring(@links, ring) }
-
-  var ring = List<Size>(), givers = Set<Size>()
-  for i in 1..path.size {
-    invariant ring.size == i - 1 and is_chain(@links, ring)
-    invariant every link in ring { givers.has(@links[link].giver) }
-    invariant if ring.last() is some(last) { @links[last].taker == path[i - 1] }
-
-    giver = path[i - 1]
-    if (i > 1 and giver == air) or not givers.add(giver) { return none }
-    ring.push(try @link_between(giver, path[i]))
-  }
-
-  if ring.size >= 2 { ring } else { none }
-}
-
 // The bodies from one to the hub.
 fn Fan.path_from(self, start: Size) -> List<Size> {
   claim never panics
@@ -271,35 +252,4 @@ fn Fan.path_from(self, start: Size) -> List<Size> {
 fn Fan.ways(self) -> List<Way> {
   @takers.map(taker => Way { giver: @body, taker, hub: @hub })
     + @givers.map(giver => Way { giver, taker: @body, hub: @hub })
-}
-
-fn Network.link_between(self, giver: Size, taker: Size) -> Size? {
-  claim never panics
-  claim if result is some(link) {
-    link < @links.size and @links[link].giver == giver and @links[link].taker == taker
-  }
-
-  at = @links.partition_point(link => (link.taker, link.giver) < (taker, giver))
-  link = try @links.get(at)
-  if link.taker == taker and link.giver == giver { at } else { none }
-}
-
-// The bodies that one can take from.
-fn Network.neighbors(self, body: Size) -> List<Size> {
-  proved require body < @nodes.size
-  claim never panics
-  claim every other in result { other < @nodes.size }
-
-  Node { first_link, link_count, .. } = @nodes[body]
-  @links[first_link..first_link + link_count].map(link => link.giver)
-}
-
-// For a thick body, this is the length of its edge against other fluids and the air.
-fn Network.contact_count(self, body: Size) -> Size {
-  proved require body < @nodes.size
-  claim never panics
-
-  Node { first_link, link_count, .. } = @nodes[body]
-  if link_count == 0 { return 0 }
-  max(@links[first_link + link_count - 1].end - @links[first_link].start, 0)
 }

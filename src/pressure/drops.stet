@@ -5,8 +5,6 @@ part of pressure
 // Anything larger is a layer or a pocket, which a lane has to go round.
 const max_drop_contacts = 16
 
-type Weight = Int where -(1 << 32) <= it <= 1 << 32
-
 // The cells of the small bodies that lie in a fan's body, and have no way to its hub.
 fn Network.drops_in(self, board: Board, fan: Fan) -> List<Point> {
   proved require fan.body < @nodes.size, is_pressed_by(board, @bodies)
@@ -53,8 +51,6 @@ fn Network.cost_to_carry(self, lane: Lane) -> Int {
 
   total
 }
-
-fn Network.weight_at(self, at: Point) -> Weight { @weights[@bodies.body_of(at) else air] }
 
 // A turn has moved a unit from end to end of the lane, so each drop only has to swap with one.
 fn Network.carry_drops(self, edit board: Board, lane: Lane) {
