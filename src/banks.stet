@@ -4,9 +4,9 @@
 part of lanes
 
 // A lane, as a chain of units from its sink back to its source.
-data Walk { source: End, sink: End, chain: List<Move> }
+data Walk { source: Opening, sink: Opening, chain: List<Move> }
 
-type Outcome = arrives(Walk) | gives_way_to(End) | circles(Size) | is_stuck
+type Outcome = arrives(Walk) | gives_way_to(Opening) | circles(Size) | is_stuck
 
 // The headings that the next unit of a walk can have, starting with the nearest to the bank.
 table turns(heading: Heading) -> [Heading; 4] {
@@ -18,7 +18,12 @@ table turns(heading: Heading) -> [Heading; 4] {
 }
 
 // Lays all of a plan's lanes again, with some more ends to choose from, if more fit that way.
-fn Planner.lay_along_banks(edit self, more_sources: [End], more_sinks: [End], edit joined: Ends) {
+fn Planner.lay_along_banks(
+  edit self,
+  more_sources: [Opening],
+  more_sinks: [Opening],
+  edit joined: Ends,
+) {
   claim never panics
   claim terminates
 
@@ -43,13 +48,13 @@ fn Planner.lay_along_banks(edit self, more_sources: [End], more_sinks: [End], ed
   }
 }
 
-fn by_cost(joined: Map<Int, End>, more: [End]) -> List<End> {
-  (joined.values() + more.filter(end => not joined.has(end.at))).sorted_by(end => end.opening.cost)
+fn by_cost(joined: Map<Int, Opening>, more: [Opening]) -> List<Opening> {
+  (joined.values() + more.filter(end => not joined.has(end.at))).sorted_by(end => end.cost)
 }
 
 // Walks from each sink, as if no lanes had been laid. A unit that one walk has passed through or
 // backed out of isn't tried by another.
-fn Planner.walk_banks(edit self, sources: [End], sinks: [End]) -> List<Walk> {
+fn Planner.walk_banks(edit self, sources: [Opening], sinks: [Opening]) -> List<Walk> {
   claim never panics
   claim terminates
   claim @spots.size == old @spots.size and every walk in result { @has_units(walk.chain) }
@@ -87,7 +92,7 @@ fn Planner.walk_banks(edit self, sources: [End], sinks: [End]) -> List<Walk> {
 }
 
 // Follows the bank from a sink to a source, unless that would shut off a sink that's still to come.
-fn Planner.walk_bank(edit self, sink: End, ends: Ends) -> Outcome {
+fn Planner.walk_bank(edit self, sink: Opening, ends: Ends) -> Outcome {
   claim never panics
   claim @spots.size == old @spots.size and if result is :arrives(walk) { @has_units(walk.chain) }
 
@@ -95,7 +100,12 @@ fn Planner.walk_bank(edit self, sink: End, ends: Ends) -> Outcome {
 
   // Each unit joins the chain at most once, and leaves it at most once.
   for _ in 0..2 * @spots.size {
-    move = @move_along_bank(chain.last() else Move { unit: sink.at, heading: :stay }) else {
+    next = match chain.last() {
+      some(last) => @move_along_bank(last.unit, last.heading)
+      none => @move_along_bank(sink.at, :stay)
+    }
+
+    move = next else {
       _ = chain.pop() else break
       continue
     }
@@ -158,12 +168,12 @@ fn Planner.build_causeway(edit self, start: Size) {
 
 inline fn Planner.is_untouched(self, at: Int) -> Bool { @is_ready(at) and @spot(at).mark is :dry }
 
-inline fn Planner.move_along_bank(self, last: Move) -> Move? {
+inline fn Planner.move_along_bank(self, from: Place, last_heading: Heading) -> Move? {
   claim never panics
   claim if result is some(move) { @is_ready(move.unit) }
 
-  for heading in turns(last.heading) {
-    unit = @behind(last.unit, heading)
+  for heading in turns(last_heading) {
+    unit = @behind(from, heading)
     if @spot(unit).mark is :dry | :source and @is_ready(unit) { return Move { unit, heading } }
   }
 
@@ -178,7 +188,7 @@ inline fn Planner.sink_beside(self, unit: Size) -> Place? {
   none
 }
 
-fn Planner.mark(edit self, at: Size, mark: Mark) {
+fn Planner.mark(edit self, at: Place, mark: Mark) {
   claim never panics
   claim @spots.size == old @spots.size
 

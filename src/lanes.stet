@@ -9,7 +9,7 @@
 // round floods the liquid from some sources, and then joins many sinks to them, but tries each unit
 // only once.
 import ./board { Board }
-import ./grid { Point }
+import ./grid { Grid, Point }
 import ./materials { MaterialId }
 
 part banks
@@ -26,9 +26,24 @@ const few_lanes = 32
 // beat.
 const max_floods = 32
 
-// A cell that a liquid could give up or fill, and the potential energy that doing so adds. The
-// caller knows it by its `id`.
-pub data Opening { id: Size, cell: Point, cost: Int }
+// One cell of a contact, which a liquid could give up as a source or fill as a sink.
+pub type Opening {
+  // These say where it is in pressure's network. The planner only hands them back with a lane.
+  pub readonly link: Size,
+  pub readonly contact: Size,
+  pub readonly cell: Point,
+  // The potential energy that it adds to use the cell.
+  pub cost: Int,
+  at: Place,
+}
+
+pub fn Opening.new(grid: Grid, link: Size, contact: Size, cell: Point, cost: Int) -> Opening {
+  proved require grid.has(cell)
+  claim never panics
+  claim result.contact == contact
+
+  Opening { link, contact, cell, cost, at: place_in(grid.width, cell) }
+}
 
 // Where a liquid could move from and to, cheapest first. A source and a sink can be joined if they
 // cost less than `budget` together. A lane may also run through `drops`, which are other fluids.
@@ -91,10 +106,8 @@ pub type Planner {
   claim every at in @marked { at < @spots.size }
   claim every at in @headed { at < @spots.size }
 
-data End { at: Size, opening: Opening }
-
 // Some sources and sinks, by their places.
-data Ends { sources: Map<Int, End> = Map(), sinks: Map<Int, End> = Map() }
+data Ends { sources: Map<Int, Opening> = Map(), sinks: Map<Int, Opening> = Map() }
 
 pub fn Planner.new(board: Board) -> Planner {
   claim never panics
@@ -156,8 +169,9 @@ pub fn Planner.plan(edit self, request: Request) -> List<Lane> {
   // While the lanes are being found, the drops pass for the liquid.
   drops = @relabel(request.drops.map(cell => (cell, request.liquid)))
 
-  var sources = @ends_of(request.sources).filter(source => @is_ready(source.at)), joined = Ends {}
-  sinks = @ends_of(request.sinks)
+  var sources = one_for_each_cell(request.sources).filter(source => @is_ready(source.at))
+  var joined = Ends {}
+  sinks = one_for_each_cell(request.sinks)
     .filter(sink => Heading.all.any(heading => @is_ready(@behind(sink.at, heading))))
 
   for batch in batches {
@@ -198,27 +212,23 @@ fn Planner.relabel(edit self, labels: [(Point, MaterialId)]) -> List<(Point, Mat
   before
 }
 
-// Takes the cheapest opening of each cell.
-fn Planner.ends_of(self, openings: [Opening]) -> List<End> {
+// Keeps the cheapest opening of each cell.
+fn one_for_each_cell(openings: [Opening]) -> List<Opening> {
   claim never panics
 
-  var seen = Set<Size>(), ends = List<End>()
-  for opening in openings {
-    if @place(opening.cell) is some(at) and seen.add(at) { ends.push(End { at, opening }) }
-  }
-
-  ends
+  var seen = Set<Int>()
+  openings.filter(opening => seen.add(opening.at))
 }
 
 // The first `count` of some ends, as far as each can be joined to the other end of the same rank.
 // Ends of equal cost stay together.
-fn Planner.best_of(self, ends: [End], others: [End], count: Size) -> List<End> {
+fn Planner.best_of(self, ends: [Opening], others: [Opening], count: Size) -> List<Opening> {
   claim never panics
   claim result.size <= ends.size
 
   if others.is_empty() { return [] }
   for rank, end in ends {
-    if rank > 0 and end.opening.cost == ends[rank - 1].opening.cost { continue }
+    if rank > 0 and end.cost == ends[rank - 1].cost { continue }
     if rank >= count or not @can_join(end, others[min(rank, others.size - 1)]) {
       return ends[..rank]
     }
@@ -227,12 +237,10 @@ fn Planner.best_of(self, ends: [End], others: [End], count: Size) -> List<End> {
   ends
 }
 
-fn Planner.can_join(self, a: End, b: End) -> Bool {
-  i128(a.opening.cost) + b.opening.cost < @budget
-}
+fn Planner.can_join(self, a: Opening, b: Opening) -> Bool { i128(a.cost) + b.cost < @budget }
 
 // The flood spreads only as far as it has to, so a drop in a lake costs little.
-fn Planner.flood_toward(edit self, sources: [End], sinks: [End]) {
+fn Planner.flood_toward(edit self, sources: [Opening], sinks: [Opening]) {
   claim never panics
   claim terminates
 
@@ -304,7 +312,7 @@ fn Planner.ebb(edit self) {
 }
 
 // Joins what sinks it can to the sources of the flood, and then lets that ebb.
-fn Planner.join(edit self, sources: [End], sinks: [End], edit joined: Ends) {
+fn Planner.join(edit self, sources: [Opening], sinks: [Opening], edit joined: Ends) {
   claim never panics
   claim terminates
 
@@ -326,9 +334,9 @@ fn Planner.join(edit self, sources: [End], sinks: [End], edit joined: Ends) {
   }
 }
 
-fn by_place(ends: [End]) -> Map<Int, End> { Map.of(ends, end => (Int(end.at), end)) }
+fn by_place(ends: [Opening]) -> Map<Int, Opening> { Map.of(ends, end => (Int(end.at), end)) }
 
-fn Ends.add(edit self, source: End, sink: End) {
+fn Ends.add(edit self, source: Opening, sink: Opening) {
   @sources[source.at] = source
   @sinks[sink.at] = sink
 }
@@ -336,7 +344,7 @@ fn Ends.add(edit self, source: End, sink: End) {
 // Searches depth first for a chain of units. The first fills the sink, and each of the others fills
 // the cell that the one before it would have been in. That leaves a source empty, which is
 // returned.
-fn Planner.find_lane(edit self, sink: End, unused: Map<Int, End>) -> End? {
+fn Planner.find_lane(edit self, sink: Opening, unused: Map<Int, Opening>) -> Opening? {
   claim never panics
 
   var chain = List<Move>(), gap: Place = sink.at
@@ -388,7 +396,7 @@ inline fn Planner.best_move_into(self, gap: Place) -> Move? {
 }
 
 // This is none if the flood hasn't reached the sink.
-fn Planner.distance_to(self, sink: End) -> u16? {
+fn Planner.distance_to(self, sink: Opening) -> u16? {
   @best_move_into(sink.at).map(move => @spots[move.unit].distance)
 }
 
@@ -419,7 +427,7 @@ fn Planner.read_lanes(self, joined: Ends) -> List<Lane> {
 
   var lanes = List<Lane>()
   for _, source in joined.sources {
-    var cell = source.opening.cell, cells: List<Point> = [cell], drops = List<Size>()
+    var cell = source.cell, cells: List<Point> = [cell], drops = List<Size>()
     for _ in 0..@headed.size {
       Spot { material, heading, .. } = @spots[@place(cell) else break]
       if heading is :stay { break }
@@ -429,7 +437,7 @@ fn Planner.read_lanes(self, joined: Ends) -> List<Lane> {
     }
 
     if @place(cell) is some(at) and joined.sinks.get(at) is some(sink) {
-      lanes.push(Lane { source: source.opening, sink: sink.opening, cells, drops })
+      lanes.push(Lane { source, sink, cells, drops })
     }
   }
 
@@ -447,8 +455,10 @@ inline fn Planner.spot(self, at: Int) -> Spot { @spots.get(at) else Spot {} }
 fn Planner.place(self, at: Point) -> Size? {
   claim if result is some(place) { place < @spots.size }
 
-  if 0 <= at.x < @width and 0 <= at.y < @height { at.y * (@width + 1) + at.x } else { none }
+  if 0 <= at.x < @width and 0 <= at.y < @height { place_in(@width, at) } else { none }
 }
+
+inline fn place_in(width: Size, cell: Point) -> Int { cell.y * (width + 1) + cell.x }
 
 // The cell that a unit is to end up in.
 inline fn Planner.target(self, unit: Size) -> Place { @ahead(unit, @spot(unit).heading) }

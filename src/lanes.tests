@@ -11,9 +11,10 @@ fn neighbors(at: Point) -> List<Point> {
 
 // Asks for lanes from the top row of a grid to the bottom one. Sources cost more toward the right.
 fn top_to_bottom(grid: Grid, budget: Int) -> Request {
-  row = List.filled_by(grid.width, x => Opening { id: x, cell: Point { x, y: 0 }, cost: x })
-  sinks = row.map(above => Opening { ..above, cell: above.cell.plus(0, grid.height - 1), cost: 0 })
-  Request { liquid: 0, sources: row, sinks, budget }
+  bottom = grid.height - 1
+  sources = List.filled_by(grid.width, x => Opening(grid, 0, x, Point { x, y: 0 }, cost: x))
+  sinks = List.filled_by(grid.width, x => Opening(grid, 1, x, Point { x, y: bottom }, cost: 0))
+  Request { liquid: 0, sources, sinks, budget }
 }
 
 fn plan_down(picture: Str, budget: Int) -> List<Lane> {
@@ -57,8 +58,8 @@ test "a long way round counts as much as a short cut" {
 }
 
 test "the cheapest sources go first, and none that's over the budget" {
-  expect plan_down("hhhhh\nhhhhh\n####h\n.....", 9).map(lane => lane.source.id) == [0]
-  expect plan_down("hhhhh\n.....", 2).map(lane => lane.source.id).sorted() == [0, 1]
+  expect plan_down("hhhhh\nhhhhh\n####h\n.....", 9).map(lane => lane.source.contact) == [0]
+  expect plan_down("hhhhh\n.....", 2).map(lane => lane.source.contact).sorted() == [0, 1]
 }
 
 test "the lanes through a maze are whole and apart, and no more would fit" (seed: u64) {
@@ -73,8 +74,8 @@ test "the lanes through a maze are whole and apart, and no more would fit" (seed
   var planner = Planner.new(Board.new(grid)), used = Set<Point>()
   lanes = planner.plan(request)
   for lane in lanes {
-    expect lane.cells.first() == request.sources[lane.source.id].cell
-    expect lane.cells.last() == request.sinks[lane.sink.id].cell
+    expect lane.cells.first() == request.sources[lane.source.contact].cell
+    expect lane.cells.last() == request.sinks[lane.sink.contact].cell
     expect lane.cells.all(at => used.add(at))
     for i in 1..lane.cells.size {
       expect grid.get(lane.cells[i - 1]) == honey

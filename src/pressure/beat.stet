@@ -127,12 +127,12 @@ fn Network.turn_fan(
   // should. They're matched by a plan that has only their ends, if it joins them all.
   var ends = Set<Size>()
   for _, lanes in spares {
-    for lane in lanes { ends.extend([lane.source.id, lane.sink.id]) }
+    for lane in lanes { ends.extend([lane.source.contact, lane.sink.contact]) }
   }
 
   if ends.is_empty() { return (planned, turned) }
-  sources = request.sources.filter(source => ends.has(source.id))
-  sinks = request.sinks.filter(sink => ends.has(sink.id))
+  sources = request.sources.filter(source => ends.has(source.contact))
+  sinks = request.sinks.filter(sink => ends.has(sink.contact))
   more = @plan_turns(board, fan, Request { ..request, sources, sinks }, edit planner)
   if more.size < ends.size / 2 { return (planned, turned) }
   (planned, turned + @make_turns(edit board, more, edit spares, edit planner))
@@ -170,12 +170,13 @@ fn Network.turn_by(edit self, edit board: Board, ring: [Size], shifts: [Shift]) 
   claim terminates
   claim @has_shape_of(old self) and is_pushed_on(board, old board, @bodies)
 
-  picks = shifts.flat_map(shift => [shift.source, shift.sink])
-  cheapest = picks.map(pick => Pick { ..pick, contact: @links[pick.link].next })
-  @point_links(picks)
+  // A ring turns by the next contact of each link, so for this turn those are the lanes' ends.
+  ends = shifts.flat_map(shift => [shift.lane.source, shift.lane.sink])
+  cheapest = ends.map(end => @links[end.link].next)
+  for end in ends { @resume_at(end.link, end.contact) }
   var load = 0
   for shift in shifts { load = energy.add(load, @cost_to_carry(shift.lane)) }
-  can_turn = @lowers_energy(board, ring, load) and shifts.all(shift => @can_make(board, shift))
+  can_turn = @lowers_energy(board, ring, load) and shifts.all(shift => @is_ready(board, shift.lane))
   if can_turn {
     @turn(edit board, ring)
     for shift in shifts {
@@ -184,28 +185,19 @@ fn Network.turn_by(edit self, edit board: Board, ring: [Size], shifts: [Shift]) 
     }
   }
 
-  @point_links(cheapest)
+  for i, end in ends { @resume_at(end.link, cheapest[i]) }
   can_turn
 }
 
-// Makes each pick the next contact of its link.
-fn Network.point_links(edit self, picks: [Pick]) {
-  proved require every pick in picks { pick.is_in(@links) }
-  claim never panics
-  claim @has_shape_of(old self)
-
-  for pick in picks { @links[pick.link].next = pick.contact }
-}
-
-fn Network.can_make(self, board: Board, shift: Shift) -> Bool {
-  proved require shift.source.is_in(@links), shift.sink.is_in(@links)
+fn Network.is_ready(self, board: Board, lane: Lane) -> Bool {
+  proved require lane.source.link < @links.size, lane.sink.link < @links.size
   claim never panics
   claim if result {
-    every at in shift.lane.cells { board.grid.has(at) }
+    every at in lane.cells { board.grid.has(at) }
   }
 
-  (gives, takes) = (@links[shift.source.link], @links[shift.sink.link])
+  (gives, takes) = (@links[lane.source.link], @links[lane.sink.link])
   if gives.next == gives.end or takes.next == takes.end { return false }
-  (source, sink) = (@opening(gives.next, :source), @opening(takes.next, :sink))
-  pace.can_shift(board, shift.lane.cells, shift.lane.drops, source.cell, sink.cell)
+  (source, sink) = (@lane_end(gives.next, :source), @lane_end(takes.next, :sink))
+  pace.can_shift(board, lane.cells, lane.drops, source, sink)
 }

@@ -25,8 +25,8 @@ fn Network.drops_in(self, board: Board, fan: Fan) -> List<Point> {
       continue
     }
 
-    for contact in @choices(board, link, max_drop_contacts) {
-      if @contacts[contact].raft == 0 { cells.push(@contacts[contact].span.first()) }
+    for opening in @openings(board, link, :source, max_drop_contacts) {
+      if @contacts[opening.contact].raft == 0 { cells.push(opening.cell) }
     }
   }
 

@@ -22,8 +22,6 @@ data Fan {
 // A giver, a taker and the hub that the one's cells go round by.
 data Way { giver: Size, taker: Size, hub: Size }
 
-type Side = source | sink
-
 // A fan of just one ring for each of its largest thick bodies, largest first.
 fn Network.fans_of(self, ring: [Size]) -> List<Fan> {
   proved require is_ring(@links, ring)
@@ -153,8 +151,8 @@ fn Network.request(self, board: Board, fan: Fan, breadth: Size) -> Request {
   proved require is_pressed_by(board, @bodies), fan.hub < @nodes.size
   claim never panics except [energy.add]
 
-  var sources = fan.takers.flat_map(taker => @openings(board, fan, taker, :source, breadth))
-  var sinks = fan.givers.flat_map(giver => @openings(board, fan, giver, :sink, breadth))
+  var sources = fan.takers.flat_map(taker => @openings_toward(board, fan, taker, :source, breadth))
+  var sinks = fan.givers.flat_map(giver => @openings_toward(board, fan, giver, :sink, breadth))
   sources.sort_by(source => source.cost)
   sinks.sort_by(sink => sink.cost)
 
@@ -172,7 +170,7 @@ fn Network.request(self, board: Board, fan: Fan, breadth: Size) -> Request {
 
 // The cells that a fan's body could give to a neighbor, or take from it. There are only as many as
 // the neighbor's way to the hub has room for, and each one's cost includes that way's.
-fn Network.openings(
+fn Network.openings_toward(
   self,
   board: Board,
   fan: Fan,
@@ -192,14 +190,14 @@ fn Network.openings(
     (giver, taker) = if side is :source { (path[i - 1], path[i]) } else { (path[i], path[i - 1]) }
     link = @link_between(giver, taker) else return []
     if i == 1 {
-      found = @choices(board, link, breadth).map(contact => @opening(contact, side))
+      found = @openings(board, link, side, breadth)
       continue
     }
 
-    contacts = @choices(board, link, found.size)
-    found.truncate(contacts.size)
-    for rank, contact in contacts {
-      found[rank].cost = energy.add(found[rank].cost, @contacts[contact].cost)
+    onward = @openings(board, link, side, found.size)
+    found.truncate(onward.size)
+    for rank, opening in onward {
+      found[rank].cost = energy.add(found[rank].cost, opening.cost)
     }
   }
 

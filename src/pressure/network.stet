@@ -18,6 +18,9 @@ data Node {
   is_queued: Bool = false,
 }
 
+// Whether a thick liquid gives up a cell, or fills it.
+type Side = source | sink
+
 type Weight = Int where -(1 << 32) <= it <= 1 << 32
 
 type Network {
@@ -236,10 +239,78 @@ fn Network.next_cell(self, link: Size) -> Point {
   Point { x: if @is_leftward { span.end - 1 } else { span.start }, y: span.y }
 }
 
+// Makes a contact the next of its link.
+fn Network.resume_at(edit self, link: Size, contact: Size) {
+  proved require can_resume_at(@links, link, contact)
+  claim never panics
+  claim @has_shape_of(old self)
+
+  @links[link].next = contact
+}
+
 fn Network.use_up(edit self, link: Size) {
   proved require link < @links.size
   claim never panics
   claim @has_shape_of(old self)
 
   @links[link].next = @links[link].end
+}
+
+// The first `count` cells that can be taken by a link.
+fn Network.openings(self, board: Board, link: Size, side: Side, count: Size) -> List<Opening> {
+  proved require link < @links.size, is_pressed_by(board, @bodies)
+  claim never panics
+  claim result.size <= count and every opening in result { opening.contact < @contacts.size }
+
+  Link { taker, giver, next, end, .. } = @links[link]
+  content = @bodies.contents[giver]
+  is_thick = @viscosities[giver] is not none
+  var found = List<Opening>()
+  proof in_grid(@bodies, @contacts)
+  for at in next..end {
+    contact = @contacts[at]
+    for x in contact.span.start..contact.span.end {
+      if found.size == count { return found }
+      cell = Point { x, y: contact.span.y }
+
+      // The air only skims a thick liquid. A hollow under it would cave in, and the lump could fall
+      // through a hole on top of what the hole already carries.
+      if is_thick and taker == air and board.grid.get(cell.plus(0, -1)) == content { continue }
+      if is_thick and board.is_waiting(cell) { continue }
+      if board.grid.get(cell) == content and is_free(board, contact, cell) {
+        found.push(@opening(board, link, at, side))
+      }
+    }
+  }
+
+  found
+}
+
+fn Network.opening(self, board: Board, link: Size, contact: Size, side: Side) -> Opening {
+  proved require contact < @contacts.size, is_pressed_by(board, @bodies)
+  claim never panics
+  claim result.contact == contact
+
+  Opening(board.grid, link, contact, @lane_end(contact, side), @contacts[contact].cost)
+}
+
+// The cell where a lane to a contact ends. A unit that takes a cell across a raft ends up on its
+// own side of the grains.
+fn Network.lane_end(self, contact: Size, side: Side) -> Point {
+  proved require contact < @contacts.size
+  claim never panics
+  claim @bodies.runs.grid.has(result)
+
+  proof in_grid(@bodies, @contacts)
+  Contact { span, raft, .. } = @contacts[contact]
+  span.first().plus(0, if side is :sink { raft } else { 0 })
+}
+
+// Whether an opening is for one of its link's contacts. The planner isn't proved to hand back the
+// ones that it was given.
+fn Network.has_opening(self, opening: Opening) -> Bool {
+  claim never panics
+  claim if result { can_resume_at(@links, opening.link, opening.contact) }
+
+  @links.get(opening.link) is some(link) and link.start <= opening.contact < link.end
 }

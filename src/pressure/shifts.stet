@@ -3,9 +3,7 @@
 part of pressure
 
 // One way for a thick body to play its part in a turn of a ring.
-data Shift { source: Pick, sink: Pick, lane: Lane, viscosity: Viscosity }
-
-data Pick { link: Size, contact: Size }
+data Shift { lane: Lane, viscosity: Viscosity }
 
 // A thick body in a ring, and the links by which it gives and takes.
 data Stage { liquid: MaterialId, viscosity: Viscosity, gives: Size, takes: Size }
@@ -16,11 +14,12 @@ data Turn { ring: List<Size>, stages: List<Stage>, lane: Lane }
 // The links by which a thick body gives and takes, in any of its stages.
 data Part { liquid: MaterialId, gives: Set<Size> = Set(), takes: Set<Size> = Set() }
 
-// Where one end of a lane has to be.
-type Joint = at_contact(Size) | on_link(Size)
+// What a stage asks of its lane: the links at its two ends, and on each the very contact, if a
+// neighbor's lane has settled that.
+data Fit { gives: Size, takes: Size, source: Size?, sink: Size? }
 
-// The lanes of the later stages, by the joints of their sources and sinks, best last.
-type Spares = Map<(Joint, Joint), List<Lane>>
+// The lanes of the later stages, by what they fit, best last.
+type Spares = Map<Fit, List<Lane>>
 
 // Plans the lanes of a fan's body, and returns the turns that they're for.
 fn Network.plan_turns(
@@ -47,7 +46,7 @@ fn Network.turn_for(self, board: Board, fan: Fan, take lane: Lane) -> Turn? {
   claim never panics
   claim if result is some(turn) { turn.is_in(@links) }
 
-  (source, sink) = (try @contacts.get(lane.source.id), try @contacts.get(lane.sink.id))
+  (source, sink) = (try @contacts.get(lane.source.contact), try @contacts.get(lane.sink.contact))
   ring = try @ring_between(fan, sink.giver, source.taker)
   if not @is_due(board, fan, ring.map(link => @links[link].giver)) { return none }
 
@@ -94,8 +93,8 @@ fn Network.plan_spares(
         part.gives.add(stage.gives)
         part.takes.add(stage.takes)
       } else {
-        picked.get_or_insert(stage.gives, []).push(turn.lane.source.id)
-        picked.get_or_insert(stage.takes, []).push(turn.lane.sink.id)
+        picked.get_or_insert(stage.gives, []).push(turn.lane.source.contact)
+        picked.get_or_insert(stage.takes, []).push(turn.lane.sink.contact)
       }
     }
   }
@@ -112,10 +111,16 @@ fn Network.plan_spares(
 
     var used = Map.of(gives.union(takes).keys(), link => (link, List<Size>()))
     for lane in reverse lanes {
-      source = @pick(lane.source) else continue
-      sink = @pick(lane.sink) else continue
-      for pick in [source, sink] { used.get_or_insert(pick.link, []).push(pick.contact) }
-      spares.get_or_insert((source.joint(picked), sink.joint(picked)), []).push(lane)
+      Lane { source, sink, .. } = lane
+      for end in [source, sink] { used.get_or_insert(end.link, []).push(end.contact) }
+      fit = Fit {
+        gives: source.link,
+        takes: sink.link,
+        source: if picked.has(source.link) { source.contact } else { none },
+        sink: if picked.has(sink.link) { sink.contact } else { none },
+      }
+
+      spares.get_or_insert(fit, []).push(lane)
     }
 
     for link, contacts in used { picked[link] = contacts }
@@ -142,10 +147,10 @@ fn Network.offers(
   for link in links {
     if picked.get(link) is some(contacts) {
       for contact in contacts {
-        if contact < @contacts.size { found.push(@opening(contact, side)) }
+        if contact < @contacts.size { found.push(@opening(board, link, contact, side)) }
       }
     } else {
-      all = @choices(board, link, breadth).map(contact => @opening(contact, side))
+      all = @openings(board, link, side, breadth)
       cheapest = all.first() else continue
       found.append(all.filter(opening => i128(opening.cost) - cheapest.cost < gain))
     }
@@ -154,85 +159,28 @@ fn Network.offers(
   found.sorted_by(opening => opening.cost)
 }
 
-fn Pick.joint(self, picked: Map<Size, List<Size>>) -> Joint {
-  if picked.has(@link) { :at_contact(@contact) } else { :on_link(@link) }
-}
-
 // Takes a lane for each stage of a turn, such that two that share a link use the same cell of it.
 fn Network.take_shifts(self, take turn: Turn, edit spares: Spares) -> List<Shift>? {
   claim never panics
   claim if result is some(shifts) { are_in(shifts, @links) }
 
-  var joints = Map<Size, Joint>(), shifts = List<Shift>(), first: Lane? = take turn.lane
+  var settled = Map<Size, Size>(), shifts = List<Shift>(), first: Lane? = take turn.lane
   for stage in turn.stages {
     invariant are_in(shifts, @links)
 
     lane = if first.take() is some(own) {
       own
     } else {
-      key = (
-        joints.get(stage.gives) else :on_link(stage.gives),
-        joints.get(stage.takes) else :on_link(stage.takes),
-      )
-      edit lanes = try spares.get(key)
+      Stage { gives, takes, .. } = stage
+      fit = Fit { gives, takes, source: settled.get(gives), sink: settled.get(takes) }
+      edit lanes = try spares.get(fit)
       try lanes.pop()
     }
 
-    (source, sink) = (try @pick(lane.source), try @pick(lane.sink))
-    for pick in [source, sink] { joints[pick.link] = :at_contact(pick.contact) }
-    shifts.push(Shift { source, sink, lane, viscosity: stage.viscosity })
+    if not @has_opening(lane.source) or not @has_opening(lane.sink) { return none }
+    for end in [lane.source, lane.sink] { settled[end.link] = end.contact }
+    shifts.push(Shift { lane, viscosity: stage.viscosity })
   }
 
   shifts
-}
-
-// The contacts of the first `count` cells that can be taken by a link.
-fn Network.choices(self, board: Board, link: Size, count: Size) -> List<Size> {
-  proved require link < @links.size, is_pressed_by(board, @bodies)
-  claim never panics
-  claim result.size <= count and every at in result { at < @contacts.size }
-
-  Link { taker, giver, next, end, .. } = @links[link]
-  content = @bodies.contents[giver]
-  is_thick = @viscosities[giver] is not none
-  var found = List<Size>()
-  proof in_grid(@bodies, @contacts)
-  for at in next..end {
-    contact = @contacts[at]
-    for x in contact.span.start..contact.span.end {
-      if found.size == count { return found }
-      cell = Point { x, y: contact.span.y }
-
-      // The air only skims a thick liquid. A hollow under it would cave in, and the lump could fall
-      // through a hole on top of what the hole already carries.
-      if is_thick and taker == air and board.grid.get(cell.plus(0, -1)) == content { continue }
-      if is_thick and board.is_waiting(cell) { continue }
-      if board.grid.get(cell) == content and is_free(board, contact, cell) { found.push(at) }
-    }
-  }
-
-  found
-}
-
-// A unit that takes a cell across a raft ends up on its own side of the grains.
-fn Network.opening(self, contact: Size, side: Side) -> Opening {
-  proved require contact < @contacts.size
-  claim never panics
-
-  proof in_grid(@bodies, @contacts)
-  Contact { span, cost, raft, .. } = @contacts[contact]
-  Opening { id: contact, cell: span.first().plus(0, if side is :sink { raft } else { 0 }), cost }
-}
-
-fn Network.pick(self, opening: Opening) -> Pick? {
-  claim never panics
-  claim if result is some(pick) { pick.is_in(@links) }
-
-  Contact { giver, taker, .. } = try @contacts.get(opening.id)
-  link = try @link_between(giver, taker)
-  if @links[link].start <= opening.id < @links[link].end {
-    Pick { link, contact: opening.id }
-  } else {
-    none
-  }
 }

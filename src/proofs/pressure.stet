@@ -314,14 +314,15 @@ proof fn shifted_whole(board: Board, before: Board, bodies: Bodies, start: Point
 }
 
 // Whether a link can be made to go on from a contact.
-spec fn Link.can_resume_at(self, contact: Size) -> Bool { @start <= contact <= @end }
-
-spec fn Pick.is_in(self, links: [Link]) -> Bool {
-  @link < links.size and links[@link].can_resume_at(@contact)
+spec fn can_resume_at(links: [Link], link: Size, contact: Size) -> Bool {
+  link < links.size and links[link].start <= contact <= links[link].end
 }
 
 spec fn are_in(shifts: [Shift], links: [Link]) -> Bool {
-  every shift in shifts { shift.source.is_in(links) and shift.sink.is_in(links) }
+  every shift in shifts {
+    can_resume_at(links, shift.lane.source.link, shift.lane.source.contact)
+      and can_resume_at(links, shift.lane.sink.link, shift.lane.sink.contact)
+  }
 }
 
 spec fn Stage.is_in(self, links: [Link]) -> Bool { @gives < links.size and @takes < links.size }
