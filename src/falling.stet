@@ -111,7 +111,7 @@ fn waits_for_pressure(grid: Grid, table: Table, a: Point, b: Point) -> Bool {
 
   pace.between(grid, table, a, b) is not none
     and [a, b].all(
-      at => table.is_fluid(grid.get(at)) and (not is_alone(grid, at) or is_in_pipe(grid, at))
+      at => table.is_fluid(grid.get(at)) and (not is_lone_unit(grid, at) or is_in_pipe(grid, at))
     )
 }
 
@@ -120,7 +120,9 @@ fn is_in_pipe(grid: Grid, at: Point) -> Bool {
   [-1, 1].all(side => [1, 2, 3, 4].any(distance => grid.get(at.plus(side * distance, 0)) is :wall))
 }
 
-fn is_alone(grid: Grid, at: Point) -> Bool {
+// This is the only kind of drop that can be told before pressure has found the bodies. The others
+// are in pressure/drops.stet.
+fn is_lone_unit(grid: Grid, at: Point) -> Bool {
   not [at.plus(-1, 0), at.plus(1, 0), at.plus(0, -1), at.plus(0, 1)].any(
     next => grid.get(next) == grid.get(at)
   )

@@ -8,7 +8,6 @@ const max_extra_searches = 8
 
 // So do these. The work on a thick body's fans is in proportion to its contacts, and after that its
 // rings go one at a time, with a few cells of each link.
-const max_fans = 3
 const effort_per_contact = 32
 const spare_breadth = 8
 
@@ -76,7 +75,7 @@ fn Network.creep(edit self, edit board: Board, ring: [Size], edit beat: Beat) {
   claim terminates
   claim @has_shape_of(old self) and is_pushed_on(board, old board, @bodies)
 
-  fans = @fans_of(ring)
+  fans = fans_of(self, ring)
   alone = fans.first() else return
   if fans.any(fan => fan.ways().all(way => beat.served.has(way))) { return }
 
@@ -86,19 +85,19 @@ fn Network.creep(edit self, edit board: Board, ring: [Size], edit beat: Beat) {
   breadth = if effort > 0 { @contacts.size } else { spare_breadth }
   var options = List<(Fan, Request)>()
   for fan in fans {
-    var wide = copy fan
-    @widen(board, edit wide, edit effort)
-    request = @request(board, wide, breadth)
+    var wide = Fan { ..fan, breadth }
+    wide.widen(self, board, edit effort)
+    request = wide.request(self, board)
     effort =
       effort.saturating_sub(u64(request.sources.size + request.sinks.size + request.drops.size))
     options.push((wide, request))
   }
 
   (best, request) = options.min_by(option => option.1.least_energy()) else return
-  (planned, turned) = @turn_fan(edit board, best, request, breadth, edit beat.planner)
+  (planned, turned) = @turn_fan(edit board, best, request, edit beat.planner)
   if turned <= planned / 2 {
     // The lanes of two thick bodies may fail to meet, but not if each link offers only one cell.
-    _ = @turn_fan(edit board, alone, @request(board, alone, 1), 1, edit beat.planner)
+    _ = @turn_fan(edit board, alone, alone.request(self, board), edit beat.planner)
   } else if turned == planned {
     beat.served.extend(best.ways())
   }
@@ -111,7 +110,6 @@ fn Network.turn_fan(
   edit board: Board,
   fan: Fan,
   request: Request,
-  breadth: Size,
   edit planner: Planner,
 ) -> (Int, Int) {
   proved require is_pressed_by(board, @bodies)
@@ -120,7 +118,7 @@ fn Network.turn_fan(
   claim @has_shape_of(old self) and is_pushed_on(board, old board, @bodies)
 
   turns = @plan_turns(board, fan, request, edit planner)
-  var spares = @plan_spares(board, turns, breadth, edit planner)
+  var spares = @plan_spares(board, turns, fan.breadth, edit planner)
   (planned, turned) = (turns.size, @make_turns(edit board, turns, edit spares, edit planner))
 
   // If a thick hub had no room for one lane, its others may each end a cell away from where they
@@ -175,12 +173,12 @@ fn Network.turn_by(edit self, edit board: Board, ring: [Size], shifts: [Shift]) 
   cheapest = ends.map(end => @links[end.link].next)
   for end in ends { @resume_at(end.link, end.contact) }
   var load = 0
-  for shift in shifts { load = energy.add(load, @cost_to_carry(shift.lane)) }
+  for shift in shifts { load = energy.add(load, cost_to_carry(self, shift.lane)) }
   can_turn = @lowers_energy(board, ring, load) and shifts.all(shift => @is_ready(board, shift.lane))
   if can_turn {
     @turn(edit board, ring)
     for shift in shifts {
-      @carry_drops(edit board, shift.lane)
+      carry_drops(edit board, shift.lane, @bodies)
       pace.start_lane_wait(edit board, shift.lane.cells, shift.viscosity)
     }
   }

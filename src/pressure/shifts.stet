@@ -47,8 +47,8 @@ fn Network.turn_for(self, board: Board, fan: Fan, take lane: Lane) -> Turn? {
   claim if result is some(turn) { turn.is_in(@links) }
 
   (source, sink) = (try @contacts.get(lane.source.contact), try @contacts.get(lane.sink.contact))
-  ring = try @ring_between(fan, sink.giver, source.taker)
-  if not @is_due(board, fan, ring.map(link => @links[link].giver)) { return none }
+  ring = try fan.ring_between(self, sink.giver, source.taker)
+  if not fan.is_due(self, board, ring.map(link => @links[link].giver)) { return none }
 
   // The stages go outward from the fan's body, so that each follows on from one that's been
   // planned.
