@@ -17,7 +17,7 @@ import ./regions { presses_on }
 import ./runs { Span, are_inside }
 
 part pressure/network, pressure/search, pressure/rings, pressure/waiting
-part pressure/beat, pressure/fans, pressure/shifts, pressure/drops
+part pressure/beat, pressure/fans, pressure/turns, pressure/spares, pressure/shifts, pressure/drops
 part proofs/pressure
 
 // Returns the cells that may have more moves to make once a thick liquid lets them.

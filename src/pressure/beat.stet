@@ -117,21 +117,17 @@ fn Network.turn_fan(
   claim terminates
   claim @has_shape_of(old self) and is_pushed_on(board, old board, @bodies)
 
-  turns = @plan_turns(board, fan, request, edit planner)
-  var spares = @plan_spares(board, turns, fan.breadth, edit planner)
+  turns = fan.plan_turns(self, board, request, edit planner)
+  var spares = Spares.plan(self, board, turns, fan.breadth, edit planner)
   (planned, turned) = (turns.size, @make_turns(edit board, turns, edit spares, edit planner))
 
   // If a thick hub had no room for one lane, its others may each end a cell away from where they
   // should. They're matched by a plan that has only their ends, if it joins them all.
-  var ends = Set<Size>()
-  for _, lanes in spares {
-    for lane in lanes { ends.extend([lane.source.contact, lane.sink.contact]) }
-  }
-
+  ends = spares.loose_ends()
   if ends.is_empty() { return (planned, turned) }
   sources = request.sources.filter(source => ends.has(source.contact))
   sinks = request.sinks.filter(sink => ends.has(sink.contact))
-  more = @plan_turns(board, fan, Request { ..request, sources, sinks }, edit planner)
+  more = fan.plan_turns(self, board, Request { ..request, sources, sinks }, edit planner)
   if more.size < ends.size / 2 { return (planned, turned) }
   (planned, turned + @make_turns(edit board, more, edit spares, edit planner))
 }
