@@ -5,6 +5,10 @@
 // the potential energy. The commonest has two: water takes a low cell from the air, and the air
 // takes a high one from the water. Longer rings let water lift oil, or push a trapped gas along.
 // They're the negative cycles of a graph, which are found while searching it for shortest paths.
+//
+// network.stet has the graph, search.stet finds its rings, and rings.stet turns them. A ring with a
+// thick liquid in it takes a longer road, which is mapped at the top of beat.stet. What it leaves
+// for a later step is found by waiting.stet. All of those are in pressure/.
 import random { Rng }
 import ./board { Board, Transfer, is_replay }
 import ./contacts { Bodies, Contact, air, in_grid, through_body }

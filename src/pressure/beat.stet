@@ -1,5 +1,19 @@
-// Turns the rings that have a thick liquid in them. Such a ring waits for the beat of its thickest
-// body, and then turns once for each lane that all of its thick bodies have room for.
+// Turns the rings that have a thick liquid in them. A thin ring turns for as long as that lowers
+// the energy, but a thick one waits for the beat of its thickest body, and then turns only once for
+// each lane that its thick bodies have room for. A beat gets from a ring to its transfers like
+// this:
+//
+// 1. The search has put the *ring* off (search.stet).
+// 2. It's widened into a *fan*, which is all the rings through one thick body that could share that
+//    body's room (fans.stet). The fan offers the cells that the body could give up or fill, which
+//    are its *openings*.
+// 3. The planner joins pairs of openings by *lanes*, which are files of units (lanes.stet). A lane
+//    may carry small drops along (drops.stet).
+// 4. Each lane picks out one ring of the fan, and so makes a *turn*. That has a *stage* for each
+//    thick body in the ring (turns.stet).
+// 5. The other stages need lanes too, which are planned to fit, and kept as *spares* (spares.stet).
+// 6. A stage with its lane is a *shift*. Once a turn has all of its shifts, the ring is turned, and
+//    each unit in those lanes starts to wait for its next move (shifts.stet).
 part of pressure
 
 // This keeps a step's work in proportion to the grid, and what it leaves over waits for the next
@@ -20,6 +34,9 @@ type Beat {
   efforts: Map<Size, u64> = Map(),
 }
 
+// How a fan's planned turns went. It's `stalled` if no more than half of them could be made.
+type Progress = finished | partial | stalled
+
 // Turns the thick rings that the search has found. One that has to wait is still the cheapest, and
 // hides others, so the search is made again without it, and at last without any thick body.
 fn Network.turn_thick_rings(edit self, edit board: Board) {
@@ -34,7 +51,7 @@ fn Network.turn_thick_rings(edit self, edit board: Board) {
   if on_beat.max() is some(slowest) {
     var beat = Beat { planner: Planner.new(board) }
     for _ in 0..max_extra_searches {
-      @creep_round_rings(edit board, edit beat)
+      beat.serve_rings(edit self, edit board)
       if @allowance == 0 { break }
       @search_again(edit board, slowest)
       if @thick_rings.is_empty() { return }
@@ -44,154 +61,94 @@ fn Network.turn_thick_rings(edit self, edit board: Board) {
   @search_again(edit board, 0)
 }
 
-// Gives each ring its turn if it's on its beat. Then uses up a link of each, through which its
-// thickest body gives.
-fn Network.creep_round_rings(edit self, edit board: Board, edit beat: Beat) {
-  proved require is_pressed_by(board, @bodies)
+// Serves each ring that has been put off, if it's on its beat. Then uses up a link of each, through
+// which its thickest body gives.
+fn Beat.serve_rings(edit self, edit network: Network, edit board: Board) {
+  proved require is_pressed_by(board, network.bodies)
   claim never panics except [energy.add]
   claim terminates
-  claim @has_shape_of(old self) and is_pushed_on(board, old board, @bodies)
+  claim network.has_shape_of(old network) and is_pushed_on(board, old board, network.bodies)
 
   // The ring with the most head gets a channel's lanes, and not an eddy at its mouth.
-  rings = replace(edit @thick_rings, []).sorted_by(ring => ring.cost)
+  rings = replace(edit network.thick_rings, []).sorted_by(ring => ring.cost)
   var spent = List<Size>()
   for thick in rings {
-    invariant @has_shape_of(old self) and is_pushed_on(board, old board, @bodies)
+    invariant network.has_shape_of(old network) and is_pushed_on(board, old board, network.bodies)
 
     ThickRing { links: ring, viscosity, .. } = thick
-    if board.is_beat_of(viscosity) { @creep(edit board, ring, edit beat) }
-    if ring.first_where(link => @viscosities[@links[link].giver] == viscosity) is some(link) {
+    if board.is_beat_of(viscosity) { @serve(edit network, edit board, ring) }
+    if ring.first_where(link => network.viscosities[network.links[link].giver] == viscosity)
+        is some(link) {
       spent.push(link)
     }
   }
 
-  for link in spent { @use_up(link) }
+  for link in spent { network.use_up(link) }
 }
 
 // Turns a ring, along with the others in its fan.
-fn Network.creep(edit self, edit board: Board, ring: [Size], edit beat: Beat) {
-  proved require is_ring(@links, ring), is_pressed_by(board, @bodies)
+fn Beat.serve(edit self, edit network: Network, edit board: Board, ring: [Size]) {
+  proved require is_ring(network.links, ring), is_pressed_by(board, network.bodies)
   claim never panics except [energy.add]
   claim terminates
-  claim @has_shape_of(old self) and is_pushed_on(board, old board, @bodies)
+  claim network.has_shape_of(old network) and is_pushed_on(board, old board, network.bodies)
 
-  fans = fans_of(self, ring)
-  alone = fans.first() else return
-  if fans.any(fan => fan.ways().all(way => beat.served.has(way))) { return }
+  fans = fans_of(network, ring)
+  narrow = fans.first() else return
+  if fans.any(fan => fan.ways().all(way => @served.has(way))) { return }
 
-  // A drop in the ring would make a narrow fan, so each thick body is tried.
-  allowed = u64(effort_per_contact * @contact_count(alone.body))
-  edit effort = beat.efforts.get_or_insert(alone.body, allowed)
-  breadth = if effort > 0 { @contacts.size } else { spare_breadth }
+  (wide, request) = @widen_best(network, board, fans) else return
+  match @turn_fan(edit network, edit board, wide, request) {
+    :finished => @served.extend(wide.ways())
+    :partial => {}
+    // The lanes of two thick bodies may fail to meet, but not if each link offers only one cell.
+    :stalled => _ = @turn_fan(edit network, edit board, narrow, narrow.request(network, board))
+  }
+}
+
+// Widens each of a ring's fans, since one that's made from a drop would stay narrow. Returns the
+// one that could lower the energy most. All the effort is charged to the body of the first.
+fn Beat.widen_best(edit self, network: Network, board: Board, fans: [Fan]) -> (Fan, Request)? {
+  proved require is_pressed_by(board, network.bodies), every fan in fans { fan.is_in(network) }
+  claim never panics except [energy.add]
+  claim terminates
+
+  largest = try fans.first()?.body
+  allowed = u64(effort_per_contact * network.contact_count(largest))
+  edit effort = @efforts.get_or_insert(largest, allowed)
+  breadth = if effort > 0 { network.contacts.size } else { spare_breadth }
   var options = List<(Fan, Request)>()
   for fan in fans {
     var wide = Fan { ..fan, breadth }
-    wide.widen(self, board, edit effort)
-    request = wide.request(self, board)
+    wide.widen(network, board, edit effort)
+    request = wide.request(network, board)
     effort =
       effort.saturating_sub(u64(request.sources.size + request.sinks.size + request.drops.size))
     options.push((wide, request))
   }
 
-  (best, request) = options.min_by(option => option.1.least_energy()) else return
-  (planned, turned) = @turn_fan(edit board, best, request, edit beat.planner)
-  if turned <= planned / 2 {
-    // The lanes of two thick bodies may fail to meet, but not if each link offers only one cell.
-    _ = @turn_fan(edit board, alone, alone.request(self, board), edit beat.planner)
-  } else if turned == planned {
-    beat.served.extend(best.ways())
-  }
+  options.swap_remove(try options.find_min_by(option => option.1.least_energy()))
 }
 
-// Turns a ring for each lane of a fan's body. Returns how many turns were planned, and how many
-// made.
-fn Network.turn_fan(
+// Turns a ring for each lane of a fan's body, and then for each spare lane that can still be met.
+fn Beat.turn_fan(
   edit self,
+  edit network: Network,
   edit board: Board,
   fan: Fan,
   request: Request,
-  edit planner: Planner,
-) -> (Int, Int) {
-  proved require is_pressed_by(board, @bodies)
+) -> Progress {
+  proved require is_pressed_by(board, network.bodies)
   claim never panics except [energy.add]
   claim terminates
-  claim @has_shape_of(old self) and is_pushed_on(board, old board, @bodies)
+  claim network.has_shape_of(old network) and is_pushed_on(board, old board, network.bodies)
 
-  turns = fan.plan_turns(self, board, request, edit planner)
-  var spares = Spares.plan(self, board, turns, fan.breadth, edit planner)
-  (planned, turned) = (turns.size, @make_turns(edit board, turns, edit spares, edit planner))
+  turns = fan.plan_turns(network, board, request, edit @planner)
+  planned = turns.size
+  var spares = Spares.plan(network, board, turns, fan.breadth, edit @planner)
+  var made: Int = make_turns(edit network, edit board, turns, edit spares, edit @planner)
 
-  // If a thick hub had no room for one lane, its others may each end a cell away from where they
-  // should. They're matched by a plan that has only their ends, if it joins them all.
-  ends = spares.loose_ends()
-  if ends.is_empty() { return (planned, turned) }
-  sources = request.sources.filter(source => ends.has(source.contact))
-  sinks = request.sinks.filter(sink => ends.has(sink.contact))
-  more = fan.plan_turns(self, board, Request { ..request, sources, sinks }, edit planner)
-  if more.size < ends.size / 2 { return (planned, turned) }
-  (planned, turned + @make_turns(edit board, more, edit spares, edit planner))
-}
-
-// Returns how many of them could be made.
-fn Network.make_turns(
-  edit self,
-  edit board: Board,
-  take turns: List<Turn>,
-  edit spares: Spares,
-  edit planner: Planner,
-) -> Size {
-  proved require is_pressed_by(board, @bodies), every turn in turns { turn.is_in(@links) }
-  claim never panics except [energy.add]
-  claim terminates
-  claim @has_shape_of(old self) and is_pushed_on(board, old board, @bodies)
-
-  var made: Size = 0
-  for turn in take turns {
-    ring = copy turn.ring
-    shifts = @take_shifts(turn, edit spares) else continue
-    if not @turn_by(edit board, ring, shifts) { continue }
-    for shift in shifts { planner.close(shift.lane.cells) }
-    made += 1
-  }
-
-  made
-}
-
-// Turns a ring once, if that lowers the energy and the lane of each shift is ready.
-fn Network.turn_by(edit self, edit board: Board, ring: [Size], shifts: [Shift]) -> Bool {
-  proved require is_ring(@links, ring), is_pressed_by(board, @bodies), are_in(shifts, @links)
-  claim never panics except [energy.add]
-  claim terminates
-  claim @has_shape_of(old self) and is_pushed_on(board, old board, @bodies)
-
-  // A ring turns by the next contact of each link, so for this turn those are the lanes' ends.
-  ends = shifts.flat_map(shift => [shift.lane.source, shift.lane.sink])
-  cheapest = ends.map(end => @links[end.link].next)
-  for end in ends { @resume_at(end.link, end.contact) }
-  var load = 0
-  for shift in shifts { load = energy.add(load, cost_to_carry(self, shift.lane)) }
-  can_turn = @lowers_energy(board, ring, load) and shifts.all(shift => @is_ready(board, shift.lane))
-  if can_turn {
-    @turn(edit board, ring)
-    for shift in shifts {
-      carry_drops(edit board, shift.lane, @bodies)
-      pace.start_lane_wait(edit board, shift.lane.cells, shift.viscosity)
-    }
-  }
-
-  for i, end in ends { @resume_at(end.link, cheapest[i]) }
-  can_turn
-}
-
-fn Network.is_ready(self, board: Board, lane: Lane) -> Bool {
-  proved require lane.source.link < @links.size, lane.sink.link < @links.size
-  claim never panics
-  claim if result {
-    every at in lane.cells { board.grid.has(at) }
-  }
-
-  (gives, takes) = (@links[lane.source.link], @links[lane.sink.link])
-  if gives.next == gives.end or takes.next == takes.end { return false }
-  (source, sink) = (@lane_end(gives.next, :source), @lane_end(takes.next, :sink))
-  pace.can_shift(board, lane.cells, lane.drops, source, sink)
+  leftovers = fan.plan_turns_to_meet(network, board, request, spares, edit @planner)
+  made += make_turns(edit network, edit board, leftovers, edit spares, edit @planner)
+  if made <= planned / 2 { :stalled } else if made == planned { :finished } else { :partial }
 }

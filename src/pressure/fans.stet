@@ -33,18 +33,14 @@ const max_fans = 3
 fn fans_of(network: Network, ring: [Size]) -> List<Fan> {
   proved require is_ring(network.links, ring)
   claim never panics
-  claim every fan in result {
-    fan.body < network.nodes.size and fan.hub < network.nodes.size
-  }
+  claim every fan in result { fan.is_in(network) }
 
   viscosity = network.thickest_in(ring) else return []
   bodies = ring.map(link => network.links[link].giver)
   thick = bodies.filter(body => network.viscosities[body] is not none)
+  by_size = thick.map(body => (-network.contact_count(body), body)).sorted()
   var fans = List<Fan>()
-  for (_, body) in thick
-      .map(body => (-network.contact_count(body), body))
-      .sorted()
-      .first_items(max_fans) {
+  for (_, body) in by_size.first_items(max_fans) {
     :material(liquid) = network.bodies.contents[body] else continue
     at = bodies.find(body) else continue
     others = bodies[at + 1..] + bodies[..at]
@@ -64,9 +60,7 @@ fn fans_of(network: Network, ring: [Size]) -> List<Fan> {
 
 // Adds to the fan each neighbor of its body that has a way to the hub, as far as `effort` lasts.
 fn Fan.widen(edit self, network: Network, board: Board, edit effort: u64) {
-  proved require @body < network.nodes.size,
-    @hub < network.nodes.size,
-    is_pressed_by(board, network.bodies)
+  proved require @is_in(network), is_pressed_by(board, network.bodies)
   claim never panics
   claim terminates
   claim @body == old @body and @hub == old @hub

@@ -28,6 +28,29 @@ fn Fan.plan_turns(
   turns
 }
 
+// If a thick hub had no room for one lane, its others may each end a cell away from where they
+// should, and be left over. This plans turns from their ends alone, and returns none of them unless
+// that joins all the ends.
+fn Fan.plan_turns_to_meet(
+  self,
+  network: Network,
+  board: Board,
+  request: Request,
+  spares: Spares,
+  edit planner: Planner,
+) -> List<Turn> {
+  claim never panics
+  claim terminates
+  claim every turn in result { turn.is_in(network.links) }
+
+  ends = spares.loose_ends()
+  if ends.is_empty() { return [] }
+  sources = request.sources.filter(source => ends.has(source.contact))
+  sinks = request.sinks.filter(sink => ends.has(sink.contact))
+  turns = @plan_turns(network, board, Request { ..request, sources, sinks }, edit planner)
+  if turns.size < ends.size / 2 { [] } else { turns }
+}
+
 // The turn that a lane is for, if its ring is on its beat.
 fn Fan.turn_for(self, network: Network, board: Board, take lane: Lane) -> Turn? {
   claim never panics

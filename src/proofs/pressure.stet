@@ -325,6 +325,8 @@ spec fn are_in(shifts: [Shift], links: [Link]) -> Bool {
   }
 }
 
+spec fn Fan.is_in(self, network: Network) -> Bool { max(@body, @hub) < network.nodes.size }
+
 spec fn Stage.is_in(self, links: [Link]) -> Bool { @gives < links.size and @takes < links.size }
 
 spec fn Turn.is_in(self, links: [Link]) -> Bool {
