@@ -17,6 +17,23 @@ table turns(heading: Heading) -> [Heading; 4] {
   :right => [:down, :right, :up, :left]
 }
 
+// Ends that a round leaves over may have had their way cut by its new lanes. But laying the lanes
+// again means walking all of them, so there have to be more than a few such ends, and one more for
+// every so many lanes.
+const few_left_over = 8
+const lanes_per_left_over = 8
+
+// A walk for only the cheapest ends leaves out one lane, and one more in every so many. If it asked
+// for all that fit, the last of the cheapest might be squeezed out again.
+const lanes_per_slack = 16
+
+// That walk is preferred unless it loses more than one lane in this many.
+const lanes_per_loss = 4
+
+fn is_worth_laying_again(left_over: Int, lanes: Size) -> Bool {
+  left_over > few_left_over + lanes / lanes_per_left_over
+}
+
 // Lays all of a plan's lanes again, with some more ends to choose from, if more fit that way.
 fn Planner.lay_along_banks(
   edit self,
@@ -34,9 +51,9 @@ fn Planner.lay_along_banks(
   // The ends nearest the bank get the room, but a flow's front mustn't be left behind.
   if not walks.any(walk => walk.source == sources.first())
       or not walks.any(walk => walk.sink == sinks.first()) {
-    count = walks.size - 1 - walks.size / 16
+    count = walks.size - 1 - walks.size / lanes_per_slack
     cheapest = @walk_banks(sources.first_items(count), sinks.first_items(count))
-    if cheapest.size >= walks.size - walks.size / 4 { walks = cheapest }
+    if cheapest.size >= walks.size - walks.size / lanes_per_loss { walks = cheapest }
     if walks.size <= joined.sinks.size { return }
   }
 

@@ -2,24 +2,19 @@
 // by one cell, which empties a source at one end and fills a sink at the other. No two lanes share
 // a cell, so a channel has at most as many as it is wide.
 //
-// To find that many, a new lane may take over part of an earlier one, which then finds another way.
-// (These are the augmenting paths of a maximum flow.) So lanes are read off only at the end.
+// The planner aims for that many, but gives up some lanes to save time. A straight channel gets
+// most or all of its lanes, while a sponge or a wide bell may get well under the most that fit.
 //
-// A search of the whole liquid for each lane would cost too much, so lanes are added in rounds. A
-// round floods the liquid from some sources, and then joins many sinks to them, but tries each unit
-// only once.
+// A search of the whole liquid for each lane would cost too much, so lanes are added in a few
+// rounds (rounds.stet). A round floods the liquid from some sources, and then joins many sinks to
+// them, but tries each unit only once. A new lane may take over part of an earlier one, which then
+// finds another way, as with the augmenting paths of a maximum flow. So lanes are read off only at
+// the end. If a round leaves many ends over, the lanes are laid again along one bank (banks.stet).
 import ./board { Board }
 import ./grid { Grid, Point }
 import ./materials { MaterialId }
 
-part banks
-
-// How many sources and sinks each round of a plan takes on. The cheapest get the first chance, or a
-// pool would drain from its foot and not its top.
-const batches: List<Size> = [1, 8, 64, 512, 4096] + List.filled(7, 1 << 56)
-
-// A plan with no more lanes than this goes on for as long as each round adds any.
-const few_lanes = 32
+part rounds, banks
 
 // How often a unit may be flooded in one step. A pool with thousands of drops in it has a plan for
 // each, and this keeps the work in proportion to the grid. What's left over waits for the next
@@ -158,7 +153,7 @@ pub fn Request.least_energy(self) -> i128 {
   total
 }
 
-// Returns as many lanes as it finds room for, those with the cheapest sinks first.
+// Returns the lanes that it finds room for, those with the cheapest sinks first.
 pub fn Planner.plan(edit self, request: Request) -> List<Lane> {
   claim never panics
   claim terminates
@@ -167,32 +162,10 @@ pub fn Planner.plan(edit self, request: Request) -> List<Lane> {
   @budget = request.budget
 
   // While the lanes are being found, the drops pass for the liquid.
-  drops = @relabel(request.drops.map(cell => (cell, request.liquid)))
+  true_labels = @relabel(request.drops.map(cell => (cell, request.liquid)))
+  joined = @run_rounds(request)
+  _ = @relabel(true_labels.reversed())
 
-  var sources = one_for_each_cell(request.sources).filter(source => @is_ready(source.at))
-  var joined = Ends {}
-  sinks = one_for_each_cell(request.sinks)
-    .filter(sink => Heading.all.any(heading => @is_ready(@behind(sink.at, heading))))
-
-  for batch in batches {
-    unused = sources.filter(source => not joined.sources.has(source.at))
-    unfilled = sinks.filter(sink => not joined.sinks.has(sink.at))
-    offered = @best_of(unused, unfilled, batch)
-    if offered.is_empty() { break }
-
-    @flood_toward(offered, @best_of(unfilled, offered, batch))
-    wanted = @best_of(unfilled.filter(sink => @distance_to(sink) is not none), offered, batch)
-    elsewhere = unused[offered.size..].filter(source => @spot(source.at).mark is :dry)
-    before = joined.sinks.size
-    @join(offered, wanted, edit joined)
-
-    // If it was room that ran out, or nearly, other sources in the same flood would do no better.
-    gain = joined.sinks.size - before
-    is_slow = before > few_lanes and gain < before / 4
-    if gain == 0 or (wanted.size < batch and is_slow) { sources = elsewhere }
-  }
-
-  _ = @relabel(drops.reversed())
   lanes = @read_lanes(joined)
   @clear_lanes()
   lanes
@@ -210,31 +183,6 @@ fn Planner.relabel(edit self, labels: [(Point, MaterialId)]) -> List<(Point, Mat
   }
 
   before
-}
-
-// Keeps the cheapest opening of each cell.
-fn one_for_each_cell(openings: [Opening]) -> List<Opening> {
-  claim never panics
-
-  var seen = Set<Int>()
-  openings.filter(opening => seen.add(opening.at))
-}
-
-// The first `count` of some ends, as far as each can be joined to the other end of the same rank.
-// Ends of equal cost stay together.
-fn Planner.best_of(self, ends: [Opening], others: [Opening], count: Size) -> List<Opening> {
-  claim never panics
-  claim result.size <= ends.size
-
-  if others.is_empty() { return [] }
-  for rank, end in ends {
-    if rank > 0 and end.cost == ends[rank - 1].cost { continue }
-    if rank >= count or not @can_join(end, others[min(rank, others.size - 1)]) {
-      return ends[..rank]
-    }
-  }
-
-  ends
 }
 
 fn Planner.can_join(self, a: Opening, b: Opening) -> Bool { i128(a.cost) + b.cost < @budget }
@@ -327,9 +275,9 @@ fn Planner.join(edit self, sources: [Opening], sinks: [Opening], edit joined: En
 
   @ebb()
 
-  // If many are left over, the new lanes may have cut across their way.
   made = sources.size - unused.size
-  if made > 0 and min(sources.size, sinks.size) - made > 8 + joined.sinks.size / 8 {
+  left_over = min(sources.size, sinks.size) - made
+  if made > 0 and is_worth_laying_again(left_over, joined.sinks.size) {
     @lay_along_banks(sources, sinks, edit joined)
   }
 }
