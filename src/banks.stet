@@ -6,6 +6,19 @@ part of lanes
 // A lane, as a chain of units from its sink back to its source.
 data Walk { source: Opening, sink: Opening, chain: List<Move> }
 
+// What the walks have made of a cell.
+type Trail =
+  | untouched
+  // A source that no walk has reached, and a sink that's waiting for its walk.
+  | source
+  | sink
+  // A sink that has had its turn.
+  | tried_sink
+  // A unit that a walk has passed through or backed out of.
+  | walked
+  // A unit that's barred, to join an island to the bank above it.
+  | causeway
+
 type Outcome = arrives(Walk) | gives_way_to(Opening) | circles(Size) | is_stuck
 
 // The headings that the next unit of a walk can have, starting with the nearest to the bank.
@@ -77,8 +90,9 @@ fn Planner.walk_banks(edit self, sources: [Opening], sinks: [Opening]) -> List<W
   claim @spots.size == old @spots.size and every walk in result { @has_units(walk.chain) }
 
   ends = Ends { sources: by_place(sources), sinks: by_place(sinks) }
-  for source in sources { @mark(source.at, :source) }
-  for sink in sinks { @mark(sink.at, :sink) }
+  @trails.grow_to(@spots.size, :untouched)
+  for source in sources { @set_trail(source.at, :source) }
+  for sink in sinks { @set_trail(sink.at, :sink) }
 
   // A sink is given way to at most once, which adds two to the list, and has at most one island.
   var walks = List<Walk>(), waiting = sinks.reversed()
@@ -87,24 +101,24 @@ fn Planner.walk_banks(edit self, sources: [Opening], sinks: [Opening]) -> List<W
 
     if walks.size == sources.size { break }
     sink = waiting.pop() else break
-    if @spot(sink.at).mark is :tried { continue }
-    @mark(sink.at, :tried)
+    if @trail(sink.at) is :tried_sink | :causeway { continue }
+    @set_trail(sink.at, :tried_sink)
     match @walk_bank(sink, ends) {
       :arrives(walk) => walks.push(walk)
       :gives_way_to(other) => {
-        @mark(sink.at, :dry)
+        @set_trail(sink.at, :untouched)
         waiting.extend([sink, other])
       }
       :circles(top) => {
         @build_causeway(top)
-        @mark(sink.at, :dry)
+        @set_trail(sink.at, :untouched)
         waiting.push(sink)
       }
       :is_stuck => {}
     }
   }
 
-  @ebb()
+  @clear_trails()
   walks
 }
 
@@ -137,8 +151,9 @@ fn Planner.walk_bank(edit self, sink: Opening, ends: Ends) -> Outcome {
       return :circles(top)
     }
 
-    is_source = @spots[move.unit].mark is :source
-    @reach(move.unit, 0)
+    is_source = @trail(move.unit) is :source
+    @spots[move.unit].floods_left -= 1
+    @set_trail(move.unit, :walked)
     chain.push(move)
     if is_source and ends.sources.get(move.unit) is some(source) and @can_join(source, sink) {
       return :arrives(Walk { source, sink, chain })
@@ -153,7 +168,7 @@ fn Planner.take_back(edit self, chain: [Move], ends: Ends) {
   claim @spots.size == old @spots.size
 
   for move in chain {
-    @mark(move.unit, if ends.sources.has(move.unit) { :source } else { :dry })
+    @set_trail(move.unit, if ends.sources.has(move.unit) { :source } else { :untouched })
   }
 }
 
@@ -178,12 +193,12 @@ fn Planner.build_causeway(edit self, start: Size) {
   var at: Place = start
   for _ in 0..@height {
     if not @is_untouched(at) { return }
-    @mark(at, :tried)
+    @set_trail(at, :causeway)
     at = @ahead(at, :up)
   }
 }
 
-inline fn Planner.is_untouched(self, at: Int) -> Bool { @is_ready(at) and @spot(at).mark is :dry }
+inline fn Planner.is_untouched(self, at: Int) -> Bool { @is_ready(at) and @trail(at) is :untouched }
 
 inline fn Planner.move_along_bank(self, from: Place, last_heading: Heading) -> Move? {
   claim never panics
@@ -191,7 +206,7 @@ inline fn Planner.move_along_bank(self, from: Place, last_heading: Heading) -> M
 
   for heading in turns(last_heading) {
     unit = @behind(from, heading)
-    if @spot(unit).mark is :dry | :source and @is_ready(unit) { return Move { unit, heading } }
+    if @trail(unit) is :untouched | :source and @is_ready(unit) { return Move { unit, heading } }
   }
 
   none
@@ -199,17 +214,28 @@ inline fn Planner.move_along_bank(self, from: Place, last_heading: Heading) -> M
 
 inline fn Planner.sink_beside(self, unit: Size) -> Place? {
   for heading in Heading.all {
-    if @spot(@ahead(unit, heading)).mark is :sink { return @ahead(unit, heading) }
+    if @trail(@ahead(unit, heading)) is :sink { return @ahead(unit, heading) }
   }
 
   none
 }
 
-fn Planner.mark(edit self, at: Place, mark: Mark) {
+// No walk goes outside the grid.
+inline fn Planner.trail(self, at: Int) -> Trail { @trails.get(at) else :untouched }
+
+inline fn Planner.set_trail(edit self, at: Place, trail: Trail) {
   claim never panics
   claim @spots.size == old @spots.size
 
-  edit spot = @spots.get(at) else return
-  spot.mark = mark
-  @marked.push(at)
+  if 0 <= at < @trails.size {
+    @trails[at] = trail
+    @trodden.push(at)
+  }
+}
+
+fn Planner.clear_trails(edit self) {
+  claim never panics
+
+  for at in @trodden { @trails[at] = :untouched }
+  @trodden.clear()
 }

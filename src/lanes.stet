@@ -16,9 +16,9 @@ import ./materials { MaterialId }
 
 part rounds, banks
 
-// How often a unit may be flooded in one step. A pool with thousands of drops in it has a plan for
-// each, and this keeps the work in proportion to the grid. What's left over waits for the next
-// beat.
+// How often a unit may be flooded or walked in one step. A pool with thousands of drops in it has a
+// plan for each, and this keeps the work in proportion to the grid. What's left over waits for the
+// next beat.
 const max_floods = 32
 
 // One cell of a contact, which a liquid could give up as a source or fill as a sink.
@@ -69,7 +69,8 @@ type Place = Int where -(1 << 58) <= it <= 1 << 58
 
 data Move { unit: Size, heading: Heading }
 
-type Mark = dry | flooded | tried | source | sink
+// How far a round has got with a unit. One that's `tried` has been in the chain of some lane.
+type Mark = dry | flooded | tried
 
 data Spot {
   material: MaterialId = 0,
@@ -96,10 +97,14 @@ pub type Planner {
   marked: List<Size> = [],
   spread: Size = 0,
   headed: List<Size> = [],
+  // What the walks along the banks have made of each spot. Few steps need it, so it starts empty.
+  trails: List<Trail> = [],
+  trodden: List<Size> = [],
 }
   claim @spots.size == (@width + 1) * @height
   claim every at in @marked { at < @spots.size }
   claim every at in @headed { at < @spots.size }
+  claim every at in @trodden { at < @trails.size }
 
 // Some sources and sinks, by their places.
 data Ends { sources: Map<Int, Opening> = Map(), sinks: Map<Int, Opening> = Map() }
@@ -231,17 +236,12 @@ inline fn Planner.flood(edit self, cell: Place, distance: u16) {
   arrival = @spot(cell).arrival
   unit = if arrival is :stay { cell } else { @behind(cell, arrival) }
   spot = @spot(unit)
-  if spot.mark is :dry and spot.heading == arrival and @is_ready(unit) { @reach(unit, distance) }
-}
+  if spot.mark is not :dry or spot.heading != arrival or not @is_ready(unit) { return }
 
-inline fn Planner.reach(edit self, unit: Size, distance: u16) {
-  proved require @is_ready(unit)
-  claim never panics
-
-  edit spot = @spots[unit]
-  spot.mark = :flooded
-  spot.distance = distance
-  spot.floods_left -= 1
+  edit reached = @spots[unit]
+  reached.mark = :flooded
+  reached.distance = distance
+  reached.floods_left -= 1
   @marked.push(unit)
 }
 
