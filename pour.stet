@@ -143,7 +143,7 @@ pub fn World.step(edit self, random_number: u64) -> Report {
   spec pressed = @board
   waiting = pressure.run(edit @board, @table, edit rng)
   spec pushed = @board
-  if @table.has_thick_liquid() { falling.run_late(edit @board, @table) }
+  if @table.has_thick_liquid() { falling.sink_after_pressure(edit @board, @table) }
   sliding.run(edit @board, @table, edit rng)
   proof pressure.whole_step(@table, pressed, pushed, @board)
   if @table.has_thick_liquid() { @board.tick() }

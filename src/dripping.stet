@@ -2,6 +2,7 @@
 import ./board { Board }
 import ./grid { Grid, Point }
 import ./materials { Table }
+import ./pace
 import ./runs { Run, Runs, Span }
 import ./stability { is_all_stuck }
 
@@ -37,9 +38,9 @@ fn release(edit board: Board, table: Table) {
     if is_loose[body] and has_just_crept(board, run.span) { is_loose[body] = false }
     if not is_loose[body] { continue }
     for place in places_to_cling(board.grid, table, run) {
-      foot = foot_of(board, table, place, edit stacks)
-      if is_clear(board.grid, table, foot) or board.is_in_flight(foot) { continue }
-      match runs.find(foot) {
+      support = support_of(board, table, place, edit stacks)
+      if is_clear(board.grid, table, support) or board.is_in_flight(support) { continue }
+      match runs.find(support) {
         some(under) => loads.get_or_insert(leaders[under], []).push(body)
         none => is_loose[body] = false
       }
@@ -97,28 +98,41 @@ fn ledges(grid: Grid, table: Table, span: Span) -> List<Point> {
   found
 }
 
+// Goes down from `top` through the runny units that lie one on another, and returns the first cell
+// that has none, or whose unit `stops_at` picks out.
+fn foot_of(grid: Grid, table: Table, top: Point, stops_at: fn(Point) -> Bool) -> Point {
+  proved require grid.has_materials_below(table.size())
+  claim never panics
+  claim terminates
+
+  var foot = top
+  while is_runny(grid, table, foot) and not stops_at(foot) {
+    decreases max(grid.height - foot.y, 0)
+
+    foot.y += 1
+  }
+
+  foot
+}
+
 // Some units that lie one on another, from the row `top` down to what's in the row `foot`.
 data Stack { top: Int, foot: Int }
 
 // What a cell's content stands on in the end: a wall, a clear cell, a thick unit or one in flight.
 // `stacks` has the last that was found in each column, so that none is followed twice.
-fn foot_of(board: Board, table: Table, start: Point, edit stacks: Map<Int, Stack>) -> Point {
+fn support_of(board: Board, table: Table, start: Point, edit stacks: Map<Int, Stack>) -> Point {
   proved require board.grid.has_materials_below(table.size())
   claim never panics
   claim terminates
 
-  var at = start
-  while is_runny(board.grid, table, at) and not board.is_in_flight(at) {
-    decreases max(board.grid.height - at.y, 0)
-
-    at.y = match stacks.get(at.x) {
-      some(stack) if stack.top <= at.y < stack.foot => stack.foot
-      else => at.y + 1
-    }
+  if not is_runny(board.grid, table, start) { return start }
+  if stacks.get(start.x) is some(stack) and stack.top <= start.y < stack.foot {
+    return Point { x: start.x, y: stack.foot }
   }
 
-  if at != start { stacks[at.x] = Stack { top: start.y, foot: at.y } }
-  at
+  foot = foot_of(board.grid, table, start, at => board.is_in_flight(at))
+  if foot != start { stacks[start.x] = Stack { top: start.y, foot: foot.y } }
+  foot
 }
 
 // Anchors each body that rests on one that isn't loose, however many lie between.
@@ -174,8 +188,7 @@ fn lower_row(edit board: Board, table: Table, y: Int) {
     }
 
     swept.transfer(at, below, :fall)
-    swept.set_wait(at, 0)
-    swept.set_wait(below, 1)
+    pace.note_free_fall(edit swept, at, below)
   })
 }
 
@@ -187,13 +200,8 @@ fn lower_stack(edit board: Board, table: Table, top: Point) {
   claim identical(board.start, old board.start) and board.adds_no_pressure_to(old board)
   claim if is_all_stuck(old board.grid, table) { board.is_unmoved_since(old board) }
 
-  var foot = top
-  while is_runny(board.grid, table, foot) {
-    decreases max(board.grid.height - foot.y, 0)
-
-    foot.y += 1
-  }
-
+  // Units that are in flight themselves go too, since the lump falls before they would.
+  foot = foot_of(board.grid, table, top, _ => false)
   for y in reverse top.y..foot.y {
     (at, below) = (Point { x: top.x, y }, Point { x: top.x, y: y + 1 })
     if not is_runny(board.grid, table, at) or not is_clear(board.grid, table, below) { return }

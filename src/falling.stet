@@ -23,8 +23,11 @@ pub fn run(edit board: Board, table: Table, edit rng: Rng) {
   advance(edit board, table, :down, edit rng)
 }
 
-// Sinks the units that waited for pressure, if it has left them where they were.
-pub fn run_late(edit board: Board, table: Table) {
+// Where a thick liquid meets another fluid, `run` leaves the first move to pressure (see
+// `waits_for_pressure`). This comes afterward, and sinks each unit that's still lying on a lighter
+// fluid, where one of the two is thick and neither has moved. The lighter one rises by the same
+// swap.
+pub fn sink_after_pressure(edit board: Board, table: Table) {
   proved require board.start.has_materials_below(table.size())
   claim never panics
   claim terminates
@@ -115,9 +118,21 @@ fn waits_for_pressure(grid: Grid, table: Table, a: Point, b: Point) -> Bool {
     )
 }
 
+// How far off the walls of a pipe may be, which covers all of one that's this many cells wide. In a
+// wider one, a drop's swap blocks too few of the lanes to matter.
+const pipe_reach = 4
+
 // Whether a cell's row has walls close by on both sides.
 fn is_in_pipe(grid: Grid, at: Point) -> Bool {
-  [-1, 1].all(side => [1, 2, 3, 4].any(distance => grid.get(at.plus(side * distance, 0)) is :wall))
+  has_wall_in_reach(grid, at, -1) and has_wall_in_reach(grid, at, 1)
+}
+
+fn has_wall_in_reach(grid: Grid, at: Point, side: Int) -> Bool {
+  for distance in 1..=pipe_reach {
+    if grid.get(at.plus(side * distance, 0)) is :wall { return true }
+  }
+
+  false
 }
 
 // This is the only kind of drop that can be told before pressure has found the bodies. The others

@@ -60,6 +60,20 @@ pub fn transfer(edit board: Board, table: Table, from: Point, to: Point, cause: 
   }
 }
 
+// Sets the waits after a thick unit has fallen freely, which doesn't count toward a channel's
+// limit.
+pub fn note_free_fall(edit board: Board, from: Point, to: Point) {
+  proved require board.grid.has(from), board.grid.has(to)
+  claim never panics
+
+  // A wait here would be taken for a unit's having crept away, and stop what's falling behind it.
+  board.set_wait(from, 0)
+
+  // The unit has had its move, so it mustn't be pushed or slide in this step too. The wait is over
+  // by the next step, so it doesn't make the unit cling.
+  board.set_wait(to, 1)
+}
+
 // Whether a lane leads from one cell to another, through units that can all move up. They're of one
 // liquid, but for those whose positions are in `drops`.
 pub fn can_shift(board: Board, lane: [Point], drops: [Size], from: Point, to: Point) -> Bool {
