@@ -95,7 +95,6 @@ pub fn Bodies.contacts(self, grid: Grid, table: Table) -> List<Contact> {
   @add_layers(table, edit contacts)
   @add_rafts(grid, table, edit contacts)
   @add_vents(table, edit contacts)
-  if table.has_thick_liquid() { @add_lids(table, edit contacts) }
   contacts
 }
 
@@ -250,48 +249,50 @@ fn Bodies.add_raft(
 }
 
 // Empty space can always open at the top of a liquid or the bottom of a gas. Otherwise suction
-// would keep a full tank with a lid from draining.
+// would keep a full tank with a lid from draining. A thick liquid has a vent under each of its
+// other lids too, or closed pipes would start to drain one a beat.
 fn Bodies.add_vents(self, table: Table, edit contacts: List<Contact>) {
   proved require @can_use(contacts), identical(table, @table)
   claim never panics except [energy.to_lift]
   claim @can_use(contacts)
 
-  var vents = List<Span?>.filled(@contents.size, none)
+  is_lidded = @find_lids(table)
+  var outermost = List<Span?>.filled(@contents.size, none), under_lids = List<Contact>()
   for at, run in @runs.all {
-    invariant every body, vent in vents {
-      if vent is some(span) { body == air or @meet_at(air, body, span, 0) }
+    invariant @can_use(under_lids) and every body, vent in outermost {
+      if vent is some(span) { @meet_at(air, body, span, 0) }
     }
 
     body = @of_run[at] else continue
-    if vents[body] is none or not table.is_liquid(run.cell) { vents[body] = run.span }
+    if body == air { continue }
+    if outermost[body] is none or not table.is_liquid(run.cell) {
+      outermost[body] = run.span
+    } else if is_lidded[at] {
+      under_lids.push(@contact(table, air, body, run.span))
+    }
   }
 
-  for body, vent in vents {
-    if body != air and vent is some(span) { contacts.push(@contact(table, air, body, span)) }
+  for body, vent in outermost {
+    if vent is some(span) { contacts.push(@contact(table, air, body, span)) }
   }
+
+  contacts.append(under_lids)
 }
 
-// A thick liquid has a vent under each of its lids, or closed pipes would start to drain one a
-// beat.
-fn Bodies.add_lids(self, table: Table, edit contacts: List<Contact>) {
-  proved require @can_use(contacts), identical(table, @table)
-  claim never panics except [energy.to_lift]
-  claim @can_use(contacts)
+// For each run, whether it's of a thick liquid, and has nothing but wall above it.
+fn Bodies.find_lids(self, table: Table) -> List<Bool> {
+  proved require identical(table, @table)
+  claim never panics
+  claim result.size == @runs.all.size
+
+  if not table.has_thick_liquid() { return List.filled(@runs.all.size, false) }
 
   prove every run in @runs.all { @runs.grid.get(run.span.first()) == run.cell }
-  var has_lid = @runs.all.map(run => table.viscosity(run.cell) is not none)
-  for overlap in @runs.overlaps {
-    if @runs.all[overlap.upper].cell is not :wall { has_lid[overlap.lower] = false }
-  }
+  var is_lidded = @runs.all.map(run => table.viscosity(run.cell) is not none)
 
-  // The first run of each body has its vent already.
-  var is_vented = List.filled(@contents.size, false)
-  for at, run in @runs.all {
-    body = @of_run[at] else continue
-    if replace(edit is_vented[body], true) and has_lid[at] and body != air {
-      contacts.push(@contact(table, air, body, run.span))
-    }
-  }
+  // Walls have no runs, so any overlap is with something else.
+  for overlap in @runs.overlaps { is_lidded[overlap.lower] = false }
+  is_lidded
 }
 
 fn Bodies.contact(self, table: Table, taker: Size, giver: Size, span: Span) -> Contact {
