@@ -19,14 +19,6 @@ import ./src/runs { Runs }
 import ./src/sliding
 import ./src/stability
 
-pub type Pull = materials.Pull
-
-pub type Table = materials.Table
-
-pub type Grid = grid.Grid
-
-pub type SlopeLength = materials.SlopeLength
-
 pub type Point = grid.Point
 pub type Cell = materials.Cell
 pub type Material = materials.Material
@@ -35,6 +27,7 @@ pub type Density = materials.Density
 pub type Viscosity = materials.Viscosity
 pub type Phase = materials.Phase
 pub type Slope = materials.Slope
+pub type SlopeLength = materials.SlopeLength
 pub type Transfer = board.Transfer
 pub type Cause = board.Cause
 pub type Pool = pools.Pool
@@ -119,9 +112,6 @@ pub fn World.step(edit self, random_number: u64) -> Report {
   // The pools are the whole connected bodies of liquid, and one rests only if it's level.
   claim pools.are_the_pools(@board.grid, @table, result.pools)
   claim pools.rest_only_when_level(@board.grid, result.pools)
-  claim every pool in result.pools {
-    if pool.is_at_rest { pools.is_level(@board.grid, pool.spans) }
-  }
 
   // What's said to be at rest is still, and a resting world is layered and keeps its slopes.
   claim result.is_true_to_rest(@board.grid, @table)
@@ -160,10 +150,6 @@ fn finish_step(edit stepped: Board, table: Table, waiting: [Span]) -> Report {
   claim result.transfers == old stepped.transfers
   claim pools.are_the_pools(stepped.grid, table, result.pools)
   claim pools.rest_only_when_level(stepped.grid, result.pools)
-  claim every pool in result.pools {
-    if pool.is_at_rest { pools.is_level(stepped.grid, pool.spans) }
-  }
-
   claim result.is_true_to_rest(stepped.grid, table)
 
   layout = Runs.of(stepped.grid)
@@ -269,6 +255,13 @@ fn World.change(edit self, at: Point, expected: Cell, cell: Cell) -> Bool {
   @board.set(at, cell)
   true
 }
+
+// The rest of this file is only for claims, and a program that uses the package needs none of it.
+// These types are exported because `Report.is_true_to_rest` takes a `Grid` and a `Table`, and one
+// of `Table`'s methods returns a `Pull`.
+pub type Grid = grid.Grid
+pub type Table = materials.Table
+pub type Pull = materials.Pull
 
 // Whether this world has `cell` at one point, and otherwise the cells of `before`.
 pub spec fn World.is_edit_of(self, before: World, at: Point, cell: Cell) -> Bool {
