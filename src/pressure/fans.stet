@@ -188,6 +188,7 @@ fn Fan.openings(self, network: Network, board: Board, neighbor: Size, side: Side
 
   var found = List<Opening>()
   for i in 1..path.size {
+    if i > 1 and found.is_empty() { break }
     (giver, taker) = if side is :source { (path[i - 1], path[i]) } else { (path[i], path[i - 1]) }
     link = network.link_between(giver, taker) else return []
     if i == 1 {
