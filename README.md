@@ -1,7 +1,16 @@
 # pour
-A Stet package that pours powders, liquids and gases through a grid, for sandbox games and animated diagrams. Powders pile at their own slopes, heavy things sink, gases rise, honey creeps, and pressure pushes water up the far side of a bent pipe. No unit is ever made or lost.
+This is a Stet package that pours powders, liquids and gases through a grid. It's for sandbox games and animated diagrams. You bring a grid of walls, a table of materials and some random numbers, and each step tells you what moved and what has come to rest. Powders pile at their own slopes, heavy things sink, gases rise, honey creeps, and pressure pushes water up the far side of a bent pipe. No unit is ever made or lost.
 
-Add it to your program with `stet add PATH/TO/THIS/FOLDER local/pour`.
+## A first program
+Make a project, and add this package to it:
+
+```sh
+stet new pond tool empty
+cd pond
+stet add PATH/TO/THIS/FOLDER local/pour
+```
+
+Put this in src/main.stet. It fills one arm of a bent pipe with water, puts a grain of sawdust in the other, and steps until everything is at rest.
 
 ```stet
 import random
@@ -22,11 +31,14 @@ fn main() {
     """
 
   var world = World.from_picture(pipe, materials, "~="), rng = random.new(1)
-  _ = world.add(Point { x: 3, y: 0 }, 1)  // Drop a grain into the empty arm.
+  _ = world.add(Point { x: 3, y: 0 }, 1)  // Put a grain into the empty arm.
   while not world.step(rng.next()).is_at_rest {}
   Console.print(world.picture("~="))
 }
 ```
+
+Then `stet run src/main.stet` prints the pipe, with the water level and the grain afloat:
+
 ```text
 .##.
 .##=
@@ -35,31 +47,28 @@ fn main() {
 ~~~~
 ```
 
-To watch a larger scene in a terminal, build the demo: `stet build demo/main.stet -o tmp/demo && tmp/demo`.
+A game does the same, but takes one step for each frame, and makes its edits between steps. To watch a larger scene in a terminal, run `stet run demo/main.stet` in this folder.
 
 ## The calls
 A cell is empty, a wall, or one unit of a material. A material is known by its position in your table. (0, 0) is the top left, and everything outside the grid is wall.
 
-| Call | What it does |
-|-|-|
-| `World.new(width, height, materials)` | Makes an empty world. |
-| `World.from_picture(text, materials, legend)`, `picture(legend)` | Reads or draws a world as text: `#` is a wall, `.` is empty, and the legend has a character for each material. |
-| `add(at, material)`, `add_wall(at)` | Fills an empty cell. Returns false if the cell isn't empty, as when a stream backs up to your tap. |
-| `force_wall(at)` | Builds a wall even if the cell holds a unit, and moves that unit aside. See "Valves and dams". |
-| `remove(at)`, `remove_wall(at)` | Empties a cell of its unit, or of its wall. |
-| `get(at)`, `amount(material)`, `width()`, `height()` | Reads the world. |
-| `step(random_number)` | Moves everything, and returns a `Report`. Give it a new u64 each time. The same numbers give the same run. |
+- `World.new(width, height, materials)` makes an empty world.
+- `World.from_picture(text, materials, legend)` reads a world from text, and `picture(legend)` draws one. A `#` is a wall, a `.` is empty, and the legend has a character for each material.
+- `add(at, material)` and `add_wall(at)` fill an empty cell. They return false if the cell isn't empty, as when a stream backs up to your tap.
+- `force_wall(at)` builds a wall even if the cell holds a unit, and moves that unit aside. See "Valves and dams".
+- `remove(at)` empties a cell of its unit, and `remove_wall(at)` empties one of its wall.
+- `get(at)`, `amount(material)`, `width()` and `height()` read the world.
+- `step(random_number)` moves everything, and returns a `Report`. Give it a new u64 each time. The same numbers give the same run.
 
 A material has a `density` and a `phase`, which is `:liquid`, `:gas` or `:powder(Slope { rise, run })`. A table can hold 65,536 of them, and each gas has to be less dense than every liquid and powder. Use real densities, such as 1 for steam, 800 for oil and 1000 for water. Small ranks such as 1, 2 and 4 sort in the right order, but balance poorly under a gas, since empty space counts as one unit denser than the densest gas.
 
-| In a `Report` | What it holds |
-|-|-|
-| `transfers` | Each move, in order: `from`, `to`, the `material`, what it `displaced`, and its `cause` (`:fall`, `:rise`, `:slide` or `:pressure`). A transfer swaps two cells, so do the same to carry your own colors or temperatures along. |
-| `pools` | Each connected body of one liquid: its `material`, `amount`, cells (as `spans` of rows), the `top` and `bottom` rows of its open `surface`, and `is_at_rest`. A surface is open if the cell above it is empty. |
-| `resting_areas` | The squares of 16 by 16 cells in which nothing moved in this step, nothing can fall, rise or slide, nothing is waiting for a thick liquid, and every pool is at rest. Something that arrives from elsewhere can wake one. |
-| `is_at_rest` | Whether every area is at rest. If so, you can stop stepping until your next edit. A step with no transfers isn't enough, since a thick liquid pauses between moves. |
+A `Report` has four fields:
+- `transfers` lists each move in order. A transfer has the cells `from` and `to`, the `material` that moved, what it `displaced`, and its `cause`, which is `:fall`, `:rise`, `:slide` or `:pressure`. It swaps two cells, so do the same to carry your own colors or temperatures along.
+- `pools` lists each connected body of one liquid, so oil that lies on water is two pools. A pool has its `material`, its `amount`, its cells as `spans` of rows, the `top` and `bottom` rows of its open `surface`, and whether it `is_at_rest`. A surface is open only if the cell above it is empty.
+- `resting_areas` lists the squares of 16 by 16 cells in which nothing moved in this step, nothing can fall, rise or slide, nothing is waiting for a thick liquid, and every pool is at rest. Something that arrives from elsewhere can wake one.
+- `is_at_rest` says whether every area is at rest. If so, you can stop stepping until your next edit. A step with no transfers isn't enough, since a thick liquid pauses between moves.
 
-NOTES.md has the finer rules of movement.
+The package also exports `Grid`, `Table` and `Pull`, but only for its claims, so you won't need them. NOTES.md has the finer rules of movement.
 
 ## Valves and dams
 `force_wall(at)` shuts a valve on a full pipe, or draws a dam across a lake, without losing a unit. It returns a `WallOutcome`:
@@ -86,9 +95,11 @@ A liquid can have a `viscosity`, from 1 to 1,000. It's the number of steps, v, t
 honey = Material { phase: :liquid, density: 1400, viscosity: 10 }
 ```
 
-- A gap or pipe that's w cells wide passes at most w units in any v steps, however long it is. With a good head, it passes at least half of that, even with stray drops in its way. So a tank with a hole in its floor is a clock.
-- It spreads by about one cell in v steps, and grains, bubbles and other liquids pass through it at that speed. Water behind a plug of it has to wait too.
+- A gap or pipe that's w cells wide passes at most w units in any v steps, however long it is. Units in free fall are exempt from that limit, so a tank with drops in it can go a few units over as it runs dry.
+- With a good head, a straight channel passes at least half of its limit, even with stray drops in its way. So a tank with a hole in its floor is a clock. NOTES.md gives two exceptions, under rule 11.
+- It spreads by about one cell in v steps, and grains, bubbles and other liquids pass through it at that speed. It holds back whatever pushes it, so water behind a plug of it has to wait too.
 - A drop or a lump in free fall still falls one cell a step, through the air or a gas. It may first cling for up to v steps to a wall, a pool or something that has landed.
+- A lump that has just crept clear, or whose support has just crept or dripped away, may hang for up to v steps before it falls.
 - It settles by the same rules as any liquid, only later.
 
 | Viscosity to try | For |
@@ -102,7 +113,7 @@ honey = Material { phase: :liquid, density: 1400, viscosity: 10 }
 | 1,000 | Pitch |
 
 ## Speed
-The mean time of a step, on one core, from bench/main.stet:
+These are the mean times of a step on one core, as bench/main.stet measures them:
 
 | Scene | 256 by 256 | 1024 by 1024 |
 |-|-|-|
@@ -134,7 +145,7 @@ These hold for any grid, table, edits and random numbers, with or without thick 
 - **Transfers.** Swapping the cells of each transfer, in order, turns the old grid into the new one, and each names what its two cells held.
 - **Pools.** Each pool is a whole connected body of one liquid, and each unit of liquid is in exactly one. If a pool is declared at rest, all of that body's open surfaces are within one cell of level. Only a surface under an empty cell is open, so this says nothing of one under a gas or another liquid.
 - **Rest.** In a resting area, no cell changed in this step, every pool is at rest, and no unit has room to fall, rise or slide. If the report's `is_at_rest` is true, the same goes for the whole grid, and only an edit or pressure could start it moving again. That pressure doesn't is only tested.
-- **Layers and slopes.** If `is_at_rest` is true, nothing hangs in empty space or lies on a lighter liquid or gas. Over any d columns, a pile drops by at most d × rise / run, rounded up, in air or under lighter fluids. That covers a side that's all of one powder, never climbs, and has room above it for a grain to pass.
+- **Layers and slopes.** If `is_at_rest` is true, nothing hangs in empty space or lies on a lighter liquid or gas. Over any d columns, a pile descends by at most d × rise / run, rounded up, in air or under lighter fluids. That covers a side that's all of one powder, never climbs, and has room above it for a grain to pass.
 - **Ending.** A step always ends, though the proof doesn't say how soon. It can panic only if a potential energy overflows 64 bits, which is checked at run time. By estimate, that takes densities near their limit and hundreds of millions of cells.
 - **Pictures.** `from_picture` makes room only for cells that the picture has, and can panic only if their number overflows 64 bits.
 
@@ -146,11 +157,11 @@ The proofs would allow a world that never moves or never rests. These are tested
 - After an edit, units that no thick liquid holds up fall, rise and are pushed in the next step, though a slide may start a step later.
 - After `force_wall`, a run goes on just as if the other edits had moved the unit and built the wall.
 - The same random numbers give the same run, and a picture reads back as the same cells.
-- Each transfer's `cause`, and each pool's `amount`, `surface` and place in the list.
+- Each transfer names the right `cause`, and each pool has the right `amount`, `surface` and place in the list.
 - A pool isn't at rest while something moves in it or against it, and a world is at rest just when all of its areas are.
 
-So are these, for thick liquids:
-- No more passes a wall than its gaps and the viscosity allow.
+These rules of thick liquids are tested in the same way:
+- No more passes a wall than its gaps and the viscosity allow, apart from units in free fall.
 - A well-fed straight channel carries at least half of its limit, with loose drops in its way or shut inside it. So does each of many pipes, whatever lies on the liquid in them.
 - A block spreads at about one cell in v steps, with drops on the floor.
 - A lump falls one cell a step through air or gas, whatever is loose round it.
@@ -160,4 +171,7 @@ So are these, for thick liquids:
 
 That a step doesn't stall is tested on random mixes of fluids, thin and thick, in tanks, coils and sponges, and on large random shapes of thick liquid. slow/times.sh checks by the clock that no scene of honey in the table above is slower than the random one.
 
-These are tested on examples alone: how fast other things move, that `force_wall` is as quick in a large grid as in a small one, that a pile isn't flatter than its slope, that a pool levels under a gas, and the balance of gases and floating grains.
+Some things are tested on examples alone. They are how fast other things move, how long a lump hangs once its support has gone, that `force_wall` is as quick in a large grid as in a small one, that a pile isn't flatter than its slope, that a pool levels under a gas, and that gases and floating grains balance.
+
+## Working on the package
+`stet test` runs the tests, and `stet prove` proves the claims. Start reading at `World.step` in pour.stet, which lets things fall, applies pressure, lets things slide, and then reports. The comments at the top of src/pressure.stet and src/pressure/beat.stet explain pressure, which is the hardest part. The tests share their materials and their letters through tests/helpers.tests.
