@@ -69,7 +69,7 @@ type Place = Int where -(1 << 58) <= it <= 1 << 58
 
 data Move { unit: Size, heading: Heading }
 
-// How far a round has got with a unit. One that's `tried` has been in the chain of some lane.
+// How far a round has got with a unit. It's `tried` once a search for a lane has come through it.
 type Mark = dry | flooded | tried
 
 data Spot {

@@ -13,8 +13,8 @@ const max_rounds = 12
 // a large share of a narrow channel's flow.
 const few_lanes = 32
 
-// A larger plan stops once a round adds less than one lane for this many that it has. The next
-// round would cost a whole flood, and add still less.
+// A larger plan gives up on the liquid that it has flooded once a round adds less than one lane for
+// this many that it has. Another round there would cost a whole flood, and add little.
 const lanes_per_new_lane = 4
 
 // What one round did.
