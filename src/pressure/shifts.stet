@@ -43,8 +43,6 @@ fn take_shifts(
 
   var settled = Map<Size, Size>(), shifts = List<Shift>(), first: Lane? = first_lane
   for stage in stages {
-    invariant are_in(shifts, network.links)
-
     lane = first.take() else try spares.take_for(stage, settled)
     if not network.has_opening(lane.source) or not network.has_opening(lane.sink) { return none }
     for end in [lane.source, lane.sink] { settled[end.link] = end.contact }

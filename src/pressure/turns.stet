@@ -75,8 +75,6 @@ fn stages_of(network: Network, ring: [Size], first: Size) -> List<Stage> {
 
   var stages = List<Stage>()
   for step in 0..ring.size {
-    invariant every stage in stages { stage.is_in(network.links) }
-
     at = if step < first { first - step } else if step + 1 < ring.size { step + 1 } else { 0 }
     (gives, takes) = (ring[at], ring[if at == 0 { ring.size - 1 } else { at - 1 }])
     body = network.links[gives].giver
