@@ -90,7 +90,6 @@ fn Planner.walk_banks(edit self, sources: [Opening], sinks: [Opening]) -> List<W
   claim @spots.size == old @spots.size and every walk in result { @has_units(walk.chain) }
 
   ends = Ends { sources: by_place(sources), sinks: by_place(sinks) }
-  @trails.grow_to(@spots.size, :untouched)
   for source in sources { @set_trail(source.at, :source) }
   for sink in sinks { @set_trail(sink.at, :sink) }
 
@@ -229,13 +228,18 @@ inline fn Planner.set_trail(edit self, at: Place, trail: Trail) {
 
   if 0 <= at < @trails.size {
     @trails[at] = trail
-    @trodden.push(at)
+    @marked.push(at)
   }
 }
 
 fn Planner.clear_trails(edit self) {
   claim never panics
 
-  for at in @trodden { @trails[at] = :untouched }
-  @trodden.clear()
+  if @has_marked_many() {
+    @trails.fill(:untouched)
+  } else {
+    for at in @marked { @trails[at] = :untouched }
+  }
+
+  @marked.clear()
 }

@@ -90,21 +90,19 @@ pub type Planner {
   height: Size,
   // Each row ends in a spare spot, which parts it from the next.
   spots: List<Spot>,
+  // What the walks along the banks have made of each spot.
+  trails: List<Trail>,
   // These are from the request that's being planned.
   liquid: MaterialId = 0,
   budget: Int = 0,
-  // The flood has spread from the first `spread` of these.
+  // The spots that have a mark or a trail. A flood has spread from the first `spread` of them.
   marked: List<Size> = [],
   spread: Size = 0,
   headed: List<Size> = [],
-  // What the walks along the banks have made of each spot. Few steps need it, so it starts empty.
-  trails: List<Trail> = [],
-  trodden: List<Size> = [],
 }
-  claim @spots.size == (@width + 1) * @height
+  claim @trails.size == @spots.size == (@width + 1) * @height
   claim every at in @marked { at < @spots.size }
   claim every at in @headed { at < @spots.size }
-  claim every at in @trodden { at < @trails.size }
 
 // Some sources and sinks, by their places.
 data Ends { sources: Map<Int, Opening> = Map(), sinks: Map<Int, Opening> = Map() }
@@ -113,6 +111,7 @@ pub fn Planner.new(board: Board) -> Planner {
   claim never panics
 
   var spots = List<Spot>()
+  spots.reserve((board.grid.width + 1) * board.grid.height)
   for y in 0..board.grid.height {
     for x, cell in board.grid.row(y) {
       spots.push(match cell {
@@ -127,7 +126,8 @@ pub fn Planner.new(board: Board) -> Planner {
     spots.push(Spot {})
   }
 
-  Planner { width: board.grid.width, height: board.grid.height, spots }
+  trails = List.filled(spots.size, Trail.untouched)
+  Planner { width: board.grid.width, height: board.grid.height, spots, trails }
 }
 
 // Keeps later plans off a lane that has been used.
@@ -217,7 +217,9 @@ fn Planner.double_flood(edit self) -> Bool {
 
     unit = @marked[@spread]
     distance = @spots[unit].distance.saturating_add(1)
-    @flood(unit, distance)
+
+    // A unit that no lane runs into would only flood itself.
+    if @spots[unit].arrival is not :stay { @flood(unit, distance) }
     @flood(@ahead(unit, :down), distance)
     @flood(@ahead(unit, :left), distance)
     @flood(@ahead(unit, :right), distance)
@@ -248,8 +250,7 @@ inline fn Planner.flood(edit self, cell: Place, distance: u16) {
 fn Planner.ebb(edit self) {
   claim never panics
 
-  // A flood's cells are scattered, so a large one is quicker to clear along with all the others.
-  if @marked.size > @spots.size / 4 {
+  if @has_marked_many() {
     for edit spot in @spots { spot.mark = :dry }
   } else {
     for at in @marked { @spots[at].mark = :dry }
@@ -258,6 +259,9 @@ fn Planner.ebb(edit self) {
   @marked.clear()
   @spread = 0
 }
+
+// The marked spots are scattered, so many of them are quicker to clear along with all the others.
+fn Planner.has_marked_many(self) -> Bool { @marked.size > @spots.size / 4 }
 
 // Joins what sinks it can to the sources of the flood, and then lets that ebb.
 fn Planner.join(edit self, sources: [Opening], sinks: [Opening], edit joined: Ends) {
